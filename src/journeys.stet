@@ -1,0 +1,126 @@
+// One file's way through the folders, under whatever names it has had.
+import ./places { Folder, Place, goes_back }
+import ./sightings { Sighting, time_between }
+
+// A file can be retried forever, so only its latest visits are kept.
+const visits_kept = 3
+
+pub type Fate = present | finished | unaccounted
+
+// A file's time in one folder. Turns number all arrivals in order, even those seen at one instant.
+pub data Stay { folder: Folder, arrived: Sighting, turn: Int }
+
+// A stay that has ended. `retries` is how often the file had been retried by then.
+pub data Visit { stay: Stay, left: Sighting, retries: Int }
+
+pub fn Visit.wait(self) -> Duration? { time_between(@stay.arrived, @left) }
+
+pub type Journey {
+  pub readonly name: Text,
+  pub readonly stay: Stay,
+  // Exact only if the file was seen coming from the source.
+  pub readonly first_seen: Sighting,
+  // Whether it came from the source during the watch, and wasn't just found along the way.
+  pub readonly is_new: Bool,
+  // Set from when the file leaves its folder until it turns up again.
+  pub readonly left: Sighting? = none,
+  pub readonly retries: Int = 0,
+  pub readonly latest_visits: List<Visit> = [],
+  previous_name: Text? = none,
+}
+  // Nothing that happens to a file makes it younger, or takes back a retry.
+  claim every method {
+    @first_seen.at <= old @first_seen.at and @retries >= old @retries
+  }
+
+pub fn Journey.new(take name: Text, stay: Stay, is_new: Bool) -> Journey {
+  claim result.first_seen.at == stay.arrived.at
+  claim result.first_seen.is_exact == (is_new and stay.arrived.is_exact)
+
+  first_seen = Sighting { at: stay.arrived.at, is_exact: is_new and stay.arrived.is_exact }
+  Journey { name, stay, first_seen, is_new }
+}
+
+// A finished file stays finished when it's cleared out of the done folder.
+pub fn Journey.fate(self) -> Fate {
+  claim (result is :finished) == (@stay.folder is :done)
+
+  if @stay.folder is :done { :finished } else if @left is none { :present } else { :unaccounted }
+}
+
+// Where the file is, or was last seen.
+pub fn Journey.place(self) -> Place { Place { folder: @stay.folder, name: @name } }
+
+pub fn Journey.age(self, now: Duration) -> Duration { now - @first_seen.at }
+
+// Records that the file is no longer in its folder. Returns the visit that this ends, if it was
+// waiting there.
+pub fn Journey.leave(edit self, seen: Sighting) -> Visit? {
+  claim @first_seen == old @first_seen and @stay == old @stay and @left is not none
+  claim (result is not none) == ((old self).fate() is :present)
+  claim if result is some(visit) { visit.stay == @stay and visit.left == seen }
+
+  if @left is not none { return none }
+  @left = seen
+  if @stay.folder is :done { return none }
+
+  visit = Visit { stay: @stay, left: seen, retries: @retries }
+  if @latest_visits.size >= visits_kept { @latest_visits.remove(0) }
+  @latest_visits.push(visit)
+  visit
+}
+
+// Records that the file is now called `name`, in the folder of `next`. Returns the visit that this
+// ends, if any.
+pub fn Journey.move(edit self, take name: Text, next: Stay) -> Visit? {
+  // A retry never resets a file's total age.
+  claim @first_seen == old @first_seen
+  claim if goes_back(old @stay.folder, next.folder) { @retries == old @retries + 1 }
+  claim @stay.folder == next.folder and @left is none
+
+  // Only the folder that the file was seen in gets a visit, and none that it may have skipped.
+  claim if result is some(visit) { visit.stay == old @stay and visit.left == next.arrived }
+
+  if @is_only_renamed(name, next.folder) {
+    @previous_name = replace(edit @name, name)
+    @left = none
+    return none
+  }
+
+  visit = @leave(next.arrived)
+
+  // A file that was only missed for a while may never have left.
+  has_come_back = next.folder == @stay.folder and @left is some(left) and left.is_exact
+  if has_come_back or goes_back(@stay.folder, next.folder) { @retries += 1 }
+  @name = name
+  @previous_name = none
+  @stay = next
+  @left = none
+  visit
+}
+
+// A new name in the same folder is part of the same stay. Going back to the name before, as in
+// a.hl7, a.lock, a.hl7, is an attempt that failed.
+fn Journey.is_only_renamed(self, name: Str, folder: Folder) -> Bool {
+  folder == @stay.folder and (folder is :done or (@left is none and @previous_name != name))
+}
+
+// Takes on the history of the file that this one is a copy of.
+pub fn Journey.inherit(edit self, original: Journey, is_retry: Bool) {
+  claim @first_seen.at <= original.first_seen.at
+  claim @retries >= original.retries + (if is_retry { 1 } else { 0 })
+  claim @fate() == (old self).fate()
+
+  if original.first_seen.at <= @first_seen.at {
+    @first_seen = original.first_seen
+    @is_new = original.is_new
+  }
+
+  @retries = max(@retries, original.retries + (if is_retry { 1 } else { 0 }))
+  own_visits = @latest_visits.filter(visit => visit.stay.turn > original.stay.turn)
+  visits = original.latest_visits + own_visits
+  @latest_visits = visits.last_items(visits_kept)
+
+  // A file that was rewritten where it lay has been waiting since its original came.
+  if not is_retry and @stay.folder == original.stay.folder { @stay = original.stay }
+}

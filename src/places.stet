@@ -1,0 +1,23 @@
+// Where a file can be, and which way a move between two folders goes.
+
+// Stages are numbered from 0, in the order that files pass through them.
+pub type Folder = stage(Size) | error | done
+
+pub data Place { folder: Folder, name: Text }
+
+// The folder that the source puts new files in.
+pub const entrance: Folder = :stage(0)
+
+// Whether a move from one folder to another sends a file back for another attempt.
+pub fn goes_back(from: Folder, to: Folder) -> Bool {
+  :stage(target) = to else return false
+  match from {
+    :stage(source) => target < source
+    :error | :done => true
+  }
+}
+
+expect goes_back(:stage(1), :stage(0)) and goes_back(:error, :stage(1))
+expect goes_back(:done, :stage(0))
+expect not goes_back(:stage(0), :stage(1)) and not goes_back(:stage(1), :stage(1))
+expect not goes_back(:stage(1), :error) and not goes_back(:error, :done)
