@@ -1,0 +1,123 @@
+// The books: every file that has been seen, and what became of it.
+import ./journeys { Journey, Stay, Visit }
+import ./places { Folder, Place, goes_back }
+import ./sightings { Sighting }
+
+pub type FileId = distinct Int
+
+pub data Totals { entered: Int, finished: Int, present: Int, unaccounted: Int }
+
+// A file that's taken for a copy of another, and the folder that it appeared in.
+pub data Duplicate { id: FileId, made_in: Folder }
+
+pub type Ledger {
+  pub readonly journeys: Map<FileId, Journey> = Map(),
+  pub readonly entered: Int = 0,
+  // The finished files whose journeys have been dropped to save memory.
+  forgotten: Int = 0,
+  next_turn: Int = 0,
+  // The visits that have ended since `take_visits` was last called.
+  visits: List<Visit> = [],
+}
+  // No file drops out of the books.
+  claim @entered == @journeys.size + @forgotten
+  claim every id, _ in @journeys { Int(id) < @next_turn }
+
+  // No entry makes a file younger.
+  claim every method {
+    every id, was in old @journeys {
+      if @journeys.get(id) is some(journey) { journey.first_seen.at <= was.first_seen.at }
+    }
+  }
+
+pub fn Ledger.new() -> Ledger { Ledger {} }
+
+pub fn Ledger.totals(self) -> Totals {
+  // The files seen entering equal those finished, still present or unaccounted for.
+  claim result.entered == result.finished + result.present + result.unaccounted
+  claim result.entered == @entered
+
+  var finished = @forgotten, present = 0, unaccounted = 0
+  for at in 0..@journeys.size {
+    invariant finished + present + unaccounted == @forgotten + at
+
+    match @journeys.value_at(at).fate() {
+      :finished => finished += 1
+      :present => present += 1
+      :unaccounted => unaccounted += 1
+    }
+  }
+
+  Totals { entered: @entered, finished, present, unaccounted }
+}
+
+pub fn Ledger.enter(edit self, place: Place, seen: Sighting, is_new: Bool) -> FileId {
+  claim @entered == old @entered + 1
+  claim not (old @journeys).has(result) and @journeys.has(result)
+
+  stay = @begin_stay(place.folder, seen)
+  id = FileId(stay.turn)
+  @journeys[id] = Journey(place.name, stay, is_new)
+  @entered += 1
+  id
+}
+
+pub fn Ledger.move(edit self, id: FileId, to: Place, seen: Sighting) {
+  require @journeys.has(id)
+  claim @entered == old @entered
+  claim @journeys[id].first_seen == (old @journeys)[id].first_seen
+
+  stay = @begin_stay(to.folder, seen)
+  if @journeys[id].move(to.name, stay) is some(visit) { @visits.push(visit) }
+}
+
+// Records that a file has gone, and nobody knows where.
+pub fn Ledger.lose(edit self, id: FileId, seen: Sighting) {
+  require @journeys.has(id)
+  claim @entered == old @entered
+
+  // A file that disappears is never passed off as finished.
+  claim if (old @journeys)[id].fate() is not :finished { @journeys[id].fate() is :unaccounted }
+
+  if @journeys[id].leave(seen) is some(visit) { @visits.push(visit) }
+}
+
+// Gives a copy its original's age and retries. They still count as two files.
+pub fn Ledger.pass_on_history(edit self, original: FileId, duplicate: Duplicate) {
+  require @journeys.has(original) and @journeys.has(duplicate.id)
+  claim @entered == old @entered
+  claim @journeys[duplicate.id].first_seen.at <= (old @journeys)[original].first_seen.at
+
+  history = @journeys[original]
+  @journeys[duplicate.id].inherit(history, goes_back(history.stay.folder, duplicate.made_in))
+}
+
+// Records that a file has gone and left a copy. The two were one file all along, which has been
+// counted twice.
+pub fn Ledger.merge(edit self, original: FileId, duplicate: Duplicate, seen: Sighting) {
+  require original != duplicate.id and @journeys.has(original) and @journeys.has(duplicate.id)
+  claim @entered == old @entered - 1
+  claim @journeys[duplicate.id].first_seen.at <= (old @journeys)[original].first_seen.at
+
+  has_left_folder = @journeys[original].stay.folder != duplicate.made_in
+  if has_left_folder { @lose(original, seen) }
+  @pass_on_history(original, duplicate)
+  @journeys.swap_remove(original)
+  @entered -= 1
+}
+
+// Drops a finished file's journey, and goes on counting it.
+pub fn Ledger.forget(edit self, id: FileId) {
+  require @journeys.get(id)?.fate() is some(:finished)
+  claim @entered == old @entered
+
+  @journeys.swap_remove(id)
+  @forgotten += 1
+}
+
+pub fn Ledger.take_visits(edit self) -> List<Visit> { replace(edit @visits, []) }
+
+fn Ledger.begin_stay(edit self, folder: Folder, arrived: Sighting) -> Stay {
+  @next_turn += 1
+  Stay { folder, arrived, turn: @next_turn - 1 }
+}
