@@ -1,0 +1,44 @@
+// What the watcher makes of a file's name.
+import glob
+
+// A pattern such as `wrk_%.*`, in which `%` stands for the stem, and `*` and `?` are wildcards.
+pub type StemPattern { before: Text, after: Text }
+
+pub StemPattern is Shown, FromText {
+  misfit = "must have exactly one %, which stands for the stem"
+
+  fn text(self) -> Text { "{@before}%{@after}" }
+
+  fn read(text: Str) -> StemPattern? {
+    (before, some(after)) = text.cut('%') else return none
+    if after.has('%') { none } else { StemPattern { before, after } }
+  }
+}
+
+// Returns the earliest and shortest stem with which the whole name fits the pattern.
+fn StemPattern.find(self, name: Str) -> Text? {
+  cuts = List.filled_by(name.size + 1, at => at).filter(at => name.slice(0, at) is not none)
+  start = try cuts.first_where(at => glob.matches_wildcard(@before, name[..at]))
+  end = try cuts.first_where(at => at > start and glob.matches_wildcard(@after, name[at..]))
+  name[start..end]
+}
+
+pub data Naming { stem_patterns: List<StemPattern> = [], ignored: List<Text> = [] }
+
+// The part of a name that stays the same from folder to folder.
+pub fn Naming.stem(self, name: Str) -> Text {
+  for pattern in @stem_patterns {
+    if pattern.find(name) is some(stem) { return stem }
+  }
+
+  // Digits after a dot usually tell messages apart, as in lab.001.hl7.
+  for at in 1..name.size - 1 {
+    if name[at] == '.' and name[at + 1].is_letter() { return name[..at] }
+  }
+
+  name
+}
+
+pub fn Naming.ignores(self, name: Str) -> Bool {
+  name.starts_with(".") or @ignored.any(pattern => glob.matches_wildcard(pattern, name))
+}
