@@ -1,7 +1,12 @@
 // Works out which file each event is about, and keeps the ledger in step with the folders.
-import ./events { Event }
+//
+// A rename between watched folders is certain. Any other file that appears is recognized by its
+// identity, or failing that by its stem. If the file that it matches has left, this is its return.
+// If that file is still there, this may be a copy, and the two are merged when the original goes.
+import ./clues { Clues }
+import ./events { Event, Identity }
 import ./journeys { Visit }
-import ./ledger { FileId, Ledger }
+import ./ledger { Duplicate, FileId, Ledger }
 import ./naming { Naming }
 import ./places { Place, entrance }
 import ./sightings { Sighting }
@@ -9,19 +14,31 @@ import ./sightings { Sighting }
 pub type Tracer {
   pub readonly ledger: Ledger,
   naming: Naming,
+  identities: Clues<Identity>,
+  // Finished files are left out, since their stems may be used again.
+  stems: Clues<Text>,
   occupants: Map<Place, FileId> = Map(),
+  // These two are each other's inverse.
+  duplicate_of: Map<FileId, Duplicate> = Map(),
+  original_of: Map<FileId, FileId> = Map(),
 }
 
-pub fn Tracer.new(take naming: Naming) -> Tracer { Tracer { ledger: Ledger(), naming } }
+pub fn Tracer.new(take naming: Naming) -> Tracer {
+  Tracer { ledger: Ledger(), naming, identities: Clues(), stems: Clues() }
+}
 
 pub fn Tracer.apply(edit self, event: Event, seen: Sighting) {
   match event {
-    :appeared(place, _) => @appear(place, seen, is_new: place.folder == entrance)
-    :renamed(from, to, _) => @rename(from, to, seen)
-    :changed(_, _) => {}
-    :deleted(place) | :moved_out(place) => if @occupants.swap_remove(place) is some(id) {
-      @ledger.lose(id, seen)
+    :appeared(place, identity) => @appear(place, identity, seen, is_new: place.folder == entrance)
+    :renamed(from, to, identity) => @rename(from, to, identity, seen)
+    :changed(place, identity) => if @occupants.get(place) is some(id) {
+      @identities.put(id, identity)
     }
+    :deleted(place) => if @occupants.swap_remove(place) is some(id) {
+      @identities.remove(id)
+      @vanish(id, seen)
+    }
+    :moved_out(place) => if @occupants.swap_remove(place) is some(id) { @vanish(id, seen) }
   }
 }
 
@@ -29,26 +46,100 @@ pub fn Tracer.apply(edit self, event: Event, seen: Sighting) {
 pub fn Tracer.take_visits(edit self) -> List<Visit> { @ledger.take_visits() }
 
 // A file that's being traced is followed even to a name that would be ignored.
-fn Tracer.rename(edit self, from: Place, to: Place, seen: Sighting) {
+fn Tracer.rename(edit self, from: Place, to: Place, identity: Identity?, seen: Sighting) {
   if @occupants.swap_remove(from) is some(id) {
-    @ledger.move(id, to, seen)
-    @occupy(to, id, seen)
+    @move(id, to, identity, seen)
   } else {
-    @appear(to, seen, is_new: from.folder == entrance and to.folder == entrance)
+    @appear(to, identity, seen, is_new: from.folder == entrance and to.folder == entrance)
   }
 }
 
-fn Tracer.appear(edit self, place: Place, seen: Sighting, is_new: Bool) {
-  if @is_ignored(place) { return }
+fn Tracer.move(edit self, id: FileId, to: Place, identity: Identity?, seen: Sighting) {
+  // A file that goes its own way wasn't handing over to a copy.
+  if @ledger.journeys[id].stay.folder != to.folder { @unlink_duplicate(id) }
+  @ledger.move(id, to, seen)
+  @occupy(to, id, identity, seen)
+}
+
+fn Tracer.appear(edit self, place: Place, identity: Identity?, seen: Sighting, is_new: Bool) {
+  if @is_ignored(place) or @is_already_at(place, identity) { return }
+  known = @recognize(place, identity)
+  if known is some(id) and @ledger.journeys[id].left is not none {
+    return @move(id, place, identity, seen)
+  }
+
   id = @ledger.enter(place, seen, is_new)
-  @occupy(place, id, seen)
+  if known is some(original) {
+    duplicate = Duplicate { id, made_in: place.folder }
+    @link_duplicate(original, duplicate)
+
+    // People retry a failed file by copying it back, and may never delete the original.
+    has_failed = @ledger.journeys[original].stay.folder is :error
+    if has_failed and place.folder is :stage(_) { @ledger.pass_on_history(original, duplicate) }
+  }
+
+  @occupy(place, id, identity, seen)
 }
 
 fn Tracer.is_ignored(self, place: Place) -> Bool {
   @naming.ignores(place.name) and not @occupants.has(place)
 }
 
+fn Tracer.is_already_at(self, place: Place, identity: Identity?) -> Bool {
+  identity is not none and @occupants.get(place) is some(id) and @identities.of(id) == identity
+}
+
+fn Tracer.recognize(self, place: Place, identity: Identity?) -> FileId? {
+  if identity is some(clue) and @choose(@identities.find(clue), place) is some(id) { return id }
+
+  // Two files that the source has put side by side are two messages, whatever their stems.
+  namesakes = @stems.find(@naming.stem(place.name)).filter(id => {
+    journey = @ledger.journeys[id]
+    not (place.folder == entrance and journey.stay.folder == entrance and journey.left is none)
+  })
+
+  @choose(namesakes, place)
+}
+
+// Picks the one candidate that a file at `place` could continue, and doesn't guess among several.
+fn Tracer.choose(self, candidates: [FileId], place: Place) -> FileId? {
+  free = candidates.filter(id => not @duplicate_of.has(id))
+  if free is [id] { return id }
+  if free.filter(id => @ledger.journeys[id].name == place.name) is [id] { id } else { none }
+}
+
 // Puts a file at a place, where it overwrites any other.
-fn Tracer.occupy(edit self, place: Place, id: FileId, seen: Sighting) {
-  if @occupants.put(place, id) is some(overwritten) { @ledger.lose(overwritten, seen) }
+fn Tracer.occupy(edit self, place: Place, id: FileId, identity: Identity?, seen: Sighting) {
+  if identity is some(clue) { @identities.put(id, clue) }
+  if place.folder is :done { @stems.remove(id) } else { @stems.put(id, @naming.stem(place.name)) }
+  if @occupants.put(place, id) is some(overwritten) {
+    @drop_clues(overwritten)
+    @vanish(overwritten, seen)
+  }
+}
+
+// Books a file that has gone from its place. It lives on in its copy, if it has one.
+fn Tracer.vanish(edit self, id: FileId, seen: Sighting) {
+  duplicate = @unlink_duplicate(id) else return @ledger.lose(id, seen)
+  @ledger.merge(id, duplicate, seen)
+  @drop_clues(id)
+  if @original_of.swap_remove(id) is some(original) {
+    @link_duplicate(original, Duplicate { ..@duplicate_of[original], id: duplicate.id })
+  }
+}
+
+fn Tracer.drop_clues(edit self, id: FileId) {
+  @identities.remove(id)
+  @stems.remove(id)
+}
+
+fn Tracer.link_duplicate(edit self, original: FileId, duplicate: Duplicate) {
+  @duplicate_of[original] = duplicate
+  @original_of[duplicate.id] = original
+}
+
+fn Tracer.unlink_duplicate(edit self, original: FileId) -> ignorable Duplicate? {
+  duplicate = try @duplicate_of.swap_remove(original)
+  @original_of.swap_remove(duplicate.id)
+  duplicate
 }
