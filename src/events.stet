@@ -1,10 +1,14 @@
 // What the watcher can see happen to a file.
 import system { FileTime }
-import ./places { Place }
+import ./places { Folder, Place }
 
 // A disk hands a freed inode number to the next new file at once. So an identity includes the size
 // and the time of the last write, which a rename or a link leaves alone.
 pub data Identity { device: Int, inode: Int, size: Int, modified: FileTime }
+
+pub fn Identity.has_inode_of(self, other: Identity) -> Bool {
+  @device == other.device and @inode == other.inode
+}
 
 // An identity is none if the file had moved on before it could be looked up.
 pub type Event =
@@ -13,3 +17,19 @@ pub type Event =
   | changed(place: Place, identity: Identity)
   | deleted(Place)
   | moved_out(Place)  // to somewhere that isn't watched
+
+// What a look through the folders found.
+pub data Survey {
+  // A file's identity is none if it wasn't looked up.
+  files: Map<Place, Identity?> = Map(),
+  // The places that changed during the look. Their events are right, and `files` may not be.
+  changed: Set<Place> = Set(),
+  unreadable: List<Folder> = [],
+}
+
+// Whether the file that was at a place could still be there.
+pub fn Survey.may_hold(self, place: Place, expected: Identity?) -> Bool {
+  if @changed.has(place) { return true }
+  found = @files.get(place) else return false
+  if found is some(now) and expected is some(was) { now.has_inode_of(was) } else { true }
+}

@@ -1,6 +1,6 @@
 // A short way to write what happens in a lab's folders.
 import system { FileTime }
-import ./events { Event, Identity }
+import ./events { Event, Identity, Survey }
 import ./places { Folder, Place }
 
 table folder_named(name: Str) -> Folder {
@@ -30,3 +30,10 @@ pub fn renamed(from: Str, to: Str) -> Event { :renamed(place(from), place(to), n
 pub fn deleted(path: Str) -> Event { :deleted(place(path)) }
 
 pub fn moved_out(path: Str) -> Event { :moved_out(place(path)) }
+
+// A survey that found these paths, with these inode numbers.
+pub fn survey_of(files: [(Str, Int)]) -> Survey {
+  var survey = Survey {}
+  for (path, inode) in files { survey.files[place(path)] = identity(inode) }
+  survey
+}

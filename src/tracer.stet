@@ -3,8 +3,10 @@
 // A rename between watched folders is certain. Any other file that appears is recognized by its
 // identity, or failing that by its stem. If the file that it matches has left, this is its return.
 // If that file is still there, this may be a copy, and the two are merged when the original goes.
+part tracer_surveys
+
 import ./clues { Clues }
-import ./events { Event, Identity }
+import ./events { Event, Identity, Survey }
 import ./journeys { Visit }
 import ./ledger { Duplicate, FileId, Ledger }
 import ./naming { Naming }
@@ -21,6 +23,8 @@ pub type Tracer {
   // These two are each other's inverse.
   duplicate_of: Map<FileId, Duplicate> = Map(),
   original_of: Map<FileId, FileId> = Map(),
+  // The names in the done folder that aren't traced, since they finished too long ago.
+  archive: Set<Text> = Set(),
 }
 
 pub fn Tracer.new(take naming: Naming) -> Tracer {
@@ -34,11 +38,11 @@ pub fn Tracer.apply(edit self, event: Event, seen: Sighting) {
     :changed(place, identity) => if @occupants.get(place) is some(id) {
       @identities.put(id, identity)
     }
-    :deleted(place) => if @occupants.swap_remove(place) is some(id) {
+    :deleted(place) => if @vacate(place) is some(id) {
       @identities.remove(id)
       @vanish(id, seen)
     }
-    :moved_out(place) => if @occupants.swap_remove(place) is some(id) { @vanish(id, seen) }
+    :moved_out(place) => if @vacate(place) is some(id) { @vanish(id, seen) }
   }
 }
 
@@ -47,8 +51,11 @@ pub fn Tracer.take_visits(edit self) -> List<Visit> { @ledger.take_visits() }
 
 // A file that's being traced is followed even to a name that would be ignored.
 fn Tracer.rename(edit self, from: Place, to: Place, identity: Identity?, seen: Sighting) {
-  if @occupants.swap_remove(from) is some(id) {
+  if @vacate(from) is some(id) {
     @move(id, to, identity, seen)
+  } else if from.folder is :done and to.folder is :done and not @naming.ignores(from.name) {
+    @overwrite(to, seen)
+    @archive.add(to.name)
   } else {
     @appear(to, identity, seen, is_new: from.folder == entrance and to.folder == entrance)
   }
@@ -65,6 +72,7 @@ fn Tracer.appear(edit self, place: Place, identity: Identity?, seen: Sighting, i
   if @is_ignored(place) or @is_already_at(place, identity) { return }
   known = @recognize(place, identity)
   if known is some(id) and @ledger.journeys[id].left is not none {
+    @identities.remove(id)
     return @move(id, place, identity, seen)
   }
 
@@ -112,10 +120,20 @@ fn Tracer.choose(self, candidates: [FileId], place: Place) -> FileId? {
 fn Tracer.occupy(edit self, place: Place, id: FileId, identity: Identity?, seen: Sighting) {
   if identity is some(clue) { @identities.put(id, clue) }
   if place.folder is :done { @stems.remove(id) } else { @stems.put(id, @naming.stem(place.name)) }
-  if @occupants.put(place, id) is some(overwritten) {
-    @drop_clues(overwritten)
-    @vanish(overwritten, seen)
-  }
+  @overwrite(place, seen)
+  @occupants[place] = id
+}
+
+fn Tracer.overwrite(edit self, place: Place, seen: Sighting) {
+  id = @vacate(place) else return
+  @drop_clues(id)
+  @vanish(id, seen)
+}
+
+// Empties a place, and returns the file that was traced there.
+fn Tracer.vacate(edit self, place: Place) -> FileId? {
+  if place.folder is :done { @archive.swap_remove(place.name) }
+  @occupants.swap_remove(place)
 }
 
 // Books a file that has gone from its place. It lives on in its copy, if it has one.

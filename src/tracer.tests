@@ -1,6 +1,6 @@
 import ./journeys { Journey }
-import ./lab { appeared, deleted, moved_out, renamed }
-import ./sightings { exactly }
+import ./lab { appeared, deleted, moved_out, renamed, survey_of }
+import ./sightings { exactly, no_later_than }
 
 // Applies one event a second, from 0s.
 fn traced(story: [Event]) -> Tracer {
@@ -137,4 +137,95 @@ test "a sent file that's moved back is a retry" {
   ])
   journey = tracer.file("incoming/a")
   expect tracer.books() == "1 = 0 + 1 + 0" and journey.retries == 1 and journey.age(9s) == 9s
+}
+
+test "files that are there at the start have no timings, and finished ones don't count" {
+  var tracer = traced([])
+  tracer.take_stock(survey_of([("incoming/a", 7), ("sent/old", 8)]), no_later_than(0s))
+  tracer.apply(renamed("incoming/a", "working/a"), exactly(1s))
+  tracer.apply(renamed("sent/old", "sent/old.bak"), exactly(2s))
+  tracer.reconcile(survey_of([("working/a", 7), ("sent/old.bak", 8)]), no_later_than(3s))
+  expect tracer.books() == "1 = 0 + 1 + 0" and not tracer.file("working/a").is_new
+  expect tracer.take_visits().map(visit => visit.wait()) == [none]
+}
+
+test "a survey books the moves, losses and arrivals that were missed, and times none" {
+  var tracer = traced([
+    appeared("incoming/a", 1),
+    appeared("incoming/b", 2),
+    appeared("incoming/c", 3),
+    appeared("incoming/d", 4),
+  ])
+  found = survey_of([("incoming/b.lock", 2), ("incoming/e", 5), ("working/z", 1), ("sent/c.ok", 6)])
+  tracer.reconcile(found, no_later_than(9s))
+  expect tracer.books() == "5 = 1 + 3 + 1"
+  expect tracer.file("working/z").age(9s) == 9s and tracer.file("incoming/b.lock").retries == 0
+  expect tracer.take_visits().map(visit => visit.wait()) == [none, none, none]
+}
+
+test "a file that moves during a survey isn't lost or counted twice" {
+  var tracer = traced([appeared("incoming/a", 7), renamed("incoming/a", "working/a")])
+  var survey = each(survey_of([]), survey_of([("incoming/a", 7), ("working/a", 7)]))
+  survey.changed = Set.of([lab.place("incoming/a"), lab.place("working/a")])
+  tracer.reconcile(survey, no_later_than(2s))
+  expect tracer.books() == "1 = 0 + 1 + 0"
+}
+
+test "a forgotten file is counted once, even if the done folder goes out of reach" {
+  var tracer = traced([appeared("incoming/a", 7), renamed("incoming/a", "sent/a")])
+  tracer.forget_finished_before(5s)
+  tracer.reconcile(Survey { unreadable: [:done] }, no_later_than(6s))
+  tracer.reconcile(survey_of([("sent/a", 7)]), no_later_than(7s))
+  expect tracer.books() == "1 = 1 + 0 + 0" and tracer.ledger.journeys.is_empty()
+}
+
+// So few names and inodes make every kind of collision likely.
+table Spot        | path: Str {
+  incoming_a      | "incoming/a"
+  incoming_b      | "incoming/b"
+  working_a       | "working/a"
+  working_sidecar | "working/a.lock"
+  error_a         | "error/a"
+  sent_a          | "sent/a"
+  sent_b          | "sent/b"
+}
+
+type Inode = Int where 1 <= it <= 3
+
+type Step =
+  | create(Spot, Inode?)
+  | rename(Spot, Spot)
+  | delete(Spot)
+  | move_out(Spot)
+  | find(List<(Spot, Inode)>)
+  | forget
+
+test "whatever happens, the files present are those in the folders" (steps: List<Step>) {
+  var tracer = traced([]), disk = Set<Spot>()
+  for second, step in steps {
+    seen = exactly(second * 1s)
+    match step {
+      :create(spot, inode) => {
+        disk.add(spot)
+        tracer.apply(appeared(spot.path, inode.map(number => Int(number))), seen)
+      }
+      :rename(from, to) => if from != to and disk.swap_remove(from) {
+        disk.add(to)
+        tracer.apply(renamed(from.path, to.path), seen)
+      }
+      :delete(spot) => if disk.swap_remove(spot) { tracer.apply(deleted(spot.path), seen) }
+      :move_out(spot) => if disk.swap_remove(spot) { tracer.apply(moved_out(spot.path), seen) }
+      :find(files) => {
+        disk = Set.of(files.map(file => file.0))
+        survey = survey_of(files.map(((spot, inode)) => (spot.path, Int(inode))))
+        tracer.reconcile(survey, no_later_than(seen.at))
+      }
+      :forget => tracer.forget_finished_before(seen.at)
+    }
+
+    present = tracer.ledger.journeys.values().filter(journey => journey.fate() is :present)
+    waiting = disk.keys().map(spot => lab.place(spot.path)).filter(at => at.folder is not :done)
+    expect tracer.ledger.totals().present == waiting.size
+    expect Set.of(present.map(journey => journey.place())) == Set.of(waiting)
+  }
 }
