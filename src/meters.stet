@@ -1,0 +1,66 @@
+// Measures one folder by the files that leave it.
+import ./journeys { Visit }
+
+// How many files went through, and how long they took. The times cover only the timed ones.
+pub data Flow { count: Int, untimed: Int, median: Duration?, longest: Duration? }
+
+// Each of `waits` is one file's, or none if it couldn't be timed.
+pub fn Flow.of(waits: [Duration?]) -> Flow {
+  // A time is shown only if some file really took that long, and always if any was timed.
+  claim if result.median is some(time) { waits.has(time) }
+  claim if result.longest is some(time) { waits.has(time) }
+  claim (result.median is none) == waits.all(wait => wait is none)
+
+  timed = waits.filter_map(wait => wait).sorted()
+  Flow {
+    count: waits.size,
+    untimed: waits.size - timed.size,
+    // Of two in the middle it's the lower, so that one straggler doesn't speak for a stage.
+    median: timed.get((timed.size - 1) / 2),
+    longest: timed.last(),
+  }
+}
+
+pub type Meter {
+  pub readonly last_exit: Duration? = none,
+  // The last exit of a file that wasn't in a retry loop.
+  pub readonly last_progress: Duration? = none,
+  recent: Deque<Exit> = Deque(),
+  // The turns of the files that have left since the last review, and may have overtaken others.
+  departed: List<Int> = [],
+  // For the turn of each waiting file, how many later arrivals have left before it.
+  overtakes: Map<Int, Int> = Map(),
+}
+
+data Exit { at: Duration, wait: Duration?, is_looping: Bool }
+
+pub fn Meter.new() -> Meter { Meter {} }
+
+pub fn Meter.record(edit self, visit: Visit, is_looping: Bool) {
+  @recent.push_back(Exit { at: visit.left.at, wait: visit.wait(), is_looping })
+  @last_exit = visit.left.at
+  if not is_looping { @last_progress = visit.left.at }
+
+  // A retried file is older than its turn says, and one that wasn't seen arriving may be.
+  if visit.retries == 0 and visit.stay.arrived.is_exact { @departed.push(visit.stay.turn) }
+}
+
+// Drops the exits from before `cutoff`, and brings the overtakes up to date.
+pub fn Meter.review(edit self, waiting_turns: [Int], cutoff: Duration) {
+  while @recent.first() is some(exit) and exit.at < cutoff { @recent.pop_front() }
+
+  departed = replace(edit @departed, []).sorted()
+  @overtakes = Map.of(waiting_turns, turn => {
+    later = departed.size - departed.partition_point(other => other <= turn)
+    (turn, @overtaken_by(turn) + later)
+  })
+}
+
+pub fn Meter.overtaken_by(self, turn: Int) -> Int { @overtakes.get(turn) else 0 }
+
+pub fn Meter.flow(self) -> Flow { Flow.of(@recent.map(exit => exit.wait)) }
+
+// The median wait of the files that weren't in a retry loop.
+pub fn Meter.usual_wait(self) -> Duration? {
+  Flow.of(@recent.filter(exit => not exit.is_looping).map(exit => exit.wait)).median
+}
