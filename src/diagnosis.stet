@@ -1,0 +1,90 @@
+// Tells a stopped stage from a slow one, from one that's only retrying a bad file, and from one
+// that has nothing to do.
+
+pub data Thresholds {
+  stall_after: Duration,
+  slow_after: Duration,
+  quiet_after: Duration,
+  loop_retries: Int,
+}
+
+// A file in a stage. Its wait is how long it has been seen there.
+pub data Waiter { wait: Duration, retries: Int = 0, overtaken_by: Int = 0 }
+
+pub data StageFacts {
+  waiters: List<Waiter>,
+  // The time since any file left, and since one left that wasn't in a retry loop.
+  since_exit: Duration? = none,
+  since_progress: Duration? = none,
+  usual_wait: Duration? = none,
+}
+
+pub table Status | is_delayed: Bool {
+  idle           | false
+  flowing        | false
+  retrying       | false  // It holds a file in a retry loop, which isn't holding others up.
+  slow           | true
+  blocked        | true  // Only files in a retry loop leave it, while others wait.
+  stopped        | true
+}
+
+pub fn Thresholds.is_loop(self, retries: Int) -> Bool { retries >= @loop_retries }
+
+// Parallel workers overtake one another all the time, so it matters only after a long wait.
+pub fn Thresholds.is_overtaken(self, waiter: Waiter) -> Bool {
+  waiter.overtaken_by > 0 and waiter.wait >= @slow_after
+}
+
+// Whether a file's wait is the stage's fault. It isn't if the file is in a retry loop, or if as
+// many files as the stage holds have gone past it.
+fn Thresholds.is_due(self, waiter: Waiter, waiting: Int) -> Bool {
+  not @is_loop(waiter.retries) and waiter.overtaken_by < waiting
+}
+
+pub fn diagnose(stage: StageFacts, thresholds: Thresholds) -> Status {
+  // A stage with nothing to do is never called stalled.
+  claim (result is :idle) == stage.waiters.is_empty()
+
+  // Nor is one whose work has only just come, however long it was idle before.
+  claim if result is :stopped | :blocked {
+    stage.waiters.any(waiter => waiter.wait >= thresholds.stall_after)
+  }
+
+  // A stage that files still leave is never called stopped.
+  claim if stage.since_exit is some(time) and time < thresholds.stall_after {
+    result is not :stopped
+  }
+
+  // A stage isn't blamed if all that it holds are files in a retry loop.
+  claim if stage.waiters.all(waiter => waiter.retries >= thresholds.loop_retries) {
+    not result.is_delayed
+  }
+
+  // A stall is never missed while an ordinary file waits in it.
+  claim if stage.waiters.any(waiter => {
+    waiter.wait >= thresholds.stall_after
+      and waiter.retries < thresholds.loop_retries
+      and waiter.overtaken_by == 0
+  }) and not (stage.since_progress is some(time) and time < thresholds.stall_after) {
+    result is :stopped | :blocked
+  }
+
+  if stage.waiters.is_empty() { return :idle }
+  if has_been_due_for(thresholds.stall_after, stage, thresholds) {
+    if not is_under(stage.since_exit, thresholds.stall_after) { return :stopped }
+    if not is_under(stage.since_progress, thresholds.stall_after) { return :blocked }
+  }
+
+  // Where files have been taking long, any file that's due can expect to.
+  is_usually_slow = stage.usual_wait is some(wait) and wait >= thresholds.slow_after
+  patience = if is_usually_slow { 0s } else { thresholds.slow_after }
+  if has_been_due_for(patience, stage, thresholds) { return :slow }
+
+  if stage.waiters.any(waiter => thresholds.is_loop(waiter.retries)) { :retrying } else { :flowing }
+}
+
+fn has_been_due_for(time: Duration, stage: StageFacts, thresholds: Thresholds) -> Bool {
+  stage.waiters.any(waiter => waiter.wait >= time and thresholds.is_due(waiter, stage.waiters.size))
+}
+
+fn is_under(elapsed: Duration?, limit: Duration) -> Bool { elapsed is some(time) and time < limit }

@@ -1,0 +1,40 @@
+const usual = Thresholds { stall_after: 2m, slow_after: 30s, quiet_after: 5m, loop_retries: 3 }
+
+fn status_of(
+  waiters: [Waiter],
+  since_exit: Duration? = none,
+  since_progress: Duration? = none,
+  usual_wait: Duration? = none,
+) -> Status {
+  diagnose(StageFacts { waiters, since_exit, since_progress, usual_wait }, usual)
+}
+
+test "a quiet night doesn't count against the morning's first file" {
+  expect status_of([], 8h, 8h) == :idle
+  expect status_of([Waiter { wait: 1s }], 8h, 8h) == :flowing
+}
+
+test "a file that nobody takes makes its stage slow, and then stopped" {
+  expect status_of([Waiter { wait: 29s }]) == :flowing
+  expect status_of([Waiter { wait: each(30s, 119s) }]) == :slow
+  expect status_of([Waiter { wait: 2m }]) == :stopped
+}
+
+test "a stage that's working through a backlog is slow" {
+  expect status_of([Waiter { wait: 1h }], 20s, 20s) == :slow
+  expect status_of([Waiter { wait: 1s }], 1s, 1s, usual_wait: 45s) == :slow
+}
+
+test "a retry loop delays a stage only if others wait behind it" {
+  bad = Waiter { wait: 5m, retries: 3 }
+  expect status_of([bad], 6m) == :retrying
+  expect status_of([bad, Waiter { wait: 3m }], since_exit: 1s, since_progress: 3m) == :blocked
+}
+
+test "one file that's been passed over doesn't stop a stage" {
+  expect status_of([Waiter { wait: 1h, overtaken_by: 1 }], 50m, 50m) == :flowing
+}
+
+test "a stage that dies partway through an unordered batch is stopped" {
+  expect status_of(List.filled(30, Waiter { wait: 3m, overtaken_by: 4 }), 3m, 3m) == :stopped
+}
