@@ -48,6 +48,10 @@ pub fn Journey.fate(self) -> Fate {
   if @stay.folder is :done { :finished } else if @left is none { :present } else { :unaccounted }
 }
 
+pub fn Journey.is_waiting_in(self, folder: Folder) -> Bool {
+  @stay.folder == folder and @fate() is :present
+}
+
 // Where the file is, or was last seen.
 pub fn Journey.place(self) -> Place { Place { folder: @stay.folder, name: @name } }
 

@@ -1,7 +1,13 @@
 // A short way to write what happens in a lab's folders.
 import system { FileTime }
+import ./board { Board }
+import ./diagnosis { Thresholds }
 import ./events { Event, Identity, Survey }
-import ./places { Folder, Place }
+import ./monitor { Monitor, Settings }
+import ./naming { Naming }
+import ./places { Folder, Layout, Place }
+import ./sightings { exactly }
+import ./tracer { Tracer }
 
 table folder_named(name: Str) -> Folder {
   "incoming" => :stage(0)
@@ -36,4 +42,37 @@ pub fn survey_of(files: [(Str, Int)]) -> Survey {
   var survey = Survey {}
   for (path, inode) in files { survey.files[place(path)] = identity(inode) }
   survey
+}
+
+// A lab that's being watched, with a clock that the test moves.
+pub data Lab { tracer: Tracer, monitor: Monitor, now: Duration = 0s }
+
+pub fn Lab.new() -> Lab {
+  settings = Settings {
+    labels: Layout { stages: ["incoming", "working"], error: "error", done: "sent" },
+    thresholds: Thresholds { stall_after: 2m, slow_after: 30s, quiet_after: 5m, loop_retries: 3 },
+    window: 5m,
+    max_listed: 2,
+  }
+
+  Lab { tracer: Tracer(Naming {}), monitor: Monitor(settings) }
+}
+
+pub fn Lab.see(edit self, event: Event) { @tracer.apply(event, exactly(@now)) }
+
+pub fn Lab.receive(edit self, name: Str) { @see(appeared("incoming/{name}")) }
+
+// Moves a file along a route such as "incoming working sent", after a wait in each folder.
+pub fn Lab.pass(edit self, name: Str, route: Str, wait: Duration = 1s) {
+  folders = route.words().list()
+  for at in 1..folders.size {
+    @now += wait
+    @see(renamed("{folders[at - 1]}/{name}", "{folders[at]}/{name}"))
+  }
+}
+
+pub fn Lab.board_after(edit self, wait: Duration) -> Board {
+  @now += wait
+  @monitor.record(@tracer.take_visits())
+  @monitor.board(@tracer.ledger, @now)
 }

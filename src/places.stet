@@ -21,3 +21,21 @@ expect goes_back(:stage(1), :stage(0)) and goes_back(:error, :stage(1))
 expect goes_back(:done, :stage(0))
 expect not goes_back(:stage(0), :stage(1)) and not goes_back(:stage(1), :stage(1))
 expect not goes_back(:stage(1), :error) and not goes_back(:error, :done)
+
+// Something for each folder that's watched, such as its path or its label.
+pub data Layout<T> { stages: List<T>, error: T?, done: T }
+
+// The folders in the order that the board shows them.
+pub fn Layout.folders(self) -> List<Folder> {
+  var folders = List.filled_by(@stages.size, index => Folder.stage(index))
+  if @error is not none { folders.push(:error) }
+  folders + [:done]
+}
+
+pub fn Layout.of(self, folder: Folder) -> read T {
+  match folder {
+    :stage(index) => @stages[index]
+    :error => @error else panic("no error folder is watched")
+    :done => @done
+  }
+}

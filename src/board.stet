@@ -1,0 +1,56 @@
+// What the watcher has to say at one moment.
+import time { Seconds }
+import ./diagnosis { Status }
+import ./ledger { Totals }
+import ./meters { Flow }
+
+pub data Board {
+  watched_for: Seconds,
+  // The time that the flows cover. It's shorter than was asked for until that much has been seen.
+  window: Seconds,
+  totals: Totals,
+  source: Source,
+  stages: List<Row>,
+  error: Row?,
+  done: Done,
+  // The last stage that's delayed, since it may be what's holding up those before it.
+  delays_begin_at: Text?,
+  retry_loops: FileList,
+  overtaken: FileList,
+  failed: FileList,
+  unaccounted: FileList,
+}
+
+// A time up to now. If its start wasn't seen, it's only a lower bound.
+pub data Elapsed { seconds: Seconds, is_exact: Bool }
+
+pub data Source { is_quiet: Bool, new_files: Int, since_last_file: Seconds? }
+
+pub data Row {
+  folder: Text,
+  status: Status?,  // Only a stage has one.
+  files: Int,
+  longest_wait: Elapsed?,
+  since_last_exit: Seconds?,
+  flow: Flow,
+}
+
+// The times in this flow are for the whole way from the source.
+pub data Done { folder: Text, flow: Flow }
+
+// How many files there are of some kind, and the few that matter most.
+pub data FileList { count: Int, files: List<FileReport> }
+
+pub data FileReport {
+  name: Text,
+  folder: Text,
+  age: Elapsed,
+  // If the file is missing from its folder, `wait` is the time since it left.
+  is_missing: Bool,
+  wait: Elapsed,
+  retries: Int,
+  overtaken_by: Int,
+  latest_steps: List<Step>,
+}
+
+pub data Step { folder: Text, wait: Seconds? }

@@ -1,0 +1,159 @@
+// Measures every folder, and draws up the board from those measurements and the ledger.
+import ./board { Board, Done, Elapsed, FileList, FileReport, Row, Source, Step }
+import ./diagnosis { StageFacts, Thresholds, Waiter, diagnose }
+import ./journeys { Journey, Visit }
+import ./ledger { Ledger }
+import ./meters { Flow, Meter }
+import ./places { Folder, Layout }
+import ./sightings { Sighting, time_between }
+
+pub data Settings {
+  labels: Layout<Text>,
+  thresholds: Thresholds,
+  window: Duration,
+  max_listed: Size,
+}
+
+pub type Monitor { settings: Settings, meters: Map<Folder, Meter> }
+
+pub fn Monitor.new(take settings: Settings) -> Monitor {
+  meters = Map.of(settings.labels.folders(), folder => (folder, Meter()))
+  Monitor { settings, meters }
+}
+
+pub fn Monitor.record(edit self, visits: [Visit]) {
+  for visit in visits {
+    @meters[visit.stay.folder].record(visit, @settings.thresholds.is_loop(visit.retries))
+  }
+}
+
+pub fn Monitor.board(edit self, ledger: Ledger, now: Duration) -> Board {
+  // The files seen entering equal those finished, still present or unaccounted for.
+  claim result.totals.entered
+    == result.totals.finished + result.totals.present + result.totals.unaccounted
+
+  for folder, edit meter in @meters {
+    turns = map_waiting(ledger, folder, journey => journey.stay.turn)
+    meter.review(turns, cutoff: now - @settings.window)
+  }
+
+  labels = @settings.labels
+  thresholds = @settings.thresholds
+  stages = List.filled_by(labels.stages.size, index => @row(ledger, :stage(index), now))
+  Board {
+    watched_for: now,
+    window: min(now, @settings.window),
+    totals: ledger.totals(),
+    source: @source(ledger, now),
+    delays_begin_at: stages.last_where(row => row.status?.is_delayed else false)?.folder,
+    stages,
+    error: labels.error.map(_ => @row(ledger, :error, now)),
+    done: Done { folder: labels.done, flow: @finished_flow(ledger, now) },
+    retry_loops: @list(ledger, now, journey => {
+      is_looping = thresholds.is_loop(journey.retries) and journey.fate() is not :finished
+      if is_looping { journey.retries } else { none }
+    }),
+    overtaken: @list(ledger, now, journey => {
+      if journey.fate() is not :present or journey.stay.folder is :error { return none }
+      waiter = @waiter(journey, now)
+      if thresholds.is_overtaken(waiter) { waiter.overtaken_by } else { none }
+    }),
+    failed: @list(ledger, now, journey => {
+      if journey.is_waiting_in(:error) { journey.stay.turn } else { none }
+    }),
+    unaccounted: @list(ledger, now, journey => {
+      if journey.fate() is :unaccounted { journey.left?.at.micros() } else { none }
+    }),
+  }
+}
+
+fn map_waiting<T>(ledger: Ledger, folder: Folder, f: fn(Journey) -> T) -> List<T> {
+  ledger.journeys.filter_map((_, journey) => {
+    if journey.is_waiting_in(folder) { some(f(journey)) } else { none }
+  })
+}
+
+fn Monitor.row(self, ledger: Ledger, folder: Folder, now: Duration) -> Row {
+  // A row that shows no files is never called stalled.
+  claim if result.files == 0 { result.status is none or result.status == :idle }
+
+  meter = @meters[folder]
+  facts = StageFacts {
+    waiters: map_waiting(ledger, folder, journey => @waiter(journey, now)),
+    since_exit: meter.last_exit.map(at => now - at),
+    since_progress: meter.last_progress.map(at => now - at),
+    usual_wait: meter.usual_wait(),
+  }
+
+  stays = map_waiting(ledger, folder, journey => journey.stay)
+  Row {
+    folder: @settings.labels.of(folder),
+    status: if folder is :stage(_) { diagnose(facts, @settings.thresholds) } else { none },
+    files: facts.waiters.size,
+    longest_wait: stays.min_by(stay => stay.turn).map(stay => elapsed(stay.arrived, now)),
+    since_last_exit: facts.since_exit,
+    flow: meter.flow(),
+  }
+}
+
+fn Monitor.waiter(self, journey: Journey, now: Duration) -> Waiter {
+  Waiter {
+    wait: now - journey.stay.arrived.at,
+    retries: journey.retries,
+    overtaken_by: @meters[journey.stay.folder].overtaken_by(journey.stay.turn),
+  }
+}
+
+fn Monitor.source(self, ledger: Ledger, now: Duration) -> Source {
+  arrivals = ledger.journeys.filter_map((_, journey) => {
+    if journey.is_new { journey.age(now) } else { none }
+  })
+
+  since_last_file = arrivals.min()
+  Source {
+    is_quiet: (since_last_file else now) >= @settings.thresholds.quiet_after,
+    new_files: arrivals.count(age => age <= @settings.window),
+    since_last_file,
+  }
+}
+
+fn Monitor.finished_flow(self, ledger: Ledger, now: Duration) -> Flow {
+  var times = List<Duration?>()
+  for _, journey in ledger.journeys {
+    if journey.fate() is :finished and now - journey.stay.arrived.at <= @settings.window {
+      times.push(time_between(journey.first_seen, journey.stay.arrived))
+    }
+  }
+
+  Flow.of(times)
+}
+
+// Counts the files that have a rank, and reports the highest.
+fn Monitor.list(self, ledger: Ledger, now: Duration, rank: fn(Journey) -> Int?) -> FileList {
+  var ranked = ledger.journeys.filter_map((id, journey) => (try rank(journey), id))
+  ranked.sort_by_int(entry => -entry.0)
+  listed = ranked.first_items(@settings.max_listed)
+  FileList { count: ranked.size, files: listed.map(((_, id)) => @report(ledger.journeys[id], now)) }
+}
+
+fn Monitor.report(self, journey: Journey, now: Duration) -> FileReport {
+  // The age on the board is the total one, and not that of the latest attempt.
+  claim result.age.seconds == now - journey.first_seen.at
+
+  FileReport {
+    name: journey.name,
+    folder: @settings.labels.of(journey.stay.folder),
+    age: elapsed(journey.first_seen, now),
+    is_missing: journey.left is not none,
+    wait: elapsed(journey.left else journey.stay.arrived, now),
+    retries: journey.retries,
+    overtaken_by: @waiter(journey, now).overtaken_by,
+    latest_steps: journey.latest_visits.map(visit => {
+      Step { folder: @settings.labels.of(visit.stay.folder), wait: visit.wait() }
+    }),
+  }
+}
+
+fn elapsed(since: Sighting, now: Duration) -> Elapsed {
+  Elapsed { seconds: now - since.at, is_exact: since.is_exact }
+}
