@@ -1,0 +1,42 @@
+import system { Disks, FakeDisk }
+import unix { FakeWatch }
+import ./lab
+
+with Fs, Disk, Disks, FileInfo, FileControl = FakeDisk.new(), Watch = FakeWatch.new()
+
+fn watch_lab() -> Watcher {
+  for name in ["incoming", "working", "sent"] { io.make_folders("./{name}") }
+  Watcher.start(Layout { stages: ["incoming", "working"], error: none, done: "sent" })
+}
+
+fn write_message(path: Path) { io.create_new(path, replacing: none).add("MSH") }
+
+test "a move between folders is one event, with the time and the file's identity" {
+  var watcher = watch_lab()
+  write_message("incoming/a")
+  _ = watcher.poll(100ms)
+  io.rename("incoming/a", "working/z")
+  [observation] = watcher.poll(100ms) else panic("one thing happened")
+  expect observation.seen.is_exact
+  expect observation.event is :renamed(from, to, some(_))
+    and (from, to) == (lab.place("incoming/a"), lab.place("working/z"))
+}
+
+test "a notice that lay unread has no exact time" {
+  var watcher = watch_lab()
+  write_message("incoming/a")
+  _ = tasks.sleep(5s)
+  late = watcher.poll(100ms)
+  expect not late.is_empty() and late.all(observation => not observation.seen.is_exact)
+}
+
+test "a survey leaves out subfolders, and says which names changed meanwhile" {
+  var watcher = watch_lab()
+  write_message("incoming/a")
+  _ = watcher.poll(100ms)
+  io.make_folders("incoming/old")
+  write_message("working/b")
+  (_, survey) = watcher.survey(_ => false)
+  expect survey.files.keys() == [lab.place("incoming/a"), lab.place("working/b")]
+  expect survey.changed.keys() == [lab.place("working/b")]
+}
