@@ -39,3 +39,7 @@ pub fn Layout.of(self, folder: Folder) -> read T {
     :done => @done
   }
 }
+
+pub fn Layout.map<T, U>(self, f: fn(T) -> U) -> Layout<U> {
+  Layout { stages: @stages.map(f), error: @error.map(f), done: f(@done) }
+}

@@ -1,0 +1,70 @@
+// One watch from start to end: feeds what the watcher sees to the tracer, and that to the monitor.
+import ./board { Board }
+import ./monitor { Monitor, Settings }
+import ./naming { Naming }
+import ./notices { Observation, pairing_time }
+import ./places { Layout }
+import ./sightings { no_later_than }
+import ./tracer { Tracer }
+import ./watcher { Watcher }
+
+// How long a finished file is remembered, for the board's flows and in case it's sent back.
+pub const finished_memory = 24h
+
+// Even an idle watcher looks this often, so that it can tell when it has been held up.
+const tick = 100ms
+
+pub type Session {
+  watcher: Watcher,
+  tracer: Tracer,
+  monitor: Monitor,
+  rescan: Duration,
+  surveyed_at: Duration = 0s,
+}
+
+pub fn Session.start(
+  take paths: Layout<Path>,
+  take naming: Naming,
+  take settings: Settings,
+  rescan: Duration,
+) -> Session {
+  var watcher = Watcher.start(paths), tracer = Tracer(naming)
+  (observations, survey) = watcher.survey(place => place.folder is :done)
+
+  // A file that no notice mentions has been in its place since the watch began.
+  tracer.take_stock(survey, no_later_than(0s))
+  var session = Session { watcher, tracer, monitor: Monitor(settings), rescan }
+  session.apply(observations)
+  session
+}
+
+pub fn Session.now(self) -> Duration { @watcher.now() }
+
+// Takes in what happens in the next moment, and returns by about `deadline` at the latest.
+pub fn Session.advance(edit self, deadline: Duration) {
+  @apply(@watcher.poll(min(tick, deadline - @now())))
+  if @now() - @surveyed_at >= @rescan { @survey() }
+}
+
+// Brings everything up to date for the last board.
+pub fn Session.catch_up(edit self) {
+  @survey()
+  @apply(@watcher.poll(pairing_time))
+}
+
+pub fn Session.board(edit self) -> Board {
+  @monitor.record(@tracer.take_visits())
+  @monitor.board(@tracer.ledger, @now())
+}
+
+fn Session.survey(edit self) {
+  (observations, survey) = @watcher.survey(place => @tracer.is_known_finished(place))
+  @apply(observations)
+  @surveyed_at = @now()
+  @tracer.reconcile(survey, no_later_than(@surveyed_at))
+  @tracer.forget_finished_before(@surveyed_at - finished_memory)
+}
+
+fn Session.apply(edit self, observations: [Observation]) {
+  for observation in observations { @tracer.apply(observation.event, observation.seen) }
+}
