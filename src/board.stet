@@ -9,6 +9,9 @@ pub data Board {
   // The time that the flows cover. It's shorter than was asked for until that much has been seen.
   window: Seconds,
   totals: Totals,
+  unwatched: List<Unwatched>,
+  // How often the kernel has dropped notices, so that steps were missed.
+  overflows: Int,
   source: Source,
   stages: List<Row>,
   error: Row?,
@@ -24,11 +27,13 @@ pub data Board {
 // A time up to now. If its start wasn't seen, it's only a lower bound.
 pub data Elapsed { seconds: Seconds, is_exact: Bool }
 
+pub data Unwatched { folder: Text, reason: Text }
+
 pub data Source { is_quiet: Bool, new_files: Int, since_last_file: Seconds? }
 
 pub data Row {
   folder: Text,
-  status: Status?,  // Only a stage has one.
+  status: Status?,  // Only a stage has one, and only while it's watched.
   files: Int,
   longest_wait: Elapsed?,
   since_last_exit: Seconds?,

@@ -27,7 +27,7 @@ fn lines(texts: [Text]) -> Text {
 
 // What's wrong, with the likeliest cause first.
 fn findings(board: Board) -> List<Text> {
-  var found = List<Text>()
+  var found: List<Text> = board.unwatched.map(spot => "CAN'T WATCH {spot.folder}: {spot.reason}.")
   if board.delays_begin_at is some(folder) { found.push("Delays begin at {folder}.") }
   found += board.stages.reversed().filter_map(row => describe_delay(row))
   if board.retry_loops.count > 0 {
@@ -92,10 +92,16 @@ fn summary(board: Board) -> List<Text> {
   fates = "{totals.finished} finished + {totals.present} present + {totals.unaccounted} unaccounted"
   latest = board.source.since_last_file.map(time => " The latest came {duration(time)} ago.")
   new_files = files(board.source.new_files)
-  [
+  var texts: List<Text> = [
     "In the last {duration(board.window)}: {new_files} from the source.{latest else ""}",
     "In all {duration(board.watched_for)}: {totals.entered} entered = {fates} for.",
   ]
+  if board.overflows > 0 {
+    times = board.overflows.with_noun("time", "times")
+    texts.push("The kernel dropped notices {times}, so some steps and retries were missed.")
+  }
+
+  texts
 }
 
 fn file_section(title: Str, list: FileList) -> Text {

@@ -109,6 +109,11 @@ fn Journey.is_only_renamed(self, name: Str, folder: Folder) -> Bool {
   folder == @stay.folder and (folder is :done or (@left is none and @previous_name != name))
 }
 
+// Keeps the wait that's under way from being timed.
+pub fn Journey.doubt_stay(edit self) {
+  if @fate() is :present { @stay.arrived.is_exact = false }
+}
+
 // Takes on the history of the file that this one is a copy of.
 pub fn Journey.inherit(edit self, original: Journey, is_retry: Bool) {
   claim @first_seen.at <= original.first_seen.at

@@ -3,7 +3,7 @@ import system { FileTime }
 import ./board { Board }
 import ./diagnosis { Thresholds }
 import ./events { Event, Identity, Survey }
-import ./monitor { Monitor, Settings }
+import ./monitor { BlindSpots, Monitor, Settings }
 import ./naming { Naming }
 import ./places { Folder, Layout, Place }
 import ./sightings { exactly }
@@ -74,5 +74,5 @@ pub fn Lab.pass(edit self, name: Str, route: Str, wait: Duration = 1s) {
 pub fn Lab.board_after(edit self, wait: Duration) -> Board {
   @now += wait
   @monitor.record(@tracer.take_visits())
-  @monitor.board(@tracer.ledger, @now)
+  @monitor.board(@tracer.ledger, BlindSpots {}, @now)
 }

@@ -106,6 +106,10 @@ pub fn Ledger.merge(edit self, original: FileId, duplicate: Duplicate, seen: Sig
   @entered -= 1
 }
 
+pub fn Ledger.doubt_stays(edit self) {
+  for _, edit journey in @journeys { journey.doubt_stay() }
+}
+
 // Drops a finished file's journey, and goes on counting it.
 pub fn Ledger.forget(edit self, id: FileId) {
   require @journeys.get(id)?.fate() is some(:finished)

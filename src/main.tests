@@ -94,6 +94,8 @@ test "a wrong command line or a missing folder is refused" with scenarios {
     }
 
     expect run_command("--done lab/sent").exit_code == 2
+    expect run_command("lab/sent/ --done lab/sent").stderr.contains("named twice")
+    expect run_command("lab/sent/yesterday.hl7 --done lab/sent").exit_code == 1
     expect run_command("nowhere --done lab/sent")
       == CommandResult { exit_code: 1, stderr: "stuck: \"nowhere\": no such file or folder\n" }
   })
@@ -104,5 +106,23 @@ test "a reader that goes away ends the watch with 141" with scenarios {
     process = start_command(lab_folders)
     process.close_output()
     expect process.wait_for_exit(1m) == 141
+  })
+}
+
+test "a folder that goes away is reported, and watched again when it's back" with scenarios {
+  with_lab(() => {
+    process = start_watching("--every 10s --quiet-after 5s")
+    receive("a.hl7")
+    wait(1s)
+    move("incoming", "away")
+    wait(10s)
+    board = process.stdout()
+    expect board.contains("CAN'T WATCH incoming: no such file or folder.")
+    expect board.contains("0 present + 1 unaccounted") and not board.contains("QUIET")
+
+    move("away", "incoming")
+    wait(2s)
+    move("incoming/a.hl7", "sent/z")
+    expect stop(process).contains("1 entered = 1 finished + 0 present + 0 unaccounted for.")
   })
 }

@@ -1,10 +1,11 @@
 // Measures every folder, and draws up the board from those measurements and the ledger.
-import ./board { Board, Done, Elapsed, FileList, FileReport, Row, Source, Step }
+import system
+import ./board { Board, Done, Elapsed, FileList, FileReport, Row, Source, Step, Unwatched }
 import ./diagnosis { StageFacts, Thresholds, Waiter, diagnose }
 import ./journeys { Journey, Visit }
 import ./ledger { Ledger }
 import ./meters { Flow, Meter }
-import ./places { Folder, Layout }
+import ./places { Folder, Layout, entrance }
 import ./sightings { Sighting, time_between }
 
 pub data Settings {
@@ -13,6 +14,9 @@ pub data Settings {
   window: Duration,
   max_listed: Size,
 }
+
+// What the watcher knows that it can't see, or has missed.
+pub data BlindSpots { folders: Map<Folder, system.FsError> = Map(), overflows: Int = 0 }
 
 pub type Monitor { settings: Settings, meters: Map<Folder, Meter> }
 
@@ -27,7 +31,7 @@ pub fn Monitor.record(edit self, visits: [Visit]) {
   }
 }
 
-pub fn Monitor.board(edit self, ledger: Ledger, now: Duration) -> Board {
+pub fn Monitor.board(edit self, ledger: Ledger, blind_spots: BlindSpots, now: Duration) -> Board {
   // The files seen entering equal those finished, still present or unaccounted for.
   claim result.totals.entered
     == result.totals.finished + result.totals.present + result.totals.unaccounted
@@ -39,12 +43,20 @@ pub fn Monitor.board(edit self, ledger: Ledger, now: Duration) -> Board {
 
   labels = @settings.labels
   thresholds = @settings.thresholds
-  stages = List.filled_by(labels.stages.size, index => @row(ledger, :stage(index), now))
+  stages = List.filled_by(labels.stages.size, index => {
+    row = @row(ledger, :stage(index), now)
+    if blind_spots.folders.has(:stage(index)) { Row { ..row, status: none } } else { row }
+  })
+
   Board {
     watched_for: now,
     window: min(now, @settings.window),
     totals: ledger.totals(),
-    source: @source(ledger, now),
+    unwatched: blind_spots.folders.map((folder, reason) => {
+      Unwatched { folder: labels.of(folder), reason: "{reason}" }
+    }),
+    overflows: blind_spots.overflows,
+    source: @source(ledger, now, is_watched: not blind_spots.folders.has(entrance)),
     delays_begin_at: stages.last_where(row => row.status?.is_delayed else false)?.folder,
     stages,
     error: labels.error.map(_ => @row(ledger, :error, now)),
@@ -104,14 +116,14 @@ fn Monitor.waiter(self, journey: Journey, now: Duration) -> Waiter {
   }
 }
 
-fn Monitor.source(self, ledger: Ledger, now: Duration) -> Source {
+fn Monitor.source(self, ledger: Ledger, now: Duration, is_watched: Bool) -> Source {
   arrivals = ledger.journeys.filter_map((_, journey) => {
     if journey.is_new { journey.age(now) } else { none }
   })
 
   since_last_file = arrivals.min()
   Source {
-    is_quiet: (since_last_file else now) >= @settings.thresholds.quiet_after,
+    is_quiet: is_watched and (since_last_file else now) >= @settings.thresholds.quiet_after,
     new_files: arrivals.count(age => age <= @settings.window),
     since_last_file,
   }

@@ -85,3 +85,12 @@ test "every lost file is counted, and the latest are listed" {
   lost = lab.board_after(48h).unaccounted
   expect lost.count == 3 and lost.files.map(file => file.name) == ["c", "b"]
 }
+
+test "a wait that spans lost notices isn't timed" {
+  var lab = Lab()
+  lab.receive("a")
+  lab.tracer.doubt_stays()
+  lab.pass("a", "incoming working sent")
+  shown = lab.board_after(1s)
+  expect shown.stages.map(row => row.flow.median) == [none, 1s] and shown.done.flow.median == 2s
+}

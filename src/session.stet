@@ -1,6 +1,6 @@
 // One watch from start to end: feeds what the watcher sees to the tracer, and that to the monitor.
 import ./board { Board }
-import ./monitor { Monitor, Settings }
+import ./monitor { BlindSpots, Monitor, Settings }
 import ./naming { Naming }
 import ./notices { Observation, pairing_time }
 import ./places { Layout }
@@ -14,12 +14,17 @@ pub const finished_memory = 24h
 // Even an idle watcher looks this often, so that it can tell when it has been held up.
 const tick = 100ms
 
+// How often each folder's path is checked for a folder that has gone, or a new one.
+const renewal = 1s
+
 pub type Session {
   watcher: Watcher,
   tracer: Tracer,
   monitor: Monitor,
   rescan: Duration,
   surveyed_at: Duration = 0s,
+  renewed_at: Duration = 0s,
+  overflows_handled: Int = 0,
 }
 
 pub fn Session.start(
@@ -43,7 +48,12 @@ pub fn Session.now(self) -> Duration { @watcher.now() }
 // Takes in what happens in the next moment, and returns by about `deadline` at the latest.
 pub fn Session.advance(edit self, deadline: Duration) {
   @apply(@watcher.poll(min(tick, deadline - @now())))
-  if @now() - @surveyed_at >= @rescan { @survey() }
+  if @now() - @renewed_at >= renewal {
+    @watcher.renew_watches()
+    @renewed_at = @now()
+  }
+
+  if @watcher.needs_survey or @now() - @surveyed_at >= @rescan { @survey() }
 }
 
 // Brings everything up to date for the last board.
@@ -54,7 +64,8 @@ pub fn Session.catch_up(edit self) {
 
 pub fn Session.board(edit self) -> Board {
   @monitor.record(@tracer.take_visits())
-  @monitor.board(@tracer.ledger, @now())
+  blind_spots = BlindSpots { folders: @watcher.problems, overflows: @watcher.overflows }
+  @monitor.board(@tracer.ledger, blind_spots, @now())
 }
 
 fn Session.survey(edit self) {
@@ -66,5 +77,10 @@ fn Session.survey(edit self) {
 }
 
 fn Session.apply(edit self, observations: [Observation]) {
+  if @overflows_handled < @watcher.overflows {
+    @tracer.doubt_stays()
+    @overflows_handled = @watcher.overflows
+  }
+
   for observation in observations { @tracer.apply(observation.event, observation.seen) }
 }

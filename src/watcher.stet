@@ -25,7 +25,25 @@ const max_batch = 50_000
 // A read that times out is taken to mean an empty queue, so even the shortest has time to finish.
 const glance = 10ms
 
+pub data NamedTwice { path: Text }
+
+pub NamedTwice is Shown {
+  fn text(self) -> LogLine { "{@path}: this folder is named twice" }
+}
+
+pub data WatchFailed { reason: system.FsError }
+
+pub WatchFailed is Shown {
+  fn text(self) -> LogLine { "can't use inotify: {@reason}" }
+}
+
 pub type Watcher {
+  // The folders that can't be watched at present, and why.
+  pub readonly problems: Map<Folder, system.FsError> = Map(),
+  // How often the kernel's queue has overflowed and dropped notices.
+  pub readonly overflows: Int = 0,
+  // Whether changes may have been missed since the last survey began.
+  pub readonly needs_survey: Bool = false,
   handle: unix.Watcher,
   paths: Layout<Path>,
   started: MonotonicTime,
@@ -38,11 +56,18 @@ pub type Watcher {
 pub fn Watcher.start(take paths: Layout<Path>) -> Watcher {
   handle = match Watch.open() {
     :ok(opened) => opened
-    :failed(reason) => fail io.error(paths.done, reason)
+    :failed(reason) => fail WatchFailed { reason }
   }
 
   var watcher = Watcher { handle, paths, started: Clock.monotonic(), queue: NoticeQueue() }
-  for folder in watcher.paths.folders() { watcher.watch(folder) }
+  for folder in watcher.paths.folders() {
+    path = copy watcher.paths.of(folder)
+    if io.stat(path) is some(stat) and stat.kind is not :folder { fail io.error(path, :not_folder) }
+    watcher.watch(folder) catch io.Error { reason: :exists, .. } {
+      fail NamedTwice { path: path.display() }
+    }
+  }
+
   watcher
 }
 
@@ -57,18 +82,16 @@ pub fn Watcher.poll(edit self, wait: Duration) -> List<Observation> {
 // Lists every folder, and looks up the files that `skips` doesn't rule out. The survey holds once
 // the observations that come with it have been applied.
 pub fn Watcher.survey(edit self, skips: fn(Place) -> Bool) -> (List<Observation>, Survey) {
+  @renew_watches()
+  @needs_survey = false
   var survey = Survey {}
   for folder in @paths.folders() {
-    for name in io.list_names(@paths.of(folder)) {
-      place = Place { folder, name }
-      if skips(place) {
-        survey.files[place] = none
-      } else if @identify(place) is some(identity) {
-        survey.files[place] = identity
-      }
-    }
+    if not @watches.values().has(folder) { continue }
+    @problems.swap_remove(folder)
+    @list(folder, skips, edit survey) catch e { @problems[folder] = e.reason }
   }
 
+  survey.unreadable = @problems.keys()
   @read_notices(glance)
   for notice in @queue.pending {
     if notice.action is not :written { survey.changed.add(notice.place) }
@@ -77,10 +100,49 @@ pub fn Watcher.survey(edit self, skips: fn(Place) -> Bool) -> (List<Observation>
   (@queue.take_ready(@now()), survey)
 }
 
+// A watch stays with its folder, while the path may come to lead elsewhere, as after a mount or
+// when the folder is replaced by a new one. The kernel doesn't always say so.
+pub fn Watcher.renew_watches(edit self) {
+  before = @watches
+  for folder in @paths.folders() {
+    @watch(folder) catch io.Error(e) {
+      @unwatch(folder)
+      @problems[folder] = e.reason
+    }
+  }
+
+  if @watches != before { @needs_survey = true }
+}
+
+// Adding a folder that's already watched only returns the id that it has.
 fn Watcher.watch(edit self, folder: Folder) {
-  match Watch.add(@handle, @paths.of(folder)) {
-    :ok(id) => @watches[id] = folder
+  id = match Watch.add(@handle, @paths.of(folder)) {
+    :ok(added) => added
     :failed(reason) => fail io.error(@paths.of(folder), reason)
+  }
+
+  if @watches.get(id) == folder { return }
+  if @watches.has(id) { fail io.error(@paths.of(folder), :exists) }
+  @unwatch(folder)
+  @watches[id] = folder
+}
+
+fn Watcher.unwatch(edit self, folder: Folder) {
+  id = @watches.keys().first_where(each => @watches[each] == folder) else return
+  @watches.swap_remove(id)
+
+  // This fails if the folder was deleted, since that has already ended its watch.
+  _ = Watch.remove(@handle, id)
+}
+
+fn Watcher.list(self, folder: Folder, skips: fn(Place) -> Bool, edit survey: Survey) {
+  for name in io.list_names(@paths.of(folder)) {
+    place = Place { folder, name }
+    if skips(place) {
+      survey.files[place] = none
+    } else if @identify(place) is some(identity) {
+      survey.files[place] = identity
+    }
   }
 }
 
@@ -93,13 +155,15 @@ fn Watcher.read_notices(edit self, wait: Duration) {
       :timed_out => []
       :canceled if tasks.is_canceled() => break
       :canceled => continue  // The time ran out before the read began.
-      :failed(reason) => fail reason
-      :malformed => fail system.FsError.other
+      :failed(reason) => fail WatchFailed { reason }
+      :malformed => fail WatchFailed { reason: :other }
     }
 
     now = @now()
-    seen = Sighting { at: now, is_exact: now - @caught_up_at <= max_lag }
     for change in changes {
+      if change.kind is :events_lost { @overflows += 1 }
+      if change.kind is :events_lost | :watch_ended { @needs_survey = true }
+      seen = Sighting { at: now, is_exact: now - @caught_up_at <= max_lag and not @needs_survey }
       if @interpret(change, seen) is some(notice) { batch.push(notice) }
     }
 
@@ -136,7 +200,8 @@ fn Watcher.identify_latest(self, edit batch: [Notice]) {
   for at in reverse 0..batch.size {
     edit notice = batch[at]
     if later.add(notice.place) and notice.action is not :deleted | :moved_away(_) {
-      notice.identity = @identify(notice.place)
+      // The notice holds without an identity, and the next survey reports the folder's problem.
+      notice.identity = @identify(notice.place) catch _ { none }
     }
   }
 }

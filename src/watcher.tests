@@ -40,3 +40,12 @@ test "a survey leaves out subfolders, and says which names changed meanwhile" {
   expect survey.files.keys() == [lab.place("incoming/a"), lab.place("working/b")]
   expect survey.changed.keys() == [lab.place("working/b")]
 }
+
+test "lost notices call for a survey" {
+  var watcher = watch_lab()
+  Watch.emit(-1, :events_lost, false, 0, [])
+  _ = watcher.poll(100ms)
+  expect watcher.needs_survey and watcher.overflows == 1
+  _ = watcher.survey(_ => false)
+  expect not watcher.needs_survey
+}
