@@ -1,4 +1,5 @@
 // What the watcher has to say at one moment.
+import json { Json }
 import time { Seconds }
 import ./diagnosis { Status }
 import ./ledger { Totals }
@@ -59,3 +60,9 @@ pub data FileReport {
 }
 
 pub data Step { folder: Text, wait: Seconds? }
+
+// What isn't known is written as null, so that every board has the same fields.
+pub Board is Json { writes_null = true }
+pub Source is Json { writes_null = true }
+pub Row is Json { writes_null = true }
+pub Step is Json { writes_null = true }

@@ -3,6 +3,7 @@
 // Follows files through another system's folders, and prints a board of where they're held up.
 import cli
 import io
+import json
 import sockets
 import tasks
 import unix
@@ -30,6 +31,7 @@ data Options {
   every: Period = 2s,        // how often to print the board
   rescan: Period = 30s,      // how often to list the folders for changes that weren't reported
   list: Size = 5,            // how many files to name under each heading
+  as_json: Bool,             // print each board as one line of JSON
   time_limit: Period?,       // stop after this long
 }
 
@@ -39,6 +41,7 @@ Options is cli.Cli {
   error as "--error FOLDER"
   stem as "--stem PATTERN"
   ignore as "--ignore PATTERN"
+  as_json as "--json"
   time_limit as "--for"
 }
 
@@ -84,7 +87,8 @@ fn Options.settings(self) -> Settings {
   Settings { labels: @labels(), thresholds, window: @window, max_listed: @list }
 }
 
-fn show(board: Board) {
+fn show(board: Board, as_json: Bool) {
+  if as_json { return io.write_stdout("{json.encode(board)}\n") }
   clear_screen = if Terminal.is_terminal(:output) { "\u{1b}[H\u{1b}[J" } else { "" }
   io.write_stdout("{clear_screen}== {Clock.now()} ==\n{board_text.render(board)}\n")
 }
@@ -99,7 +103,7 @@ fn watch(options: Options) {
   while not tasks.is_canceled() and session.now() < end {
     tasks.uncanceled(forever, () => {
       if session.now() >= next_board {
-        show(session.board())
+        show(session.board(), options.as_json)
         next_board = session.now() + options.every
       }
 
@@ -109,7 +113,7 @@ fn watch(options: Options) {
 
   tasks.uncanceled(forever, () => {
     session.catch_up()
-    show(session.board())
+    show(session.board(), options.as_json)
   })
 }
 

@@ -126,3 +126,19 @@ test "a folder that goes away is reported, and watched again when it's back" wit
     expect stop(process).contains("1 entered = 1 finished + 0 present + 0 unaccounted for.")
   })
 }
+
+test "in JSON, a time that wasn't measured is null" with scenarios {
+  with_lab(() => {
+    receive("early.hl7")
+    process = start_watching("--every 1h --json")
+    move("incoming/early.hl7", "working/early.wrk")
+    wait(10s)
+    move("working/early.wrk", "error/early.err")
+    board = json.parse(stop(process))
+    expect board.at("stages").item(0).at("flow").json()
+      == `{"count":1,"untimed":1,"median":null,"longest":null}`
+    expect board.at("stages").item(1).at("flow").at("median").float().round() == 10.0
+    expect board.at("stages").item(1).at("status").text() == "idle"
+    expect not board.at("failed").at("files").item(0).at("age").at("is_exact").bool()
+  })
+}

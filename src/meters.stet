@@ -1,14 +1,18 @@
 // Measures one folder by the files that leave it.
+import json { Json }
+import time { Seconds }
 import ./journeys { Visit }
 
 // How many files went through, and how long they took. The times cover only the timed ones.
-pub data Flow { count: Int, untimed: Int, median: Duration?, longest: Duration? }
+pub data Flow { count: Int, untimed: Int, median: Seconds?, longest: Seconds? }
+
+pub Flow is Json { writes_null = true }
 
 // Each of `waits` is one file's, or none if it couldn't be timed.
 pub fn Flow.of(waits: [Duration?]) -> Flow {
   // A time is shown only if some file really took that long, and always if any was timed.
-  claim if result.median is some(time) { waits.has(time) }
-  claim if result.longest is some(time) { waits.has(time) }
+  claim if result.median is some(wait) { waits.has(wait) }
+  claim if result.longest is some(wait) { waits.has(wait) }
   claim (result.median is none) == waits.all(wait => wait is none)
 
   timed = waits.filter_map(wait => wait).sorted()
