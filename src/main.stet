@@ -15,6 +15,9 @@ import ./naming { Naming, StemPattern }
 import ./places { Layout }
 import ./session { Session, finished_memory }
 
+// No message is ever opened, and nothing in the folders is changed.
+claim never uses files except [io.list_names, io.stat, io.stat_no_follow, unix.Watch]
+
 // Follows files through the STAGE folders, given in order, and shows where they're held up. It
 // never opens a file or changes a folder.
 data Options {

@@ -1,0 +1,148 @@
+#!/usr/bin/env python3
+"""Tries the built program, $PROGRAM, on what only a real kernel does."""
+import ctypes
+import json
+import os
+import signal
+import subprocess
+import threading
+import time
+
+IN_OPEN = 0x20
+
+
+class Watch:
+    """The program, watching the folders in the current one."""
+
+    def __init__(self, *options):
+        command = "incoming working --done sent --error error --json --every 100ms --for 2m"
+        self.process = subprocess.Popen(
+            [os.environ["PROGRAM"], *command.split(), *options], stdout=subprocess.PIPE
+        )
+        self.boards = []
+        self.reader = threading.Thread(target=self.read_boards)
+        self.reader.start()
+
+    def read_boards(self):
+        for line in self.process.stdout:
+            self.boards.append(json.loads(line))
+
+    def until(self, condition):
+        deadline = time.monotonic() + 30
+        while time.monotonic() < deadline:
+            for board in self.boards[-1:]:
+                if condition(board):
+                    return board
+            time.sleep(0.02)
+        raise AssertionError(f"the last board was {self.boards[-1:]}")
+
+    def until_totals(self, finished, present, unaccounted):
+        fates = {"finished": finished, "present": present, "unaccounted": unaccounted}
+        return self.until(lambda board: board["totals"] == {"entered": sum(fates.values()), **fates})
+
+    def suspend(self):
+        self.process.send_signal(signal.SIGSTOP)
+        os.waitpid(self.process.pid, os.WUNTRACED)
+
+    def resume(self):
+        self.process.send_signal(signal.SIGCONT)
+
+    def __enter__(self):
+        self.until(lambda board: True)
+        return self
+
+    def __exit__(self, *_):
+        self.resume()
+        self.process.terminate()
+        self.reader.join()
+        assert self.process.wait() == 0
+
+
+def write(path):
+    with open(path, "w") as file:
+        file.write("MSH")
+
+
+def send_through(name):
+    write(f"incoming/{name}.hl7")
+    os.rename(f"incoming/{name}.hl7", f"working/{name}.wrk")
+    os.rename(f"working/{name}.wrk", f"sent/{name}.sent")
+
+
+def no_message_is_opened():
+    name = os.fsdecode(b"not \xff text\n.hl7")
+    write(f"incoming/{name}")
+    libc = ctypes.CDLL(None)
+    with open(libc.inotify_init1(os.O_NONBLOCK), "rb", buffering=0) as opens:
+        assert libc.inotify_add_watch(opens.fileno(), os.fsencode(f"incoming/{name}"), IN_OPEN) > 0
+        with Watch("--rescan", "50ms") as watch:
+            watch.until_totals(0, 1, 0)
+            os.rename(f"incoming/{name}", "sent/a")
+            watch.until_totals(1, 0, 0)
+        assert opens.read(4096) is None
+        open("sent/a").close()
+        assert opens.read(4096) is not None
+
+
+def moves_during_a_suspension_are_untimed():
+    with Watch() as watch:
+        watch.suspend()
+        send_through("a")
+        time.sleep(1)
+        watch.resume()
+        board = watch.until_totals(1, 0, 0)
+    for row in board["stages"] + [board["done"]]:
+        assert row["flow"] == {"count": 1, "untimed": 1, "median": None, "longest": None}, row
+
+
+def an_overflow_loses_no_file():
+    with open("/proc/sys/fs/inotify/max_queued_events") as file:
+        count = int(file.read()) // 5
+    with Watch() as watch:
+        write("incoming/lost.hl7")
+        watch.suspend()
+        for number in range(count):
+            send_through(number)
+        os.remove("incoming/lost.hl7")
+        watch.resume()
+        assert watch.until_totals(count, 0, 1)["overflows"] == 1
+
+
+def a_replaced_folder_is_watched():
+    with Watch() as watch:
+        os.rmdir("working")
+        watch.until(lambda board: board["unwatched"])
+        os.rename("sent", "sent.old")
+        os.mkdir("sent")
+        os.mkdir("working")
+        watch.until(lambda board: not board["unwatched"])
+        send_through("a")
+        watch.until_totals(1, 0, 0)
+
+
+def busy_workers_are_counted_exactly():
+    def work(worker):
+        for number in range(5000):
+            send_through(f"{worker}{number}")
+
+    with Watch("--rescan", "100ms") as watch:
+        workers = [threading.Thread(target=work, args=[name]) for name in "abcd"]
+        for worker in workers:
+            worker.start()
+        for worker in workers:
+            worker.join()
+        watch.until_totals(20_000, 0, 0)
+
+
+for test in [
+    no_message_is_opened,
+    moves_during_a_suspension_are_untimed,
+    an_overflow_loses_no_file,
+    a_replaced_folder_is_watched,
+    busy_workers_are_counted_exactly,
+]:
+    for folder in ["incoming", "working", "sent", "error"]:
+        os.makedirs(f"{test.__name__}/{folder}")
+    os.chdir(test.__name__)
+    test()
+    os.chdir("..")
