@@ -8,7 +8,7 @@ pub data Thresholds {
   loop_retries: Int,
 }
 
-// A file in a stage. Its wait is how long it has been seen there.
+// A file in a stage. Its wait is how long it has been seen there, ready to be taken.
 pub data Waiter { wait: Duration, retries: Int = 0, overtaken_by: Int = 0 }
 
 pub data StageFacts {

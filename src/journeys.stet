@@ -26,6 +26,8 @@ pub type Journey {
   pub readonly left: Sighting? = none,
   pub readonly retries: Int = 0,
   pub readonly latest_visits: List<Visit> = [],
+  // When the source was last seen adding to the file.
+  grew_at: Duration = 0s,
   previous_name: Text? = none,
 }
   // Nothing that happens to a file makes it younger, or takes back a retry.
@@ -56,6 +58,11 @@ pub fn Journey.is_waiting_in(self, folder: Folder) -> Bool {
 pub fn Journey.place(self) -> Place { Place { folder: @stay.folder, name: @name } }
 
 pub fn Journey.age(self, now: Duration) -> Duration { now - @first_seen.at }
+
+// How long the file has been there for its stage to take.
+pub fn Journey.ready_for(self, now: Duration) -> Duration { now - max(@stay.arrived.at, @grew_at) }
+
+pub fn Journey.grow(edit self, at: Duration) { @grew_at = at }
 
 // Records that the file is no longer in its folder. Returns the visit that this ends, if it was
 // waiting there.

@@ -106,6 +106,12 @@ pub fn Ledger.merge(edit self, original: FileId, duplicate: Duplicate, seen: Sig
   @entered -= 1
 }
 
+pub fn Ledger.grow(edit self, id: FileId, at: Duration) {
+  require @journeys.has(id)
+
+  @journeys[id].grow(at)
+}
+
 pub fn Ledger.doubt_stays(edit self) {
   for _, edit journey in @journeys { journey.doubt_stay() }
 }

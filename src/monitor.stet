@@ -110,7 +110,7 @@ fn Monitor.row(self, ledger: Ledger, folder: Folder, now: Duration) -> Row {
 
 fn Monitor.waiter(self, journey: Journey, now: Duration) -> Waiter {
   Waiter {
-    wait: now - journey.stay.arrived.at,
+    wait: journey.ready_for(now),
     retries: journey.retries,
     overtaken_by: @meters[journey.stay.folder].overtaken_by(journey.stay.turn),
   }

@@ -1,4 +1,5 @@
-import ./lab { Lab, appeared, deleted }
+import ./events { Identity }
+import ./lab { Lab, appeared, deleted, identity, place }
 
 fn Board.statuses(self) -> Text { @stages.filter_map(row => row.status?.name).join(" ") }
 
@@ -93,4 +94,15 @@ test "a wait that spans lost notices isn't timed" {
   lab.pass("a", "incoming working sent")
   shown = lab.board_after(1s)
   expect shown.stages.map(row => row.flow.median) == [none, 1s] and shown.done.flow.median == 2s
+}
+
+test "a file that the source is still sending doesn't stall the first stage" {
+  var lab = Lab()
+  lab.see(appeared("incoming/scan", 7))
+  for piece in 1..=30 {
+    expect lab.board_after(10s).delays_begin_at is none
+    lab.see(:changed(place("incoming/scan"), Identity { ..identity(7), size: piece * 1000 }))
+  }
+
+  expect lab.board_after(2m).statuses() == "stopped idle"
 }

@@ -36,7 +36,7 @@ pub fn Tracer.apply(edit self, event: Event, seen: Sighting) {
     :appeared(place, identity) => @appear(place, identity, seen, is_new: place.folder == entrance)
     :renamed(from, to, identity) => @rename(from, to, identity, seen)
     :changed(place, identity) => if @occupants.get(place) is some(id) {
-      @identities.put(id, identity)
+      @refresh(id, identity, seen)
     }
     :deleted(place) => if @vacate(place) is some(id) {
       @identities.remove(id)
@@ -48,6 +48,13 @@ pub fn Tracer.apply(edit self, event: Event, seen: Sighting) {
 
 // Returns the visits that have ended since the last call.
 pub fn Tracer.take_visits(edit self) -> List<Visit> { @ledger.take_visits() }
+
+// A file that the source is still sending isn't yet work for the first stage.
+fn Tracer.refresh(edit self, id: FileId, identity: Identity, seen: Sighting) {
+  has_grown = @identities.of(id) is some(before) and before.size < identity.size
+  if has_grown and @ledger.journeys[id].is_waiting_in(entrance) { @ledger.grow(id, seen.at) }
+  @identities.put(id, identity)
+}
 
 // A file that's being traced is followed even to a name that would be ignored.
 fn Tracer.rename(edit self, from: Place, to: Place, identity: Identity?, seen: Sighting) {

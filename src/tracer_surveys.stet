@@ -21,7 +21,7 @@ pub fn Tracer.reconcile(edit self, survey: Survey, seen: Sighting) {
   for place, identity in survey.files {
     if survey.changed.has(place) or @is_archived(place) { continue }
     if @occupants.get(place) is some(id) {
-      if identity is some(clue) { @identities.put(id, clue) }
+      if identity is some(clue) { @refresh(id, clue, seen) }
     } else if identity is some(clue)
         and @identities.find(clue).first_where(id => gone.has(id)) is some(id) {
       gone.swap_remove(id)
