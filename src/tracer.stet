@@ -117,10 +117,17 @@ fn Tracer.recognize(self, place: Place, identity: Identity?) -> FileId? {
 }
 
 // Picks the one candidate that a file at `place` could continue, and doesn't guess among several.
+// A file that has a copy gives way to it, unless that lies beside it and may be just a note or a
+// lock.
 fn Tracer.choose(self, candidates: [FileId], place: Place) -> FileId? {
-  free = candidates.filter(id => not @duplicate_of.has(id))
-  if free is [id] { return id }
-  if free.filter(id => @ledger.journeys[id].name == place.name) is [id] { id } else { none }
+  same_name = candidates.filter(id => {
+    journey = @ledger.journeys[id]
+    has_given_way = @duplicate_of.get(id) is some(made) and made.made_in != journey.stay.folder
+    journey.name == place.name and not has_given_way
+  })
+
+  if same_name is [id] { return id }
+  if candidates.filter(id => not @duplicate_of.has(id)) is [id] { id } else { none }
 }
 
 // Puts a file at a place, where it overwrites any other.
@@ -159,6 +166,7 @@ fn Tracer.drop_clues(edit self, id: FileId) {
 }
 
 fn Tracer.link_duplicate(edit self, original: FileId, duplicate: Duplicate) {
+  @unlink_duplicate(original)
   @duplicate_of[original] = duplicate
   @original_of[duplicate.id] = original
 }

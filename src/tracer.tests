@@ -104,6 +104,16 @@ test "a failed file that's copied back keeps its age while the original stays" {
   expect tracer.books() == "2 = 0 + 2 + 0" and journey.retries == 1 and journey.age(9s) == 9s
 }
 
+test "a note beside a failed file doesn't take its place when it's copied back" {
+  tracer = traced([
+    appeared("error/a.hl7", 7),
+    appeared("error/a.reason", 8),
+    appeared("incoming/a.hl7", 9),
+    deleted("error/a.hl7"),
+  ])
+  expect tracer.books() == "2 = 0 + 2 + 0" and tracer.file("incoming/a.hl7").age(9s) == 9s
+}
+
 test "messages that reuse a name aren't retries of one another" {
   tracer = traced([
     appeared("incoming/result", 7),
