@@ -6,6 +6,7 @@ import io
 import json
 import sockets
 import tasks
+import time
 import unix
 import ./board { Board }
 import ./board_text
@@ -56,6 +57,8 @@ type Retries = Int where it >= 1
 // How long the last board may take after a signal.
 const grace = 10s
 
+const clear_screen = "\u{1b}[H\u{1b}[J"
+
 fn Options.folders(self) -> Layout<Path> {
   Layout { stages: @stages.map(stage => stage.path()), error: @error?.path(), done: @done.path() }
 }
@@ -90,10 +93,19 @@ fn Options.settings(self) -> Settings {
   Settings { labels: @labels(), thresholds, window: @window, max_listed: @list }
 }
 
-fn show(board: Board, as_json: Bool) {
+fn show(board: Board, as_json: Bool, is_last: Bool) {
   if as_json { return io.write_stdout("{json.encode(board)}\n") }
-  clear_screen = if Terminal.is_terminal(:output) { "\u{1b}[H\u{1b}[J" } else { "" }
-  io.write_stdout("{clear_screen}== {Clock.now()} ==\n{board_text.render(board)}\n")
+  text = "== {time.format(Clock.now().round_down(1s))} ==\n{board_text.render(board)}"
+  if not Terminal.is_terminal(:output) { return io.write_stdout("{text}\n") }
+
+  // The findings are at the top, so a board that's too tall mustn't scroll.
+  var lines = text.lines()
+  if not is_last and Terminal.size(:output) is :ok(_, rows) and 2 < rows <= lines.size {
+    lines.truncate(rows - 2)
+    lines.push("(Ctrl-C stops the watch, and shows the whole board.)")
+  }
+
+  io.write_stdout("{clear_screen}{lines.join("\n")}\n")
 }
 
 // Watches until the time limit, or until the task is canceled. A cancel would make the folders seem
@@ -106,7 +118,7 @@ fn watch(options: Options) {
   while not tasks.is_canceled() and session.now() < end {
     tasks.uncanceled(forever, () => {
       if session.now() >= next_board {
-        show(session.board(), options.as_json)
+        show(session.board(), options.as_json, is_last: false)
         next_board = session.now() + options.every
       }
 
@@ -116,7 +128,7 @@ fn watch(options: Options) {
 
   tasks.uncanceled(forever, () => {
     session.catch_up()
-    show(session.board(), options.as_json)
+    show(session.board(), options.as_json, is_last: true)
   })
 }
 

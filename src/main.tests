@@ -79,11 +79,14 @@ test "a board is printed at each interval, and at the time limit" with scenarios
   })
 }
 
-test "on a terminal, each board replaces the last" with scenarios {
+test "on a terminal, each board replaces the one before, and only the last may scroll"
+    with scenarios {
   with_lab(() => {
     process = start_command("{lab_folders} --for 3s", has_terminal: true)
+    process.resize(80, 8)
     expect process.wait_for_exit(5s) == 0
     expect process.terminal_output().count("\u{1b}[H\u{1b}[J") == 2
+    expect process.terminal_output().count(each("shows the whole board", "0 entered")) == 1
   })
 }
 
