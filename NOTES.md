@@ -15,4 +15,24 @@
 3. A stage with nothing to do is never called stalled.
 4. A step that wasn't seen gets no timing.
 5. No message is ever opened, and nothing in the folders is changed.
-6. A file that disappears is never passed off as finished, and never dropped from the books.
+6. A file that disappears without a trace is never passed off as finished, or dropped from the books.
+
+## Other rules
+- Files that are in a stage or the error folder at the start count as entered. Those already done don't.
+- A retry is a move back to an earlier stage, or to any stage from the error or done folder. So is
+  leaving a folder and coming back, or going back to the previous name within one.
+- A copy and its original count as two files until the original goes. They then become one, with the
+  original's age, and "entered" drops by one. A copy out of the error folder takes that age at once.
+- If several files share a stem, only the same whole name connects them. Two files side by side in the
+  first stage are never connected by their stem, and nor is a new file with a finished one.
+- A file that's deleted, overwritten or moved out of sight is unaccounted for. It's remembered for the
+  whole watch, in case it turns up. A finished file is remembered for 24 hours.
+- Subfolders aren't watched. Hidden and ignored names don't enter, but a file that's renamed to one is
+  still followed.
+- A stage isn't blamed for a file in a retry loop, or one that as many files have overtaken as the stage
+  holds. The first stage's clock starts when the source stops adding to the file.
+- A retried file overtakes nobody, and nor does one that wasn't seen arriving.
+- Times are when the watcher heard of a step. If that may be over half a second late, the step is
+  untimed, and so is every wait that's under way when the kernel drops notices.
+- Every folder has to exist at the start. One that goes away later is reported and gets no status, and
+  its files are unaccounted for until it's back.
