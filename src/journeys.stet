@@ -13,7 +13,11 @@ pub data Stay { folder: Folder, arrived: Sighting, turn: Int }
 // A stay that has ended. `retries` is how often the file had been retried by then.
 pub data Visit { stay: Stay, left: Sighting, retries: Int }
 
-pub fn Visit.wait(self) -> Duration? { time_between(@stay.arrived, @left) }
+pub fn Visit.wait(self) -> Duration? {
+  claim (result is not none) == (@stay.arrived.is_exact and @left.is_exact)
+
+  time_between(@stay.arrived, @left)
+}
 
 pub type Journey {
   pub readonly name: Text,
