@@ -47,10 +47,12 @@ pub fn survey_of(files: [(Str, Int)]) -> Survey {
 // A lab that's being watched, with a clock that the test moves.
 pub data Lab { tracer: Tracer, monitor: Monitor, now: Duration = 0s }
 
-pub fn Lab.new() -> Lab {
+const usual = Thresholds { stall_after: 2m, slow_after: 30s, quiet_after: 5m, loop_retries: 3 }
+
+pub fn Lab.new(thresholds: Thresholds = usual) -> Lab {
   settings = Settings {
     labels: Layout { stages: ["incoming", "working"], error: "error", done: "sent" },
-    thresholds: Thresholds { stall_after: 2m, slow_after: 30s, quiet_after: 5m, loop_retries: 3 },
+    thresholds,
     window: 5m,
     max_listed: 2,
   }

@@ -145,3 +145,27 @@ test "in JSON, a time that wasn't measured is null" with scenarios {
     expect not board.at("failed").at("files").item(0).at("age").at("is_exact").bool()
   })
 }
+
+test "a loop that's over leaves the board, as text and as JSON" with scenarios {
+  (format, during, after) = each(
+    ("", "RETRY LOOP: 1 file", "Delays begin at working."),
+    ("--json", `"retry_loops":{"count":1`, `"delays_begin_at":"working"`),
+  )
+  with_lab(() => {
+    process = start_watching("--slow-after 1s --stall-after 2s --every 2s {format}")
+    receive("bad.hl7")
+    for _ in 0..3 {
+      move("incoming/bad.hl7", "working/bad.hl7")
+      move("working/bad.hl7", "incoming/bad.hl7")
+    }
+
+    move("incoming/bad.hl7", "working/bad.hl7")
+    wait(1.5s)
+    first = process.stdout()
+    expect first.contains(during) and not first.contains(after)
+
+    wait(10s)
+    boards = stop(process)
+    expect boards.count(during) == 1 and boards.contains(after)
+  })
+}

@@ -1,3 +1,4 @@
+import ./board_text { render }
 import ./events { Identity }
 import ./lab { Lab, appeared, deleted, identity, place }
 
@@ -105,4 +106,124 @@ test "a file that the source is still sending doesn't stall the first stage" {
   }
 
   expect lab.board_after(2m).statuses() == "stopped idle"
+}
+
+// A lab with short thresholds, where bad.hl7 has arrived at 0s.
+fn lab_with_bad_file(loop_retries: Int = 3) -> Lab {
+  var lab = Lab(Thresholds { stall_after: 2s, slow_after: 1s, quiet_after: 5m, loop_retries })
+  lab.receive("bad.hl7")
+  lab
+}
+
+// The same, once the file has come back from `folder` at 0.2s, 0.4s and 0.6s.
+fn lab_with_loop_through(folder: Str) -> Lab {
+  var lab = lab_with_bad_file()
+  for _ in 0..3 {
+    lab.pass("bad.hl7", "incoming {folder} incoming", wait: 100ms)
+  }
+
+  lab
+}
+
+fn Lab.move_bad_at(edit self, at: Duration, route: Str) { @pass("bad.hl7", route, wait: at - @now) }
+
+fn Lab.board_at(edit self, at: Duration) -> Board { @board_after(at - @now) }
+
+fn FileList.retries_and_ages(self) -> List<(Int, Duration)> {
+  @files.map(file => (file.retries, file.age.seconds))
+}
+
+test "a deleted file's loop ends, and it keeps its age and its retries" {
+  var lab = lab_with_loop_through("error")
+  lab.now = 1s
+  lab.see(deleted("incoming/bad.hl7"))
+  expect lab.board_at(2s).retry_loops.count == 1
+
+  shown = lab.board_at(4s)
+  expect shown.retry_loops == FileList { count: 0, files: [] }
+  expect shown.unaccounted.retries_and_ages() == [(3, 4s)]
+  expect render(shown).starts_with("No stage is delayed.\n")
+  expect render(shown).contains("1 entered = 0 finished + 0 present + 1 unaccounted for.")
+}
+
+test "a failed file's loop ends, and its next retry starts another" {
+  var lab = lab_with_loop_through("error")
+  lab.move_bad_at(1s, "incoming error")
+  given_up = lab.board_at(4s)
+  expect given_up.retry_loops.count == 0 and given_up.failed.retries_and_ages() == [(3, 4s)]
+
+  lab.move_bad_at(5s, "error incoming")
+  again = lab.board_at(5.5s)
+  expect again.retry_loops.retries_and_ages() == [(4, 5.5s)] and again.statuses() == "retrying idle"
+}
+
+test "a worker that hangs on a retried file has stopped" {
+  var lab = lab_with_loop_through("working")
+  lab.move_bad_at(1s, "incoming working")
+  lab.now = 1.5s
+  for number in 0..5 { lab.receive("{number}.hl7") }
+  expect lab.board_at(2.2s).statuses() == "flowing retrying"
+
+  hung = lab.board_at(5s)
+  expect hung.statuses() == "stopped stopped" and hung.delays_begin_at == "working"
+  expect hung.retry_loops.count == 0
+
+  lab.move_bad_at(6s, "working error")
+  expect lab.board_at(6.5s).retry_loops.count == 0
+}
+
+test "a slow loop lasts for three times the gap between its last two retries" {
+  var lab = lab_with_bad_file()
+  for at in [3s, 6s, 9s] {
+    lab.pass("bad.hl7", "incoming error", wait: 100ms)
+    lab.move_bad_at(at, "error incoming")
+  }
+
+  lab.pass("bad.hl7", "incoming error", wait: 100ms)
+  expect lab.board_at(each(17s, 18s - 1us)).retry_loops.count == 1
+  expect lab.board_at(each(18s, 19s)).retry_loops.count == 0
+}
+
+test "a loop that goes on still blocks the files behind it" {
+  var lab = lab_with_bad_file()
+  lab.now = 100ms
+  for number in 0..5 { lab.receive("{number}.hl7") }
+  for round in 1..=12 {
+    lab.move_bad_at(round * 500ms - 250ms, "incoming working")
+    lab.move_bad_at(round * 500ms, "working incoming")
+  }
+
+  shown = lab.board_at(6s)
+  expect shown.statuses() == "blocked idle" and shown.retry_loops.count == 1
+}
+
+test "after a single retry, a loop lasts for the stall time" {
+  var lab = lab_with_bad_file(loop_retries: 1)
+  lab.pass("bad.hl7", "incoming error incoming", wait: 500ms)
+  expect lab.board_at(each(2.5s, 3s - 1us)).statuses() == "retrying idle"
+
+  shown = lab.board_at(each(3s, 3.5s))
+  expect shown.statuses() == "stopped idle" and shown.retry_loops.count == 0
+}
+
+test "a loop of deleting and rewriting is reported even while the file is missing" {
+  var lab = lab_with_bad_file(), returns = 0
+  for _ in 0..10 {
+    for (from, to) in [("incoming", "working"), ("working", "incoming")] {
+      lab.see(deleted("{from}/bad.hl7"))
+      expect lab.board_after(200ms).retry_loops.count == if returns >= 3 { 1 } else { 0 }
+      lab.see(appeared("{to}/bad.hl7"))
+      if to == "incoming" { returns += 1 }
+      expect lab.board_after(200ms).retry_loops.count == if returns >= 3 { 1 } else { 0 }
+    }
+  }
+}
+
+test "a file that leaves a stage is progress only if its loop was already over" {
+  (left, statuses) = each((2.6s - 1us, "retrying blocked"), (2.6s, "retrying slow"))
+  var lab = lab_with_loop_through("working")
+  lab.see(appeared("working/other.hl7"))
+  lab.move_bad_at(1s, "incoming working")
+  lab.move_bad_at(left, "working incoming")
+  expect lab.board_at(3s).statuses() == statuses
 }
