@@ -16,6 +16,9 @@
 4. A step that wasn't seen gets no timing.
 5. No message is ever opened, and nothing in the folders is changed.
 6. A file that disappears without a trace is never passed off as finished, or dropped from the books.
+7. A file whose loop is over is never reported as a retry loop, and its past retries never hide a
+   stopped stage.
+8. The end of a loop never resets a file's age or its count of retries.
 
 ## Other rules
 - Files that are in a stage or the error folder at the start count as entered. Those already done don't.
@@ -23,6 +26,9 @@
   leaving a folder and coming back, or going back to the previous name within one.
 - A copy and its original count as two files until the original goes. They then become one, with the
   original's age, and "entered" drops by one. A copy out of the error folder takes that age at once.
+- A retry by copying is heard of when it's counted: at once for a copy out of the error folder, and
+  otherwise when the original goes. When two files become one, it has the last two retries of either.
+- A file that leaves a folder at the very moment that its loop ends leaves as an ordinary file.
 - If several files share a stem, only the same whole name connects them. Two files side by side in the
   first stage are never connected by their stem, and nor is a new file with a finished one.
 - A file that's deleted, overwritten or moved out of sight is unaccounted for. It's remembered for the

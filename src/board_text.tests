@@ -8,24 +8,26 @@ test "a board with every kind of trouble" {
   lab.see(deleted("incoming/lost"))
   for _ in 0..3 { lab.pass("bad", "incoming working incoming") }
   lab.pass("hung", "incoming working")
-  expect render(lab.board_after(3m)) == """
+  lab.now += 177s
+  lab.pass("bad", "incoming error incoming")
+  expect render(lab.board_after(1s)) == """
     Delays begin at working.
     STOPPED: working holds 1 file, and none has left for 3m01s.
     RETRY LOOP: 1 file keeps being retried.
     OVERTAKEN: later arrivals have left 1 file behind.
 
     FOLDER    STATUS    FILES  WAITING  THROUGH  PER MIN  MEDIAN  LONGEST  UNTIMED
-    incoming  retrying      2    3m11s        7      2.2    3.0s    11.0s        0
+    incoming  retrying      2    3m11s        8      2.5    3.0s    2m59s        0
     working   stopped       1    3m00s        5      1.6    1.0s     1.0s        0
-    error                   1    3m07s        0      0.0       -        -        0
+    error                   1    3m07s        1      0.3    1.0s     1.0s        0
     sent                                      1      0.3    2.0s     2.0s        0
 
     In the last 3m11s: 6 files from the source. The latest came 3m11s ago.
     In all 3m11s: 6 entered = 1 finished + 4 present + 1 unaccounted for.
 
     Retry loops: 1
-      bad: age 3m11s, 3 retries
-        working 1.0s → incoming 1.0s → working 1.0s → incoming 3m01s so far
+      bad: age 3m11s, 4 retries
+        working 1.0s → incoming 2m59s → error 1.0s → incoming 1.0s so far
 
     Overtaken: 1
       skipped: age 3m11s, overtaken by 5

@@ -1,5 +1,9 @@
 // Tells a stopped stage from a slow one, from one that's only retrying a bad file, and from one
 // that has nothing to do.
+import ./retry_history { RetryHistory }
+
+// A slow loop is over after this many times the gap between its last two retries.
+const gaps_to_end_loop = 3
 
 pub data Thresholds {
   stall_after: Duration,
@@ -9,7 +13,7 @@ pub data Thresholds {
 }
 
 // A file in a stage. Its wait is how long it has been seen there, ready to be taken.
-pub data Waiter { wait: Duration, retries: Int = 0, overtaken_by: Int = 0 }
+pub data Waiter { wait: Duration, is_looping: Bool = false, overtaken_by: Int = 0 }
 
 pub data StageFacts {
   waiters: List<Waiter>,
@@ -28,7 +32,12 @@ pub table Status | is_delayed: Bool {
   stopped        | true
 }
 
-pub fn Thresholds.is_loop(self, retries: Int) -> Bool { retries >= @loop_retries }
+// Whether a file is in a retry loop at time `at`. The folders can't tell whether another attempt
+// will come, so a loop is taken to be over once its next retry is long overdue.
+pub fn Thresholds.is_loop(self, retries: RetryHistory, at: Duration) -> Bool {
+  gap = if retries.count > 1 { retries.last - retries.previous } else { 0s }
+  retries.count >= @loop_retries and at - retries.last < max(@stall_after, gap * gaps_to_end_loop)
+}
 
 // Parallel workers overtake one another all the time, so it matters only after a long wait.
 pub fn Thresholds.is_overtaken(self, waiter: Waiter) -> Bool {
@@ -37,9 +46,7 @@ pub fn Thresholds.is_overtaken(self, waiter: Waiter) -> Bool {
 
 // Whether a file's wait is the stage's fault. It isn't if the file is in a retry loop, or if as
 // many files as the stage holds have gone past it.
-fn Thresholds.is_due(self, waiter: Waiter, waiting: Int) -> Bool {
-  not @is_loop(waiter.retries) and waiter.overtaken_by < waiting
-}
+fn Waiter.is_due(self, waiting: Int) -> Bool { not @is_looping and @overtaken_by < waiting }
 
 pub fn diagnose(stage: StageFacts, thresholds: Thresholds) -> Status {
   // A stage with nothing to do is never called stalled.
@@ -56,21 +63,17 @@ pub fn diagnose(stage: StageFacts, thresholds: Thresholds) -> Status {
   }
 
   // A stage isn't blamed if all that it holds are files in a retry loop.
-  claim if stage.waiters.all(waiter => waiter.retries >= thresholds.loop_retries) {
-    not result.is_delayed
-  }
+  claim if stage.waiters.all(waiter => waiter.is_looping) { not result.is_delayed }
 
   // A stall is never missed while an ordinary file waits in it.
   claim if stage.waiters.any(waiter => {
-    waiter.wait >= thresholds.stall_after
-      and waiter.retries < thresholds.loop_retries
-      and waiter.overtaken_by == 0
+    waiter.wait >= thresholds.stall_after and not waiter.is_looping and waiter.overtaken_by == 0
   }) and not (stage.since_progress is some(time) and time < thresholds.stall_after) {
     result is :stopped | :blocked
   }
 
   if stage.waiters.is_empty() { return :idle }
-  if has_been_due_for(thresholds.stall_after, stage, thresholds) {
+  if has_been_due_for(thresholds.stall_after, stage) {
     if not is_under(stage.since_exit, thresholds.stall_after) { return :stopped }
     if not is_under(stage.since_progress, thresholds.stall_after) { return :blocked }
   }
@@ -78,13 +81,13 @@ pub fn diagnose(stage: StageFacts, thresholds: Thresholds) -> Status {
   // Where files have been taking long, any file that's due can expect to.
   is_usually_slow = stage.usual_wait is some(wait) and wait >= thresholds.slow_after
   patience = if is_usually_slow { 0s } else { thresholds.slow_after }
-  if has_been_due_for(patience, stage, thresholds) { return :slow }
+  if has_been_due_for(patience, stage) { return :slow }
 
-  if stage.waiters.any(waiter => thresholds.is_loop(waiter.retries)) { :retrying } else { :flowing }
+  if stage.waiters.any(waiter => waiter.is_looping) { :retrying } else { :flowing }
 }
 
-fn has_been_due_for(time: Duration, stage: StageFacts, thresholds: Thresholds) -> Bool {
-  stage.waiters.any(waiter => waiter.wait >= time and thresholds.is_due(waiter, stage.waiters.size))
+fn has_been_due_for(time: Duration, stage: StageFacts) -> Bool {
+  stage.waiters.any(waiter => waiter.wait >= time and waiter.is_due(stage.waiters.size))
 }
 
 fn is_under(elapsed: Duration?, limit: Duration) -> Bool { elapsed is some(time) and time < limit }

@@ -26,7 +26,7 @@ test "a stage that's working through a backlog is slow" {
 }
 
 test "a retry loop delays a stage only if others wait behind it" {
-  bad = Waiter { wait: 5m, retries: 3 }
+  bad = Waiter { wait: 5m, is_looping: true }
   expect status_of([bad], 6m) == :retrying
   expect status_of([bad, Waiter { wait: 3m }], since_exit: 1s, since_progress: 3m) == :blocked
 }

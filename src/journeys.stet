@@ -1,5 +1,6 @@
 // One file's way through the folders, under whatever names it has had.
 import ./places { Folder, Place, goes_back }
+import ./retry_history { RetryHistory }
 import ./sightings { Sighting, time_between }
 
 // A file can be retried forever, so only its latest visits are kept.
@@ -10,8 +11,8 @@ pub type Fate = present | finished | unaccounted
 // A file's time in one folder. Turns number all arrivals in order, even those seen at one instant.
 pub data Stay { folder: Folder, arrived: Sighting, turn: Int }
 
-// A stay that has ended. `retries` is how often the file had been retried by then.
-pub data Visit { stay: Stay, left: Sighting, retries: Int }
+// A stay that has ended. `retries` are those from before the file left.
+pub data Visit { stay: Stay, left: Sighting, retries: RetryHistory }
 
 pub fn Visit.wait(self) -> Duration? {
   claim (result is not none) == (@stay.arrived.is_exact and @left.is_exact)
@@ -28,7 +29,7 @@ pub type Journey {
   pub readonly is_new: Bool,
   // Set from when the file leaves its folder until it turns up again.
   pub readonly left: Sighting? = none,
-  pub readonly retries: Int = 0,
+  pub readonly retries: RetryHistory = RetryHistory(),
   pub readonly latest_visits: List<Visit> = [],
   // When the source was last seen adding to the file.
   grew_at: Duration = 0s,
@@ -36,7 +37,7 @@ pub type Journey {
 }
   // Nothing that happens to a file makes it younger, or takes back a retry.
   claim every method {
-    @first_seen.at <= old @first_seen.at and @retries >= old @retries
+    @first_seen.at <= old @first_seen.at and @retries.count >= old @retries.count
   }
 
 pub fn Journey.new(take name: Text, stay: Stay, is_new: Bool) -> Journey {
@@ -90,7 +91,7 @@ pub fn Journey.leave(edit self, seen: Sighting) -> Visit? {
 pub fn Journey.move(edit self, take name: Text, next: Stay) -> Visit? {
   // A retry never resets a file's total age.
   claim @first_seen == old @first_seen
-  claim if goes_back(old @stay.folder, next.folder) { @retries == old @retries + 1 }
+  claim if goes_back(old @stay.folder, next.folder) { @retries.count == old @retries.count + 1 }
   claim @stay.folder == next.folder and @left is none
 
   // Only the folder that the file was seen in gets a visit, and none that it may have skipped.
@@ -106,7 +107,7 @@ pub fn Journey.move(edit self, take name: Text, next: Stay) -> Visit? {
 
   // A file that was only missed for a while may never have left.
   has_come_back = next.folder == @stay.folder and @left is some(left) and left.is_exact
-  if has_come_back or goes_back(@stay.folder, next.folder) { @retries += 1 }
+  if has_come_back or goes_back(@stay.folder, next.folder) { @retries.add(next.arrived.at) }
   @name = name
   @previous_name = none
   @stay = next
@@ -126,9 +127,9 @@ pub fn Journey.doubt_stay(edit self) {
 }
 
 // Takes on the history of the file that this one is a copy of.
-pub fn Journey.inherit(edit self, original: Journey, is_retry: Bool) {
+pub fn Journey.inherit(edit self, original: Journey, is_retry: Bool, heard_at: Duration) {
   claim @first_seen.at <= original.first_seen.at
-  claim @retries >= original.retries + (if is_retry { 1 } else { 0 })
+  claim @retries.count >= original.retries.count + (if is_retry { 1 } else { 0 })
   claim @fate() == (old self).fate()
 
   if original.first_seen.at <= @first_seen.at {
@@ -136,7 +137,7 @@ pub fn Journey.inherit(edit self, original: Journey, is_retry: Bool) {
     @is_new = original.is_new
   }
 
-  @retries = max(@retries, original.retries + (if is_retry { 1 } else { 0 }))
+  @retries.inherit(original.retries, is_retry, heard_at)
   own_visits = @latest_visits.filter(visit => visit.stay.turn > original.stay.turn)
   visits = original.latest_visits + own_visits
   @latest_visits = visits.last_items(visits_kept)

@@ -10,18 +10,18 @@ test "a retry starts a new wait, and keeps the total age" {
   var journey = fresh()
   expect journey.move("a.wrk", stay_in(:stage(1), 3s))?.wait() == 2s
   expect journey.move("a.err", stay_in(:error, 4s))?.wait() == 1s
-  expect journey.retries == 0
+  expect journey.retries.count == 0
   expect journey.move("a.hl7", stay_in(:stage(0), 9s))?.wait() == 5s
-  expect journey.retries == 1 and journey.age(10s) == 9s and journey.stay.arrived.at == 9s
+  expect journey.retries.count == 1 and journey.age(10s) == 9s and journey.stay.arrived.at == 9s
 }
 
 test "a new name in the same folder is the same stay, until it's changed back" {
   var journey = fresh()
   expect journey.move("a.lock", stay_in(:stage(0), 2s)) is none
-  expect journey.retries == 0 and journey.stay.arrived.at == 1s
+  expect journey.retries.count == 0 and journey.stay.arrived.at == 1s
   expect journey.move("a.hl7", stay_in(:stage(0), 3s))?.wait() == 2s
   expect journey.move("a.lock", stay_in(:stage(0), 4s)) is none
-  expect journey.retries == 1
+  expect journey.retries.count == 1
 }
 
 test "time spent out of sight belongs to no folder" {
@@ -38,7 +38,7 @@ test "coming back to the same folder is a retry only if the file was seen to lea
   _ = only_missed.leave(no_later_than(2s))
   _ = seen_leaving.move("a.hl7", stay_in(:stage(0), 3s))
   _ = only_missed.move("a.hl7", stay_in(:stage(0), 3s))
-  expect seen_leaving.retries == 1 and only_missed.retries == 0
+  expect seen_leaving.retries.count == 1 and only_missed.retries.count == 0
 }
 
 test "a file that's cleared out of the done folder is still finished" {
@@ -52,6 +52,6 @@ test "inheriting twice from one original counts one retry" {
   var original = fresh()
   _ = original.move("a.err", stay_in(:error, 2s))
   var again = Journey("a.hl7", stay_in(:stage(0), 5s), is_new: true)
-  for _ in 0..2 { again.inherit(original, is_retry: true) }
-  expect again.retries == 1 and again.age(6s) == 5s and again.latest_visits.size == 1
+  for _ in 0..2 { again.inherit(original, is_retry: true, heard_at: 5s) }
+  expect again.retries.count == 1 and again.age(6s) == 5s and again.latest_visits.size == 1
 }

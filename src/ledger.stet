@@ -83,13 +83,14 @@ pub fn Ledger.lose(edit self, id: FileId, seen: Sighting) {
 }
 
 // Gives a copy its original's age and retries. They still count as two files.
-pub fn Ledger.pass_on_history(edit self, original: FileId, duplicate: Duplicate) {
+pub fn Ledger.pass_on_history(edit self, original: FileId, duplicate: Duplicate, seen: Sighting) {
   require @journeys.has(original) and @journeys.has(duplicate.id)
   claim @entered == old @entered
   claim @journeys[duplicate.id].first_seen.at <= (old @journeys)[original].first_seen.at
 
   history = @journeys[original]
-  @journeys[duplicate.id].inherit(history, goes_back(history.stay.folder, duplicate.made_in))
+  is_retry = goes_back(history.stay.folder, duplicate.made_in)
+  @journeys[duplicate.id].inherit(history, is_retry, seen.at)
 }
 
 // Records that a file has gone and left a copy. The two were one file all along, which has been
@@ -101,7 +102,7 @@ pub fn Ledger.merge(edit self, original: FileId, duplicate: Duplicate, seen: Sig
 
   has_left_folder = @journeys[original].stay.folder != duplicate.made_in
   if has_left_folder { @lose(original, seen) }
-  @pass_on_history(original, duplicate)
+  @pass_on_history(original, duplicate, seen)
   @journeys.swap_remove(original)
   @entered -= 1
 }

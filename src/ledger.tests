@@ -24,7 +24,7 @@ test "a retry by copying and deleting is one file, with its first age" {
   id = ledger.enter(place_in(:stage(0)), exactly(8s), is_new: true)
   ledger.merge(original, Duplicate { id, made_in: :stage(0) }, exactly(9s))
   expect ledger.totals() == Totals { entered: 1, finished: 0, present: 1, unaccounted: 0 }
-  expect ledger.journeys[id].age(10s) == 9s and ledger.journeys[id].retries == 1
+  expect ledger.journeys[id].age(10s) == 9s and ledger.journeys[id].retries.count == 1
 }
 
 test "a file that's rewritten where it lies goes on waiting" {
@@ -33,5 +33,5 @@ test "a file that's rewritten where it lies goes on waiting" {
   id = ledger.enter(place_in(:stage(1)), exactly(5s), is_new: false)
   ledger.merge(original, Duplicate { id, made_in: :stage(1) }, exactly(5s))
   expect ledger.take_visits().is_empty()
-  expect ledger.journeys[id].stay.arrived.at == 1s and ledger.journeys[id].retries == 0
+  expect ledger.journeys[id].stay.arrived.at == 1s and ledger.journeys[id].retries.count == 0
 }

@@ -46,7 +46,7 @@ pub fn Meter.record(edit self, visit: Visit, is_looping: Bool) {
   if not is_looping { @last_progress = visit.left.at }
 
   // A retried file is older than its turn says, and one that wasn't seen arriving may be.
-  if visit.retries == 0 and visit.stay.arrived.is_exact { @departed.push(visit.stay.turn) }
+  if visit.retries.count == 0 and visit.stay.arrived.is_exact { @departed.push(visit.stay.turn) }
 }
 
 // Drops the exits from before `cutoff`, and brings the overtakes up to date.

@@ -1,8 +1,11 @@
 import ./journeys { Stay }
+import ./retry_history { RetryHistory }
 import ./sightings { Sighting, exactly, no_later_than }
 
 fn visit(turn: Int, arrived: Sighting, left: Duration, retries: Int = 0) -> Visit {
-  Visit { stay: Stay { folder: :stage(0), arrived, turn }, left: exactly(left), retries }
+  var history = RetryHistory()
+  for _ in 0..retries { history.add(arrived.at) }
+  Visit { stay: Stay { folder: :stage(0), arrived, turn }, left: exactly(left), retries: history }
 }
 
 test "untimed files are counted, and add nothing to the times" {

@@ -27,7 +27,8 @@ pub fn Monitor.new(take settings: Settings) -> Monitor {
 
 pub fn Monitor.record(edit self, visits: [Visit]) {
   for visit in visits {
-    @meters[visit.stay.folder].record(visit, @settings.thresholds.is_loop(visit.retries))
+    is_looping = @settings.thresholds.is_loop(visit.retries, visit.left.at)
+    @meters[visit.stay.folder].record(visit, is_looping)
   }
 }
 
@@ -62,8 +63,8 @@ pub fn Monitor.board(edit self, ledger: Ledger, blind_spots: BlindSpots, now: Du
     error: labels.error.map(_ => @row(ledger, :error, now)),
     done: Done { folder: labels.done, flow: @finished_flow(ledger, now) },
     retry_loops: @list(ledger, now, journey => {
-      is_looping = thresholds.is_loop(journey.retries) and journey.fate() is not :finished
-      if is_looping { journey.retries } else { none }
+      is_looping = thresholds.is_loop(journey.retries, now) and journey.fate() is not :finished
+      if is_looping { journey.retries.count } else { none }
     }),
     overtaken: @list(ledger, now, journey => {
       if journey.fate() is not :present or journey.stay.folder is :error { return none }
@@ -111,7 +112,7 @@ fn Monitor.row(self, ledger: Ledger, folder: Folder, now: Duration) -> Row {
 fn Monitor.waiter(self, journey: Journey, now: Duration) -> Waiter {
   Waiter {
     wait: journey.ready_for(now),
-    retries: journey.retries,
+    is_looping: @settings.thresholds.is_loop(journey.retries, now),
     overtaken_by: @meters[journey.stay.folder].overtaken_by(journey.stay.turn),
   }
 }
@@ -158,7 +159,7 @@ fn Monitor.report(self, journey: Journey, now: Duration) -> FileReport {
     age: elapsed(journey.first_seen, now),
     is_missing: journey.left is not none,
     wait: elapsed(journey.left else journey.stay.arrived, now),
-    retries: journey.retries,
+    retries: journey.retries.count,
     overtaken_by: @waiter(journey, now).overtaken_by,
     latest_steps: journey.latest_visits.map(visit => {
       Step { folder: @settings.labels.of(visit.stay.folder), wait: visit.wait() }

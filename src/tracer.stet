@@ -90,7 +90,9 @@ fn Tracer.appear(edit self, place: Place, identity: Identity?, seen: Sighting, i
 
     // People retry a failed file by copying it back, and may never delete the original.
     has_failed = @ledger.journeys[original].stay.folder is :error
-    if has_failed and place.folder is :stage(_) { @ledger.pass_on_history(original, duplicate) }
+    if has_failed and place.folder is :stage(_) {
+      @ledger.pass_on_history(original, duplicate, seen)
+    }
   }
 
   @occupy(place, id, identity, seen)

@@ -72,7 +72,7 @@ test "a file that's deleted and written anew is known by its stem" {
     appeared("incoming/a.hl7.retry1", 8),
   ])
   journey = tracer.file("incoming/a.hl7.retry1")
-  expect tracer.books() == "1 = 0 + 1 + 0" and journey.retries == 1 and journey.age(9s) == 9s
+  expect tracer.books() == "1 = 0 + 1 + 0" and journey.retries.count == 1 and journey.age(9s) == 9s
 }
 
 test "a chain of copies is one file, whichever original is deleted first" {
@@ -86,7 +86,7 @@ test "a chain of copies is one file, whichever original is deleted first" {
   ])
   journey = tracer.file("sent/a.sent")
   expect tracer.books() == "1 = 1 + 0 + 0"
-  expect journey.first_seen == exactly(0s) and journey.retries == 0
+  expect journey.first_seen == exactly(0s) and journey.retries.count == 0
 }
 
 test "a link and an unlink are a move" {
@@ -101,7 +101,7 @@ test "a failed file that's copied back keeps its age while the original stays" {
     appeared("incoming/a", 8),
   ])
   journey = tracer.file("incoming/a")
-  expect tracer.books() == "2 = 0 + 2 + 0" and journey.retries == 1 and journey.age(9s) == 9s
+  expect tracer.books() == "2 = 0 + 2 + 0" and journey.retries.count == 1 and journey.age(9s) == 9s
 }
 
 test "a note beside a failed file doesn't take its place when it's copied back" {
@@ -125,7 +125,7 @@ test "messages that reuse a name aren't retries of one another" {
     appeared("incoming/result", 7),
   ])
   expect tracer.books() == "3 = 2 + 1 + 0"
-  expect tracer.ledger.journeys.all((_, journey) => journey.retries == 0)
+  expect tracer.ledger.journeys.all((_, journey) => journey.retries.count == 0)
 }
 
 test "a stem that two files share is settled by the whole name, or not at all" {
@@ -146,7 +146,7 @@ test "a sent file that's moved back is a retry" {
     renamed("sent/a", "incoming/a"),
   ])
   journey = tracer.file("incoming/a")
-  expect tracer.books() == "1 = 0 + 1 + 0" and journey.retries == 1 and journey.age(9s) == 9s
+  expect tracer.books() == "1 = 0 + 1 + 0" and journey.retries.count == 1 and journey.age(9s) == 9s
 }
 
 test "files that are there at the start have no timings, and finished ones don't count" {
@@ -169,7 +169,8 @@ test "a survey books the moves, losses and arrivals that were missed, and times 
   found = survey_of([("incoming/b.lock", 2), ("incoming/e", 5), ("working/z", 1), ("sent/c.ok", 6)])
   tracer.reconcile(found, no_later_than(9s))
   expect tracer.books() == "5 = 1 + 3 + 1"
-  expect tracer.file("working/z").age(9s) == 9s and tracer.file("incoming/b.lock").retries == 0
+  expect tracer.file("working/z").age(9s) == 9s
+    and tracer.file("incoming/b.lock").retries.count == 0
   expect tracer.take_visits().map(visit => visit.wait()) == [none, none, none]
 }
 
