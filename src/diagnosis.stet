@@ -35,6 +35,12 @@ pub table Status | is_delayed: Bool {
 // Whether a file is in a retry loop at time `at`. The folders can't tell whether another attempt
 // will come, so a loop is taken to be over once its next retry is long overdue.
 pub fn Thresholds.is_loop(self, retries: RetryHistory, at: Duration) -> Bool {
+  // The board's claims rest on this function, so here is what they mean by "over".
+  spec silence = at - retries.last
+  spec is_overdue = retries.count <= 1 or silence >= (retries.last - retries.previous) * 3
+  claim if silence >= @stall_after > 0s and is_overdue { not result }
+  claim if silence < @stall_after or not is_overdue { result == (retries.count >= @loop_retries) }
+
   gap = if retries.count > 1 { retries.last - retries.previous } else { 0s }
   retries.count >= @loop_retries and at - retries.last < max(@stall_after, gap * gaps_to_end_loop)
 }

@@ -37,6 +37,11 @@ pub fn Monitor.board(edit self, ledger: Ledger, blind_spots: BlindSpots, now: Du
   claim result.totals.entered
     == result.totals.finished + result.totals.present + result.totals.unaccounted
 
+  // Every unfinished file in a loop is counted as one, and none whose loop is over.
+  claim result.retry_loops.count == ledger.journeys.count((_, journey) => {
+    journey.fate() is not :finished and @settings.thresholds.is_loop(journey.retries, now)
+  })
+
   for folder, edit meter in @meters {
     turns = map_waiting(ledger, folder, journey => journey.stay.turn)
     meter.review(turns, cutoff: now - @settings.window)
@@ -90,12 +95,29 @@ fn Monitor.row(self, ledger: Ledger, folder: Folder, now: Duration) -> Row {
   // A row that shows no files is never called stalled.
   claim if result.files == 0 { result.status is none or result.status == :idle }
 
+  // A file's past retries never hide a stopped stage.
+  spec thresholds = @settings.thresholds
+  claim every _, journey in ledger.journeys {
+    if folder is :stage(_)
+        and journey.is_waiting_in(folder)
+        and journey.ready_for(now) >= thresholds.stall_after
+        and not thresholds.is_loop(journey.retries, now)
+        and @meters[folder].overtaken_by(journey.stay.turn) == 0 {
+      result.status == :stopped
+        or (result.since_last_exit is some(time) and time < thresholds.stall_after)
+    }
+  }
+
   meter = @meters[folder]
   facts = StageFacts {
     waiters: map_waiting(ledger, folder, journey => @waiter(journey, now)),
     since_exit: meter.last_exit.map(at => now - at),
     since_progress: meter.last_progress.map(at => now - at),
     usual_wait: meter.usual_wait(),
+  }
+
+  prove every _, journey in ledger.journeys {
+    if journey.is_waiting_in(folder) { facts.waiters.has(@waiter(journey, now)) }
   }
 
   stays = map_waiting(ledger, folder, journey => journey.stay)
@@ -150,8 +172,9 @@ fn Monitor.list(self, ledger: Ledger, now: Duration, rank: fn(Journey) -> Int?) 
 }
 
 fn Monitor.report(self, journey: Journey, now: Duration) -> FileReport {
-  // The age on the board is the total one, and not that of the latest attempt.
+  // The age and the retries on the board are the totals, and not the latest attempt's or loop's.
   claim result.age.seconds == now - journey.first_seen.at
+  claim result.retries == journey.retries.count
 
   FileReport {
     name: journey.name,
