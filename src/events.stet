@@ -17,6 +17,7 @@ pub type Event =
   | changed(place: Place, identity: Identity)
   | deleted(Place)
   | moved_out(Place)  // to somewhere that isn't watched
+  | notices_lost      // so anything may have happened
 
 // What a look through the folders found.
 pub data Survey {

@@ -49,15 +49,17 @@ pub data Lab { tracer: Tracer, monitor: Monitor, now: Duration = 0s }
 
 const usual = Thresholds { stall_after: 2m, slow_after: 30s, quiet_after: 5m, loop_retries: 3 }
 
-pub fn Lab.new(thresholds: Thresholds = usual) -> Lab {
-  settings = Settings {
+pub fn settings(thresholds: Thresholds = usual) -> Settings {
+  Settings {
     labels: Layout { stages: ["incoming", "working"], error: "error", done: "sent" },
     thresholds,
     window: 5m,
     max_listed: 2,
   }
+}
 
-  Lab { tracer: Tracer(Naming {}), monitor: Monitor(settings) }
+pub fn Lab.new(thresholds: Thresholds = usual) -> Lab {
+  Lab { tracer: Tracer(Naming {}), monitor: Monitor(settings(thresholds)) }
 }
 
 pub fn Lab.see(edit self, event: Event) { @tracer.apply(event, exactly(@now)) }

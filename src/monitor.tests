@@ -91,7 +91,7 @@ test "every lost file is counted, and the latest are listed" {
 test "a wait that spans lost notices isn't timed" {
   var lab = Lab()
   lab.receive("a")
-  lab.tracer.doubt_stays()
+  lab.see(:notices_lost)
   lab.pass("a", "incoming working sent")
   shown = lab.board_after(1s)
   expect shown.stages.map(row => row.flow.median) == [none, 1s] and shown.done.flow.median == 2s

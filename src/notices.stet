@@ -7,9 +7,23 @@ import ./sightings { Sighting }
 // How long the first half of a rename waits for the second, which may come in a later read.
 pub const pairing_time = 50ms
 
-pub type Action = created | written | deleted | moved_away(Int) | moved_here(Int)
+pub type Action =
+  | created(Place)
+  | written(Place)
+  | deleted(Place)
+  | moved_away(Place, number: Int)
+  | moved_here(Place, number: Int)
+  | overflowed
 
-pub data Notice { place: Place, action: Action, seen: Sighting, identity: Identity? = none }
+// The place that has gained or lost a file.
+pub fn Action.changed_place(self) -> Place? {
+  match self {
+    :created(place) | :deleted(place) | :moved_away(place, _) | :moved_here(place, _) => place
+    :written(_) | :overflowed => none
+  }
+}
+
+pub data Notice { action: Action, seen: Sighting, identity: Identity? = none }
 
 pub data Observation { event: Event, seen: Sighting }
 
@@ -21,28 +35,31 @@ pub fn NoticeQueue.new() -> NoticeQueue { NoticeQueue { pending: [] } }
 pub fn NoticeQueue.add(edit self, take notices: List<Notice>) { @pending.append(notices) }
 
 pub fn NoticeQueue.take_ready(edit self, now: Duration) -> List<Observation> {
-  var second_halves = Map<Int, Int>()
+  var second_halves = Map<Int, (Place, Identity?)>(), last_overflow = 0
   for at, notice in @pending {
-    if notice.action is :moved_here(number) { second_halves[number] = at }
+    if notice.action is :moved_here(to, number) { second_halves[number] = (to, notice.identity) }
+    if notice.action is :overflowed { last_overflow = at }
   }
 
   var ready = List<Observation>(), used = 0
-  for notice in @pending {
-    is_unpaired = notice.action is :moved_away(number) and not second_halves.has(number)
-    if is_unpaired and now - notice.seen.at < pairing_time { break }
+  for at, notice in @pending {
+    // Before an overflow, a half that's missing has been dropped.
+    is_unpaired = notice.action is :moved_away(_, number) and not second_halves.has(number)
+    if is_unpaired and at >= last_overflow and now - notice.seen.at < pairing_time { break }
     used += 1
 
     event: Event = match notice.action {
-      :created => :appeared(notice.place, notice.identity)
-      :written => :changed(notice.place, notice.identity else continue)
-      :deleted => :deleted(notice.place)
-      :moved_away(number) => if second_halves.swap_remove(number) is some(at) {
-        :renamed(notice.place, @pending[at].place, @pending[at].identity)
+      :created(place) => :appeared(place, notice.identity)
+      :written(place) => :changed(place, notice.identity else continue)
+      :deleted(place) => :deleted(place)
+      :moved_away(from, number) => if second_halves.swap_remove(number) is some((to, identity)) {
+        :renamed(from, to, identity)
       } else {
-        :moved_out(notice.place)
+        :moved_out(from)
       }
-      :moved_here(number) if second_halves.has(number) => :appeared(notice.place, notice.identity)
-      :moved_here(_) => continue
+      :moved_here(place, number) if second_halves.has(number) => :appeared(place, notice.identity)
+      :moved_here(_, _) => continue
+      :overflowed => :notices_lost
     }
 
     ready.push(Observation { event, seen: notice.seen })
@@ -50,4 +67,20 @@ pub fn NoticeQueue.take_ready(edit self, now: Duration) -> List<Observation> {
 
   @pending.remove_range(0, used)
   ready
+}
+
+// Adds identities to the notices that have just been read. Only the last notice about a name can be
+// about the file that has the name now, and not if later ones were dropped.
+pub fn identify(edit batch: [Notice], look_up: fn(Place) -> Identity?) {
+  var later = Set<Place>()
+  for at in reverse 0..batch.size {
+    edit notice = batch[at]
+    match notice.action {
+      :created(place) | :written(place) | :moved_here(place, _) => if later.add(place) {
+        notice.identity = look_up(place)
+      }
+      :deleted(place) | :moved_away(place, _) => _ = later.add(place)
+      :overflowed => return
+    }
+  }
 }

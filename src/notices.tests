@@ -1,25 +1,46 @@
-import ./lab { appeared, moved_out, renamed }
+import ./lab { appeared, identity, moved_out, place, renamed }
 import ./sightings { exactly }
 
-fn NoticeQueue.hear(edit self, notices: [(Str, Action)], now: Duration) -> List<Event> {
-  for (path, action) in notices {
-    @add([Notice { place: lab.place(path), action, seen: exactly(now) }])
-  }
-
+fn NoticeQueue.hear(edit self, actions: [Action], now: Duration) -> List<Event> {
+  @add(actions.map(action => Notice { action, seen: exactly(now) }))
   @take_ready(now).map(observation => observation.event)
 }
 
+fn created(path: Str) -> Action { :created(place(path)) }
+
+fn moved_away(path: Str, number: Int) -> Action { :moved_away(place(path), number) }
+
+fn moved_here(path: Str, number: Int) -> Action { :moved_here(place(path), number) }
+
 test "the halves of a rename are paired across reads, with other notices between them" {
   var queue = NoticeQueue()
-  expect queue.hear([("incoming/a", :moved_away(7)), ("error/b", :created)], 0ms).is_empty()
-  expect queue.hear([("working/z", :moved_here(7))], 1ms)
+  expect queue.hear([moved_away("incoming/a", 7), created("error/b")], 0ms).is_empty()
+  expect queue.hear([moved_here("working/z", 7)], 1ms)
     == [renamed("incoming/a", "working/z"), appeared("error/b")]
   expect queue.pending.is_empty()
 }
 
 test "a half by itself is a move out of the watched folders, or into them" {
   var queue = NoticeQueue()
-  expect queue.hear([("sent/b", :moved_here(6)), ("incoming/a", :moved_away(7))], 0ms)
+  expect queue.hear([moved_here("sent/b", 6), moved_away("incoming/a", 7)], 0ms)
     == [appeared("sent/b")]
   expect queue.hear([], pairing_time) == [moved_out("incoming/a")]
+}
+
+test "an overflow keeps its place among the events, and no half holds it back" {
+  var queue = NoticeQueue()
+  expect queue.hear([moved_away("incoming/a", 7), :overflowed, created("error/b")], 0ms)
+    == [moved_out("incoming/a"), :notices_lost, appeared("error/b")]
+}
+
+// The inode that each notice gets, if every name that's looked up has inode 7.
+fn inodes_of(actions: [Action]) -> List<Int?> {
+  var batch = actions.map(action => Notice { action, seen: exactly(0s) })
+  identify(edit batch, _ => identity(7))
+  batch.map(notice => notice.identity?.inode)
+}
+
+test "a notice doesn't get the identity of a file that may have taken its name since" {
+  expect inodes_of([created("incoming/a"), created("incoming/a")]) == [none, 7]
+  expect inodes_of([created("incoming/a"), :overflowed, created("incoming/b")]) == [none, none, 7]
 }

@@ -24,7 +24,6 @@ pub type Session {
   rescan: Duration,
   surveyed_at: Duration = 0s,
   renewed_at: Duration = 0s,
-  overflows_handled: Int = 0,
 }
 
 pub fn Session.start(
@@ -77,10 +76,5 @@ fn Session.survey(edit self) {
 }
 
 fn Session.apply(edit self, observations: [Observation]) {
-  if @overflows_handled < @watcher.overflows {
-    @tracer.doubt_stays()
-    @overflows_handled = @watcher.overflows
-  }
-
   for observation in observations { @tracer.apply(observation.event, observation.seen) }
 }

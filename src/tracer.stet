@@ -43,6 +43,8 @@ pub fn Tracer.apply(edit self, event: Event, seen: Sighting) {
       @vanish(id, seen)
     }
     :moved_out(place) => if @vacate(place) is some(id) { @vanish(id, seen) }
+    // A file that seems to have stayed put may have been round again.
+    :notices_lost => @ledger.doubt_stays()
   }
 }
 

@@ -37,9 +37,6 @@ pub fn Tracer.reconcile(edit self, survey: Survey, seen: Sighting) {
   }
 }
 
-// After notices were lost, a file that seems to have stayed put may have been round again.
-pub fn Tracer.doubt_stays(edit self) { @ledger.doubt_stays() }
-
 // Whether a survey can skip looking this file up. The done folder may hold years of them.
 pub fn Tracer.is_known_finished(self, place: Place) -> Bool {
   @is_archived(place) or (place.folder is :done and @occupants.has(place))

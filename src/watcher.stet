@@ -94,7 +94,7 @@ pub fn Watcher.survey(edit self, skips: fn(Place) -> Bool) -> (List<Observation>
   survey.unreadable = @problems.keys()
   @read_notices(glance)
   for notice in @queue.pending {
-    if notice.action is not :written { survey.changed.add(notice.place) }
+    if notice.action.changed_place() is some(place) { survey.changed.add(place) }
   }
 
   (@queue.take_ready(@now()), survey)
@@ -164,7 +164,7 @@ fn Watcher.read_notices(edit self, wait: Duration) {
       if change.kind is :events_lost { @overflows += 1 }
       if change.kind is :events_lost | :watch_ended { @needs_survey = true }
       seen = Sighting { at: now, is_exact: now - @caught_up_at <= max_lag and not @needs_survey }
-      if @interpret(change, seen) is some(notice) { batch.push(notice) }
+      if @interpret(change) is some(action) { batch.push(Notice { action, seen }) }
     }
 
     if changes.size < short_read {
@@ -175,34 +175,22 @@ fn Watcher.read_notices(edit self, wait: Duration) {
     limit = glance
   }
 
-  @identify_latest(edit batch)
+  // A notice holds without an identity, and the next survey reports the folder's problem.
+  notices.identify(edit batch, place => @identify(place) catch _ { none })
   @queue.add(batch)
 }
 
-fn Watcher.interpret(self, change: unix.Change, seen: Sighting) -> Notice? {
-  action: Action = match change.kind {
-    :created => :created
-    :written | :closed_after_write | :metadata_changed => :written
-    :removed => :deleted
-    :moved_away => :moved_away(change.move_id)
-    :moved_here => :moved_here(change.move_id)
-    :events_lost | :watch_ended | :unreadable => return none
-  }
-
+fn Watcher.interpret(self, change: unix.Change) -> Action? {
+  if change.kind is :events_lost { return :overflowed }
   if change.is_folder or change.name.is_empty() { return none }
   place = Place { folder: try @watches.get(change.id), name: system.decode_file_name(change.name) }
-  Notice { place, action, seen }
-}
-
-// Only the last notice about a name can be about the file that has the name now.
-fn Watcher.identify_latest(self, edit batch: [Notice]) {
-  var later = Set<Place>()
-  for at in reverse 0..batch.size {
-    edit notice = batch[at]
-    if later.add(notice.place) and notice.action is not :deleted | :moved_away(_) {
-      // The notice holds without an identity, and the next survey reports the folder's problem.
-      notice.identity = @identify(notice.place) catch _ { none }
-    }
+  match change.kind {
+    :created => :created(place)
+    :written | :closed_after_write | :metadata_changed => :written(place)
+    :removed => :deleted(place)
+    :moved_away => :moved_away(place, change.move_id)
+    :moved_here => :moved_here(place, change.move_id)
+    :events_lost | :watch_ended | :unreadable => none
   }
 }
 

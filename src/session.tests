@@ -1,0 +1,66 @@
+// These tests run a whole watch on a fake disk, whose notices can be dropped.
+import io
+import system { Disks, FakeDisk }
+import unix { FakeWatch }
+import ./lab
+
+// A kernel's queue that drops every notice from between `overflow`'s two marks.
+type LossyWatch {}
+
+LossyWatch is Watch {
+  forward open, add, add_tree, remove, close
+
+  fn read(self, watcher: unix.Watcher) -> Watch.read {
+    answer = Watch.read(watcher)
+    :ok(changes) = answer else return answer
+    var kept = List<unix.Change>(), is_full = false
+    for change in changes {
+      if change.is_folder and change.name == "full" {
+        is_full = change.kind is :created
+        if is_full { kept.push(unix.Change { id: -1, kind: :events_lost }) }
+      } else if not is_full {
+        kept.push(change)
+      }
+    }
+
+    :ok(kept)
+  }
+}
+
+fn overflow(unheard: fn() fails io.Error) {
+  io.make_folders("sent/full")
+  unheard()
+  io.remove("sent/full")
+}
+
+with Fs, Disk, Disks, FileInfo, FileControl = FakeDisk.new(), Watch = FakeWatch.new()
+
+fn watch_lab() -> Session {
+  for name in ["incoming", "working", "error", "sent", "elsewhere"] { io.make_folders("./{name}") }
+  paths = Layout<Path> { stages: ["incoming", "working"], error: "error", done: "sent" }
+  Session.start(paths, Naming {}, lab.settings(), rescan: 30s)
+}
+
+fn write_message(path: Path) { io.create_new(path, replacing: none).add("MSH") }
+
+fn Session.watch_for(edit self, time: Duration) {
+  end = @now() + time
+  with Watch = LossyWatch {} {
+    while @now() < end { @advance(end) }
+  }
+}
+
+test "a wait that began just before notices were dropped isn't timed" {
+  var session = watch_lab()
+  write_message("incoming/a")
+  overflow(() => {
+    io.rename("incoming/a", "working/a")
+    io.rename("working/a", "incoming/a")
+  })
+
+  session.watch_for(1s)
+  io.rename("incoming/a", "working/a")
+  session.watch_for(1s)
+  flow = session.board().stages[0].flow
+  expect flow.count == 1 and flow.median is none
+}
