@@ -143,5 +143,7 @@ pub fn Journey.inherit(edit self, original: Journey, is_retry: Bool, heard_at: D
   @latest_visits = visits.last_items(visits_kept)
 
   // A file that was rewritten where it lay has been waiting since its original came.
-  if not is_retry and @stay.folder == original.stay.folder { @stay = original.stay }
+  if not is_retry and original.left is none and @stay.folder == original.stay.folder {
+    @stay = original.stay
+  }
 }

@@ -11,7 +11,7 @@ import ./journeys { Visit }
 import ./ledger { Duplicate, FileId, Ledger }
 import ./naming { Naming }
 import ./places { Place, entrance }
-import ./sightings { Sighting }
+import ./sightings { Sighting, no_later_than }
 
 pub type Tracer {
   pub readonly ledger: Ledger,
@@ -60,13 +60,21 @@ fn Tracer.refresh(edit self, id: FileId, identity: Identity, seen: Sighting) {
 
 // A file that's being traced is followed even to a name that would be ignored.
 fn Tracer.rename(edit self, from: Place, to: Place, identity: Identity?, seen: Sighting) {
+  is_new = from.folder == entrance and to.folder == entrance
+
+  // If the file's arrival was missed, it's recognized where it was. At `to`, a retry would look
+  // like a new message from the source.
+  if not @occupants.has(from) and not @is_archived(from) {
+    @appear(from, identity, no_later_than(seen.at), is_new)
+  }
+
   if @vacate(from) is some(id) {
     @move(id, to, identity, seen)
   } else if from.folder is :done and to.folder is :done and not @naming.ignores(from.name) {
     @overwrite(to, seen)
     @archive.add(to.name)
   } else {
-    @appear(to, identity, seen, is_new: from.folder == entrance and to.folder == entrance)
+    @appear(to, identity, seen, is_new)
   }
 }
 

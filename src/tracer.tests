@@ -1,6 +1,6 @@
 import ./journeys { Journey }
 import ./lab { appeared, deleted, moved_out, renamed, survey_of }
-import ./sightings { exactly, no_later_than }
+import ./sightings { exactly }
 
 // Applies one event a second, from 0s.
 fn traced(story: [Event]) -> Tracer {
@@ -180,6 +180,28 @@ test "a file that moves during a survey isn't lost or counted twice" {
   survey.changed = Set.of([lab.place("incoming/a"), lab.place("working/a")])
   tracer.reconcile(survey, no_later_than(2s))
   expect tracer.books() == "1 = 0 + 1 + 0"
+}
+
+test "a retry whose first half was missed is still a retry, with a new wait" {
+  var tracer =
+    traced([appeared("incoming/a", 7), :notices_lost, renamed("working/a", "incoming/a")])
+  journey = tracer.file("incoming/a")
+  expect tracer.books() == "1 = 0 + 1 + 0" and journey.retries.count == 1 and journey.age(9s) == 9s
+  expect journey.stay.arrived.at == 2s
+  expect tracer.take_visits().map(visit => visit.wait()) == [none, none]
+}
+
+test "a file that's first heard of by a rename has no known age" {
+  tracer = traced([renamed("incoming/a.hl7", "incoming/a.lock")])
+  expect tracer.file("incoming/a.lock").first_seen == no_later_than(0s)
+}
+
+test "an old finished file that's renamed during the first survey doesn't count" {
+  var tracer = traced([]), survey = survey_of([])
+  survey.changed = Set.of([lab.place("sent/old"), lab.place("sent/old.bak")])
+  tracer.take_stock(survey, no_later_than(0s))
+  tracer.apply(renamed("sent/old", "sent/old.bak"), exactly(1s))
+  expect tracer.books() == "0 = 0 + 0 + 0"
 }
 
 test "a forgotten file is counted once, even if the done folder goes out of reach" {

@@ -4,6 +4,10 @@ part of tracer
 
 // Takes in the first survey. The files that had already finished are no part of the books.
 pub fn Tracer.take_stock(edit self, survey: Survey, seen: Sighting) {
+  for place in survey.changed {
+    if place.folder is :done { @archive.add(place.name) }
+  }
+
   for place, identity in survey.files {
     if survey.changed.has(place) { continue }
     if place.folder is :done {

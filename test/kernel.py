@@ -10,6 +10,9 @@ import time
 
 IN_OPEN = 0x20
 
+with open("/proc/sys/fs/inotify/max_queued_events") as setting:
+    QUEUE_SIZE = int(setting.read())
+
 
 class Watch:
     """The program, watching the folders in the current one."""
@@ -96,8 +99,7 @@ def moves_during_a_suspension_are_untimed():
 
 
 def an_overflow_loses_no_file():
-    with open("/proc/sys/fs/inotify/max_queued_events") as file:
-        count = int(file.read()) // 5
+    count = QUEUE_SIZE // 5
     with Watch() as watch:
         write("incoming/lost.hl7")
         watch.suspend()
@@ -106,6 +108,44 @@ def an_overflow_loses_no_file():
         os.remove("incoming/lost.hl7")
         watch.resume()
         assert watch.until_totals(count, 0, 1)["overflows"] == 1
+
+
+def bounce_through_overflows(here, there):
+    """Renames one file back and forth at full speed, while the kernel's queue overflows 5 times."""
+    renames = 0
+    is_over = threading.Event()
+
+    def bounce():
+        nonlocal renames
+        while not is_over.is_set():
+            os.rename(here, there)
+            os.rename(there, here)
+            renames += 2
+
+    with Watch() as watch:
+        write(here)
+        entered_by = watch.until_totals(0, 1, 0)["watched_for"]
+        bouncer = threading.Thread(target=bounce, daemon=True)
+        bouncer.start()
+        for overflows in range(1, 6):
+            watch.suspend()
+            enough = renames + QUEUE_SIZE // 2 + 10
+            while renames < enough and bouncer.is_alive():
+                time.sleep(0.02)
+            watch.resume()
+            resumed_by = watch.until(lambda board: board["overflows"] >= overflows)["watched_for"]
+            watch.until(lambda board: board["watched_for"] > resumed_by + 0.2)
+        is_over.set()
+        bouncer.join()
+
+    board = watch.boards[-1]
+    assert board["totals"] == {"entered": 1, "finished": 0, "present": 1, "unaccounted": 0}, board
+    [file] = board["retry_loops"]["files"]
+    assert file["age"]["seconds"] >= board["watched_for"] - entered_by - 0.002, board
+
+
+def overflows_reset_no_age():
+    bounce_through_overflows("incoming/a.hl7", "working/a.hl7")
 
 
 def a_replaced_folder_is_watched():
@@ -138,6 +178,7 @@ for test in [
     no_message_is_opened,
     moves_during_a_suspension_are_untimed,
     an_overflow_loses_no_file,
+    overflows_reset_no_age,
     a_replaced_folder_is_watched,
     busy_workers_are_counted_exactly,
 ]:
