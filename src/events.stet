@@ -13,6 +13,7 @@ pub fn Identity.has_inode_of(self, other: Identity) -> Bool {
 // An identity is none if the file had moved on before it could be looked up.
 pub type Event =
   | appeared(place: Place, identity: Identity?)
+  | moved_in(place: Place, identity: Identity?)  // from somewhere that isn't watched
   | renamed(from: Place, to: Place, identity: Identity?)
   | changed(place: Place, identity: Identity)
   | deleted(Place)

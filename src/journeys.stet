@@ -104,15 +104,19 @@ pub fn Journey.move(edit self, take name: Text, next: Stay) -> Visit? {
   }
 
   visit = @leave(next.arrived)
-
-  // A file that was only missed for a while may never have left.
-  has_come_back = next.folder == @stay.folder and @left is some(left) and left.is_exact
-  if has_come_back or goes_back(@stay.folder, next.folder) { @retries.add(next.arrived.at) }
+  if @is_retried_in(next.folder) { @retries.add(next.arrived.at) }
   @name = name
   @previous_name = none
   @stay = next
   @left = none
   visit
+}
+
+// Whether the file's turning up in a folder is a retry.
+pub fn Journey.is_retried_in(self, folder: Folder) -> Bool {
+  // A file that was only missed for a while may never have left.
+  has_come_back = folder == @stay.folder and @left is some(left) and left.is_exact
+  (has_come_back and folder is not :done) or goes_back(@stay.folder, folder)
 }
 
 // A new name in the same folder is part of the same stay. Going back to the name before, as in

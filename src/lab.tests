@@ -31,7 +31,13 @@ pub fn appeared(path: Str, inode: Int? = none) -> Event {
   :appeared(place(path), inode.map(number => identity(number)))
 }
 
-pub fn renamed(from: Str, to: Str) -> Event { :renamed(place(from), place(to), none) }
+pub fn moved_in(path: Str, inode: Int? = none) -> Event {
+  :moved_in(place(path), inode.map(number => identity(number)))
+}
+
+pub fn renamed(from: Str, to: Str, inode: Int? = none) -> Event {
+  :renamed(place(from), place(to), inode.map(number => identity(number)))
+}
 
 pub fn deleted(path: Str) -> Event { :deleted(place(path)) }
 

@@ -1,6 +1,6 @@
 // The books: every file that has been seen, and what became of it.
 import ./journeys { Journey, Stay, Visit }
-import ./places { Folder, Place, goes_back }
+import ./places { Folder, Place }
 import ./sightings { Sighting }
 
 pub type FileId = distinct Int
@@ -89,7 +89,7 @@ pub fn Ledger.pass_on_history(edit self, original: FileId, duplicate: Duplicate,
   claim @journeys[duplicate.id].first_seen.at <= (old @journeys)[original].first_seen.at
 
   history = @journeys[original]
-  is_retry = goes_back(history.stay.folder, duplicate.made_in)
+  is_retry = history.is_retried_in(duplicate.made_in)
   @journeys[duplicate.id].inherit(history, is_retry, seen.at)
 }
 

@@ -57,7 +57,7 @@ pub fn NoticeQueue.take_ready(edit self, now: Duration) -> List<Observation> {
       } else {
         :moved_out(from)
       }
-      :moved_here(place, number) if second_halves.has(number) => :appeared(place, notice.identity)
+      :moved_here(place, number) if second_halves.has(number) => :moved_in(place, notice.identity)
       :moved_here(_, _) => continue
       :overflowed => :notices_lost
     }
@@ -70,16 +70,26 @@ pub fn NoticeQueue.take_ready(edit self, now: Duration) -> List<Observation> {
 }
 
 // Adds identities to the notices that have just been read. Only the last notice about a name can be
-// about the file that has the name now, and not if later ones were dropped.
+// about the file that has the name now, and not if later ones were dropped. Its identity is then
+// carried back along the renames that brought it there.
 pub fn identify(edit batch: [Notice], look_up: fn(Place) -> Identity?) {
-  var later = Set<Place>()
+  var at_place = Map<Place, Identity?>(), in_move = Map<Int, Identity>()
   for at in reverse 0..batch.size {
     edit notice = batch[at]
     match notice.action {
-      :created(place) | :written(place) | :moved_here(place, _) => if later.add(place) {
-        notice.identity = look_up(place)
+      :created(place) | :written(place) => {
+        if not at_place.has(place) {
+          notice.identity = at_place.get_or_insert(place, look_up(place))
+        }
+
+        if notice.action is :created(_) { at_place[place] = none }
       }
-      :deleted(place) | :moved_away(place, _) => _ = later.add(place)
+      :moved_here(place, number) => {
+        notice.identity = at_place.get_or_insert_by(place, () => look_up(place)).take()
+        if notice.identity is some(identity) { in_move[number] = identity }
+      }
+      :moved_away(place, number) => at_place[place] = in_move.swap_remove(number)
+      :deleted(place) => at_place[place] = none
       :overflowed => return
     }
   }

@@ -1,4 +1,4 @@
-import ./lab { appeared, identity, moved_out, place, renamed }
+import ./lab { appeared, identity, moved_in, moved_out, place, renamed }
 import ./sightings { exactly }
 
 fn NoticeQueue.hear(edit self, actions: [Action], now: Duration) -> List<Event> {
@@ -23,7 +23,7 @@ test "the halves of a rename are paired across reads, with other notices between
 test "a half by itself is a move out of the watched folders, or into them" {
   var queue = NoticeQueue()
   expect queue.hear([moved_here("sent/b", 6), moved_away("incoming/a", 7)], 0ms)
-    == [appeared("sent/b")]
+    == [moved_in("sent/b")]
   expect queue.hear([], pairing_time) == [moved_out("incoming/a")]
 }
 
@@ -43,4 +43,12 @@ fn inodes_of(actions: [Action]) -> List<Int?> {
 test "a notice doesn't get the identity of a file that may have taken its name since" {
   expect inodes_of([created("incoming/a"), created("incoming/a")]) == [none, 7]
   expect inodes_of([created("incoming/a"), :overflowed, created("incoming/b")]) == [none, none, 7]
+}
+
+test "an identity is carried back along its own file's renames, and no other's" {
+  onward = [moved_away("working/a", 2), moved_here("sent/z", 2)]
+  expect inodes_of([moved_here("working/a", 1)] + onward) == [7, none, 7]
+
+  replacement = each(created("working/a"), moved_here("working/a", 3))
+  expect inodes_of([moved_here("working/a", 1), replacement] + onward)[0] is none
 }

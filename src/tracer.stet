@@ -3,6 +3,7 @@
 // A rename between watched folders is certain. Any other file that appears is recognized by its
 // identity, or failing that by its stem. If the file that it matches has left, this is its return.
 // If that file is still there, this may be a copy, and the two are merged when the original goes.
+// A file that moves on before it can be looked up is recognized later, when it first is.
 part tracer_surveys
 
 import ./clues { Clues }
@@ -10,7 +11,7 @@ import ./events { Event, Identity, Survey }
 import ./journeys { Visit }
 import ./ledger { Duplicate, FileId, Ledger }
 import ./naming { Naming }
-import ./places { Place, entrance }
+import ./places { Folder, Place, entrance }
 import ./sightings { Sighting, no_later_than }
 
 pub type Tracer {
@@ -23,6 +24,9 @@ pub type Tracer {
   // These two are each other's inverse.
   duplicate_of: Map<FileId, Duplicate> = Map(),
   original_of: Map<FileId, FileId> = Map(),
+  // The files that came from somewhere unknown and haven't been looked up yet, so that each may be
+  // the return of another, and the folders that they turned up in.
+  strangers: Map<FileId, Folder> = Map(),
   // The names in the done folder that aren't traced, since they finished too long ago.
   archive: Set<Text> = Set(),
 }
@@ -34,6 +38,7 @@ pub fn Tracer.new(take naming: Naming) -> Tracer {
 pub fn Tracer.apply(edit self, event: Event, seen: Sighting) {
   match event {
     :appeared(place, identity) => @appear(place, identity, seen, is_new: place.folder == entrance)
+    :moved_in(place, identity) => @turn_up(place, identity, seen, is_new: place.folder == entrance)
     :renamed(from, to, identity) => @rename(from, to, identity, seen)
     :changed(place, identity) => if @occupants.get(place) is some(id) {
       @refresh(id, identity, seen)
@@ -55,6 +60,15 @@ pub fn Tracer.take_visits(edit self) -> List<Visit> { @ledger.take_visits() }
 fn Tracer.refresh(edit self, id: FileId, identity: Identity, seen: Sighting) {
   has_grown = @identities.of(id) is some(before) and before.size < identity.size
   if has_grown and @ledger.journeys[id].is_waiting_in(entrance) { @ledger.grow(id, seen.at) }
+  @identify(id, identity, seen)
+}
+
+fn Tracer.identify(edit self, id: FileId, identity: Identity, seen: Sighting) {
+  if @strangers.swap_remove(id) is some(made_in) and @identities.find(identity) is [original] {
+    @link_duplicate(original, Duplicate { id, made_in })
+    if @ledger.journeys[original].left is not none { @vanish(original, seen) }
+  }
+
   @identities.put(id, identity)
 }
 
@@ -65,7 +79,7 @@ fn Tracer.rename(edit self, from: Place, to: Place, identity: Identity?, seen: S
   // If the file's arrival was missed, it's recognized where it was. At `to`, a retry would look
   // like a new message from the source.
   if not @occupants.has(from) and not @is_archived(from) {
-    @appear(from, identity, no_later_than(seen.at), is_new)
+    @turn_up(from, identity, no_later_than(seen.at), is_new)
   }
 
   if @vacate(from) is some(id) {
@@ -74,7 +88,7 @@ fn Tracer.rename(edit self, from: Place, to: Place, identity: Identity?, seen: S
     @overwrite(to, seen)
     @archive.add(to.name)
   } else {
-    @appear(to, identity, seen, is_new)
+    @turn_up(to, identity, seen, is_new)
   }
 }
 
@@ -85,12 +99,27 @@ fn Tracer.move(edit self, id: FileId, to: Place, identity: Identity?, seen: Sigh
   @occupy(to, id, identity, seen)
 }
 
-fn Tracer.appear(edit self, place: Place, identity: Identity?, seen: Sighting, is_new: Bool) {
-  if @is_ignored(place) or @is_already_at(place, identity) { return }
+// Books a file that has come from somewhere unknown.
+fn Tracer.turn_up(edit self, place: Place, identity: Identity?, seen: Sighting, is_new: Bool) {
+  if @appear(place, identity, seen, is_new) is some(id) and identity is none {
+    @strangers[id] = place.folder
+  }
+}
+
+// Returns the file's id, if it's entered as a new one.
+fn Tracer.appear(
+  edit self,
+  place: Place,
+  identity: Identity?,
+  seen: Sighting,
+  is_new: Bool,
+) -> ignorable FileId? {
+  if @is_ignored(place) or @is_already_at(place, identity) { return none }
   known = @recognize(place, identity)
   if known is some(id) and @ledger.journeys[id].left is not none {
     @identities.remove(id)
-    return @move(id, place, identity, seen)
+    @move(id, place, identity, seen)
+    return none
   }
 
   id = @ledger.enter(place, seen, is_new)
@@ -106,6 +135,7 @@ fn Tracer.appear(edit self, place: Place, identity: Identity?, seen: Sighting, i
   }
 
   @occupy(place, id, identity, seen)
+  id
 }
 
 fn Tracer.is_ignored(self, place: Place) -> Bool {
@@ -144,7 +174,7 @@ fn Tracer.choose(self, candidates: [FileId], place: Place) -> FileId? {
 
 // Puts a file at a place, where it overwrites any other.
 fn Tracer.occupy(edit self, place: Place, id: FileId, identity: Identity?, seen: Sighting) {
-  if identity is some(clue) { @identities.put(id, clue) }
+  if identity is some(clue) { @identify(id, clue, seen) }
   if place.folder is :done { @stems.remove(id) } else { @stems.put(id, @naming.stem(place.name)) }
   @overwrite(place, seen)
   @occupants[place] = id
@@ -167,17 +197,20 @@ fn Tracer.vanish(edit self, id: FileId, seen: Sighting) {
   duplicate = @unlink_duplicate(id) else return @ledger.lose(id, seen)
   @ledger.merge(id, duplicate, seen)
   @drop_clues(id)
-  if @original_of.swap_remove(id) is some(original) {
-    @link_duplicate(original, Duplicate { ..@duplicate_of[original], id: duplicate.id })
+  if @original_of.get(id) is some(original) and @unlink_duplicate(original) is some(made) {
+    @link_duplicate(original, Duplicate { ..made, id: duplicate.id })
   }
 }
 
 fn Tracer.drop_clues(edit self, id: FileId) {
   @identities.remove(id)
   @stems.remove(id)
+  @strangers.swap_remove(id)
 }
 
 fn Tracer.link_duplicate(edit self, original: FileId, duplicate: Duplicate) {
+  if original == duplicate.id { return }
+  if @original_of.get(duplicate.id) is some(former) { @unlink_duplicate(former) }
   @unlink_duplicate(original)
   @duplicate_of[original] = duplicate
   @original_of[duplicate.id] = original

@@ -1,5 +1,5 @@
 import ./journeys { Journey }
-import ./lab { appeared, deleted, moved_out, renamed, survey_of }
+import ./lab { appeared, deleted, moved_in, moved_out, renamed, survey_of }
 import ./sightings { exactly }
 
 // Applies one event a second, from 0s.
@@ -58,6 +58,36 @@ test "a file that comes back from an unwatched folder is known by its identity" 
   tracer = traced([appeared("incoming/a", 7), moved_out("incoming/a"), appeared("working/z", 7)])
   expect tracer.books() == "1 = 0 + 1 + 0"
   expect tracer.file("working/z").first_seen == exactly(0s)
+}
+
+test "a return that moves on too fast to be looked up is recognized once it is" {
+  (back_in, retries) = each(("incoming/y", 1), ("working/y", 1), ("error/y", 0))
+  var tracer = traced([
+    appeared("working/a", 7),
+    moved_out("working/a"),
+    moved_in(back_in),
+    renamed(back_in, "sent/z", 7),
+  ])
+  journey = tracer.file("sent/z")
+  expect tracer.books() == "1 = 1 + 0 + 0" and journey.age(9s) == 9s
+  expect journey.retries.count == retries
+  expect tracer.take_visits().map(visit => visit.wait()) == [1s, 1s]
+}
+
+test "a return that a survey recognizes doesn't count its time away as a wait" {
+  var tracer = traced([appeared("working/a", 7), moved_out("working/a"), moved_in("working/z")])
+  tracer.reconcile(survey_of([("working/z", 7)]), no_later_than(5s))
+  expect tracer.books() == "1 = 0 + 1 + 0" and tracer.file("working/z").stay.arrived.at == 2s
+}
+
+test "a stranger with an identity of its own hides no lost file" {
+  tracer = traced([
+    appeared("working/a", 7),
+    moved_out("working/a"),
+    moved_in("working/y"),
+    renamed("working/y", "sent/z", 8),
+  ])
+  expect tracer.books() == "2 = 1 + 0 + 1"
 }
 
 test "a deleted file's inode number says nothing about the next file to get it" {

@@ -21,7 +21,7 @@ pub fn Tracer.take_stock(edit self, survey: Survey, seen: Sighting) {
 // Books each difference between a survey and where the files were thought to be.
 pub fn Tracer.reconcile(edit self, survey: Survey, seen: Sighting) {
   var gone = @vacate_missing(survey)
-  var strangers = List<Place>()
+  var newcomers = List<Place>()
   for place, identity in survey.files {
     if survey.changed.has(place) or @is_archived(place) { continue }
     if @occupants.get(place) is some(id) {
@@ -31,12 +31,12 @@ pub fn Tracer.reconcile(edit self, survey: Survey, seen: Sighting) {
       gone.swap_remove(id)
       @move(id, place, identity, seen)
     } else {
-      strangers.push(place)
+      newcomers.push(place)
     }
   }
 
   for id in gone { @vanish(id, seen) }
-  for place in strangers {
+  for place in newcomers {
     @appear(place, survey.files[place], seen, is_new: place.folder == entrance)
   }
 }
