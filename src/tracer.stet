@@ -1,10 +1,11 @@
 // Works out which file each event is about, and keeps the ledger in step with the folders.
 //
-// A rename between watched folders is certain. Any other file that appears is recognized by its
-// identity, or failing that by its stem. If the file that it matches has left, this is its return.
-// If that file is still there, this may be a copy, and the two are merged when the original goes.
-// A file that moves on before it can be looked up is recognized later, when it first is.
-part tracer_surveys
+// A rename between watched folders is certain, unless notices were lost before it. Any other file
+// that appears is recognized by its identity, or failing that by its stem. If the file that it
+// matches has left, this is its return. If that file is still there, this may be a copy, and the
+// two are merged when the original goes. A file that moves on before it can be looked up is
+// recognized later, when it first is.
+part tracer_identities, tracer_surveys
 
 import ./clues { Clues }
 import ./events { Event, Identity, Survey }
@@ -27,6 +28,8 @@ pub type Tracer {
   // The files that came from somewhere unknown and haven't been looked up yet, so that each may be
   // the return of another, and the folders that they turned up in.
   strangers: Map<FileId, Folder> = Map(),
+  // The files that may have moved unheard, so that a notice about their place may be about another.
+  doubted: Set<FileId> = Set(),
   // The names in the done folder that aren't traced, since they finished too long ago.
   archive: Set<Text> = Set(),
 }
@@ -38,18 +41,23 @@ pub fn Tracer.new(take naming: Naming) -> Tracer {
 pub fn Tracer.apply(edit self, event: Event, seen: Sighting) {
   match event {
     :appeared(place, identity) => @appear(place, identity, seen, is_new: place.folder == entrance)
-    :moved_in(place, identity) => @turn_up(place, identity, seen, is_new: place.folder == entrance)
+    :moved_in(place, identity) => {
+      @appear(place, identity, seen, is_new: place.folder == entrance, was_moved: true)
+    }
     :renamed(from, to, identity) => @rename(from, to, identity, seen)
     :changed(place, identity) => if @occupants.get(place) is some(id) {
-      @refresh(id, identity, seen)
+      if not @is_mistaken(id, identity) { @refresh(id, identity, seen) }
     }
     :deleted(place) => if @vacate(place) is some(id) {
-      @identities.remove(id)
+      @end_identity(id)
       @vanish(id, seen)
     }
     :moved_out(place) => if @vacate(place) is some(id) { @vanish(id, seen) }
-    // A file that seems to have stayed put may have been round again.
-    :notices_lost => @ledger.doubt_stays()
+    // A file that seems to have stayed put may have been round again, or given way to another.
+    :notices_lost => {
+      @ledger.doubt_stays()
+      @doubt_files()
+    }
   }
 }
 
@@ -63,23 +71,17 @@ fn Tracer.refresh(edit self, id: FileId, identity: Identity, seen: Sighting) {
   @identify(id, identity, seen)
 }
 
-fn Tracer.identify(edit self, id: FileId, identity: Identity, seen: Sighting) {
-  if @strangers.swap_remove(id) is some(made_in) and @identities.find(identity) is [original] {
-    @link_duplicate(original, Duplicate { id, made_in })
-    if @ledger.journeys[original].left is not none { @vanish(original, seen) }
-  }
-
-  @identities.put(id, identity)
-}
-
 // A file that's being traced is followed even to a name that would be ignored.
 fn Tracer.rename(edit self, from: Place, to: Place, identity: Identity?, seen: Sighting) {
   is_new = from.folder == entrance and to.folder == entrance
+  if @occupants.get(from) is some(id) and identity is some(found) and @is_mistaken(id, found) {
+    @overwrite(from, no_later_than(seen.at))
+  }
 
   // If the file's arrival was missed, it's recognized where it was. At `to`, a retry would look
   // like a new message from the source.
   if not @occupants.has(from) and not @is_archived(from) {
-    @turn_up(from, identity, no_later_than(seen.at), is_new)
+    @appear(from, identity, no_later_than(seen.at), is_new, was_moved: true)
   }
 
   if @vacate(from) is some(id) {
@@ -88,7 +90,7 @@ fn Tracer.rename(edit self, from: Place, to: Place, identity: Identity?, seen: S
     @overwrite(to, seen)
     @archive.add(to.name)
   } else {
-    @turn_up(to, identity, seen, is_new)
+    @appear(to, identity, seen, is_new, was_moved: true)
   }
 }
 
@@ -99,30 +101,24 @@ fn Tracer.move(edit self, id: FileId, to: Place, identity: Identity?, seen: Sigh
   @occupy(to, id, identity, seen)
 }
 
-// Books a file that has come from somewhere unknown.
-fn Tracer.turn_up(edit self, place: Place, identity: Identity?, seen: Sighting, is_new: Bool) {
-  if @appear(place, identity, seen, is_new) is some(id) and identity is none {
-    @strangers[id] = place.folder
-  }
-}
-
-// Returns the file's id, if it's entered as a new one.
 fn Tracer.appear(
   edit self,
   place: Place,
   identity: Identity?,
   seen: Sighting,
   is_new: Bool,
-) -> ignorable FileId? {
-  if @is_ignored(place) or @is_already_at(place, identity) { return none }
+  was_moved: Bool = false,
+) {
+  if @is_ignored(place) or @is_already_at(place, identity) { return }
+  could_be_any_file = was_moved and identity is none
   known = @recognize(place, identity)
   if known is some(id) and @ledger.journeys[id].left is not none {
-    @identities.remove(id)
-    @move(id, place, identity, seen)
-    return none
+    if could_be_any_file { @doubted.add(id) } else { @end_identity(id) }
+    return @move(id, place, identity, seen)
   }
 
   id = @ledger.enter(place, seen, is_new)
+  if could_be_any_file { @strangers[id] = place.folder }
   if known is some(original) {
     duplicate = Duplicate { id, made_in: place.folder }
     @link_duplicate(original, duplicate)
@@ -135,7 +131,6 @@ fn Tracer.appear(
   }
 
   @occupy(place, id, identity, seen)
-  id
 }
 
 fn Tracer.is_ignored(self, place: Place) -> Bool {
@@ -147,7 +142,11 @@ fn Tracer.is_already_at(self, place: Place, identity: Identity?) -> Bool {
 }
 
 fn Tracer.recognize(self, place: Place, identity: Identity?) -> FileId? {
-  if identity is some(clue) and @choose(@identities.find(clue), place) is some(id) { return id }
+  if identity is some(clue) {
+    entries = @identities.find(clue)
+    if entries is [id] { return id }
+    if @choose(entries, place) is some(id) { return id }
+  }
 
   // Two files that the source has put side by side are two messages, whatever their stems.
   namesakes = @stems.find(@naming.stem(place.name)).filter(id => {
@@ -182,7 +181,7 @@ fn Tracer.occupy(edit self, place: Place, id: FileId, identity: Identity?, seen:
 
 fn Tracer.overwrite(edit self, place: Place, seen: Sighting) {
   id = @vacate(place) else return
-  @drop_clues(id)
+  if not @doubted.has(id) { @drop_clues(id) }
   @vanish(id, seen)
 }
 
@@ -194,8 +193,16 @@ fn Tracer.vacate(edit self, place: Place) -> FileId? {
 
 // Books a file that has gone from its place. It lives on in its copy, if it has one.
 fn Tracer.vanish(edit self, id: FileId, seen: Sighting) {
+  if @twin_of(id) is some(twin) { @link_duplicate(id, twin) }
   duplicate = @unlink_duplicate(id) else return @ledger.lose(id, seen)
   @ledger.merge(id, duplicate, seen)
+
+  // A stranger is likelier to be the file itself than a copy.
+  if @identities.of(id) is some(identity) and @strangers.swap_remove(duplicate.id) is not none {
+    @identities.put(duplicate.id, identity)
+    @doubted.add(duplicate.id)
+  }
+
   @drop_clues(id)
   if @original_of.get(id) is some(original) and @unlink_duplicate(original) is some(made) {
     @link_duplicate(original, Duplicate { ..made, id: duplicate.id })
@@ -206,6 +213,7 @@ fn Tracer.drop_clues(edit self, id: FileId) {
   @identities.remove(id)
   @stems.remove(id)
   @strangers.swap_remove(id)
+  @doubted.swap_remove(id)
 }
 
 fn Tracer.link_duplicate(edit self, original: FileId, duplicate: Duplicate) {

@@ -221,6 +221,37 @@ test "a retry whose first half was missed is still a retry, with a new wait" {
   expect tracer.take_visits().map(visit => visit.wait()) == [none, none]
 }
 
+test "a file isn't finished by the one that took its name unheard" {
+  var tracer = traced([
+    appeared("working/busy", 7),
+    appeared("incoming/b", 8),
+    :notices_lost,
+    renamed("working/busy", "sent/b", 8),
+  ])
+  tracer.reconcile(survey_of([("sent/b", 8)]), no_later_than(4s))
+  expect tracer.books() == "2 = 1 + 0 + 1" and tracer.file("sent/b").age(9s) == 8s
+}
+
+test "a return that's never looked up leaves the file its identity" {
+  tracer = traced([
+    appeared("incoming/a", 7),
+    moved_out("incoming/a"),
+    moved_in("sent/a"),
+    moved_out("sent/a"),
+    moved_in("error/z", 7),
+  ])
+  expect tracer.books() == "1 = 0 + 1 + 0" and tracer.file("error/z").age(9s) == 9s
+}
+
+test "a file that a doubtful survey saw twice is one file after the next" {
+  var tracer = traced([appeared("incoming/a", 7), :notices_lost])
+  twice = survey_of([("incoming/a", 7), ("working/z", 7)])
+  tracer.reconcile(Survey { ..twice, is_doubtful: true }, no_later_than(2s))
+  path = each("incoming/a", "working/z", "error/y")
+  tracer.reconcile(survey_of([(path, 7)]), no_later_than(3s))
+  expect tracer.books() == "1 = 0 + 1 + 0" and tracer.file(path).age(9s) == 9s
+}
+
 test "a file that's first heard of by a rename has no known age" {
   tracer = traced([renamed("incoming/a.hl7", "incoming/a.lock")])
   expect tracer.file("incoming/a.lock").first_seen == no_later_than(0s)
@@ -257,11 +288,13 @@ type Inode = Int where 1 <= it <= 3
 
 type Step =
   | create(Spot, Inode?)
-  | rename(Spot, Spot)
+  | move_in(Spot, Inode?)
+  | rename(Spot, Spot, Inode?)
   | delete(Spot)
   | move_out(Spot)
   | find(List<(Spot, Inode)>)
   | forget
+  | overflow
 
 test "whatever happens, the files present are those in the folders" (steps: List<Step>) {
   var tracer = traced([]), disk = Set<Spot>()
@@ -272,9 +305,13 @@ test "whatever happens, the files present are those in the folders" (steps: List
         disk.add(spot)
         tracer.apply(appeared(spot.path, inode.map(number => Int(number))), seen)
       }
-      :rename(from, to) => if from != to and disk.swap_remove(from) {
+      :move_in(spot, inode) => {
+        disk.add(spot)
+        tracer.apply(moved_in(spot.path, inode.map(number => Int(number))), seen)
+      }
+      :rename(from, to, inode) => if from != to and disk.swap_remove(from) {
         disk.add(to)
-        tracer.apply(renamed(from.path, to.path), seen)
+        tracer.apply(renamed(from.path, to.path, inode.map(number => Int(number))), seen)
       }
       :delete(spot) => if disk.swap_remove(spot) { tracer.apply(deleted(spot.path), seen) }
       :move_out(spot) => if disk.swap_remove(spot) { tracer.apply(moved_out(spot.path), seen) }
@@ -284,6 +321,7 @@ test "whatever happens, the files present are those in the folders" (steps: List
         tracer.reconcile(survey, no_later_than(seen.at))
       }
       :forget => tracer.forget_finished_before(seen.at)
+      :overflow => tracer.apply(:notices_lost, seen)
     }
 
     present = tracer.ledger.journeys.values().filter(journey => journey.fate() is :present)

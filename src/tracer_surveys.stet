@@ -39,6 +39,12 @@ pub fn Tracer.reconcile(edit self, survey: Survey, seen: Sighting) {
   for place in newcomers {
     @appear(place, survey.files[place], seen, is_new: place.folder == entrance)
   }
+
+  if survey.is_doubtful { return @doubt_files() }
+  @doubted.retain(id => {
+    journey = @ledger.journeys[id]
+    journey.left is not none or survey.changed.has(journey.place())
+  })
 }
 
 // Whether a survey can skip looking this file up. The done folder may hold years of them.

@@ -92,7 +92,9 @@ pub fn Watcher.survey(edit self, skips: fn(Place) -> Bool) -> (List<Observation>
   }
 
   survey.unreadable = @problems.keys()
+  listed_at = @now()
   @read_notices(glance)
+  survey.is_doubtful = @needs_survey or @caught_up_at < listed_at
   for notice in @queue.pending {
     if notice.action.changed_place() is some(place) { survey.changed.add(place) }
   }

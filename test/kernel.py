@@ -148,6 +148,10 @@ def overflows_reset_no_age():
     bounce_through_overflows("incoming/a.hl7", "working/a.hl7")
 
 
+def overflows_reset_no_age_when_the_stem_changes():
+    bounce_through_overflows("incoming/a.hl7", "working/job7")
+
+
 def a_replaced_folder_is_watched():
     with Watch() as watch:
         os.rmdir("working")
@@ -179,6 +183,7 @@ for test in [
     moves_during_a_suspension_are_untimed,
     an_overflow_loses_no_file,
     overflows_reset_no_age,
+    overflows_reset_no_age_when_the_stem_changes,
     a_replaced_folder_is_watched,
     busy_workers_are_counted_exactly,
 ]:

@@ -1,0 +1,44 @@
+// Puts the books right by the files' identities, where the notices alone would mislead.
+part of tracer
+
+fn Tracer.doubt_files(edit self) {
+  for _, id in @occupants { @doubted.add(id) }
+}
+
+// Takes in a lookup, which may show that the file is on the books already.
+fn Tracer.identify(edit self, id: FileId, identity: Identity, seen: Sighting) {
+  turned_up_in = @strangers.swap_remove(id)
+  if @identities.of(id) != identity and @identities.find(identity) is [original] {
+    has_left = @ledger.journeys[original].left is not none
+    if turned_up_in is not none or (has_left and @doubted.has(original)) {
+      made_in = turned_up_in else @ledger.journeys[id].stay.folder
+      @link_duplicate(original, Duplicate { id, made_in })
+      if has_left { @vanish(original, seen) }
+    }
+  }
+
+  @identities.put(id, identity)
+
+  // Until the kernel's queue has been emptied, it can drop more notices without saying so.
+  if seen.is_exact { @doubted.swap_remove(id) }
+}
+
+// Whether a lookup shows that the file in a doubted file's place is another.
+fn Tracer.is_mistaken(self, id: FileId, found: Identity) -> Bool {
+  if not @doubted.has(id) { return false }
+  if @identities.of(id) is some(known) { return not known.has_inode_of(found) }
+  not @strangers.has(id) and not @identities.find(found).is_empty()
+}
+
+// Another entry for the very same file, as when a survey has seen it in two places.
+fn Tracer.twin_of(self, id: FileId) -> Duplicate? {
+  entries = @identities.find(try @identities.of(id))
+  twin = try entries.first_where(other => other != id and (@doubted.has(id) or @doubted.has(other)))
+  if @duplicate_of.get(id) is some(linked) and linked.id == twin { return linked }
+  Duplicate { id: twin, made_in: @ledger.journeys[twin].stay.folder }
+}
+
+// A freed inode is used again. But it may not be a doubted file's that was freed.
+fn Tracer.end_identity(edit self, id: FileId) {
+  if not @doubted.has(id) { @identities.remove(id) }
+}
