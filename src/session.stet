@@ -62,6 +62,10 @@ pub fn Session.catch_up(edit self) {
 }
 
 pub fn Session.board(edit self) -> Board {
+  // After a holdup, files that have long since left would seem to be waiting still.
+  deadline = @now() + tick
+  while @watcher.is_behind() and @now() < deadline { @advance(@now()) }
+
   @monitor.record(@tracer.take_visits())
   blind_spots = BlindSpots { folders: @watcher.problems, overflows: @watcher.overflows }
   @monitor.board(@tracer.ledger, blind_spots, @now())

@@ -1,6 +1,7 @@
 // These tests run a whole watch on a fake disk, whose notices can be dropped.
 import io
 import system { Disks, FakeDisk }
+import tasks
 import unix { FakeWatch }
 import ./lab
 
@@ -63,4 +64,19 @@ test "a wait that began just before notices were dropped isn't timed" {
   session.watch_for(1s)
   flow = session.board().stages[0].flow
   expect flow.count == 1 and flow.median is none
+}
+
+test "a stage that was emptied while the watcher was held up isn't called stopped" {
+  var session = watch_lab()
+  write_message("incoming/a")
+  write_message("sent/b")
+  session.watch_for(1s)
+
+  // A move out of sight holds back the notices behind it for a moment.
+  io.rename("sent/b", "elsewhere/b")
+  io.rename("incoming/a", "sent/a")
+  _ = tasks.sleep(5m)
+  if each(false, true) { session.advance(forever) }
+  shown = session.board()
+  expect shown.stages[0].status == :idle and shown.totals.finished == 2
 }

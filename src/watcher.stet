@@ -73,6 +73,12 @@ pub fn Watcher.start(take paths: Layout<Path>) -> Watcher {
 
 pub fn Watcher.now(self) -> Duration { Clock.monotonic() - @started }
 
+// Whether something that happened a while ago may not have been returned yet.
+pub fn Watcher.is_behind(self) -> Bool {
+  is_holding_back = @queue.pending.first() is some(notice) and not notice.seen.is_exact
+  is_holding_back or @now() - @caught_up_at > max_lag
+}
+
 // Waits up to `wait` for something to happen, and returns all that has.
 pub fn Watcher.poll(edit self, wait: Duration) -> List<Observation> {
   @read_notices(max(wait, glance))
