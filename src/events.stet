@@ -27,8 +27,7 @@ pub data Survey {
   // The places that changed during the look. Their events are right, and `files` may not be.
   changed: Set<Place> = Set(),
   unreadable: List<Folder> = [],
-  // Whether notices from during the look were dropped or left unread, so that `changed` may be
-  // short.
+  // Whether notices were dropped or left unread, so that `changed` may be short.
   is_doubtful: Bool = false,
 }
 

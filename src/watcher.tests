@@ -49,3 +49,10 @@ test "lost notices call for a survey" {
   _ = watcher.survey(_ => false)
   expect not watcher.needs_survey
 }
+
+test "a survey is doubtful if notices are lost while it's taken" {
+  var watcher = watch_lab()
+  Watch.emit(-1, :events_lost, false, 0, [])
+  expect watcher.survey(_ => false).1.is_doubtful and watcher.needs_survey
+  expect not watcher.survey(_ => false).1.is_doubtful
+}

@@ -135,6 +135,7 @@ def bounce_through_overflows(here, there):
             watch.resume()
             resumed_by = watch.until(lambda board: board["overflows"] >= overflows)["watched_for"]
             watch.until(lambda board: board["watched_for"] > resumed_by + 0.2)
+            watch.until_totals(0, 1, 0)
         is_over.set()
         bouncer.join()
 
