@@ -15,6 +15,8 @@ pub type Ledger {
   pub readonly entered: Int = 0,
   // The finished files whose journeys have been dropped to save memory.
   forgotten: Int = 0,
+  // When the newest of those came from the source.
+  pub readonly last_forgotten_arrival: Duration? = none,
   next_turn: Int = 0,
   // The visits that have ended since `take_visits` was last called.
   visits: List<Visit> = [],
@@ -122,7 +124,11 @@ pub fn Ledger.forget(edit self, id: FileId) {
   require @journeys.get(id)?.fate() is some(:finished)
   claim @entered == old @entered
 
-  @journeys.swap_remove(id)
+  if @journeys.swap_remove(id) is some(journey) and journey.is_new {
+    arrival = journey.first_seen.at
+    @last_forgotten_arrival = max(@last_forgotten_arrival else arrival, arrival)
+  }
+
   @forgotten += 1
 }
 

@@ -140,10 +140,11 @@ fn Monitor.waiter(self, journey: Journey, now: Duration) -> Waiter {
 }
 
 fn Monitor.source(self, ledger: Ledger, now: Duration, is_watched: Bool) -> Source {
-  arrivals = ledger.journeys.filter_map((_, journey) => {
+  var arrivals = ledger.journeys.filter_map((_, journey) => {
     if journey.is_new { journey.age(now) } else { none }
   })
 
+  if ledger.last_forgotten_arrival is some(at) { arrivals.push(now - at) }
   since_last_file = arrivals.min()
   Source {
     is_quiet: is_watched and (since_last_file else now) >= @settings.thresholds.quiet_after,

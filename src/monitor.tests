@@ -16,6 +16,16 @@ test "a quiet source leaves every stage idle" {
   expect quiet.delays_begin_at is none and quiet.done.flow.count == 0
 }
 
+test "the source's latest file still counts once its journey is forgotten" {
+  var lab = Lab(Thresholds { stall_after: 2m, slow_after: 30s, quiet_after: 72h, loop_retries: 3 })
+  lab.now = 100h
+  lab.receive("a")
+  lab.pass("a", "incoming sent")
+  lab.tracer.forget_finished_before(101h)
+  expect lab.board_at(130h).source == Source { is_quiet: false, new_files: 0, since_last_file: 30h }
+  expect render(lab.board_at(172h)).starts_with("QUIET SOURCE: no new file has come for 72h00m.")
+}
+
 test "delays begin at the last stage that's stopped" {
   var lab = Lab()
   for name in ["a", "b"] { lab.receive(name) }
