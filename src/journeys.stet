@@ -1,7 +1,7 @@
 // One file's way through the folders, under whatever names it has had.
 import ./places { Folder, Place, goes_back }
 import ./retry_history { RetryHistory }
-import ./sightings { Sighting, time_between }
+import ./sightings { Sighting, no_later_than, time_between }
 
 // A file can be retried forever, so only its latest visits are kept.
 const visits_kept = 3
@@ -44,7 +44,7 @@ pub fn Journey.new(take name: Text, stay: Stay, is_new: Bool) -> Journey {
   claim result.first_seen.at == stay.arrived.at
   claim result.first_seen.is_exact == (is_new and stay.arrived.is_exact)
 
-  first_seen = Sighting { at: stay.arrived.at, is_exact: is_new and stay.arrived.is_exact }
+  first_seen = if is_new { stay.arrived } else { no_later_than(stay.arrived.at) }
   Journey { name, stay, first_seen, is_new }
 }
 
@@ -127,7 +127,7 @@ fn Journey.is_only_renamed(self, name: Str, folder: Folder) -> Bool {
 
 // Keeps the wait that's under way from being timed.
 pub fn Journey.doubt_stay(edit self) {
-  if @fate() is :present { @stay.arrived.is_exact = false }
+  if @fate() is :present { @stay.arrived = no_later_than(@stay.arrived.at) }
 }
 
 // Takes on the history of the file that this one is a copy of.

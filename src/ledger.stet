@@ -116,6 +116,10 @@ pub fn Ledger.grow(edit self, id: FileId, at: Duration) {
 }
 
 pub fn Ledger.doubt_stays(edit self) {
+  claim every _, journey in @journeys {
+    if journey.fate() is :present { not journey.stay.arrived.is_exact }
+  }
+
   for _, edit journey in @journeys { journey.doubt_stay() }
 }
 

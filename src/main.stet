@@ -15,9 +15,14 @@ import ./monitor { Settings }
 import ./naming { Naming, StemPattern }
 import ./places { Layout }
 import ./session { Session, finished_memory }
+import ./sightings
+import ./watcher
 
 // No message is ever opened, and nothing in the folders is changed.
 claim never uses files except [io.list_names, io.stat, io.stat_no_follow, unix.Watch]
+
+// Only a notice from the kernel can be marked exact, and never what a survey finds.
+claim never uses sightings.heard except [watcher.Watcher.take_in]
 
 // Follows files through the STAGE folders, given in order, and shows where they're held up. It
 // never opens a file or changes a folder.

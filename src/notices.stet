@@ -35,6 +35,11 @@ pub fn NoticeQueue.new() -> NoticeQueue { NoticeQueue { pending: [] } }
 pub fn NoticeQueue.add(edit self, take notices: List<Notice>) { @pending.append(notices) }
 
 pub fn NoticeQueue.take_ready(edit self, now: Duration) -> List<Observation> {
+  // An event is timed by a notice, however long it was held back.
+  claim every observation in result {
+    any notice in old @pending { notice.seen == observation.seen }
+  }
+
   var second_halves = Map<Int, (Place, Identity?)>(), last_overflow = 0
   for at, notice in @pending {
     if notice.action is :moved_here(to, number) { second_halves[number] = (to, notice.identity) }

@@ -1,12 +1,26 @@
 // When something was seen, and what can be timed from that.
 
+// The kernel's notices carry no time. One that may have lain unread for longer than this, as when
+// the watcher was suspended, isn't used to time anything.
+pub const max_lag = 500ms
+
 // `at` counts from the start of the watch. A sighting is exact if the watcher saw the thing as it
 // happened. Otherwise it happened at some unknown time up to `at`.
-pub data Sighting { at: Duration, is_exact: Bool }
+pub type Sighting { pub readonly at: Duration, pub readonly is_exact: Bool }
 
-pub fn exactly(at: Duration) -> Sighting { Sighting { at, is_exact: true } }
+// Something that's heard of at `at`. `earliest` is the soonest that it can have happened, if known.
+pub fn heard(at: Duration, earliest: Duration?) -> Sighting {
+  Sighting { at, is_exact: earliest is some(time) and at - time <= max_lag }
+}
 
-pub fn no_later_than(at: Duration) -> Sighting { Sighting { at, is_exact: false } }
+// Only tests may call this.
+pub fn exactly(at: Duration) -> Sighting { heard(at, at) }
+
+pub fn no_later_than(at: Duration) -> Sighting {
+  claim not result.is_exact
+
+  Sighting { at, is_exact: false }
+}
 
 pub fn time_between(start: Sighting, end: Sighting) -> Duration? {
   // A step that wasn't seen gets no timing.

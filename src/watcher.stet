@@ -10,11 +10,7 @@ import unix
 import ./events { Identity, Survey }
 import ./notices { Action, Notice, NoticeQueue, Observation }
 import ./places { Folder, Layout, Place }
-import ./sightings { Sighting }
-
-// The kernel's notices carry no time. One that may have lain unread for longer than this, as when
-// the watcher was suspended, isn't used to time anything.
-const max_lag = 500ms
+import ./sightings { heard, max_lag }
 
 // A read has room for hundreds of notices, so one that returns fewer than this emptied the queue.
 const short_read = 100
@@ -51,6 +47,8 @@ pub type Watcher {
   watches: Map<Int, Folder> = Map(),
   // When the kernel's queue was last known to be empty.
   caught_up_at: Duration = 0s,
+  // Whether it has overflowed since. Until it's emptied, it can drop more without saying so.
+  has_gaps: Bool = false,
 }
 
 pub fn Watcher.start(take paths: Layout<Path>) -> Watcher {
@@ -167,25 +165,69 @@ fn Watcher.read_notices(edit self, wait: Duration) {
       :malformed => fail WatchFailed { reason: :other }
     }
 
-    now = @now()
-    for change in changes {
-      if change.kind is :events_lost { @overflows += 1 }
-      if change.kind is :events_lost | :watch_ended { @needs_survey = true }
-      seen = Sighting { at: now, is_exact: now - @caught_up_at <= max_lag and not @needs_survey }
-      if @interpret(change) is some(action) { batch.push(Notice { action, seen }) }
-    }
-
-    if changes.size < short_read {
-      @caught_up_at = began
-      break
-    }
-
+    batch.append(@take_in(changes, began, @now()))
+    if changes.size < short_read { break }
     limit = glance
   }
 
   // A notice holds without an identity, and the next survey reports the folder's problem.
   notices.identify(edit batch, place => @identify(place) catch _ { none })
   @queue.add(batch)
+}
+
+// Takes in the changes from one read, which lasted from `began` until `now`.
+fn Watcher.take_in(
+  edit self,
+  changes: [unix.Change],
+  began: Duration,
+  now: Duration,
+) -> List<Notice> {
+  spec is_timely = now - old @caught_up_at <= 500ms and not old @needs_survey and not old @has_gaps
+
+  // A notice is exact only if the queue was empty within half a second, and none was lost before
+  // it.
+  claim every notice in result {
+    notice.seen.at == now and (is_timely or not notice.seen.is_exact)
+  }
+
+  claim every at, notice in result {
+    if notice.action is :overflowed {
+      every later in at..result.size { not result[later].seen.is_exact }
+    }
+  }
+
+  // And then it always is.
+  claim if is_timely and changes.all(change => change.kind is not :events_lost | :watch_ended) {
+    every notice in result { notice.seen.is_exact }
+  }
+
+  // Only a short read shows that the queue has been empty, and only as of its start.
+  claim @caught_up_at == if changes.size < short_read { began } else { old @caught_up_at }
+
+  spec has_overflowed = changes.any(change => change.kind is :events_lost)
+  claim @has_gaps == (changes.size >= short_read and (old @has_gaps or has_overflowed))
+  claim if has_overflowed {
+    @needs_survey and result.any(notice => notice.action is :overflowed)
+  }
+
+  var batch = List<Notice>()
+  for change in changes {
+    if change.kind is :events_lost {
+      @overflows += 1
+      @has_gaps = true
+    }
+
+    if change.kind is :events_lost | :watch_ended { @needs_survey = true }
+    seen = heard(now, earliest: if @needs_survey or @has_gaps { none } else { @caught_up_at })
+    if @interpret(change) is some(action) { batch.push(Notice { action, seen }) }
+  }
+
+  if changes.size < short_read {
+    @caught_up_at = began
+    @has_gaps = false
+  }
+
+  batch
 }
 
 fn Watcher.interpret(self, change: unix.Change) -> Action? {

@@ -56,3 +56,24 @@ test "a survey is doubtful if notices are lost while it's taken" {
   expect watcher.survey(_ => false).1.is_doubtful and watcher.needs_survey
   expect not watcher.survey(_ => false).1.is_doubtful
 }
+
+type SlowWatch {}
+
+SlowWatch is Watch {
+  forward open, add, add_tree, remove, close
+
+  fn read(self, handle: unix.Watcher) -> Watch.read {
+    answer = Watch.read(handle)
+    _ = tasks.sleep(5s)
+    answer
+  }
+}
+
+test "a holdup during a read leaves its notices, and those of the next, without an exact time" {
+  var watcher = watch_lab()
+  write_message("incoming/a")
+  first = with Watch = SlowWatch {} { watcher.poll(forever) }
+  write_message("incoming/b")
+  late = each(first, watcher.poll(100ms))
+  expect not late.is_empty() and late.all(observation => not observation.seen.is_exact)
+}
