@@ -41,6 +41,12 @@ pub data Row {
   flow: Flow,
 }
 
+pub fn Row.is_delayed(self) -> Bool {
+  claim result == (@status is some(:slow | :blocked | :stopped))
+
+  @status?.is_delayed else false
+}
+
 // The times in this flow are for the whole way from the source.
 pub data Done { folder: Text, flow: Flow }
 

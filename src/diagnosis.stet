@@ -5,10 +5,12 @@ import ./retry_history { RetryHistory }
 // A slow loop is over after this many times the gap between its last two retries.
 const gaps_to_end_loop = 3
 
+pub type Period = Duration where it > 0s
+
 pub data Thresholds {
-  stall_after: Duration,
-  slow_after: Duration,
-  quiet_after: Duration,
+  stall_after: Period,
+  slow_after: Period,
+  quiet_after: Period,
   loop_retries: Int,
 }
 
@@ -76,6 +78,25 @@ pub fn diagnose(stage: StageFacts, thresholds: Thresholds) -> Status {
     waiter.wait >= thresholds.stall_after and not waiter.is_looping and waiter.overtaken_by == 0
   }) and not (stage.since_progress is some(time) and time < thresholds.stall_after) {
     result is :stopped | :blocked
+  }
+
+  // Short of a stall, it's slow just if a file that it's to blame for has waited the slow time, or
+  // can expect to.
+  claim if result is not :stopped | :blocked {
+    (result is :slow) == stage.waiters.any(waiter => {
+      not waiter.is_looping
+        and waiter.overtaken_by < stage.waiters.size
+        and waiter.wait
+          >= if stage.usual_wait is some(wait) and wait >= thresholds.slow_after {
+            0s
+          } else {
+            thresholds.slow_after
+          }
+    })
+  }
+
+  claim if result is :flowing | :retrying {
+    (result is :retrying) == stage.waiters.any(waiter => waiter.is_looping)
   }
 
   if stage.waiters.is_empty() { return :idle }

@@ -10,7 +10,7 @@ import time
 import unix
 import ./board { Board }
 import ./board_text
-import ./diagnosis { Thresholds }
+import ./diagnosis { Period, Thresholds }
 import ./monitor { Settings }
 import ./naming { Naming, StemPattern }
 import ./places { Layout }
@@ -55,7 +55,6 @@ Options is cli.Cli {
 }
 
 type Stages = List<cli.File> where it.size > 0
-type Period = Duration where it > 0s
 type Window = Duration where 0s < it <= finished_memory
 type Retries = Int where it >= 1
 

@@ -1,7 +1,9 @@
 // Measures every folder, and draws up the board from those measurements and the ledger.
+part monitor_rules
+
 import system
 import ./board { Board, Done, Elapsed, FileList, FileReport, Row, Source, Step, Unwatched }
-import ./diagnosis { StageFacts, Thresholds, Waiter, diagnose }
+import ./diagnosis { StageFacts, Status, Thresholds, Waiter, diagnose }
 import ./journeys { Journey, Visit }
 import ./ledger { Ledger }
 import ./meters { Flow, Meter }
@@ -42,13 +44,40 @@ pub fn Monitor.board(edit self, ledger: Ledger, blind_spots: BlindSpots, now: Du
     journey.fate() is not :finished and @settings.thresholds.is_loop(journey.retries, now)
   })
 
+  // Every stage has a row, and a status just while it's watched.
+  claim result.stages.size == @settings.labels.stages.size
+  claim every index, row in result.stages {
+    row.folder == @settings.labels.stages[index]
+      and if blind_spots.folders.has(:stage(index)) {
+        row.status is none
+      } else {
+        row.status is some(status) and @is_fair(status, ledger, :stage(index), now)
+      }
+  }
+
+  // Delays begin at the last stage that's delayed, and nowhere if none is.
+  claim (result.delays_begin_at is none) == result.stages.all(row => not row.is_delayed())
+  claim every index, row in result.stages {
+    if row.is_delayed() and result.stages[index + 1..].all(later => not later.is_delayed()) {
+      result.delays_begin_at == row.folder
+    }
+  }
+
+  // A file is overtaken if it has waited the slow time in a stage that a later arrival has left.
+  claim result.overtaken.count
+    == ledger.journeys.count((_, journey) => @is_left_behind(journey, now))
+
+  // The source is quiet just if it's in sight, and has sent nothing for the quiet time.
+  claim result.source.is_quiet
+    == (not blind_spots.folders.has(entrance)
+      and is_silent_for(@settings.thresholds.quiet_after, ledger, now))
+
   for folder, edit meter in @meters {
     turns = map_waiting(ledger, folder, journey => journey.stay.turn)
     meter.review(turns, cutoff: now - @settings.window)
   }
 
   labels = @settings.labels
-  thresholds = @settings.thresholds
   stages = List.filled_by(labels.stages.size, index => {
     row = @row(ledger, :stage(index), now)
     if blind_spots.folders.has(:stage(index)) { Row { ..row, status: none } } else { row }
@@ -63,19 +92,12 @@ pub fn Monitor.board(edit self, ledger: Ledger, blind_spots: BlindSpots, now: Du
     }),
     overflows: blind_spots.overflows,
     source: @source(ledger, now, is_watched: not blind_spots.folders.has(entrance)),
-    delays_begin_at: stages.last_where(row => row.status?.is_delayed else false)?.folder,
+    delays_begin_at: stages.last_where(row => row.is_delayed())?.folder,
     stages,
     error: labels.error.map(_ => @row(ledger, :error, now)),
     done: Done { folder: labels.done, flow: @finished_flow(ledger, now) },
-    retry_loops: @list(ledger, now, journey => {
-      is_looping = thresholds.is_loop(journey.retries, now) and journey.fate() is not :finished
-      if is_looping { journey.retries.count } else { none }
-    }),
-    overtaken: @list(ledger, now, journey => {
-      if journey.fate() is not :present or journey.stay.folder is :error { return none }
-      waiter = @waiter(journey, now)
-      if thresholds.is_overtaken(waiter) { waiter.overtaken_by } else { none }
-    }),
+    retry_loops: @retry_loops(ledger, now),
+    overtaken: @overtaken(ledger, now),
     failed: @list(ledger, now, journey => {
       if journey.is_waiting_in(:error) { journey.stay.turn } else { none }
     }),
@@ -95,17 +117,8 @@ fn Monitor.row(self, ledger: Ledger, folder: Folder, now: Duration) -> Row {
   // A row that shows no files is never called stalled.
   claim if result.files == 0 { result.status is none or result.status == :idle }
 
-  // A file's past retries never hide a stopped stage.
-  spec thresholds = @settings.thresholds
-  claim every _, journey in ledger.journeys {
-    if folder is :stage(_)
-        and journey.is_waiting_in(folder)
-        and journey.ready_for(now) >= thresholds.stall_after
-        and not thresholds.is_loop(journey.retries, now)
-        and @meters[folder].overtaken_by(journey.stay.turn) == 0 {
-      result.status == :stopped
-        or (result.since_last_exit is some(time) and time < thresholds.stall_after)
-    }
+  claim if folder is :stage(_) {
+    result.status is some(status) and @is_fair(status, ledger, folder, now)
   }
 
   meter = @meters[folder]
@@ -120,10 +133,16 @@ fn Monitor.row(self, ledger: Ledger, folder: Folder, now: Duration) -> Row {
     if journey.is_waiting_in(folder) { facts.waiters.has(@waiter(journey, now)) }
   }
 
+  prove every waiter in facts.waiters { has_waited(waiter.wait, ledger, folder, now) }
+
+  status = diagnose(facts, @settings.thresholds)
+  prove if folder is :stage(_) { facts.waiters.is_empty() == is_empty(ledger, folder) }
+  prove @hides_no_delay(status, ledger, folder, now)
+
   stays = map_waiting(ledger, folder, journey => journey.stay)
   Row {
     folder: @settings.labels.of(folder),
-    status: if folder is :stage(_) { diagnose(facts, @settings.thresholds) } else { none },
+    status: if folder is :stage(_) { status } else { none },
     files: facts.waiters.size,
     longest_wait: stays.min_by(stay => stay.turn).map(stay => elapsed(stay.arrived, now)),
     since_last_exit: facts.since_exit,
@@ -140,6 +159,9 @@ fn Monitor.waiter(self, journey: Journey, now: Duration) -> Waiter {
 }
 
 fn Monitor.source(self, ledger: Ledger, now: Duration, is_watched: Bool) -> Source {
+  claim result.is_quiet
+    == (is_watched and is_silent_for(@settings.thresholds.quiet_after, ledger, now))
+
   var arrivals = ledger.journeys.filter_map((_, journey) => {
     if journey.is_new { journey.age(now) } else { none }
   })
@@ -162,6 +184,31 @@ fn Monitor.finished_flow(self, ledger: Ledger, now: Duration) -> Flow {
   }
 
   Flow.of(times)
+}
+
+fn Monitor.retry_loops(self, ledger: Ledger, now: Duration) -> FileList {
+  claim result.count == ledger.journeys.count((_, journey) => {
+    journey.fate() is not :finished and @settings.thresholds.is_loop(journey.retries, now)
+  })
+
+  @list(ledger, now, journey => {
+    is_looping = @settings.thresholds.is_loop(journey.retries, now)
+    if is_looping and journey.fate() is not :finished { journey.retries.count } else { none }
+  })
+}
+
+fn Monitor.overtaken(self, ledger: Ledger, now: Duration) -> FileList {
+  claim result.count == ledger.journeys.count((_, journey) => @is_left_behind(journey, now))
+
+  @list(ledger, now, journey => @overtaken_rank(journey, now))
+}
+
+fn Monitor.overtaken_rank(self, journey: Journey, now: Duration) -> Int? {
+  claim (result is not none) == @is_left_behind(journey, now)
+
+  if journey.fate() is not :present or journey.stay.folder is :error { return none }
+  waiter = @waiter(journey, now)
+  if @settings.thresholds.is_overtaken(waiter) { waiter.overtaken_by } else { none }
 }
 
 // Counts the files that have a rank, and reports the highest.
