@@ -51,6 +51,7 @@ pub fn Journey.new(take name: Text, stay: Stay, is_new: Bool) -> Journey {
 // A finished file stays finished when it's cleared out of the done folder.
 pub fn Journey.fate(self) -> Fate {
   claim (result is :finished) == (@stay.folder is :done)
+  claim (result is :present) == (@stay.folder is not :done and @left is none)
 
   if @stay.folder is :done { :finished } else if @left is none { :present } else { :unaccounted }
 }

@@ -38,10 +38,15 @@ pub fn Ledger.totals(self) -> Totals {
   // The files seen entering equal those finished, still present or unaccounted for.
   claim result.entered == result.finished + result.present + result.unaccounted
   claim result.entered == @entered
+  claim result.present == @journeys.values().count(journey => journey.fate() is :present)
+  claim result.unaccounted == @journeys.values().count(journey => journey.fate() is :unaccounted)
 
   var finished = @forgotten, present = 0, unaccounted = 0
   for at in 0..@journeys.size {
     invariant finished + present + unaccounted == @forgotten + at
+    invariant present == @journeys.values()[..at].count(journey => journey.fate() is :present)
+    invariant unaccounted
+      == @journeys.values()[..at].count(journey => journey.fate() is :unaccounted)
 
     match @journeys.value_at(at).fate() {
       :finished => finished += 1
@@ -127,6 +132,9 @@ pub fn Ledger.doubt_stays(edit self) {
 pub fn Ledger.forget(edit self, id: FileId) {
   require @journeys.get(id)?.fate() is some(:finished)
   claim @entered == old @entered
+  claim if (old @journeys)[id].is_new {
+    @last_forgotten_arrival is some(at) and at >= (old @journeys)[id].first_seen.at
+  }
 
   if @journeys.swap_remove(id) is some(journey) and journey.is_new {
     arrival = journey.first_seen.at

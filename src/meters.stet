@@ -41,6 +41,13 @@ data Exit { at: Duration, wait: Duration?, is_looping: Bool }
 pub fn Meter.new() -> Meter { Meter {} }
 
 pub fn Meter.record(edit self, visit: Visit, is_looping: Bool) {
+  claim @last_exit == visit.left.at
+  claim @last_progress == if is_looping { old @last_progress } else { visit.left.at }
+  claim @recent.last() == Exit { at: visit.left.at, wait: visit.wait(), is_looping }
+
+  spec can_overtake = visit.retries.count == 0 and visit.stay.arrived.is_exact
+  claim @departed == if can_overtake { old @departed + [visit.stay.turn] } else { old @departed }
+
   @recent.push_back(Exit { at: visit.left.at, wait: visit.wait(), is_looping })
   @last_exit = visit.left.at
   if not is_looping { @last_progress = visit.left.at }
@@ -51,18 +58,39 @@ pub fn Meter.record(edit self, visit: Visit, is_looping: Bool) {
 
 // Drops the exits from before `cutoff`, and brings the overtakes up to date.
 pub fn Meter.review(edit self, waiting_turns: [Int], cutoff: Duration) {
+  // A waiting file is overtaken once by each later arrival that has left, and by no earlier one.
+  claim @departed.is_empty()
+  claim every turn in waiting_turns {
+    @overtaken_by(turn)
+      == (old self).overtaken_by(turn) + (old @departed).count(other => other > turn)
+  }
+
   while @recent.first() is some(exit) and exit.at < cutoff { @recent.pop_front() }
 
   departed = replace(edit @departed, []).sorted()
-  @overtakes = Map.of(waiting_turns, turn => {
-    later = departed.size - departed.partition_point(other => other <= turn)
-    (turn, @overtaken_by(turn) + later)
-  })
+  @overtakes =
+    Map.of(waiting_turns, turn => (turn, @overtaken_by(turn) + count_after(turn, departed)))
+}
+
+fn count_after(turn: Int, turns: [Int]) -> Int {
+  proved require turns.is_sorted()
+  claim result == turns.count(other => other > turn)
+
+  start = turns.partition_point(other => other <= turn)
+  prove turns[..start].count(other => other > turn) == 0
+  prove turns[start..].count(other => other > turn) == turns.size - start
+  proof count_join(turns[..start], turns[start..], other => other > turn)
+  turns.size - start
 }
 
 pub fn Meter.overtaken_by(self, turn: Int) -> Int { @overtakes.get(turn) else 0 }
 
-pub fn Meter.flow(self) -> Flow { Flow.of(@recent.map(exit => exit.wait)) }
+pub fn Meter.flow(self) -> Flow {
+  claim if result.median is some(wait) { @recent.any(exit => exit.wait == wait) }
+  claim if result.longest is some(wait) { @recent.any(exit => exit.wait == wait) }
+
+  Flow.of(@recent.map(exit => exit.wait))
+}
 
 // The median wait of the files that weren't in a retry loop.
 pub fn Meter.usual_wait(self) -> Duration? {

@@ -38,6 +38,7 @@ pub fn Monitor.board(edit self, ledger: Ledger, blind_spots: BlindSpots, now: Du
   // The files seen entering equal those finished, still present or unaccounted for.
   claim result.totals.entered
     == result.totals.finished + result.totals.present + result.totals.unaccounted
+  claim result.totals == ledger.totals()
 
   // Every unfinished file in a loop is counted as one, and none whose loop is over.
   claim result.retry_loops.count == ledger.journeys.count((_, journey) => {
@@ -176,8 +177,15 @@ fn Monitor.source(self, ledger: Ledger, now: Duration, is_watched: Bool) -> Sour
 }
 
 fn Monitor.finished_flow(self, ledger: Ledger, now: Duration) -> Flow {
+  claim if result.median is some(time) { was_seen_taking(time, ledger) }
+  claim if result.longest is some(time) { was_seen_taking(time, ledger) }
+
   var times = List<Duration?>()
   for _, journey in ledger.journeys {
+    invariant every taken in times {
+      if taken is some(time) { was_seen_taking(time, ledger) }
+    }
+
     if journey.fate() is :finished and now - journey.stay.arrived.at <= @settings.window {
       times.push(time_between(journey.first_seen, journey.stay.arrived))
     }

@@ -72,3 +72,11 @@ spec fn is_silent_for(time: Duration, ledger: Ledger, now: Duration) -> Bool {
       not journey.is_new or now - journey.first_seen.at >= time
     }
 }
+
+// Whether some file was seen to come from the source, and seen to finish just that long after.
+spec fn was_seen_taking(time: Duration, ledger: Ledger) -> Bool {
+  any _, journey in ledger.journeys {
+    (start, end) = (journey.first_seen, journey.stay.arrived)
+    journey.stay.folder is :done and start.is_exact and end.is_exact and end.at - start.at == time
+  }
+}

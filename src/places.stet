@@ -10,6 +10,9 @@ pub const entrance: Folder = :stage(0)
 
 // Whether a move from one folder to another sends a file back for another attempt.
 pub fn goes_back(from: Folder, to: Folder) -> Bool {
+  claim if from is :stage(source) and to is :stage(target) { result == (target < source) }
+  claim if from is :error | :done or to is :error | :done { result == (to is :stage(_)) }
+
   :stage(target) = to else return false
   match from {
     :stage(source) => target < source

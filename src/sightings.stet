@@ -17,7 +17,7 @@ pub fn heard(at: Duration, earliest: Duration?) -> Sighting {
 pub fn exactly(at: Duration) -> Sighting { heard(at, at) }
 
 pub fn no_later_than(at: Duration) -> Sighting {
-  claim not result.is_exact
+  claim result.at == at and not result.is_exact
 
   Sighting { at, is_exact: false }
 }
