@@ -31,6 +31,10 @@ pub data Survey {
   is_doubtful: Bool = false,
 }
 
+pub spec fn Survey.shows(self, place: Place) -> Bool {
+  @files.has(place) and not @changed.has(place)
+}
+
 // Whether the file that was at a place could still be there.
 pub fn Survey.may_hold(self, place: Place, expected: Identity?) -> Bool {
   if @changed.has(place) { return true }

@@ -34,6 +34,21 @@ pub type Ledger {
 
 pub fn Ledger.new() -> Ledger { Ledger {} }
 
+// Where a file is, unless it has left or isn't on the books.
+pub spec fn Ledger.whereabouts(self, id: FileId) -> Place? {
+  if @journeys.get(id) is some(journey) and journey.left is none { journey.place() } else { none }
+}
+
+// Whether a file is now at `place`, and every other is where it was.
+pub spec fn Ledger.has_moved_only(self, was: Ledger, id: FileId, place: Place?) -> Bool {
+  @whereabouts(id) == place
+    and every other: FileId { other == id or @whereabouts(other) == was.whereabouts(other) }
+}
+
+pub spec fn Ledger.has_moved_none(self, was: Ledger) -> Bool {
+  every id: FileId { @whereabouts(id) == was.whereabouts(id) }
+}
+
 pub fn Ledger.totals(self) -> Totals {
   // The files seen entering equal those finished, still present or unaccounted for.
   claim result.entered == result.finished + result.present + result.unaccounted
@@ -59,6 +74,7 @@ pub fn Ledger.totals(self) -> Totals {
 }
 
 pub fn Ledger.enter(edit self, place: Place, seen: Sighting, is_new: Bool) -> FileId {
+  claim @has_moved_only(old self, result, place)
   claim @entered == old @entered + 1
   claim not (old @journeys).has(result) and @journeys.has(result)
 
@@ -71,6 +87,7 @@ pub fn Ledger.enter(edit self, place: Place, seen: Sighting, is_new: Bool) -> Fi
 
 pub fn Ledger.move(edit self, id: FileId, to: Place, seen: Sighting) {
   require @journeys.has(id)
+  claim @has_moved_only(old self, id, to)
   claim @entered == old @entered
   claim @journeys[id].first_seen == (old @journeys)[id].first_seen
 
@@ -81,6 +98,7 @@ pub fn Ledger.move(edit self, id: FileId, to: Place, seen: Sighting) {
 // Records that a file has gone, and nobody knows where.
 pub fn Ledger.lose(edit self, id: FileId, seen: Sighting) {
   require @journeys.has(id)
+  claim @has_moved_only(old self, id, none)
   claim @entered == old @entered
 
   // A file that disappears is never passed off as finished.
@@ -92,6 +110,7 @@ pub fn Ledger.lose(edit self, id: FileId, seen: Sighting) {
 // Gives a copy its original's age and retries. They still count as two files.
 pub fn Ledger.pass_on_history(edit self, original: FileId, duplicate: Duplicate, seen: Sighting) {
   require @journeys.has(original) and @journeys.has(duplicate.id)
+  claim @has_moved_none(old self)
   claim @entered == old @entered
   claim @journeys[duplicate.id].first_seen.at <= (old @journeys)[original].first_seen.at
 
@@ -104,6 +123,7 @@ pub fn Ledger.pass_on_history(edit self, original: FileId, duplicate: Duplicate,
 // counted twice.
 pub fn Ledger.merge(edit self, original: FileId, duplicate: Duplicate, seen: Sighting) {
   require original != duplicate.id and @journeys.has(original) and @journeys.has(duplicate.id)
+  claim @has_moved_only(old self, original, none)
   claim @entered == old @entered - 1
   claim @journeys[duplicate.id].first_seen.at <= (old @journeys)[original].first_seen.at
 
@@ -116,11 +136,13 @@ pub fn Ledger.merge(edit self, original: FileId, duplicate: Duplicate, seen: Sig
 
 pub fn Ledger.grow(edit self, id: FileId, at: Duration) {
   require @journeys.has(id)
+  claim @has_moved_none(old self)
 
   @journeys[id].grow(at)
 }
 
 pub fn Ledger.doubt_stays(edit self) {
+  claim @has_moved_none(old self)
   claim every _, journey in @journeys {
     if journey.fate() is :present { not journey.stay.arrived.is_exact }
   }
@@ -131,6 +153,7 @@ pub fn Ledger.doubt_stays(edit self) {
 // Drops a finished file's journey, and goes on counting it.
 pub fn Ledger.forget(edit self, id: FileId) {
   require @journeys.get(id)?.fate() is some(:finished)
+  claim @has_moved_only(old self, id, none)
   claim @entered == old @entered
   claim if (old @journeys)[id].is_new {
     @last_forgotten_arrival is some(at) and at >= (old @journeys)[id].first_seen.at

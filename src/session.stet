@@ -25,6 +25,7 @@ pub type Session {
   surveyed_at: Duration = 0s,
   renewed_at: Duration = 0s,
 }
+  claim @tracer.is_in_step()
 
 pub fn Session.start(
   take paths: Layout<Path>,

@@ -5,7 +5,7 @@
 // matches has left, this is its return. If that file is still there, this may be a copy, and the
 // two are merged when the original goes. A file that moves on before it can be looked up is
 // recognized later, when it first is.
-part tracer_identities, tracer_surveys
+part tracer_identities, tracer_rules, tracer_surveys
 
 import ./clues { Clues }
 import ./events { Event, Identity, Survey }
@@ -33,12 +33,24 @@ pub type Tracer {
   // The names in the done folder that aren't traced, since they finished too long ago.
   archive: Set<Text> = Set(),
 }
+  // A file that's still in its place is never lost, forgotten or merged away.
+  claim every place, id in @occupants { @ledger.whereabouts(id) == place }
 
 pub fn Tracer.new(take naming: Naming) -> Tracer {
+  claim result.is_in_step()
+
   Tracer { ledger: Ledger(), naming, identities: Clues(), stems: Clues() }
 }
 
 pub fn Tracer.apply(edit self, event: Event, seen: Sighting) {
+  proved require @is_in_step()
+  claim @is_in_step()
+  claim every place: Place {
+    if place.folder is not :done and not @naming.ignores(place.name) {
+      @occupants.has(place) == is_full_after(event, place, (old @occupants).has(place))
+    }
+  }
+
   match event {
     :appeared(place, identity) => @appear(place, identity, seen, is_new: place.folder == entrance)
     :moved_in(place, identity) => {
@@ -66,6 +78,8 @@ pub fn Tracer.take_visits(edit self) -> List<Visit> { @ledger.take_visits() }
 
 // A file that the source is still sending isn't yet work for the first stage.
 fn Tracer.refresh(edit self, id: FileId, identity: Identity, seen: Sighting) {
+  claim @ledger.has_moved_none(old @ledger) and identical(@occupants, old @occupants)
+
   has_grown = @identities.of(id) is some(before) and before.size < identity.size
   if has_grown and @ledger.journeys[id].is_waiting_in(entrance) { @ledger.grow(id, seen.at) }
   @identify(id, identity, seen)
@@ -73,6 +87,14 @@ fn Tracer.refresh(edit self, id: FileId, identity: Identity, seen: Sighting) {
 
 // A file that's being traced is followed even to a name that would be ignored.
 fn Tracer.rename(edit self, from: Place, to: Place, identity: Identity?, seen: Sighting) {
+  proved require @is_in_step()
+  claim @is_in_step()
+  claim from == to or not @occupants.has(from)
+  claim @occupants.has(to) or to.folder is :done or @naming.ignores(to.name)
+  claim every other: Place {
+    other == from or other == to or @occupants.has(other) == (old @occupants).has(other)
+  }
+
   is_new = from.folder == entrance and to.folder == entrance
   if @occupants.get(from) is some(id) and identity is some(found) and @is_mistaken(id, found) {
     @overwrite(from, no_later_than(seen.at))
@@ -95,6 +117,13 @@ fn Tracer.rename(edit self, from: Place, to: Place, identity: Identity?, seen: S
 }
 
 fn Tracer.move(edit self, id: FileId, to: Place, identity: Identity?, seen: Sighting) {
+  proved require @is_unplaced(id)
+  claim @occupants.get(to) == id and @has_changed_only(old self, to)
+  claim @has_set_none_adrift(old self)
+  claim every other: FileId {
+    if other != id and (old self).is_unplaced(other) { @is_unplaced(other) }
+  }
+
   // A file that goes its own way wasn't handing over to a copy.
   if @ledger.journeys[id].stay.folder != to.folder { @unlink_duplicate(id) }
   @ledger.move(id, to, seen)
@@ -109,6 +138,9 @@ fn Tracer.appear(
   is_new: Bool,
   was_moved: Bool = false,
 ) {
+  claim @has_set_none_adrift(old self) and @has_changed_only(old self, place)
+  claim @occupants.has(place) == not (old self).is_ignored(place)
+
   if @is_ignored(place) or @is_already_at(place, identity) { return }
   could_be_any_file = was_moved and identity is none
   known = @recognize(place, identity)
@@ -173,6 +205,13 @@ fn Tracer.choose(self, candidates: [FileId], place: Place) -> FileId? {
 
 // Puts a file at a place, where it overwrites any other.
 fn Tracer.occupy(edit self, place: Place, id: FileId, identity: Identity?, seen: Sighting) {
+  proved require @ledger.whereabouts(id) == place and @is_adrift(id)
+  claim @occupants.get(place) == id and @has_changed_only(old self, place)
+  claim @has_set_none_adrift(old self)
+  claim every other: FileId {
+    if other != id and (old self).is_unplaced(other) { @is_unplaced(other) }
+  }
+
   if identity is some(clue) { @identify(id, clue, seen) }
   if place.folder is :done { @stems.remove(id) } else { @stems.put(id, @naming.stem(place.name)) }
   @overwrite(place, seen)
@@ -180,6 +219,15 @@ fn Tracer.occupy(edit self, place: Place, id: FileId, identity: Identity?, seen:
 }
 
 fn Tracer.overwrite(edit self, place: Place, seen: Sighting) {
+  claim every other: Place {
+    @occupants.get(other) == if other == place { none } else { (old @occupants).get(other) }
+  }
+
+  claim every id: FileId {
+    @ledger.whereabouts(id)
+      == if (old @occupants).get(place) == id { none } else { (old @ledger).whereabouts(id) }
+  }
+
   id = @vacate(place) else return
   if not @doubted.has(id) { @drop_clues(id) }
   @vanish(id, seen)
@@ -193,6 +241,9 @@ fn Tracer.vacate(edit self, place: Place) -> FileId? {
 
 // Books a file that has gone from its place. It lives on in its copy, if it has one.
 fn Tracer.vanish(edit self, id: FileId, seen: Sighting) {
+  proved require @is_unplaced(id)
+  claim @ledger.has_moved_only(old @ledger, id, none) and identical(@occupants, old @occupants)
+
   if @twin_of(id) is some(twin) { @link_duplicate(id, twin) }
   duplicate = @unlink_duplicate(id) else return @ledger.lose(id, seen)
   @ledger.merge(id, duplicate, seen)

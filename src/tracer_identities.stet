@@ -7,6 +7,8 @@ fn Tracer.doubt_files(edit self) {
 
 // Takes in a lookup, which may show that the file is on the books already.
 fn Tracer.identify(edit self, id: FileId, identity: Identity, seen: Sighting) {
+  claim @ledger.has_moved_none(old @ledger) and identical(@occupants, old @occupants)
+
   turned_up_in = @strangers.swap_remove(id)
   if @identities.of(id) != identity and @identities.find(identity) is [original] {
     has_left = @ledger.journeys[original].left is not none

@@ -4,6 +4,9 @@ part of tracer
 
 // Takes in the first survey. The files that had already finished are no part of the books.
 pub fn Tracer.take_stock(edit self, survey: Survey, seen: Sighting) {
+  proved require @is_in_step()
+  claim @is_in_step()
+
   for place in survey.changed {
     if place.folder is :done { @archive.add(place.name) }
   }
@@ -20,9 +23,65 @@ pub fn Tracer.take_stock(edit self, survey: Survey, seen: Sighting) {
 
 // Books each difference between a survey and where the files were thought to be.
 pub fn Tracer.reconcile(edit self, survey: Survey, seen: Sighting) {
+  proved require @is_in_step()
+  claim @is_in_step()
+
+  // The files present are then those that were found, wherever nothing changed meanwhile.
+  claim every place: Place {
+    if place.folder is not :done and not @naming.ignores(place.name) {
+      @occupants.has(place)
+        == if survey.changed.has(place) {
+          (old @occupants).has(place)
+        } else {
+          survey.files.has(place)
+        }
+    }
+  }
+
   var gone = @vacate_missing(survey)
+  newcomers = @follow_found(survey, edit gone, seen)
+  @vanish_all(gone, seen)
+  @admit(newcomers, survey, seen)
+  if survey.is_doubtful { return @doubt_files() }
+  @doubted.retain(id => {
+    journey = @ledger.journeys[id]
+    journey.left is not none or survey.changed.has(journey.place())
+  })
+}
+
+// Refreshes the files that have stayed, and takes those that have only moved out of `gone`. Returns
+// the places of the rest.
+fn Tracer.follow_found(
+  edit self,
+  survey: Survey,
+  edit gone: Set<FileId>,
+  seen: Sighting,
+) -> List<Place> {
+  proved require @has_adrift(gone)
+  claim @has_adrift(gone)
+  claim every place in result { survey.shows(place) }
+  claim every place: Place {
+    if survey.shows(place) {
+      place.folder is :done or @occupants.has(place) or result.has(place)
+    } else {
+      @occupants.has(place) == (old @occupants).has(place)
+    }
+  }
+
   var newcomers = List<Place>()
   for place, identity in survey.files {
+    invariant @has_adrift(gone)
+    invariant every other in newcomers { survey.shows(other) }
+    invariant every other: Place {
+      survey.shows(other) or @occupants.has(other) == (old @occupants).has(other)
+    }
+
+    invariant every other: Place {
+      if survey.shows(other) and not _rest.has(other) {
+        other.folder is :done or @occupants.has(other) or newcomers.has(other)
+      }
+    }
+
     if survey.changed.has(place) or @is_archived(place) { continue }
     if @occupants.get(place) is some(id) {
       if identity is some(clue) { @refresh(id, clue, seen) }
@@ -35,16 +94,31 @@ pub fn Tracer.reconcile(edit self, survey: Survey, seen: Sighting) {
     }
   }
 
-  for id in gone { @vanish(id, seen) }
-  for place in newcomers {
+  newcomers
+}
+
+fn Tracer.vanish_all(edit self, gone: Set<FileId>, seen: Sighting) {
+  proved require @has_adrift(gone)
+  claim @is_in_step() and identical(@occupants, old @occupants)
+
+  for id in gone {
+    invariant every other: FileId {
+      if _rest.has(other) { @is_unplaced(other) } else { not @is_adrift(other) }
+    }
+
+    @vanish(id, seen)
+  }
+}
+
+fn Tracer.admit(edit self, newcomers: [Place], survey: Survey, seen: Sighting) {
+  proved require @is_in_step()
+  claim @is_in_step() and @has_filled(old self, newcomers)
+
+  for at, place in newcomers {
+    invariant @is_in_step() and @has_filled(old self, newcomers[..at])
+
     @appear(place, survey.files[place], seen, is_new: place.folder == entrance)
   }
-
-  if survey.is_doubtful { return @doubt_files() }
-  @doubted.retain(id => {
-    journey = @ledger.journeys[id]
-    journey.left is not none or survey.changed.has(journey.place())
-  })
 }
 
 // Whether a survey can skip looking this file up. The done folder may hold years of them.
@@ -53,6 +127,9 @@ pub fn Tracer.is_known_finished(self, place: Place) -> Bool {
 }
 
 pub fn Tracer.forget_finished_before(edit self, cutoff: Duration) {
+  proved require @is_in_step()
+  claim @is_in_step()
+
   expired = @ledger.journeys.filter_map((id, journey) => {
     if journey.fate() is :finished and journey.stay.arrived.at < cutoff { id } else { none }
   })
@@ -77,12 +154,31 @@ fn Tracer.is_archived(self, place: Place) -> Bool {
 
 // Empties the places whose files the survey didn't find, and returns those files.
 fn Tracer.vacate_missing(edit self, survey: Survey) -> Set<FileId> {
+  proved require @is_in_step()
+  claim @has_adrift(result)
+  claim every place: Place {
+    @occupants.has(place)
+      == ((old @occupants).get(place) is some(id) and survey.may_hold(place, @identities.of(id)))
+  }
+
   // If the done folder is only out of reach, its old files mustn't count as new when it's back.
   if not survey.unreadable.has(:done) {
     @archive.retain(name => survey.may_hold(Place { folder: :done, name }, none))
   }
 
   missing = @occupants.filter((place, id) => not survey.may_hold(place, @identities.of(id)))
-  for place, _ in missing { @occupants.swap_remove(place) }
+  for place, _ in missing {
+    invariant every other: Place {
+      @occupants.get(other)
+        == if missing.has(other) and not _rest.has(other) {
+          none
+        } else {
+          (old @occupants).get(other)
+        }
+    }
+
+    @occupants.swap_remove(place)
+  }
+
   Set.of(missing.values())
 }

@@ -1,0 +1,51 @@
+// The terms of the tracer's claims.
+part of tracer
+
+// Whether every file that the ledger has in a place is the one that's traced there. With the type's
+// own claim, the files present and the places that hold one then match one for one.
+pub spec fn Tracer.is_in_step(self) -> Bool {
+  every id: FileId { not @is_adrift(id) }
+}
+
+// Partway through an event, a file can be out of its place, and not yet booked as moved or gone.
+spec fn Tracer.is_adrift(self, id: FileId) -> Bool {
+  @ledger.whereabouts(id) is some(place) and @occupants.get(place) != id
+}
+
+spec fn Tracer.is_unplaced(self, id: FileId) -> Bool {
+  @ledger.whereabouts(id) is none or @is_adrift(id)
+}
+
+spec fn Tracer.has_adrift(self, ids: Set<FileId>) -> Bool {
+  every id: FileId {
+    if ids.has(id) { @is_unplaced(id) } else { not @is_adrift(id) }
+  }
+}
+
+spec fn Tracer.has_set_none_adrift(self, was: Tracer) -> Bool {
+  every id: FileId { was.is_adrift(id) or not @is_adrift(id) }
+}
+
+// Whether every other place is full or empty as it was.
+spec fn Tracer.has_changed_only(self, was: Tracer, place: Place) -> Bool {
+  every other: Place {
+    other == place or @occupants.has(other) == was.occupants.has(other)
+  }
+}
+
+spec fn Tracer.has_filled(self, was: Tracer, places: [Place]) -> Bool {
+  every place: Place {
+    @naming.ignores(place.name)
+      or @occupants.has(place) == (was.occupants.has(place) or places.has(place))
+  }
+}
+
+// What an event does to a place on the disk.
+spec fn is_full_after(event: Event, place: Place, was_full: Bool) -> Bool {
+  match event {
+    :appeared(at, _) | :moved_in(at, _) => was_full or place == at
+    :renamed(from, to, _) => place == to or (was_full and place != from)
+    :deleted(at) | :moved_out(at) => was_full and place != at
+    :changed(_, _) | :notices_lost => was_full
+  }
+}
