@@ -6,12 +6,25 @@ import ./ledger { FileId }
 const max_sharing = 16
 
 pub type Clues<K: Key + Copy> { of_file: Map<FileId, K>, files: Map<K, Set<FileId>> }
+  claim every id, clue in @of_file { @files.get(clue) is some(ids) and ids.has(id) }
+  claim every clue, ids in @files {
+    every id in ids { @of_file.get(id) == clue }
+  }
 
 pub fn Clues.new<K: Key + Copy>() -> Clues<K> { Clues { of_file: Map(), files: Map() } }
 
 pub fn Clues.of(self, id: FileId) -> K? { @of_file.get(id) }
 
+pub spec fn Clues.points_only_to(self, clue: K, id: FileId) -> Bool {
+  every other: FileId { (@of_file.get(other) == clue) == (other == id) }
+}
+
 pub fn Clues.find(self, clue: K) -> List<FileId> {
+  claim every id in result { @of(id) == clue }
+  claim every id: FileId {
+    if @points_only_to(clue, id) { result == [id] }
+  }
+
   if @files.get(clue) is some(ids) and ids.size <= max_sharing { ids.keys() } else { [] }
 }
 

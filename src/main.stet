@@ -11,11 +11,13 @@ import unix
 import ./board { Board }
 import ./board_text
 import ./diagnosis { Period, Thresholds }
+import ./ledger
 import ./monitor { Settings }
 import ./naming { Naming, StemPattern }
 import ./places { Layout }
 import ./session { Session, finished_memory }
 import ./sightings
+import ./tracer
 import ./watcher
 
 // No message is ever opened, and nothing in the folders is changed.
@@ -23,6 +25,9 @@ claim never uses files except [io.list_names, io.stat, io.stat_no_follow, unix.W
 
 // Only a notice from the kernel can be marked exact, and never what a survey finds.
 claim never uses sightings.heard except [watcher.Watcher.take_in]
+
+// Only a file's going can lower the count of those that entered.
+claim never uses ledger.Ledger.merge except [tracer.Tracer.vanish]
 
 // Follows files through the STAGE folders, given in order, and shows where they're held up. It
 // never opens a file or changes a folder.

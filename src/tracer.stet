@@ -45,10 +45,32 @@ pub fn Tracer.new(take naming: Naming) -> Tracer {
 pub fn Tracer.apply(edit self, event: Event, seen: Sighting) {
   proved require @is_in_step()
   claim @is_in_step()
+
+  // The files present change just as those on the disk do.
   claim every place: Place {
     if place.folder is not :done and not @naming.ignores(place.name) {
       @occupants.has(place) == is_full_after(event, place, (old @occupants).has(place))
     }
+  }
+
+  // A renamed file keeps its entry, and so its age. So does one that returns with its identity.
+  claim every id: FileId {
+    match event {
+      :appeared(place, identity) | :moved_in(place, identity) => if (old self).is_awaited(
+        identity, id,
+      ) and not @naming.ignores(place.name) {
+        @occupants.get(place) == id
+      }
+      :renamed(from, to, _) => if (old self).is_surely_at(from, id) { @occupants.get(to) == id }
+      else => true
+    }
+  }
+
+  // No merge hides the loss of a file that has no copy.
+  claim if event is :deleted(place) | :moved_out(place)
+      and (old @occupants).get(place) is some(id)
+      and (old self).stands_alone(id) {
+    @has_lost(old self, id)
   }
 
   match event {
@@ -78,6 +100,7 @@ pub fn Tracer.take_visits(edit self) -> List<Visit> { @ledger.take_visits() }
 
 // A file that the source is still sending isn't yet work for the first stage.
 fn Tracer.refresh(edit self, id: FileId, identity: Identity, seen: Sighting) {
+  proved require @ledger.journeys.has(id)
   claim @ledger.has_moved_none(old @ledger) and identical(@occupants, old @occupants)
 
   has_grown = @identities.of(id) is some(before) and before.size < identity.size
@@ -89,6 +112,10 @@ fn Tracer.refresh(edit self, id: FileId, identity: Identity, seen: Sighting) {
 fn Tracer.rename(edit self, from: Place, to: Place, identity: Identity?, seen: Sighting) {
   proved require @is_in_step()
   claim @is_in_step()
+  claim every id: FileId {
+    if (old self).is_surely_at(from, id) { @occupants.get(to) == id }
+  }
+
   claim from == to or not @occupants.has(from)
   claim @occupants.has(to) or to.folder is :done or @naming.ignores(to.name)
   claim every other: Place {
@@ -140,6 +167,11 @@ fn Tracer.appear(
 ) {
   claim @has_set_none_adrift(old self) and @has_changed_only(old self, place)
   claim @occupants.has(place) == not (old self).is_ignored(place)
+  claim every id: FileId {
+    if (old self).is_awaited(identity, id) and not @naming.ignores(place.name) {
+      @occupants.get(place) == id
+    }
+  }
 
   if @is_ignored(place) or @is_already_at(place, identity) { return }
   could_be_any_file = was_moved and identity is none
@@ -153,6 +185,7 @@ fn Tracer.appear(
   if could_be_any_file { @strangers[id] = place.folder }
   if known is some(original) {
     duplicate = Duplicate { id, made_in: place.folder }
+    if identity is some(clue) { @identities.put(id, clue) }
     @link_duplicate(original, duplicate)
 
     // People retry a failed file by copying it back, and may never delete the original.
@@ -174,6 +207,11 @@ fn Tracer.is_already_at(self, place: Place, identity: Identity?) -> Bool {
 }
 
 fn Tracer.recognize(self, place: Place, identity: Identity?) -> FileId? {
+  claim if result is some(id) { @matches(id, place.name, identity) }
+  claim every id: FileId {
+    if @is_known_by(identity, id) { result == id }
+  }
+
   if identity is some(clue) {
     entries = @identities.find(clue)
     if entries is [id] { return id }
@@ -193,6 +231,8 @@ fn Tracer.recognize(self, place: Place, identity: Identity?) -> FileId? {
 // A file that has a copy gives way to it, unless that lies beside it and may be just a note or a
 // lock.
 fn Tracer.choose(self, candidates: [FileId], place: Place) -> FileId? {
+  claim if result is some(id) { candidates.has(id) }
+
   same_name = candidates.filter(id => {
     journey = @ledger.journeys[id]
     has_given_way = @duplicate_of.get(id) is some(made) and made.made_in != journey.stay.folder
@@ -243,6 +283,7 @@ fn Tracer.vacate(edit self, place: Place) -> FileId? {
 fn Tracer.vanish(edit self, id: FileId, seen: Sighting) {
   proved require @is_unplaced(id)
   claim @ledger.has_moved_only(old @ledger, id, none) and identical(@occupants, old @occupants)
+  claim if (old self).stands_alone(id) { @has_lost(old self, id) }
 
   if @twin_of(id) is some(twin) { @link_duplicate(id, twin) }
   duplicate = @unlink_duplicate(id) else return @ledger.lose(id, seen)
@@ -255,8 +296,8 @@ fn Tracer.vanish(edit self, id: FileId, seen: Sighting) {
   }
 
   @drop_clues(id)
-  if @original_of.get(id) is some(original) and @unlink_duplicate(original) is some(made) {
-    @link_duplicate(original, Duplicate { ..made, id: duplicate.id })
+  if @original_of.get(id) is some(original) {
+    @link_duplicate(original, Duplicate { ..@duplicate_of[original], id: duplicate.id })
   }
 }
 
@@ -268,9 +309,14 @@ fn Tracer.drop_clues(edit self, id: FileId) {
 }
 
 fn Tracer.link_duplicate(edit self, original: FileId, duplicate: Duplicate) {
+  // A file gets a copy only by its identity or its stem, or when its copy hands over to another.
+  proved require @duplicate_of.has(original)
+    or (@ledger.journeys.get(duplicate.id) is some(journey)
+      and @matches(original, journey.name, @identities.of(duplicate.id)))
+
+  @unlink_duplicate(original)
   if original == duplicate.id { return }
   if @original_of.get(duplicate.id) is some(former) { @unlink_duplicate(former) }
-  @unlink_duplicate(original)
   @duplicate_of[original] = duplicate
   @original_of[duplicate.id] = original
 }

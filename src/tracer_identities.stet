@@ -7,10 +7,13 @@ fn Tracer.doubt_files(edit self) {
 
 // Takes in a lookup, which may show that the file is on the books already.
 fn Tracer.identify(edit self, id: FileId, identity: Identity, seen: Sighting) {
+  proved require @ledger.journeys.has(id)
   claim @ledger.has_moved_none(old @ledger) and identical(@occupants, old @occupants)
 
   turned_up_in = @strangers.swap_remove(id)
-  if @identities.of(id) != identity and @identities.find(identity) is [original] {
+  others = if @identities.of(id) == identity { [] } else { @identities.find(identity) }
+  @identities.put(id, identity)
+  if others is [original] {
     has_left = @ledger.journeys[original].left is not none
     if turned_up_in is not none or (has_left and @doubted.has(original)) {
       made_in = turned_up_in else @ledger.journeys[id].stay.folder
@@ -18,8 +21,6 @@ fn Tracer.identify(edit self, id: FileId, identity: Identity, seen: Sighting) {
       if has_left { @vanish(original, seen) }
     }
   }
-
-  @identities.put(id, identity)
 
   // Until the kernel's queue has been emptied, it can drop more notices without saying so.
   if seen.is_exact { @doubted.swap_remove(id) }

@@ -40,6 +40,34 @@ spec fn Tracer.has_filled(self, was: Tracer, places: [Place]) -> Bool {
   }
 }
 
+spec fn Tracer.is_surely_at(self, place: Place, id: FileId) -> Bool {
+  @occupants.get(place) == id and not @doubted.has(id)
+}
+
+spec fn Tracer.matches(self, id: FileId, name: Text, identity: Identity?) -> Bool {
+  (identity is not none and @identities.of(id) == identity) or @stems.of(id) == @naming.stem(name)
+}
+
+spec fn Tracer.is_known_by(self, identity: Identity?, id: FileId) -> Bool {
+  identity is some(clue) and @identities.points_only_to(clue, id)
+}
+
+// Whether the one file with this identity has left.
+spec fn Tracer.is_awaited(self, identity: Identity?, id: FileId) -> Bool {
+  @is_known_by(identity, id) and @ledger.whereabouts(id) is none
+}
+
+// Whether a file is unfinished, has no copy, and shares its identity with no other.
+spec fn Tracer.stands_alone(self, id: FileId) -> Bool {
+  @ledger.journeys.get(id)?.fate() == :present
+    and not @duplicate_of.has(id)
+    and (@identities.of(id) is none or @is_known_by(@identities.of(id), id))
+}
+
+spec fn Tracer.has_lost(self, was: Tracer, id: FileId) -> Bool {
+  @ledger.entered == was.ledger.entered and @ledger.journeys.get(id)?.fate() == :unaccounted
+}
+
 // What an event does to a place on the disk.
 spec fn is_full_after(event: Event, place: Place, was_full: Bool) -> Bool {
   match event {
