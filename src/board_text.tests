@@ -1,4 +1,4 @@
-import ./lab { Lab, deleted }
+import ./lab { Lab, appeared, deleted }
 
 test "a board with every kind of trouble" {
   var lab = Lab()
@@ -49,6 +49,30 @@ test "a quiet source is the only finding when nothing comes" {
   expect render(lab.board_after(0s)).starts_with("No stage is delayed.\n\n")
   expect render(lab.board_after(2h))
     .starts_with("QUIET SOURCE: no new file has come for 2h00m.\n\n")
+}
+
+test "each kind of delay has its own words" {
+  var lab = Lab()
+  for name in ["a", "b"] { lab.receive(name) }
+  expect render(lab.board_after(30s))
+    .contains("\nSLOW: incoming holds 2 files, and the first has waited 30.0s.\n")
+  expect render(lab.board_after(90s))
+    .contains("\nSTOPPED: incoming holds 2 files, and none has left since the watch began.\n")
+
+  for _ in 0..20 { lab.pass("a", "incoming error incoming", wait: 5s) }
+  expect render(lab.board_after(1s))
+    .contains("\nBLOCKED: incoming holds 2 files, and only those in a retry loop leave it.\n")
+}
+
+test "steps that weren't seen are printed without timings" {
+  var lab = Lab()
+  lab.see(appeared("working/a"))
+  lab.see(:notices_lost)
+  lab.pass("a", "working error")
+  text = render(lab.board_after(1s))
+  expect text.contains("  a: age ≥2.0s\n    working (untimed) → error 1.0s so far\n")
+  expect text.lines().first_where(line => line.starts_with("working")) is some(row)
+    and row.words().list().join(" ") == "working idle 0 - 1 30.0 - - 1"
 }
 
 test "a file's name can't forge a line or clear the screen" {

@@ -3,6 +3,7 @@ import io
 import system { Disks, FakeDisk }
 import tasks
 import unix { FakeWatch }
+import ./board_text { render }
 import ./lab
 
 // A kernel's queue that drops every notice from between `overflow`'s two marks.
@@ -79,4 +80,33 @@ test "a stage that was emptied while the watcher was held up isn't called stoppe
   if each(false, true) { session.advance(forever) }
   shown = session.board()
   expect shown.stages[0].status == :idle and shown.totals.finished == 2
+}
+
+test "a stage that can't be watched has no status, and the others keep theirs" {
+  var session = watch_lab()
+  write_message("incoming/a")
+  write_message("working/b")
+  session.watch_for(1s)
+  io.rename("working", "elsewhere/working")
+  session.watch_for(2m)
+  shown = session.board()
+  expect shown.stages.map(row => row.status) == [:stopped, none]
+  expect shown.delays_begin_at == "incoming" and shown.totals.unaccounted == 1
+}
+
+test "a worker's one name for its messages mixes up none of them in an overflow" {
+  var session = watch_lab()
+  write_message("working/busy")
+  write_message("incoming/b")
+  session.watch_for(1s)
+  overflow(() => {
+    io.remove("working/busy")
+    io.rename("incoming/b", "working/busy")
+  })
+
+  io.rename("working/busy", "sent/b")
+  session.watch_for(1s)
+  shown = session.board()
+  expect shown.unaccounted.files.map(file => file.name) == ["busy"] and shown.totals.entered == 2
+  expect render(shown).contains("The kernel dropped notices 1 time,")
 }
