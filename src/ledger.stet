@@ -60,6 +60,8 @@ pub fn Ledger.totals(self) -> Totals {
   for at in 0..@journeys.size {
     invariant finished + present + unaccounted == @forgotten + at
     invariant present == @journeys.values()[..at].count(journey => journey.fate() is :present)
+
+    // Each count is of the journeys so far.
     invariant unaccounted
       == @journeys.values()[..at].count(journey => journey.fate() is :unaccounted)
 

@@ -76,11 +76,7 @@ fn count_after(turn: Int, turns: [Int]) -> Int {
   proved require turns.is_sorted()
   claim result == turns.count(other => other > turn)
 
-  start = turns.partition_point(other => other <= turn)
-  prove turns[..start].count(other => other > turn) == 0
-  prove turns[start..].count(other => other > turn) == turns.size - start
-  proof count_join(turns[..start], turns[start..], other => other > turn)
-  turns.size - start
+  turns.size - turns.partition_point(other => other <= turn)
 }
 
 pub fn Meter.overtaken_by(self, turn: Int) -> Int { @overtakes.get(turn) else 0 }

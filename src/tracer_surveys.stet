@@ -101,13 +101,7 @@ fn Tracer.vanish_all(edit self, gone: Set<FileId>, seen: Sighting) {
   proved require @has_adrift(gone)
   claim @is_in_step() and identical(@occupants, old @occupants)
 
-  for id in gone {
-    invariant every other: FileId {
-      if _rest.has(other) { @is_unplaced(other) } else { not @is_adrift(other) }
-    }
-
-    @vanish(id, seen)
-  }
+  for id in gone { @vanish(id, seen) }
 }
 
 fn Tracer.admit(edit self, newcomers: [Place], survey: Survey, seen: Sighting) {
