@@ -66,7 +66,13 @@ pub fn Journey.place(self) -> Place { Place { folder: @stay.folder, name: @name 
 pub fn Journey.age(self, now: Duration) -> Duration { now - @first_seen.at }
 
 // How long the file has been there for its stage to take.
-pub fn Journey.ready_for(self, now: Duration) -> Duration { now - max(@stay.arrived.at, @grew_at) }
+pub fn Journey.ready_for(self, now: Duration) -> Duration {
+  // A stage is never blamed for time that the file spent anywhere else.
+  claim result <= now - @stay.arrived.at
+  claim if @grew_at <= @stay.arrived.at { result == now - @stay.arrived.at }
+
+  now - max(@stay.arrived.at, @grew_at)
+}
 
 pub fn Journey.grow(edit self, at: Duration) { @grew_at = at }
 

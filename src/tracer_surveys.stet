@@ -7,6 +7,13 @@ pub fn Tracer.take_stock(edit self, survey: Survey, seen: Sighting) {
   proved require @is_in_step()
   claim @is_in_step()
 
+  // Every file that's found waiting is present.
+  claim every place: Place {
+    if survey.shows(place) and place.folder is not :done and not @naming.ignores(place.name) {
+      @occupants.has(place)
+    }
+  }
+
   for place in survey.changed {
     if place.folder is :done { @archive.add(place.name) }
   }
