@@ -39,6 +39,8 @@ pub fn renamed(from: Str, to: Str, inode: Int? = none) -> Event {
   :renamed(place(from), place(to), inode.map(number => identity(number)))
 }
 
+pub fn changed(path: Str, inode: Int) -> Event { :changed(place(path), identity(inode)) }
+
 pub fn deleted(path: Str) -> Event { :deleted(place(path)) }
 
 pub fn moved_out(path: Str) -> Event { :moved_out(place(path)) }

@@ -177,7 +177,7 @@ fn Tracer.appear(
   could_be_any_file = was_moved and identity is none
   known = @recognize(place, identity)
   if known is some(id) and @ledger.journeys[id].left is not none {
-    if could_be_any_file { @doubted.add(id) } else { @end_identity(id) }
+    if could_be_any_file { @doubt_guess(id, place.folder) } else { @end_identity(id) }
     return @move(id, place, identity, seen)
   }
 
@@ -288,13 +288,7 @@ fn Tracer.vanish(edit self, id: FileId, seen: Sighting) {
   if @twin_of(id) is some(twin) { @link_duplicate(id, twin) }
   duplicate = @unlink_duplicate(id) else return @ledger.lose(id, seen)
   @ledger.merge(id, duplicate, seen)
-
-  // A stranger is likelier to be the file itself than a copy.
-  if @identities.of(id) is some(identity) and @strangers.swap_remove(duplicate.id) is not none {
-    @identities.put(duplicate.id, identity)
-    @doubted.add(duplicate.id)
-  }
-
+  @pass_on_identity(id, duplicate)
   @drop_clues(id)
   if @original_of.get(id) is some(original) {
     @link_duplicate(original, Duplicate { ..@duplicate_of[original], id: duplicate.id })

@@ -1,5 +1,5 @@
 import ./journeys { Journey }
-import ./lab { appeared, deleted, moved_in, moved_out, renamed, survey_of }
+import ./lab { appeared, changed, deleted, moved_in, moved_out, renamed, survey_of }
 import ./sightings { exactly }
 
 // Applies one event a second, from 0s.
@@ -230,6 +230,76 @@ test "a file isn't finished by the one that took its name unheard" {
   ])
   tracer.reconcile(survey_of([("sent/b", 8)]), no_later_than(4s))
   expect tracer.books() == "2 = 1 + 0 + 1" and tracer.file("sent/b").age(9s) == 8s
+}
+
+test "after an overflow, what happens under a file's old name doesn't cost it its age" {
+  meanwhile = each(changed("working/busy", 8), deleted("working/busy"), appeared("working/busy"))
+  var tracer = traced([appeared("working/busy", 7), :notices_lost, meanwhile])
+  tracer.reconcile(survey_of([("error/z", 7)]), no_later_than(5s))
+  expect tracer.file("error/z").age(9s) == 9s
+}
+
+test "a copy that takes over after an overflow is one file with its original" {
+  made = each("working/a", "sent/a.part")
+  tracer = traced([
+    appeared("incoming/a", 7),
+    :notices_lost,
+    appeared(made),
+    deleted("incoming/a"),
+    renamed(made, "sent/z", 8),
+  ])
+  expect tracer.books() == "1 = 1 + 0 + 0" and tracer.file("sent/z").age(9s) == 9s
+}
+
+test "a copy that's moved into the done folder, and renamed at once, finishes once" {
+  tracer = traced([
+    appeared("working/a", 7),
+    moved_out("working/a"),
+    moved_in("sent/a.part"),
+    renamed("sent/a.part", "sent/a", 8),
+  ])
+  expect tracer.books() == "1 = 1 + 0 + 0"
+}
+
+test "a file that was lost in an overflow is recognized by any later lookup" {
+  tracer = traced([
+    appeared("incoming/a", 7),
+    :notices_lost,
+    deleted("incoming/a"),
+    appeared("working/y"),
+    renamed("working/y", "error/z", 7),
+  ])
+  expect tracer.books() == "1 = 0 + 1 + 0" and tracer.file("error/z").age(9s) == 9s
+}
+
+test "a file keeps its age when the namesake that it was taken for is deleted" {
+  tracer = traced([
+    appeared("incoming/a", 7),
+    moved_in("working/a"),
+    moved_out("incoming/a"),
+    deleted("working/a"),
+    moved_in("error/z", 7),
+  ])
+  expect tracer.file("error/z").age(9s) == 9s
+}
+
+test "a lookup that finds the next file hides no loss" {
+  (first, second) = each(
+    (changed("working/busy", 7), moved_out("working/busy")),
+    (Event.notices_lost, renamed("working/busy", "error/z", 7)),
+  )
+  var tracer = traced([appeared("incoming/a", 7), appeared("working/busy"), first, second])
+  tracer.reconcile(survey_of([("error/z", 7)]), no_later_than(5s))
+  expect tracer.books() == "2 = 0 + 1 + 1"
+}
+
+test "a late notice doesn't confirm where a file is" {
+  var tracer = traced([appeared("working/busy", 7), appeared("incoming/b", 8), :notices_lost])
+  for event in [changed("working/busy", 7), renamed("working/busy", "sent/b", 8)] {
+    tracer.apply(event, no_later_than(3s))
+  }
+
+  expect tracer.ledger.totals().unaccounted == 1
 }
 
 test "a return that's never looked up leaves the file its identity" {

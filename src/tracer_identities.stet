@@ -41,6 +41,22 @@ fn Tracer.twin_of(self, id: FileId) -> Duplicate? {
   Duplicate { id: twin, made_in: @ledger.journeys[twin].stay.folder }
 }
 
+// Until a file's heir is looked up, it holds the file's identity for it, unless it's surely a copy.
+fn Tracer.pass_on_identity(edit self, id: FileId, heir: Duplicate) {
+  identity = @identities.of(id) else return
+  is_guess = @strangers.has(heir.id) or @doubted.has(id)
+  if not is_guess or @identities.of(heir.id) is not none { return }
+  @identities.put(heir.id, identity)
+  @strangers.swap_remove(heir.id)
+  @doubt_guess(heir.id, heir.made_in)
+}
+
+// Lets a later lookup overrule a guess by stem. Not in the done folder, though, where no stem would
+// connect the two again if the file turned out to be a copy.
+fn Tracer.doubt_guess(edit self, id: FileId, folder: Folder) {
+  if folder is not :done { @doubted.add(id) }
+}
+
 // A freed inode is used again. But it may not be a doubted file's that was freed.
 fn Tracer.end_identity(edit self, id: FileId) {
   if not @doubted.has(id) { @identities.remove(id) }

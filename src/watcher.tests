@@ -77,3 +77,10 @@ test "a holdup during a read leaves its notices, and those of the next, without 
   late = each(first, watcher.poll(100ms))
   expect not late.is_empty() and late.all(observation => not observation.seen.is_exact)
 }
+
+test "a survey is doubtful if a flood leaves notices unread" {
+  var watcher = watch_lab()
+  change = unix.Change { id: watcher.watches.keys()[0], kind: :written, name: "a" }
+  Watch.read.answer_next(:ok(List.filled(max_batch, change)))
+  expect watcher.survey(_ => false).1.is_doubtful
+}
