@@ -6,6 +6,8 @@
 - **What is a name's stem?** Taken as the name up to the first dot that a letter follows, unless a
   `--stem` pattern fits. A stem is assumed to name one message. If an interface reuses stems, a new
   file can be mistaken for the return of one that went missing or failed.
+- **Is a file that can't be identified after an overflow a new one?** Taken as yes, unless its stem
+  connects it to another, since counting a file twice is safer than hiding a loss.
 - **Should ages outlast the watcher?** Taken as no, since a passive watcher writes nothing. A file
   that's there at the start has an age of "at least" the time watched.
 
@@ -27,12 +29,17 @@
 - A copy and its original count as two files until the original goes. They then become one, with the
   original's age, and "entered" drops by one. A copy out of the error folder takes that age at once.
 - A retry by copying is heard of when it's counted: at once for a copy out of the error folder, and
-  otherwise when the original goes. When two files become one, it has the last two retries of either.
+  otherwise when the original goes. When two files become one, it has the last two retries of either,
+  and the larger of their counts.
+- A file that comes back under another stem, and moves on before it can be looked up, counts as a
+  second file until it is. The two then become one in the same way.
+- A file that's first heard of by a rename is booked in the folder that it left, with an untimed wait.
 - A file that leaves a folder at the very moment that its loop ends leaves as an ordinary file.
 - If several files share a stem, only the same whole name connects them. Two files side by side in the
   first stage are never connected by their stem, and nor is a new file with a finished one.
 - A file that's deleted, overwritten or moved out of sight is unaccounted for. It's remembered for the
-  whole watch, in case it turns up. A finished file is remembered for 24 hours.
+  whole watch, in case it turns up. A finished file is remembered for 24 hours, and the time of the
+  source's latest file for the whole watch.
 - Subfolders aren't watched. Hidden and ignored names don't enter, but a file that's renamed to one is
   still followed.
 - A stage isn't blamed for a file in a retry loop, or one that as many files have overtaken as the stage
@@ -40,5 +47,6 @@
 - A retried file overtakes nobody, and nor does one that wasn't seen arriving.
 - Times are when the watcher heard of a step. If that may be over half a second late, the step is
   untimed, and so is every wait that's under way when the kernel drops notices.
+- After a holdup, the watcher reads the notices that it has missed before it draws a board.
 - Every folder has to exist at the start. One that goes away later is reported and gets no status, and
   its files are unaccounted for until it's back.
