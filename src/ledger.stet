@@ -59,9 +59,9 @@ pub fn Ledger.totals(self) -> Totals {
   var finished = @forgotten, present = 0, unaccounted = 0
   for at in 0..@journeys.size {
     invariant finished + present + unaccounted == @forgotten + at
-    invariant present == @journeys.values()[..at].count(journey => journey.fate() is :present)
 
     // Each count is of the journeys so far.
+    invariant present == @journeys.values()[..at].count(journey => journey.fate() is :present)
     invariant unaccounted
       == @journeys.values()[..at].count(journey => journey.fate() is :unaccounted)
 
@@ -138,12 +138,14 @@ pub fn Ledger.merge(edit self, original: FileId, duplicate: Duplicate, seen: Sig
 
 pub fn Ledger.grow(edit self, id: FileId, at: Duration) {
   require @journeys.has(id)
+  claim @entered == old @entered
   claim @has_moved_none(old self)
 
   @journeys[id].grow(at)
 }
 
 pub fn Ledger.doubt_stays(edit self) {
+  claim @entered == old @entered
   claim @has_moved_none(old self)
   claim every _, journey in @journeys {
     if journey.fate() is :present { not journey.stay.arrived.is_exact }
@@ -169,7 +171,11 @@ pub fn Ledger.forget(edit self, id: FileId) {
   @forgotten += 1
 }
 
-pub fn Ledger.take_visits(edit self) -> List<Visit> { replace(edit @visits, []) }
+pub fn Ledger.take_visits(edit self) -> List<Visit> {
+  claim @entered == old @entered
+
+  replace(edit @visits, [])
+}
 
 fn Ledger.begin_stay(edit self, folder: Folder, arrived: Sighting) -> Stay {
   @next_turn += 1

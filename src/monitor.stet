@@ -68,6 +68,10 @@ pub fn Monitor.board(edit self, ledger: Ledger, blind_spots: BlindSpots, now: Du
   claim result.overtaken.count
     == ledger.journeys.count((_, journey) => @is_left_behind(journey, now))
 
+  // The done folder's times are those of files that were seen all the way.
+  claim if result.done.flow.median is some(time) { was_seen_taking(time, ledger) }
+  claim if result.done.flow.longest is some(time) { was_seen_taking(time, ledger) }
+
   // The source is quiet just if it's in sight, and has sent nothing for the quiet time.
   claim result.source.is_quiet
     == (not blind_spots.folders.has(entrance)
