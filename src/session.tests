@@ -1,4 +1,5 @@
 // These tests run a whole watch on a fake disk, whose notices can be dropped.
+import file_details
 import io
 import system { Disks, FakeDisk }
 import tasks
@@ -109,4 +110,17 @@ test "a worker's one name for its messages mixes up none of them in an overflow"
   shown = session.board()
   expect shown.unaccounted.files.map(file => file.name) == ["busy"] and shown.totals.entered == 2
   expect render(shown).contains("The kernel dropped notices 1 time,")
+}
+
+test "a file that's moved by a link, and moves on at once, keeps its entry" {
+  var session = watch_lab()
+  write_message("incoming/a.hl7")
+  session.watch_for(1s)
+  file_details.make_hard_link("incoming/a.hl7", "working/job1")
+  io.remove("incoming/a.hl7")
+  io.rename("working/job1", "error/job1")
+  session.watch_for(1s)
+  shown = session.board()
+  expect shown.unaccounted.count == 0 and shown.totals.entered == 1
+  expect shown.failed.files.map(file => file.age.seconds >= 2s) == [true]
 }

@@ -153,6 +153,19 @@ def overflows_reset_no_age_when_the_stem_changes():
     bounce_through_overflows("incoming/a.hl7", "working/job7")
 
 
+def links_are_followed_at_full_speed():
+    with Watch() as watch:
+        for number in range(200):
+            write(f"incoming/{number}.hl7")
+        watch.until_totals(0, 200, 0)
+        for number in range(200):
+            os.link(f"incoming/{number}.hl7", f"working/job{number}")
+            os.remove(f"incoming/{number}.hl7")
+            os.rename(f"working/job{number}", f"sent/out{number}")
+            time.sleep(0.002)
+        watch.until_totals(200, 0, 0)
+
+
 def a_replaced_folder_is_watched():
     with Watch() as watch:
         os.rmdir("working")
@@ -185,6 +198,7 @@ for test in [
     an_overflow_loses_no_file,
     overflows_reset_no_age,
     overflows_reset_no_age_when_the_stem_changes,
+    links_are_followed_at_full_speed,
     a_replaced_folder_is_watched,
     busy_workers_are_counted_exactly,
 ]:
