@@ -1,5 +1,6 @@
 // Compares the books with what really became of each message. The real session watches a fake
 // disk, on which an interface moves files between the watcher's calls, and notices are dropped.
+import file_details
 import io
 import system { Disks, FakeDisk }
 import unix { FakeWatch }
@@ -19,7 +20,7 @@ type Spot = incoming | working | error | sent | elsewhere
 data Whereabouts { spot: Spot, name: Text }
 
 // A step with nowhere to go deletes its message. It waits for so many of the watcher's calls.
-data Step { message: Message, to: Whereabouts?, calls_before: Int }
+data Step { message: Message, to: Whereabouts?, calls_before: Int, is_by_link: Bool = false }
 
 data Interface {
   // In the order of `Message.all`.
@@ -31,10 +32,18 @@ data Interface {
 
 fn Whereabouts.path(self) -> Path { "./{@spot.name}/{@name}" }
 
-fn Interface.move(edit self, message: Message, to: Whereabouts?) {
+fn Interface.move(edit self, message: Message, to: Whereabouts?, is_by_link: Bool = false) {
   from = @messages[Int(message)] else return
   if to is not none and @messages.has(to) { return }
-  if to is some(next) { io.rename(from.path(), next.path()) } else { io.remove(from.path()) }
+  match to {
+    some(next) if is_by_link => {
+      file_details.make_hard_link(from.path(), next.path())
+      io.remove(from.path())
+    }
+    some(next) => io.rename(from.path(), next.path())
+    none => io.remove(from.path())
+  }
+
   @messages[Int(message)] = to
 }
 
@@ -50,7 +59,9 @@ Interface is World {
       step.calls_before -= 1
       if step.calls_before >= 0 { break }
       due = @steps.remove(0)
-      @move(due.message, due.to) catch e { panic("the interface couldn't move: {e}") }
+      @move(due.message, due.to, due.is_by_link) catch e {
+        panic("the interface couldn't move: {e}")
+      }
     }
 
     :done
@@ -209,6 +220,23 @@ test "a worker's one name for all its messages survives either a race or an over
   }
 
   outcome = play(steps, one_overflow(heard, dropped))
+  outcome.expect_true_totals()
+  outcome.expect_true_ages()
+}
+
+// A link that's itself removed before it can be looked up has only its stem to go by. So each
+// message is linked once, at any point on its way.
+test "a move by a link is as good as a rename, however soon the file moves on" (
+  moves: List<Move>,
+  links: List<Bool>,
+) {
+  var steps = steps_in_sight(moves), linked = Set<Message>()
+  for at, edit step in steps {
+    step.is_by_link = links.get(at) == true and not linked.has(step.message)
+    if step.is_by_link { linked.add(step.message) }
+  }
+
+  outcome = play(steps, drops: [])
   outcome.expect_true_totals()
   outcome.expect_true_ages()
 }
