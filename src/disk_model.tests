@@ -240,3 +240,12 @@ test "a move by a link is as good as a rename, however soon the file moves on" (
   outcome.expect_true_totals()
   outcome.expect_true_ages()
 }
+
+test "a link is followed though it outruns many lookups in a row" {
+  steps = List.filled_by(20, at => {
+    to = Whereabouts { spot: :working, name: "job{at}" }
+    Step { message: :a, to, calls_before: 1, is_by_link: at == 0 }
+  })
+
+  play(steps, drops: []).expect_true_totals()
+}

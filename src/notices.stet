@@ -4,8 +4,11 @@ import ./events { Event, Identity }
 import ./places { Place }
 import ./sightings { Sighting }
 
-// How long the first half of a rename waits for the second, which may come in a later read.
+// How long a notice waits for the one that explains it, which may come in a later read.
 pub const pairing_time = 50ms
+
+// How long it waits if files keep moving on before they can be looked up.
+const max_chase = 500ms
 
 pub type Action =
   | created(Place)
@@ -27,12 +30,26 @@ pub data Notice { action: Action, seen: Sighting, identity: Identity? = none }
 
 pub data Observation { event: Event, seen: Sighting }
 
-// A half that's waiting holds back the notices behind it, so that events stay in order.
-pub type NoticeQueue { pub readonly pending: List<Notice> }
+// A notice that's waiting holds back those behind it, so that events stay in order.
+pub type NoticeQueue {
+  pub readonly pending: List<Notice>,
+  // Whether a file wasn't where its last notice left it, so that another notice is on its way.
+  is_chasing: Bool = false,
+}
 
 pub fn NoticeQueue.new() -> NoticeQueue { NoticeQueue { pending: [] } }
 
-pub fn NoticeQueue.add(edit self, take notices: List<Notice>) { @pending.append(notices) }
+pub fn NoticeQueue.add(edit self, take notices: List<Notice>, look_up: fn(Place) -> Identity?) {
+  @pending.append(notices)
+  var has_missed = false
+  identify(edit @pending, place => {
+    found = look_up(place)
+    if found is none { has_missed = true }
+    found
+  })
+
+  @is_chasing = has_missed
+}
 
 pub fn NoticeQueue.take_ready(edit self, now: Duration) -> List<Observation> {
   // An event is timed by a notice, however long it was held back.
@@ -48,9 +65,15 @@ pub fn NoticeQueue.take_ready(edit self, now: Duration) -> List<Observation> {
 
   var ready = List<Observation>(), used = 0
   for at, notice in @pending {
-    // Before an overflow, a half that's missing has been dropped.
-    is_unpaired = notice.action is :moved_away(_, number) and not second_halves.has(number)
-    if is_unpaired and at >= last_overflow and now - notice.seen.at < pairing_time { break }
+    patience: Duration? = match notice.action {
+      :moved_away(_, number) if not second_halves.has(number) => pairing_time
+      // This may be a link to another file, which has been renamed since.
+      :created(_) if notice.identity is none => if @is_chasing { max_chase } else { pairing_time }
+      else => none
+    }
+
+    // Before an overflow, a notice that's missing has been dropped.
+    if patience is some(time) and at >= last_overflow and now - notice.seen.at < time { break }
     used += 1
 
     event: Event = match notice.action {
@@ -74,24 +97,27 @@ pub fn NoticeQueue.take_ready(edit self, now: Duration) -> List<Observation> {
   ready
 }
 
-// Adds identities to the notices that have just been read. Only the last notice about a name can be
-// about the file that has the name now, and not if later ones were dropped. Its identity is then
-// carried back along the renames that brought it there.
-pub fn identify(edit batch: [Notice], look_up: fn(Place) -> Identity?) {
+// Adds identities to the notices that lack them. Only the last notice about a name can be about the
+// file that has the name now, and not if later ones were dropped. Its identity is then carried back
+// along the renames that brought it there, as far as its creation.
+fn identify(edit batch: [Notice], look_up: fn(Place) -> Identity?) {
   var at_place = Map<Place, Identity?>(), in_move = Map<Int, Identity>()
   for at in reverse 0..batch.size {
     edit notice = batch[at]
     match notice.action {
-      :created(place) | :written(place) => {
-        if not at_place.has(place) {
-          notice.identity = at_place.get_or_insert(place, look_up(place))
+      :written(place) => if not at_place.has(place) {
+        notice.identity = notice.identity else look_up(place)
+        at_place[place] = notice.identity
+      }
+      :created(place) | :moved_here(place, _) => {
+        if notice.identity is none {
+          notice.identity = at_place.get_or_insert_by(place, () => look_up(place))
         }
 
-        if notice.action is :created(_) { at_place[place] = none }
-      }
-      :moved_here(place, number) => {
-        notice.identity = at_place.get_or_insert_by(place, () => look_up(place)).take()
-        if notice.identity is some(identity) { in_move[number] = identity }
+        at_place[place] = none
+        if notice.action is :moved_here(_, number) and notice.identity is some(identity) {
+          in_move[number] = identity
+        }
       }
       :moved_away(place, number) => at_place[place] = in_move.swap_remove(number)
       :deleted(place) => at_place[place] = none

@@ -1,8 +1,10 @@
-import ./lab { appeared, identity, moved_in, moved_out, place, renamed }
+import ./lab { appeared, deleted, identity, moved_in, moved_out, place, renamed }
 import ./sightings { exactly }
 
+// Of the names that are looked up, only error/b is still there.
 fn NoticeQueue.hear(edit self, actions: [Action], now: Duration) -> List<Event> {
-  @add(actions.map(action => Notice { action, seen: exactly(now) }))
+  notices = actions.map(action => Notice { action, seen: exactly(now) })
+  @add(notices, at => if at == place("error/b") { identity(7) } else { none })
   @take_ready(now).map(observation => observation.event)
 }
 
@@ -16,7 +18,7 @@ test "the halves of a rename are paired across reads, with other notices between
   var queue = NoticeQueue()
   expect queue.hear([moved_away("incoming/a", 7), created("error/b")], 0ms).is_empty()
   expect queue.hear([moved_here("working/z", 7)], 1ms)
-    == [renamed("incoming/a", "working/z"), appeared("error/b")]
+    == [renamed("incoming/a", "working/z"), appeared("error/b", 7)]
   expect queue.pending.is_empty()
 }
 
@@ -30,7 +32,21 @@ test "a half by itself is a move out of the watched folders, or into them" {
 test "an overflow keeps its place among the events, and no half holds it back" {
   var queue = NoticeQueue()
   expect queue.hear([moved_away("incoming/a", 7), :overflowed, created("error/b")], 0ms)
-    == [moved_out("incoming/a"), :notices_lost, appeared("error/b")]
+    == [moved_out("incoming/a"), :notices_lost, appeared("error/b", 7)]
+}
+
+test "a new file that has moved on waits a moment to be looked up where it went" {
+  var queue = NoticeQueue()
+  expect queue.hear([created("working/a"), created("working/c")], 0ms).is_empty()
+  expect queue.hear([moved_away("working/a", 1), moved_here("error/b", 1)], 100ms)
+    == [appeared("working/a", 7)]
+  expect queue.hear([], max_chase) == [appeared("working/c"), renamed("working/a", "error/b", 7)]
+}
+
+test "a new file that's deleted before it's looked up isn't chased" {
+  var queue = NoticeQueue()
+  expect queue.hear([created("working/a"), :deleted(place("working/a"))], 0ms).is_empty()
+  expect queue.hear([], pairing_time) == [appeared("working/a"), deleted("working/a")]
 }
 
 // The inode that each notice gets, if every name that's looked up has inode 7.
@@ -47,8 +63,18 @@ test "a notice doesn't get the identity of a file that may have taken its name s
 
 test "an identity is carried back along its own file's renames, and no other's" {
   onward = [moved_away("working/a", 2), moved_here("sent/z", 2)]
-  expect inodes_of([moved_here("working/a", 1)] + onward) == [7, none, 7]
+  expect inodes_of([each(moved_here("working/a", 1), created("working/a"))] + onward)
+    == [7, none, 7]
 
   replacement = each(created("working/a"), moved_here("working/a", 3))
   expect inodes_of([moved_here("working/a", 1), replacement] + onward)[0] is none
+}
+
+test "a notice keeps its identity when a later read shows that the file has gone" {
+  var batch = [
+    Notice { action: created("working/a"), seen: exactly(0s), identity: identity(7) },
+    Notice { action: :deleted(place("working/a")), seen: exactly(0s) },
+  ]
+  identify(edit batch, _ => none)
+  expect batch[0].identity == identity(7)
 }

@@ -146,7 +146,7 @@ fn Watcher.list(self, folder: Folder, skips: fn(Place) -> Bool, edit survey: Sur
     place = Place { folder, name }
     if skips(place) {
       survey.files[place] = none
-    } else if @identify(place) is some(identity) {
+    } else if look_up(@paths, place) is some(identity) {
       survey.files[place] = identity
     }
   }
@@ -171,8 +171,7 @@ fn Watcher.read_notices(edit self, wait: Duration) {
   }
 
   // A notice holds without an identity, and the next survey reports the folder's problem.
-  notices.identify(edit batch, place => @identify(place) catch _ { none })
-  @queue.add(batch)
+  @queue.add(batch, place => look_up(@paths, place) catch _ { none })
 }
 
 // Takes in the changes from one read, which lasted from `began` until `now`.
@@ -245,8 +244,8 @@ fn Watcher.interpret(self, change: unix.Change) -> Action? {
 }
 
 // Returns none if there's no such file, or if it's a folder.
-fn Watcher.identify(self, place: Place) -> Identity? {
-  stat = try io.stat_no_follow("{@paths.of(place.folder)}/{place.name}")
+fn look_up(paths: Layout<Path>, place: Place) -> Identity? {
+  stat = try io.stat_no_follow("{paths.of(place.folder)}/{place.name}")
   if stat.kind is :folder { return none }
   Identity { device: stat.device, inode: stat.inode, size: stat.size, modified: stat.modified }
 }
