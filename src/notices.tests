@@ -22,6 +22,13 @@ test "the halves of a rename are paired across reads, with other notices between
   expect queue.pending.is_empty()
 }
 
+test "a rename happens once, though a notice between its halves is held back" {
+  var queue = NoticeQueue()
+  heard = [moved_away("incoming/a", 7), moved_away("sent/b", 8), moved_here("working/a", 7)]
+  expect queue.hear(heard, 0ms) + queue.hear([], pairing_time)
+    == [renamed("incoming/a", "working/a"), moved_out("sent/b")]
+}
+
 test "a half by itself is a move out of the watched folders, or into them" {
   var queue = NoticeQueue()
   expect queue.hear([moved_here("sent/b", 6), moved_away("incoming/a", 7)], 0ms)
