@@ -56,6 +56,38 @@ test "a new file that's deleted before it's looked up isn't chased" {
   expect queue.hear([], pairing_time) == [appeared("working/a"), deleted("working/a")]
 }
 
+// A rename's second half comes after the first notices of so many later changes.
+type Change = rename(gap: Gap) | move_out | move_in | create
+type Gap = Int where 0 <= it <= 3
+
+test "each change is one event, however its notices are mixed with others and read" (
+  changes: List<Change>,
+  ends_read: List<Bool>,
+) {
+  var slots = List.filled(changes.size + 3, List<Action>()), expected = List<Event>()
+  for number, change in changes {
+    (from, to) = ("incoming/{number}", "working/{number}")
+    (notice, event) = match change {
+      :rename(_) => (moved_away(from, number), renamed(from, to))
+      :move_out => (moved_away(from, number), moved_out(from))
+      :move_in => (moved_here(to, number), moved_in(to))
+      :create => (created(to), appeared(to))
+    }
+
+    slots[number].insert(0, notice)
+    if change is :rename(gap) { slots[number + gap].push(moved_here(to, number)) }
+    expected.push(event)
+  }
+
+  var queue = NoticeQueue(), read = List<Action>(), events = List<Event>()
+  for at, notice in slots.flat_map(slot => slot) {
+    read.push(notice)
+    if ends_read.get(at) == true { events += queue.hear(replace(edit read, []), 0ms) }
+  }
+
+  expect events + queue.hear(read, 0ms) + queue.hear([], max_chase) == expected
+}
+
 // The inode that each notice gets, if every name that's looked up has inode 7.
 fn inodes_of(actions: [Action]) -> List<Int?> {
   var batch = actions.map(action => Notice { action, seen: exactly(0s) })
