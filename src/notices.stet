@@ -93,7 +93,12 @@ pub fn NoticeQueue.take_ready(edit self, now: Duration) -> List<Observation> {
     ready.push(Observation { event, seen: notice.seen })
   }
 
+  // A second half goes with its first, even if a notice between the two is held back.
   @pending.remove_range(0, used)
+  @pending.retain(notice => {
+    not (notice.action is :moved_here(_, number) and not second_halves.has(number))
+  })
+
   ready
 }
 
