@@ -124,3 +124,17 @@ test "a file that's moved by a link, and moves on at once, keeps its entry" {
   expect shown.unaccounted.count == 0 and shown.totals.entered == 1
   expect shown.failed.files.map(file => file.age.seconds >= 2s) == [true]
 }
+
+test "the source isn't quiet while its files arrive unheard" {
+  var session = watch_lab()
+  session.watch_for(5m)
+  overflow(() => {
+    write_message("incoming/a")
+    io.rename("incoming/a", "working/a")
+  })
+
+  if each(false, true) { io.rename("working/a", "sent/a") }
+  session.watch_for(1s)
+  source = session.board().source
+  expect not source.is_quiet and source.new_files == 1
+}
