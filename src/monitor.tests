@@ -1,6 +1,7 @@
 import ./board_text { render }
 import ./events { Identity }
-import ./lab { Lab, appeared, deleted, identity, place }
+import ./lab { Lab, appeared, deleted, identity, place, renamed, survey_of }
+import ./sightings { no_later_than }
 
 fn Board.statuses(self) -> Text { @stages.filter_map(row => row.status?.name).join(" ") }
 
@@ -24,6 +25,53 @@ test "the source's latest file still counts once its journey is forgotten" {
   lab.tracer.forget_finished_before(101h)
   expect lab.board_at(130h).source == Source { is_quiet: false, new_files: 0, since_last_file: 30h }
   expect render(lab.board_at(172h)).starts_with("QUIET SOURCE: no new file has come for 72h00m.")
+}
+
+type Message = a | b | c
+
+// A message takes its next step, from the source toward the done folder, or the folders are listed.
+type Happening = step(Message, is_heard: Bool) | survey
+
+test "the source's files are all that came during the watch, whichever steps were heard" (
+  happenings: List<Happening>,
+  is_first_waiting: Bool,
+  is_first_taken_at_start: Bool,
+) {
+  route = ["incoming", "working", "sent"]
+  var lab = Lab(), paths = Map<Message, Text>(), steps = Map<Message, Int>()
+  if is_first_waiting {
+    var stock = survey_of([("incoming/a", 0)])
+    if is_first_taken_at_start {
+      stock.changed = Set.of([place("incoming/a"), place("working/a")])
+    }
+
+    lab.tracer.take_stock(stock, no_later_than(0s))
+    if is_first_taken_at_start { lab.see(renamed("incoming/a", "working/a", 0)) }
+    steps[:a] = if is_first_taken_at_start { 2 } else { 1 }
+    paths[:a] = "{route[steps[:a] - 1]}/a"
+  }
+
+  lab.now = 1h
+  for happening in happenings + [:survey] {
+    match happening {
+      :step(message, is_heard) => if route.get(steps.get(message) else 0) is some(folder) {
+        (to, inode) = ("{folder}/{message}", Int(message))
+        event = paths.get(message).map(from => renamed(from, to, inode)) else appeared(to, inode)
+        if is_heard { lab.see(event) }
+        steps.increment(message)
+        paths[message] = to
+      }
+      :survey => {
+        found =
+          survey_of(Message.all.filter_map(message => ((try paths.get(message))[..], Int(message))))
+        lab.tracer.reconcile(found, no_later_than(lab.now))
+      }
+    }
+  }
+
+  sent = paths.size - (if is_first_waiting { 1 } else { 0 })
+  source = lab.board_after(1s).source
+  expect source.new_files == sent and source.is_quiet == (sent == 0)
 }
 
 test "delays begin at the last stage that's stopped" {
