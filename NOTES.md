@@ -24,6 +24,8 @@
 
 ## Other rules
 - Files that are in a stage or the error folder at the start count as entered. Those already done don't.
+- A file counts as the source's if it's put in the first stage during the watch, or if its arrival went
+  unheard, wherever it's found. One that's seen being put straight into a later folder doesn't.
 - A retry is a move back to an earlier stage, or to any stage from the error or done folder. So is
   leaving a folder and coming back, or going back to the previous name within one.
 - A copy and its original count as two files until the original goes. They then become one, with the

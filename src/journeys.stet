@@ -25,7 +25,8 @@ pub type Journey {
   pub readonly stay: Stay,
   // Exact only if the file was seen coming from the source.
   pub readonly first_seen: Sighting,
-  // Whether it came from the source during the watch, and wasn't just found along the way.
+  // Whether it came from the source during the watch. One that was there at the start didn't, and
+  // nor did one that was seen being put straight into a later folder.
   pub readonly is_new: Bool,
   // Set from when the file leaves its folder until it turns up again.
   pub readonly left: Sighting? = none,

@@ -32,6 +32,8 @@ pub type Tracer {
   doubted: Set<FileId> = Set(),
   // The names in the done folder that aren't traced, since they finished too long ago.
   archive: Set<Text> = Set(),
+  // The places that changed during the first survey, so that it couldn't book what they held.
+  unlisted: Set<Place> = Set(),
 }
   // A file that's still in its place is never lost, forgotten or merged away.
   claim every place, id in @occupants { @ledger.whereabouts(id) == place }
@@ -122,7 +124,6 @@ fn Tracer.rename(edit self, from: Place, to: Place, identity: Identity?, seen: S
     other == from or other == to or @occupants.has(other) == (old @occupants).has(other)
   }
 
-  is_new = from.folder == entrance and to.folder == entrance
   if @occupants.get(from) is some(id) and identity is some(found) and @is_mistaken(id, found) {
     @overwrite(from, no_later_than(seen.at))
   }
@@ -130,6 +131,7 @@ fn Tracer.rename(edit self, from: Place, to: Place, identity: Identity?, seen: S
   // If the file's arrival was missed, it's recognized where it was. At `to`, a retry would look
   // like a new message from the source.
   if not @occupants.has(from) and not @is_archived(from) {
+    is_new = not @unlisted.swap_remove(from)
     @appear(from, identity, no_later_than(seen.at), is_new, was_moved: true)
   }
 
@@ -139,6 +141,7 @@ fn Tracer.rename(edit self, from: Place, to: Place, identity: Identity?, seen: S
     @overwrite(to, seen)
     @archive.add(to.name)
   } else {
+    is_new = from.folder == entrance and to.folder == entrance
     @appear(to, identity, seen, is_new, was_moved: true)
   }
 }

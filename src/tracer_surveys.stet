@@ -15,7 +15,7 @@ pub fn Tracer.take_stock(edit self, survey: Survey, seen: Sighting) {
   }
 
   for place in survey.changed {
-    if place.folder is :done { @archive.add(place.name) }
+    if place.folder is :done { @archive.add(place.name) } else { @unlisted.add(place) }
   }
 
   for place, identity in survey.files {
@@ -111,6 +111,7 @@ fn Tracer.vanish_all(edit self, gone: Set<FileId>, seen: Sighting) {
   for id in gone { @vanish(id, seen) }
 }
 
+// A file whose arrival was missed came from the source, however far it has got.
 fn Tracer.admit(edit self, newcomers: [Place], survey: Survey, seen: Sighting) {
   proved require @is_in_step()
   claim @is_in_step() and @has_filled(old self, newcomers)
@@ -118,7 +119,7 @@ fn Tracer.admit(edit self, newcomers: [Place], survey: Survey, seen: Sighting) {
   for at, place in newcomers {
     invariant @is_in_step() and @has_filled(old self, newcomers[..at])
 
-    @appear(place, survey.files[place], seen, is_new: place.folder == entrance)
+    @appear(place, survey.files[place], seen, is_new: true)
   }
 }
 
