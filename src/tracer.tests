@@ -134,6 +134,16 @@ test "a failed file that's copied back keeps its age while the original stays" {
   expect tracer.books() == "2 = 0 + 2 + 0" and journey.retries.count == 1 and journey.age(9s) == 9s
 }
 
+test "a file keeps its age when each of its many failed attempts stays in the error folder" {
+  var story: List<Event> = [appeared("incoming/a", 0)]
+  for attempt in 1..=20 {
+    story += [renamed("incoming/a", "error/a.err{attempt}"), appeared("incoming/a", attempt)]
+  }
+
+  journey = traced(story).file("incoming/a")
+  expect journey.age(99s) == 99s and journey.retries.count == 20
+}
+
 test "a note beside a failed file doesn't take its place when it's copied back" {
   tracer = traced([
     appeared("error/a.hl7", 7),
