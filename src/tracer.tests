@@ -144,6 +144,35 @@ test "a file keeps its age when each of its many failed attempts stays in the er
   expect journey.age(99s) == 99s and journey.retries.count == 20
 }
 
+// Whether the file gets to the error folder by a copy, and whether it's renamed there once it has
+// been copied back.
+data Attempt { fails_by_copy: Bool, is_marked: Bool }
+
+type Rounds = Int where 1 <= it <= 20
+
+test "no retry resets an age, however many copies a message leaves behind" (
+  attempts: List<Attempt>,
+  rounds: Rounds,
+) {
+  var tracer = traced([appeared("incoming/a.hl7", 0)]), retries = 0, path = "incoming/a.hl7"
+  for attempt in List.filled(rounds, attempts).flat_map(round => round) {
+    retries += 1
+    (failed, again) = ("error/a.err{retries}", "incoming/a.try{retries}")
+    var story: List<Event> = if attempt.fails_by_copy {
+      [appeared(failed, retries * 2 - 1), deleted(path)]
+    } else {
+      [renamed(path, failed)]
+    }
+
+    story.push(appeared(again, retries * 2))
+    if attempt.is_marked { story.push(renamed(failed, "{failed}.retried")) }
+    for event in story { tracer.apply(event, exactly(retries * 1s)) }
+    path = again
+    expect tracer.file(path).first_seen == exactly(0s)
+      and tracer.file(path).retries.count == retries
+  }
+}
+
 test "a note beside a failed file doesn't take its place when it's copied back" {
   tracer = traced([
     appeared("error/a.hl7", 7),
@@ -152,6 +181,14 @@ test "a note beside a failed file doesn't take its place when it's copied back" 
     deleted("error/a.hl7"),
   ])
   expect tracer.books() == "2 = 0 + 2 + 0" and tracer.file("incoming/a.hl7").age(9s) == 9s
+}
+
+test "a failed file that's copied back again, after its first copy is forgotten, keeps its age" {
+  var tracer =
+    traced([appeared("error/a", 7), appeared("incoming/a", 8), renamed("incoming/a", "sent/a")])
+  tracer.forget_finished_before(5s)
+  tracer.apply(appeared("incoming/a", 9), exactly(6s))
+  expect tracer.file("incoming/a").age(9s) == 9s
 }
 
 test "messages that reuse a name aren't retries of one another" {
