@@ -19,7 +19,8 @@ pub type Tracer {
   pub readonly ledger: Ledger,
   naming: Naming,
   identities: Clues<Identity>,
-  // Finished files are left out, since their stems may be used again.
+  // Finished files are left out, since their stems may be used again. So are those that have given
+  // way to a copy, or a message's own earlier attempts would crowd it out.
   stems: Clues<Text>,
   occupants: Map<Place, FileId> = Map(),
   // These two are each other's inverse.
@@ -231,19 +232,27 @@ fn Tracer.recognize(self, place: Place, identity: Identity?) -> FileId? {
 }
 
 // Picks the one candidate that a file at `place` could continue, and doesn't guess among several.
-// A file that has a copy gives way to it, unless that lies beside it and may be just a note or a
-// lock.
 fn Tracer.choose(self, candidates: [FileId], place: Place) -> FileId? {
   claim if result is some(id) { candidates.has(id) }
 
   same_name = candidates.filter(id => {
-    journey = @ledger.journeys[id]
-    has_given_way = @duplicate_of.get(id) is some(made) and made.made_in != journey.stay.folder
-    journey.name == place.name and not has_given_way
+    @ledger.journeys[id].name == place.name and not @has_given_way(id)
   })
 
   if same_name is [id] { return id }
   if candidates.filter(id => not @duplicate_of.has(id)) is [id] { id } else { none }
+}
+
+// A file that has a copy gives way to it, unless that lies beside it and may be just a note or a
+// lock.
+fn Tracer.has_given_way(self, id: FileId) -> Bool {
+  @duplicate_of.get(id) is some(made) and made.made_in != @ledger.journeys[id].stay.folder
+}
+
+fn Tracer.update_stem(edit self, id: FileId) {
+  journey = @ledger.journeys[id]
+  if journey.stay.folder is :done or @has_given_way(id) { return @stems.remove(id) }
+  @stems.put(id, @naming.stem(journey.name))
 }
 
 // Puts a file at a place, where it overwrites any other.
@@ -256,7 +265,7 @@ fn Tracer.occupy(edit self, place: Place, id: FileId, identity: Identity?, seen:
   }
 
   if identity is some(clue) { @identify(id, clue, seen) }
-  if place.folder is :done { @stems.remove(id) } else { @stems.put(id, @naming.stem(place.name)) }
+  @update_stem(id)
   @overwrite(place, seen)
   @occupants[place] = id
 }
@@ -316,10 +325,12 @@ fn Tracer.link_duplicate(edit self, original: FileId, duplicate: Duplicate) {
   if @original_of.get(duplicate.id) is some(former) { @unlink_duplicate(former) }
   @duplicate_of[original] = duplicate
   @original_of[duplicate.id] = original
+  @update_stem(original)
 }
 
 fn Tracer.unlink_duplicate(edit self, original: FileId) -> ignorable Duplicate? {
   duplicate = try @duplicate_of.swap_remove(original)
   @original_of.swap_remove(duplicate.id)
+  @update_stem(original)
   duplicate
 }
