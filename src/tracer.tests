@@ -226,6 +226,14 @@ test "a sent file that's moved back is a retry" {
   expect tracer.books() == "1 = 0 + 1 + 0" and journey.retries.count == 1 and journey.age(9s) == 9s
 }
 
+test "a file that was sent before the watch began, and is moved back, is a retry" {
+  var tracer = traced([])
+  tracer.take_stock(survey_of([("sent/old", 7)]), no_later_than(0s))
+  tracer.apply(renamed("sent/old", "incoming/old", 7), exactly(1s))
+  journey = tracer.file("incoming/old")
+  expect tracer.books() == "1 = 0 + 1 + 0" and journey.retries.count == 1 and not journey.is_new
+}
+
 test "files that are there at the start have no timings, and finished ones don't count" {
   var tracer = traced([])
   tracer.take_stock(survey_of([("incoming/a", 7), ("sent/old", 8)]), no_later_than(0s))
