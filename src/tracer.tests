@@ -455,3 +455,27 @@ test "whatever happens, the files present are those in the folders" (steps: List
     expect Set.of(present.map(journey => journey.place())) == Set.of(waiting)
   }
 }
+
+type LabFolder = incoming | working | error | sent
+
+data Hop { to: LabFolder, is_after_a_day: Bool }
+
+test "each move back is counted as a retry, wherever the file was at the start" (
+  start: LabFolder,
+  hops: List<Hop>,
+) {
+  var tracer = traced([]), from = start, retries = 0
+  tracer.take_stock(survey_of([("{start}/a", 7)]), no_later_than(0s))
+  for second, hop in hops {
+    if hop.to == from { continue }
+    if hop.is_after_a_day {
+      tracer.forget_finished_before(forever)
+      if from is :sent { retries = 0 }
+    }
+
+    tracer.apply(renamed("{from}/a", "{hop.to}/a", 7), exactly(second * 1s))
+    if hop.to is :incoming | :working and Int(hop.to) < Int(from) { retries += 1 }
+    expect tracer.file("{hop.to}/a").retries.count == retries and tracer.ledger.journeys.size == 1
+    from = hop.to
+  }
+}
