@@ -129,10 +129,11 @@ fn Tracer.rename(edit self, from: Place, to: Place, identity: Identity?, seen: S
     @overwrite(from, no_later_than(seen.at))
   }
 
-  // If the file's arrival was missed, it's recognized where it was. At `to`, a retry would look
-  // like a new message from the source.
-  if not @occupants.has(from) and not @is_archived(from) {
-    is_new = not @unlisted.swap_remove(from)
+  // If the file's arrival was missed, or it's leaving the archive, it's booked where it was. At
+  // `to`, a retry would look like a new message from the source.
+  is_archived = @is_archived(from)
+  if not @occupants.has(from) and not (is_archived and to.folder is :done) {
+    is_new = not is_archived and not @unlisted.swap_remove(from)
     @appear(from, identity, no_later_than(seen.at), is_new, was_moved: true)
   }
 
