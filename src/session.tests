@@ -138,3 +138,17 @@ test "the source isn't quiet while its files arrive unheard" {
   source = session.board().source
   expect not source.is_quiet and source.new_files == 1
 }
+
+test "a file that goes out and comes back while the watcher is held up is retried" {
+  var session = watch_lab()
+  write_message("working/a")
+  session.watch_for(1s)
+  for _ in 0..3 {
+    io.rename("working/a", "elsewhere/a")
+    io.rename("elsewhere/a", "working/a")
+  }
+
+  _ = tasks.sleep(1s)
+  session.watch_for(1s)
+  expect session.board().retry_loops.files.map(file => file.retries) == [3]
+}
