@@ -1,6 +1,6 @@
 import ./journeys { Journey }
 import ./lab { appeared, changed, deleted, moved_in, moved_out, renamed, survey_of }
-import ./sightings { exactly }
+import ./sightings { exactly, heard }
 
 // Applies one event a second, from 0s.
 fn traced(story: [Event]) -> Tracer {
@@ -458,24 +458,40 @@ test "whatever happens, the files present are those in the folders" (steps: List
 
 type LabFolder = incoming | working | error | sent
 
-data Hop { to: LabFolder, is_after_a_day: Bool }
+type Way = rename | out_of_sight | delete_and_write
 
-test "each move back is counted as a retry, wherever the file was at the start" (
+data Hop { to: LabFolder, way: Way, is_heard_late: Bool, is_after_a_day: Bool }
+
+test "each move back is counted as a retry, wherever the file started and however late it's heard" (
   start: LabFolder,
   hops: List<Hop>,
 ) {
   var tracer = traced([]), from = start, retries = 0
   tracer.take_stock(survey_of([("{start}/a", 7)]), no_later_than(0s))
   for second, hop in hops {
-    if hop.to == from { continue }
+    // Only a rename connects every finished file with its next folder.
+    way = if from is :sent { Way.rename } else { hop.way }
+    if hop.to == from and way is :rename { continue }
     if hop.is_after_a_day {
       tracer.forget_finished_before(forever)
       if from is :sent { retries = 0 }
     }
 
-    tracer.apply(renamed("{from}/a", "{hop.to}/a", 7), exactly(second * 1s))
-    if hop.to is :incoming | :working and Int(hop.to) < Int(from) { retries += 1 }
-    expect tracer.file("{hop.to}/a").retries.count == retries and tracer.ledger.journeys.size == 1
+    (source, target) = ("{from}/a", "{hop.to}/a")
+    story: List<Event> = match way {
+      :rename => [renamed(source, target, 7)]
+      :out_of_sight => [moved_out(source), moved_in(target, 7)]
+      :delete_and_write => [deleted(source), appeared(target, 7)]
+    }
+
+    at = second * 1s + 1m
+    for event in story {
+      tracer.apply(event, heard(at, if hop.is_heard_late { 0s } else { at }))
+    }
+
+    goes_back = hop.to is :incoming | :working and Int(hop.to) < Int(from)
+    if goes_back or hop.to == from { retries += 1 }
+    expect tracer.file(target).retries.count == retries and tracer.ledger.journeys.size == 1
     from = hop.to
   }
 }
