@@ -123,7 +123,7 @@ pub fn Journey.move(edit self, take name: Text, next: Stay) -> Visit? {
 // Whether the file's turning up in a folder is a retry.
 pub fn Journey.is_retried_in(self, folder: Folder) -> Bool {
   // A file that was only missed for a while may never have left.
-  has_come_back = folder == @stay.folder and @left is some(left) and left.is_exact
+  has_come_back = folder == @stay.folder and @left is some(left) and left.is_certain
   (has_come_back and folder is not :done) or goes_back(@stay.folder, folder)
 }
 

@@ -2,7 +2,7 @@
 // number, and as only one if the other folder isn't watched.
 import ./events { Event, Identity }
 import ./places { Place }
-import ./sightings { Sighting }
+import ./sightings { Sighting, no_later_than }
 
 // How long a notice waits for the one that explains it, which may come in a later read.
 pub const pairing_time = 50ms
@@ -54,7 +54,9 @@ pub fn NoticeQueue.add(edit self, take notices: List<Notice>, look_up: fn(Place)
 pub fn NoticeQueue.take_ready(edit self, now: Duration) -> List<Observation> {
   // An event is timed by a notice, however long it was held back.
   claim every observation in result {
-    any notice in old @pending { notice.seen == observation.seen }
+    any notice in old @pending {
+      observation.seen == notice.seen or observation.seen == no_later_than(notice.seen.at)
+    }
   }
 
   var second_halves = Map<Int, (Place, Identity?)>(), last_overflow = 0
@@ -90,7 +92,10 @@ pub fn NoticeQueue.take_ready(edit self, now: Duration) -> List<Observation> {
       :overflowed => :notices_lost
     }
 
-    ready.push(Observation { event, seen: notice.seen })
+    // If its second half was dropped, the file may never have left its folder.
+    is_doubtful = event is :moved_out(_) and at < last_overflow
+    seen = if is_doubtful { no_later_than(notice.seen.at) } else { notice.seen }
+    ready.push(Observation { event, seen })
   }
 
   // A second half goes with its first, even if a notice between the two is held back.

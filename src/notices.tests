@@ -42,6 +42,13 @@ test "an overflow keeps its place among the events, and no half holds it back" {
     == [moved_out("incoming/a"), :notices_lost, appeared("error/b", 7)]
 }
 
+test "a half that an overflow follows isn't surely a move out" {
+  var queue = NoticeQueue()
+  actions: List<Action> = [moved_away("incoming/a", 7), :overflowed]
+  queue.add(actions.map(action => Notice { action, seen: exactly(0s) }), _ => none)
+  expect not queue.take_ready(0s)[0].seen.is_certain
+}
+
 test "a new file that has moved on waits a moment to be looked up where it went" {
   var queue = NoticeQueue()
   expect queue.hear([created("working/a"), created("working/c")], 0ms).is_empty()

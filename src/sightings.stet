@@ -6,11 +6,17 @@ pub const max_lag = 500ms
 
 // `at` counts from the start of the watch. A sighting is exact if the watcher saw the thing as it
 // happened. Otherwise it happened at some unknown time up to `at`.
-pub type Sighting { pub readonly at: Duration, pub readonly is_exact: Bool }
+pub type Sighting {
+  pub readonly at: Duration,
+  pub readonly is_exact: Bool,
+  // Whether the kernel told of it, however late, with no notice missing.
+  pub readonly is_certain: Bool,
+}
 
 // Something that's heard of at `at`. `earliest` is the soonest that it can have happened, if known.
 pub fn heard(at: Duration, earliest: Duration?) -> Sighting {
-  Sighting { at, is_exact: earliest is some(time) and at - time <= max_lag }
+  is_exact = earliest is some(time) and at - time <= max_lag
+  Sighting { at, is_exact, is_certain: earliest is not none }
 }
 
 // Only tests may call this.
@@ -19,7 +25,7 @@ pub fn exactly(at: Duration) -> Sighting { heard(at, at) }
 pub fn no_later_than(at: Duration) -> Sighting {
   claim result.at == at and not result.is_exact
 
-  Sighting { at, is_exact: false }
+  Sighting { at, is_exact: false, is_certain: false }
 }
 
 pub fn time_between(start: Sighting, end: Sighting) -> Duration? {
