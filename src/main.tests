@@ -90,6 +90,19 @@ test "on a terminal, each board replaces the one before, and only the last may s
   })
 }
 
+// The rows that the first board takes on a terminal, with the one that the cursor is left on.
+fn rows_of_first_board(columns: Int, rows: Int) -> Int {
+  process = start_command("{lab_folders} --for 3s", has_terminal: true)
+  process.resize(columns, rows)
+  expect process.wait_for_exit(5s) == 0
+  board = process.terminal_output().split_text(clear_screen).get(1) else panic("it drew a board")
+  board.lines().sum(line => max(line.char_count().ceil_div(columns), 1)) + 1
+}
+
+test "lines that wrap don't push the findings off a terminal" with scenarios {
+  with_lab(() => { expect rows_of_first_board(columns: 60, rows: 14) <= 14 })
+}
+
 test "a wrong command line or a missing folder is refused" with scenarios {
   with_lab(() => {
     for wrong in ["--every 0s", "--retries 0", "--window 25h", "--stem abc"] {
