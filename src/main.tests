@@ -103,6 +103,13 @@ test "lines that wrap don't push the findings off a terminal" with scenarios {
   with_lab(() => { expect rows_of_first_board(columns: 60, rows: 14) <= 14 })
 }
 
+type Columns = Int where 30 <= it <= 100
+type Rows = Int where 4 <= it <= 30
+
+test "a board fits a terminal of any size" (columns: Columns, rows: Rows) with scenarios {
+  with_lab(() => { expect rows_of_first_board(columns, rows) <= rows })
+}
+
 test "a wrong command line or a missing folder is refused" with scenarios {
   with_lab(() => {
     for wrong in ["--every 0s", "--retries 0", "--window 25h", "--stem abc"] {
