@@ -7,6 +7,7 @@ import json
 import sockets
 import tasks
 import time
+import unicode
 import unix
 import ./board { Board }
 import ./board_text
@@ -108,13 +109,29 @@ fn show(board: Board, as_json: Bool, is_last: Bool) {
   if not Terminal.is_terminal(:output) { return io.write_stdout("{text}\n") }
 
   // The findings are at the top, so a board that's too tall mustn't scroll.
-  var lines = text.lines()
-  if not is_last and Terminal.size(:output) is :ok(_, rows) and 2 < rows <= lines.size {
-    lines.truncate(rows - 2)
-    lines.push("(Ctrl-C stops the watch, and shows the whole board.)")
+  shown = match Terminal.size(:output) {
+    :ok(columns, rows) if not is_last and columns > 0 and rows > 2 => fit(text, columns, rows - 1)
+    else => text
   }
 
-  io.write_stdout("{clear_screen}{lines.join("\n")}\n")
+  io.write_stdout("{clear_screen}{shown}")
+}
+
+// Cuts a text to so many rows of a terminal, on which a long line takes several.
+fn fit(text: Str, columns: Int, rows: Int) -> Text {
+  lines = text.lines()
+  heights = lines.map(line => max(unicode.display_width(line).ceil_div(columns), 1))
+  if heights.sum() <= rows { return text }
+
+  var kept = "", room = rows - 1
+  for at, line in lines {
+    room -= heights[at]
+    if room < 0 { break }
+    kept.add("{line}\n")
+  }
+
+  hint = unicode.truncate("(Ctrl-C stops the watch, and shows the whole board.)", columns)
+  "{kept}{hint}\n"
 }
 
 // Watches until the time limit, or until the task is canceled. A cancel would make the folders seem

@@ -96,6 +96,7 @@ fn rows_of_first_board(columns: Int, rows: Int) -> Int {
   process.resize(columns, rows)
   expect process.wait_for_exit(5s) == 0
   board = process.terminal_output().split_text(clear_screen).get(1) else panic("it drew a board")
+  expect rows < 5 or board.contains("No stage is delayed.")
   board.lines().sum(line => max(line.char_count().ceil_div(columns), 1)) + 1
 }
 
