@@ -70,6 +70,11 @@ pub fn diagnose(stage: StageFacts, thresholds: Thresholds) -> Status {
     result is not :stopped
   }
 
+  // Nor blocked, if one of them wasn't in a retry loop.
+  claim if stage.since_progress is some(time) and time < thresholds.stall_after {
+    result is not :blocked
+  }
+
   // A stage isn't blamed if all that it holds are files in a retry loop.
   claim if stage.waiters.all(waiter => waiter.is_looping) { not result.is_delayed }
 

@@ -13,6 +13,7 @@ spec fn Monitor.is_fair(
     and (status is not :stopped | :blocked
       or has_waited(@settings.thresholds.stall_after, ledger, stage, now))
     and (status is not :stopped or not @is_moving(stage, now))
+    and (status is not :blocked or not @is_progressing(stage, now))
     and @hides_no_delay(status, ledger, stage, now)
 }
 
@@ -28,6 +29,10 @@ spec fn has_waited(time: Duration, ledger: Ledger, stage: Folder, now: Duration)
 
 spec fn Monitor.is_moving(self, stage: Folder, now: Duration) -> Bool {
   @meters.get(stage)?.last_exit is some(at) and now - at < @settings.thresholds.stall_after
+}
+
+spec fn Monitor.is_progressing(self, stage: Folder, now: Duration) -> Bool {
+  @meters.get(stage)?.last_progress is some(at) and now - at < @settings.thresholds.stall_after
 }
 
 // Only a loop that's going on, or being overtaken, excuses a file's wait. Its past retries don't.
