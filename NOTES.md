@@ -5,7 +5,21 @@
   The error folder isn't a stage, and is never called stopped or slow.
 - **What is a name's stem?** Taken as the name up to the first dot that a letter follows, unless a
   `--stem` pattern fits. A stem is assumed to name one message. If an interface reuses stems, a new
-  file can be mistaken for the return of one that went missing or failed.
+  file can be mistaken for the return of one that went missing or failed, so a lost message can be
+  shown as finished. Names like `LAB.ORU.1.hl7` all share a stem by default. The alternative is to
+  match stems only when `--stem` is given, and report copied files as lost until then.
+- **Is a stage stopped if every file in it has been overtaken?** Taken as no. So a stage that takes a
+  batch out of order, and dies near its end, is "flowing" with overtaken files until another comes.
+  The alternative blames a healthy stage for files that it skips on purpose.
+- **Is a write to an existing name, or a rename from a temporary one, a copy's arrival?** Taken as no,
+  since a wrong match would hide a loss. The original is then unaccounted for when it goes.
+- **Is each failed attempt that stays in the error folder a file of its own?** Taken as yes. So one
+  message that's retried by copying can be counted as several retry loops.
+- **Does a wait go on while its folder is out of reach?** Taken as no. Its files count as having left,
+  so a stopped stage needs the stall time again. If an empty folder stands in for the done folder, as
+  after an unmount, the old files count as new and finished when they're back.
+- **Should an overflow make the watcher look up a day's finished files again?** Taken as no, since that
+  would slow a flood. So a message that takes a used name in the done folder unheard is unaccounted for.
 - **Is a file that can't be identified after an overflow a new one?** Taken as yes, unless its stem
   connects it to another, since counting a file twice is safer than hiding a loss.
 - **Should ages outlast the watcher?** Taken as no, since a passive watcher writes nothing. A file
@@ -27,7 +41,8 @@
 - A file counts as the source's if it's put in the first stage during the watch, or if its arrival went
   unheard, wherever it's found. One that's seen being put straight into a later folder doesn't.
 - A retry is a move back to an earlier stage, or to any stage from the error or done folder. So is
-  leaving a folder and coming back, or going back to the previous name within one.
+  being heard to leave a folder and coming back, or going back to the previous name within one. A round
+  of three or more names in one folder isn't.
 - A copy and its original count as two files until the original goes. They then become one, with the
   original's age, and "entered" drops by one. A copy out of the error folder takes that age at once.
 - A retry by copying is heard of when it's counted: at once for a copy out of the error folder, and
@@ -37,8 +52,10 @@
   second file until it is. The two then become one in the same way.
 - A file that's first heard of by a rename is booked in the folder that it left, with an untimed wait.
 - A file that leaves a folder at the very moment that its loop ends leaves as an ordinary file.
-- If several files share a stem, only the same whole name connects them. Two files side by side in the
-  first stage are never connected by their stem, and nor is a new file with a finished one.
+- If several files share a stem, only the same whole name connects them, and nothing does if over 16
+  share it. A file that has been copied to another folder isn't one of them. Two files side by side in
+  the first stage are never connected by their stem, and nor is a new file with a finished one.
+- Two files that swap names in one call count as one overwriting the other.
 - A file that's deleted, overwritten or moved out of sight is unaccounted for. It's remembered for the
   whole watch, in case it turns up. A finished file is remembered for 24 hours, and the time of the
   source's latest file for the whole watch.
