@@ -5,7 +5,9 @@ import system { Disks, FakeDisk }
 import tasks
 import unix { FakeWatch }
 import ./board_text { render }
+import ./diagnosis { Thresholds }
 import ./lab
+import ./ledger { Totals }
 
 // A kernel's queue that drops every notice from between `overflow`'s two marks.
 type LossyWatch {}
@@ -38,11 +40,13 @@ fn overflow(unheard: fn() fails io.Error) {
 
 with Fs, Disk, Disks, FileInfo, FileControl = FakeDisk.new(), Watch = FakeWatch.new()
 
-fn watch_lab() -> Session {
+fn watch_lab(settings: Settings = lab.settings(), rescan: Duration = 30s) -> Session {
   for name in ["incoming", "working", "error", "sent", "elsewhere"] { io.make_folders("./{name}") }
   paths = Layout<Path> { stages: ["incoming", "working"], error: "error", done: "sent" }
-  Session.start(paths, Naming {}, lab.settings(), rescan: 30s)
+  Session.start(paths, Naming {}, settings, rescan)
 }
+
+const brisk = Thresholds { stall_after: 2s, slow_after: 1s, quiet_after: 3s, loop_retries: 3 }
 
 fn write_message(path: Path) { io.create_new(path, replacing: none).add("MSH") }
 
@@ -51,6 +55,16 @@ fn Session.watch_for(edit self, time: Duration) {
   with Watch = LossyWatch {} {
     while @now() < end { @advance(end) }
   }
+}
+
+fn Session.write(edit self, path: Path) {
+  write_message(path)
+  @watch_for(100ms)
+}
+
+fn Session.move(edit self, from: Path, to: Path) {
+  io.rename(from, to)
+  @watch_for(100ms)
 }
 
 test "a wait that began just before notices were dropped isn't timed" {
@@ -151,4 +165,18 @@ test "a file that goes out and comes back while the watcher is held up is retrie
   _ = tasks.sleep(1s)
   session.watch_for(1s)
   expect session.board().retry_loops.files.map(file => file.retries) == [3]
+}
+
+test "a lost message isn't finished by the next, whose name differs only in its number" {
+  var session = watch_lab(lab.settings(brisk))
+  session.write("incoming/LAB.ORU.1.hl7")
+  session.move("incoming/LAB.ORU.1.hl7", "working/LAB.ORU.1.wrk")
+  io.remove("working/LAB.ORU.1.wrk")
+  session.watch_for(100ms)
+  session.write("incoming/LAB.ORU.2.hl7")
+  session.move("incoming/LAB.ORU.2.hl7", "working/LAB.ORU.2.wrk")
+  session.move("working/LAB.ORU.2.wrk", "sent/LAB.ORU.2.hl7")
+  shown = session.board()
+  expect shown.totals == Totals { entered: 2, finished: 1, present: 0, unaccounted: 1 }
+  expect shown.unaccounted.files is [lost] and lost.name == "LAB.ORU.1.wrk" and lost.retries == 0
 }
