@@ -495,3 +495,59 @@ test "each move back is counted as a retry, wherever the file started and howeve
     from = hop.to
   }
 }
+
+table Ending | text: Str {
+  letter     | ".x"
+  word       | ".ORU"
+  format     | ".hl7"
+  attempt    | ".try120"
+}
+
+// What goes on each side of a message's number, so that it isn't an ending.
+table Numbering | before: Str | after: Str {
+  alone         | "."         | ""
+  after_word    | ".ORU_"     | ""
+  before_word   | "."         | "ORU"
+  within_word   | ".A"        | "B"
+  before_dot    | ".A"        | "."
+}
+
+fn joined(endings: [Ending]) -> Text { endings.map(ending => ending.text).join("") }
+
+type Departure = deleted | moved_out | unheard
+type Arrival = written | moved_in | unhidden | unheard
+
+// Books an arrival in folders that are otherwise empty.
+fn Tracer.receive(edit self, arrival: Arrival, folder: LabFolder, name: Str, inode: Int) {
+  path = "{folder}/{name}"
+  match arrival {
+    :written => @apply(appeared(path, inode), exactly(2s))
+    :moved_in => @apply(moved_in(path, inode), exactly(2s))
+    :unhidden => @apply(renamed("{folder}/.part", path, inode), exactly(2s))
+    :unheard => @reconcile(survey_of([(path, inode)]), no_later_than(2s))
+  }
+}
+
+test "a new file is a lost message's return just if its name differs only in its endings" (
+  middle: List<Ending>,
+  numbering: Numbering,
+  endings: (List<Ending>, List<Ending>),
+  is_same_message: Bool,
+  departure: Departure,
+  arrival: Arrival,
+  folder: LabFolder,
+) {
+  (start, end) = ("LAB{joined(middle)}{numbering.before}", numbering.after)
+  lost = "working/{start}1{end}{joined(endings.0)}"
+  var tracer = traced([appeared(lost, 7)])
+  match departure {
+    :deleted => tracer.apply(deleted(lost), exactly(1s))
+    :moved_out => tracer.apply(moved_out(lost), exactly(1s))
+    :unheard => tracer.reconcile(survey_of([]), no_later_than(1s))
+  }
+
+  number = if is_same_message { 1 } else { 2 }
+  tracer.receive(arrival, folder, "{start}{number}{end}{joined(endings.1)}", inode: 8)
+  totals = tracer.ledger.totals()
+  expect (totals.entered, totals.unaccounted) == if is_same_message { (1, 0) } else { (2, 1) }
+}
