@@ -3,11 +3,6 @@
 ## Open questions
 - **Is a file in the error folder finished?** Taken as no. It may be retried, so it's still present.
   The error folder isn't a stage, and is never called stopped or slow.
-- **What is a name's stem?** Taken as the name up to the first dot that a letter follows, unless a
-  `--stem` pattern fits. A stem is assumed to name one message. If an interface reuses stems, a new
-  file can be mistaken for the return of one that went missing or failed, so a lost message can be
-  shown as finished. Names like `LAB.ORU.1.hl7` all share a stem by default. The alternative is to
-  match stems only when `--stem` is given, and report copied files as lost until then.
 - **Is a stage stopped if every file in it has been overtaken?** Taken as no. So a stage that takes a
   batch out of order, and dies near its end, is "flowing" with overtaken files until another comes.
   The alternative blames a healthy stage for files that it skips on purpose.
@@ -35,6 +30,7 @@
 7. A file whose loop is over is never reported as a retry loop, and its past retries never hide a
    stopped stage.
 8. The end of a loop never resets a file's age or its count of retries.
+9. A new file with another identity and another stem is never taken for a lost message's return.
 
 ## Other rules
 - Files that are in a stage or the error folder at the start count as entered. Those already done don't.
@@ -52,6 +48,7 @@
   second file until it is. The two then become one in the same way.
 - A file that's first heard of by a rename is booked in the folder that it left, with an untimed wait.
 - A file that leaves a folder at the very moment that its loop ends leaves as an ordinary file.
+- The letters and digits of a name's ending are those of ASCII.
 - If several files share a stem, only the same whole name connects them, and nothing does if over 16
   share it. A file that has been copied to another folder isn't one of them. Two files side by side in
   the first stage are never connected by their stem, and nor is a new file with a finished one.

@@ -31,12 +31,22 @@ pub fn Naming.stem(self, name: Str) -> Text {
     if pattern.find(name) is some(stem) { return stem }
   }
 
-  // Digits after a dot usually tell messages apart, as in lab.001.hl7.
-  for at in 1..name.size - 1 {
-    if name[at] == '.' and name[at + 1].is_letter() { return name[..at] }
-  }
+  var stem: Str = name
+  while without_ending(stem) is some(shorter) { stem = shorter }
+  stem
+}
 
-  name
+const letters = ascii_set_where(c => c is 'a'..='z' | 'A'..='Z')
+const digits = ascii_set_where(c => c is '0'..='9')
+
+// An ending is a dot, one or more letters and any number of digits, as in .wrk and .try120.
+// Anything else may tell two messages apart. Returns none if there's no ending, or nothing before
+// it.
+fn without_ending(name: Str) -> Str? {
+  (rest, some(ending)) = name.cut_last('.') else return none
+  letters_end = ending.skip(0, letters)
+  is_ending = letters_end > 0 and ending.skip(letters_end, digits) == ending.size
+  if is_ending and not rest.is_empty() { rest } else { none }
 }
 
 pub fn Naming.ignores(self, name: Str) -> Bool {
