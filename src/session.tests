@@ -180,3 +180,26 @@ test "a lost message isn't finished by the next, whose name differs only in its 
   expect shown.totals == Totals { entered: 2, finished: 1, present: 0, unaccounted: 1 }
   expect shown.unaccounted.files is [lost] and lost.name == "LAB.ORU.1.wrk" and lost.retries == 0
 }
+
+test "a stage that dies near the end of an unordered batch is unclear until another file comes" {
+  var session = watch_lab(lab.settings(brisk))
+  for name in ["a", "b", "c", "d", "e"] {
+    session.write("incoming/{name}")
+    session.move("incoming/{name}", "working/{name}")
+  }
+
+  for name in ["c", "d", "e"] { session.move("working/{name}", "sent/{name}") }
+  session.watch_for(1.4s)
+  expect session.board().stages[1].status == :flowing
+
+  session.watch_for(1s)
+  shown = session.board()
+  expect shown.stages[1].status?.name == "unclear" and shown.delays_begin_at is none
+  expect shown.overtaken.files.map(file => file.name) == ["a", "b"]
+
+  is_alive = each(true, false)
+  session.write("incoming/f")
+  session.move("incoming/f", "working/f")
+  if is_alive { session.move("working/f", "sent/f") } else { session.watch_for(2.4s) }
+  expect session.board().stages[1].status == if is_alive { :flowing } else { :stopped }
+}
