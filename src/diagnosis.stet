@@ -75,6 +75,11 @@ pub fn diagnose(stage: StageFacts, thresholds: Thresholds) -> Status {
     result is not :blocked
   }
 
+  // One that has stood still for the stall time is never called flowing, whatever its files are.
+  spec is_still = stage.waiters.any(waiter => waiter.wait >= thresholds.stall_after)
+    and not (stage.since_exit is some(time) and time < thresholds.stall_after)
+  claim if result is :flowing { not is_still }
+
   // A stage isn't blamed if all that it holds are files in a retry loop.
   claim if stage.waiters.all(waiter => waiter.is_looping) { not result.is_delayed }
 

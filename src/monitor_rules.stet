@@ -14,6 +14,7 @@ spec fn Monitor.is_fair(
       or has_waited(@settings.thresholds.stall_after, ledger, stage, now))
     and (status is not :stopped or not @is_moving(stage, now))
     and (status is not :blocked or not @is_progressing(stage, now))
+    and (status is not :flowing or not @is_still(ledger, stage, now))
     and @hides_no_delay(status, ledger, stage, now)
 }
 
@@ -29,6 +30,10 @@ spec fn has_waited(time: Duration, ledger: Ledger, stage: Folder, now: Duration)
 
 spec fn Monitor.is_moving(self, stage: Folder, now: Duration) -> Bool {
   @meters.get(stage)?.last_exit is some(at) and now - at < @settings.thresholds.stall_after
+}
+
+spec fn Monitor.is_still(self, ledger: Ledger, stage: Folder, now: Duration) -> Bool {
+  has_waited(@settings.thresholds.stall_after, ledger, stage, now) and not @is_moving(stage, now)
 }
 
 spec fn Monitor.is_progressing(self, stage: Folder, now: Duration) -> Bool {
