@@ -3,9 +3,6 @@
 ## Open questions
 - **Is a file in the error folder finished?** Taken as no. It may be retried, so it's still present.
   The error folder isn't a stage, and is never called stopped or slow.
-- **Is a stage stopped if every file in it has been overtaken?** Taken as no. So a stage that takes a
-  batch out of order, and dies near its end, is "flowing" with overtaken files until another comes.
-  The alternative blames a healthy stage for files that it skips on purpose.
 - **Is a write to an existing name, or a rename from a temporary one, a copy's arrival?** Taken as no,
   since a wrong match would hide a loss. The original is then unaccounted for when it goes.
 - **Is each failed attempt that stays in the error folder a file of its own?** Taken as yes. So one
@@ -31,6 +28,8 @@
    stopped stage.
 8. The end of a loop never resets a file's age or its count of retries.
 9. A new file with another identity and another stem is never taken for a lost message's return.
+10. A stage is never called flowing when a file has waited the stall time there and none has left in
+    that time.
 
 ## Other rules
 - Files that are in a stage or the error folder at the start count as entered. Those already done don't.
@@ -58,8 +57,7 @@
   source's latest file for the whole watch.
 - Subfolders aren't watched. Hidden and ignored names don't enter, but a file that's renamed to one is
   still followed.
-- A stage isn't blamed for a file in a retry loop, or one that as many files have overtaken as the stage
-  holds. The first stage's clock starts when the source stops adding to the file.
+- The first stage's clock starts when the source stops adding to the file, for every status.
 - A retried file overtakes nobody, and nor does one that wasn't seen arriving.
 - Times are when the watcher heard of a step. If that may be over half a second late, the step is
   untimed, and so is every wait that's under way when the kernel drops notices.

@@ -50,7 +50,7 @@ fn findings(board: Board) -> List<Text> {
 fn describe_delay(row: Row) -> Text? {
   holding = "{row.folder} holds {files(row.files)}"
   match try row.status {
-    :idle | :flowing | :retrying => none
+    :idle | :flowing | :unclear | :retrying => none
     :slow => {
       usual = row.flow.median.map(wait => " The median wait is {duration(wait)}.") else ""
       "SLOW: {holding}, and the first has waited {elapsed(try row.longest_wait)}.{usual}"

@@ -28,6 +28,7 @@ pub data StageFacts {
 pub table Status | is_delayed: Bool {
   idle           | false
   flowing        | false
+  unclear        | false  // It has either died, or is skipping the files that it holds.
   retrying       | false  // It holds a file in a retry loop, which isn't holding others up.
   slow           | true
   blocked        | true  // Only files in a retry loop leave it, while others wait.
@@ -78,7 +79,7 @@ pub fn diagnose(stage: StageFacts, thresholds: Thresholds) -> Status {
   // One that has stood still for the stall time is never called flowing, whatever its files are.
   spec is_still = stage.waiters.any(waiter => waiter.wait >= thresholds.stall_after)
     and not (stage.since_exit is some(time) and time < thresholds.stall_after)
-  claim if result is :flowing { not is_still }
+  claim if result is :flowing | :unclear { (result is :unclear) == is_still }
 
   // A stage isn't blamed if all that it holds are files in a retry loop.
   claim if stage.waiters.all(waiter => waiter.is_looping) { not result.is_delayed }
@@ -105,13 +106,14 @@ pub fn diagnose(stage: StageFacts, thresholds: Thresholds) -> Status {
     })
   }
 
-  claim if result is :flowing | :retrying {
+  claim if result is :flowing | :unclear | :retrying {
     (result is :retrying) == stage.waiters.any(waiter => waiter.is_looping)
   }
 
   if stage.waiters.is_empty() { return :idle }
+  is_moving = is_under(stage.since_exit, thresholds.stall_after)
   if has_been_due_for(thresholds.stall_after, stage) {
-    if not is_under(stage.since_exit, thresholds.stall_after) { return :stopped }
+    if not is_moving { return :stopped }
     if not is_under(stage.since_progress, thresholds.stall_after) { return :blocked }
   }
 
@@ -120,7 +122,10 @@ pub fn diagnose(stage: StageFacts, thresholds: Thresholds) -> Status {
   patience = if is_usually_slow { 0s } else { thresholds.slow_after }
   if has_been_due_for(patience, stage) { return :slow }
 
-  if stage.waiters.any(waiter => waiter.is_looping) { :retrying } else { :flowing }
+  if stage.waiters.any(waiter => waiter.is_looping) { return :retrying }
+
+  has_old_file = stage.waiters.any(waiter => waiter.wait >= thresholds.stall_after)
+  if has_old_file and not is_moving { :unclear } else { :flowing }
 }
 
 fn has_been_due_for(time: Duration, stage: StageFacts) -> Bool {

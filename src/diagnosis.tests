@@ -32,7 +32,13 @@ test "a retry loop delays a stage only if others wait behind it" {
 }
 
 test "one file that's been passed over doesn't stop a stage" {
-  expect status_of([Waiter { wait: 1h, overtaken_by: 1 }], 50m, 50m) == :flowing
+  expect status_of([Waiter { wait: 1h, overtaken_by: 1 }], 50m, 50m) == :unclear
+}
+
+test "a stage is unclear from when both the wait and the stillness reach the stall time" {
+  expect status_of([Waiter { wait: 2m, overtaken_by: 1 }], 2m, 2m) == :unclear
+  expect status_of([Waiter { wait: 119s, overtaken_by: 1 }], 2m, 2m) == :flowing
+  expect status_of([Waiter { wait: 2m, overtaken_by: 1 }], 119s, 2m) == :flowing
 }
 
 test "a stage that dies partway through an unordered batch is stopped" {

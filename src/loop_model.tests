@@ -74,7 +74,10 @@ fn Model.status(self, stage: Spot) -> Status {
     if longest >= slow_after or are_most_slow { return :slow }
   }
 
-  if held.any(file => @is_looping(file)) { :retrying } else { :flowing }
+  if held.any(file => @is_looping(file)) { return :retrying }
+  is_still = held.any(file => @lab.now - file.arrived >= stall_after)
+    and exits.all(exit => @lab.now - exit.at >= stall_after)
+  if is_still { :unclear } else { :flowing }
 }
 
 fn Model.leave(edit self, file: File, is_seen: Bool = true) {

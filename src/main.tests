@@ -190,3 +190,22 @@ test "a loop that's over leaves the board, as text and as JSON" with scenarios {
     expect boards.count(during) == 1 and boards.contains(after)
   })
 }
+
+test "an unclear stage is in the table and in JSON, with no headline of its own" with scenarios {
+  (format, status, findings) = each(
+    ("", "working   unclear", "==\nOVERTAKEN: later arrivals have left 1 file behind.\n\n"),
+    ("--json", `"folder":"working","status":"unclear"`, `"delays_begin_at":null`),
+  )
+  with_lab(() => {
+    process = start_watching("--slow-after 1s --stall-after 2s --every 1h {format}")
+    for name in ["a", "b"] {
+      receive(name)
+      move("incoming/{name}", "working/{name}")
+    }
+
+    move("working/b", "sent/b")
+    wait(2.5s)
+    board = stop(process)
+    expect board.contains(status) and board.contains(findings)
+  })
+}

@@ -15,6 +15,7 @@ spec fn Monitor.is_fair(
     and (status is not :stopped or not @is_moving(stage, now))
     and (status is not :blocked or not @is_progressing(stage, now))
     and (status is not :flowing or not @is_still(ledger, stage, now))
+    and (status is not :unclear or @is_still(ledger, stage, now))
     and @hides_no_delay(status, ledger, stage, now)
 }
 

@@ -194,7 +194,7 @@ test "a stage that dies near the end of an unordered batch is unclear until anot
 
   session.watch_for(1s)
   shown = session.board()
-  expect shown.stages[1].status?.name == "unclear" and shown.delays_begin_at is none
+  expect shown.stages[1].status == :unclear and shown.delays_begin_at is none
   expect shown.overtaken.files.map(file => file.name) == ["a", "b"]
 
   is_alive = each(true, false)
