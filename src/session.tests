@@ -203,3 +203,24 @@ test "a stage that dies near the end of an unordered batch is unclear until anot
   if is_alive { session.move("working/f", "sent/f") } else { session.watch_for(2.4s) }
   expect session.board().stages[1].status == if is_alive { :flowing } else { :stopped }
 }
+
+test "a message that's retried by copying is one retry loop" {
+  var session = watch_lab(Settings { ..lab.settings(brisk), max_listed: 5 })
+  session.write("incoming/a.hl7")
+  for attempt in 0..4 {
+    failed = "a.err{attempt}"
+    session.move("incoming/a.hl7", "error/{failed}")
+    session.write("incoming/a.hl7")
+  }
+
+  session.move("incoming/a.hl7", "error/a.err4")
+  shown = session.board()
+  expect shown.retry_loops.count == 1
+  expect shown.retry_loops.files is [bad] and bad.name == "a.err4" and bad.retries == 4
+  expect shown.failed.files.map(file => file.retries) == [4, 3, 2, 1, 0]
+  expect shown.failed.files.all(file => file.age == shown.retry_loops.files[0].age)
+  expect shown.totals == Totals { entered: 5, finished: 0, present: 5, unaccounted: 0 }
+
+  session.move("error/a.err4", "sent/a.err4")
+  expect session.board().retry_loops.count == 0
+}
