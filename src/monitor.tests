@@ -1,6 +1,6 @@
 import ./board_text { render }
-import ./events { Identity }
-import ./lab { Lab, appeared, deleted, identity, place, renamed, survey_of }
+import ./events { Event, Identity }
+import ./lab { Lab, appeared, deleted, identity, place, renamed, settings, survey_of }
 import ./sightings { no_later_than }
 
 fn Board.statuses(self) -> Text { @stages.filter_map(row => row.status?.name).join(" ") }
@@ -284,4 +284,58 @@ test "a file that leaves a stage is progress only if its loop was already over" 
   lab.move_bad_at(1s, "incoming working")
   lab.move_bad_at(left, "working incoming")
   expect lab.board_at(3s).statuses() == statuses
+}
+
+// What's done with a failed file that stays behind when it's copied back.
+type Leftover = kept | renamed | renamed_back | relinked | deleted | moved_back | failed_again
+
+type LastAttempt = waiting | failed | lost | sent | forgotten
+
+// A retry with no leftover is a rename.
+test "the loops are the attempts that are going round, whatever failed files stay behind" (
+  retries: List<Leftover?>,
+  last: LastAttempt,
+) {
+  thresholds = Thresholds { stall_after: 2s, slow_after: 1s, quiet_after: 5m, loop_retries: 1 }
+  var lab = Lab { ..Lab(), monitor: Monitor(Settings { ..settings(thresholds), max_listed: 999 }) }
+  lab.see(appeared("incoming/a", 0))
+  var inode = 0, leftovers = List<(Leftover, Int)>(), loops = List<Text>()
+  for leftover in retries {
+    lab.see(renamed("incoming/a", "error/a.err{inode}"))
+    if leftover is some(fate) {
+      leftovers.push((fate, inode))
+      inode += 1
+      lab.see(appeared("incoming/a", inode))
+    } else {
+      lab.see(renamed("error/a.err{inode}", "incoming/a"))
+    }
+  }
+
+  match last {
+    :waiting => {}
+    :failed => lab.see(renamed("incoming/a", "error/a"))
+    :lost => lab.see(deleted("incoming/a"))
+    :sent | :forgotten => lab.see(renamed("incoming/a", "sent/a"))
+  }
+
+  if last is :forgotten { lab.tracer.forget_finished_before(forever) }
+  if last is not :sent | :forgotten and not retries.is_empty() { loops.push("a") }
+  for (fate, number) in leftovers {
+    (failed, name) = ("error/a.err{number}", "a.old{number}")
+    (beside, back) = ("error/{name}", "working/{name}")
+    story: List<Event> = match fate {
+      :kept => []
+      :renamed => [renamed(failed, beside)]
+      :renamed_back => [renamed(failed, beside), renamed(beside, failed)]
+      :relinked => [appeared(beside, number), deleted(failed)]
+      :deleted => [deleted(failed)]
+      :moved_back => [renamed(failed, back)]
+      :failed_again => [renamed(failed, back), renamed(back, beside)]
+    }
+
+    for event in story { lab.see(event) }
+    if fate is :moved_back | :failed_again { loops.push(name) }
+  }
+
+  expect lab.board_after(1s).retry_loops.files.map(file => file.name).sorted() == loops.sorted()
 }
