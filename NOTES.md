@@ -5,8 +5,6 @@
   The error folder isn't a stage, and is never called stopped or slow.
 - **Is a write to an existing name, or a rename from a temporary one, a copy's arrival?** Taken as no,
   since a wrong match would hide a loss. The original is then unaccounted for when it goes.
-- **Is each failed attempt that stays in the error folder a file of its own?** Taken as yes. So one
-  message that's retried by copying can be counted as several retry loops.
 - **Does a wait go on while its folder is out of reach?** Taken as no. Its files count as having left,
   so a stopped stage needs the stall time again. If an empty folder stands in for the done folder, as
   after an unmount, the old files count as new and finished when they're back.
@@ -40,6 +38,8 @@
   of three or more names in one folder isn't.
 - A copy and its original count as two files until the original goes. They then become one, with the
   original's age, and "entered" drops by one. A copy out of the error folder takes that age at once.
+- A failed file counts as copied back if its copy first appears in a stage. A new name in the error
+  folder doesn't make it a retry loop again, and nor does going missing.
 - A retry by copying is heard of when it's counted: at once for a copy out of the error folder, and
   otherwise when the original goes. When two files become one, it has the last two retries of either,
   and the larger of their counts.

@@ -31,6 +31,9 @@ pub type Journey {
   // Set from when the file leaves its folder until it turns up again.
   pub readonly left: Sighting? = none,
   pub readonly retries: RetryHistory = RetryHistory(),
+  // Set from when a failed file is copied back to a stage until it's moved to one itself. Any retry
+  // loop is then the copy's.
+  pub readonly is_copied_back: Bool = false,
   pub readonly latest_visits: List<Visit> = [],
   // When the source was last seen adding to the file.
   grew_at: Duration = 0s,
@@ -40,6 +43,9 @@ pub type Journey {
   claim every method {
     @first_seen.at <= old @first_seen.at and @retries.count >= old @retries.count
   }
+
+  // No file in a stage has handed its loop on, so a stage's status can go by retries alone.
+  claim if @stay.folder is :stage(_) { not @is_copied_back }
 
 pub fn Journey.new(take name: Text, stay: Stay, is_new: Bool) -> Journey {
   claim result.first_seen.at == stay.arrived.at
@@ -77,6 +83,12 @@ pub fn Journey.ready_for(self, now: Duration) -> Duration {
 
 pub fn Journey.grow(edit self, at: Duration) { @grew_at = at }
 
+pub fn Journey.set_copied_back(edit self, is_copied_back: Bool) {
+  require not is_copied_back or @stay.folder is :error
+
+  @is_copied_back = is_copied_back
+}
+
 // Records that the file is no longer in its folder. Returns the visit that this ends, if it was
 // waiting there.
 pub fn Journey.leave(edit self, seen: Sighting) -> Visit? {
@@ -101,6 +113,7 @@ pub fn Journey.move(edit self, take name: Text, next: Stay) -> Visit? {
   claim @first_seen == old @first_seen
   claim if goes_back(old @stay.folder, next.folder) { @retries.count == old @retries.count + 1 }
   claim @stay.folder == next.folder and @left is none
+  claim @is_copied_back == (old @is_copied_back and next.folder is not :stage(_))
 
   // Only the folder that the file was seen in gets a visit, and none that it may have skipped.
   claim if result is some(visit) { visit.stay == old @stay and visit.left == next.arrived }
@@ -113,6 +126,7 @@ pub fn Journey.move(edit self, take name: Text, next: Stay) -> Visit? {
 
   visit = @leave(next.arrived)
   if @is_retried_in(next.folder) { @retries.add(next.arrived.at) }
+  if next.folder is :stage(_) { @is_copied_back = false }
   @name = name
   @previous_name = none
   @stay = next
@@ -148,6 +162,10 @@ pub fn Journey.inherit(edit self, original: Journey, is_retry: Bool, heard_at: D
     @first_seen = original.first_seen
     @is_new = original.is_new
   }
+
+  // A failed file that has only changed its name, as by a link, hasn't been tried again.
+  is_untried = @stay.folder is :error and @retries.count == 0 and not is_retry
+  if original.is_copied_back and is_untried { @is_copied_back = true }
 
   @retries.inherit(original.retries, is_retry, heard_at)
   own_visits = @latest_visits.filter(visit => visit.stay.turn > original.stay.turn)

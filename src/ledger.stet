@@ -144,6 +144,14 @@ pub fn Ledger.grow(edit self, id: FileId, at: Duration) {
   @journeys[id].grow(at)
 }
 
+pub fn Ledger.set_copied_back(edit self, id: FileId, is_copied_back: Bool) {
+  require @journeys.has(id)
+  claim @entered == old @entered
+  claim @has_moved_none(old self)
+
+  @journeys[id].set_copied_back(is_copied_back)
+}
+
 pub fn Ledger.doubt_stays(edit self) {
   claim @entered == old @entered
   claim @has_moved_none(old self)

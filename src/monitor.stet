@@ -40,9 +40,12 @@ pub fn Monitor.board(edit self, ledger: Ledger, blind_spots: BlindSpots, now: Du
     == result.totals.finished + result.totals.present + result.totals.unaccounted
   claim result.totals == ledger.totals()
 
-  // Every unfinished file in a loop is counted as one, and none whose loop is over.
+  // Every unfinished file in a loop is counted as one, and none whose loop is over or is its
+  // copy's.
   claim result.retry_loops.count == ledger.journeys.count((_, journey) => {
-    journey.fate() is not :finished and @settings.thresholds.is_loop(journey.retries, now)
+    journey.fate() is not :finished
+      and not journey.is_copied_back
+      and @settings.thresholds.is_loop(journey.retries, now)
   })
 
   // Every stage has a row, and a status just while it's watched.
@@ -200,11 +203,13 @@ fn Monitor.finished_flow(self, ledger: Ledger, now: Duration) -> Flow {
 
 fn Monitor.retry_loops(self, ledger: Ledger, now: Duration) -> FileList {
   claim result.count == ledger.journeys.count((_, journey) => {
-    journey.fate() is not :finished and @settings.thresholds.is_loop(journey.retries, now)
+    journey.fate() is not :finished
+      and not journey.is_copied_back
+      and @settings.thresholds.is_loop(journey.retries, now)
   })
 
   @list(ledger, now, journey => {
-    is_looping = @settings.thresholds.is_loop(journey.retries, now)
+    is_looping = not journey.is_copied_back and @settings.thresholds.is_loop(journey.retries, now)
     if is_looping and journey.fate() is not :finished { journey.retries.count } else { none }
   })
 }

@@ -1,5 +1,5 @@
 import ./board_text { render }
-import ./events { Event, Identity }
+import ./events { Event, Identity, Survey }
 import ./lab { Lab, appeared, deleted, identity, place, renamed, settings, survey_of }
 import ./sightings { no_later_than }
 
@@ -338,4 +338,13 @@ test "the loops are the attempts that are going round, whatever failed files sta
   }
 
   expect lab.board_after(1s).retry_loops.files.map(file => file.name).sorted() == loops.sorted()
+}
+
+test "a looping file that a doubtful survey saw twice isn't taken to have been copied back" {
+  var lab = lab_with_loop_through("error")
+  for event in [renamed("incoming/bad.hl7", "error/bad.hl7", 7), :notices_lost] { lab.see(event) }
+  twice = survey_of([("incoming/bad.hl7", 7), ("error/bad.hl7", 7)])
+  lab.tracer.reconcile(Survey { ..twice, is_doubtful: true }, no_later_than(lab.now))
+  lab.tracer.reconcile(survey_of([("error/bad.hl7", 7)]), no_later_than(lab.now))
+  expect lab.board_at(1s).retry_loops.retries_and_ages() == [(4, 1s)]
 }

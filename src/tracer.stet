@@ -197,6 +197,7 @@ fn Tracer.appear(
     has_failed = @ledger.journeys[original].stay.folder is :error
     if has_failed and place.folder is :stage(_) {
       @ledger.pass_on_history(original, duplicate, seen)
+      @ledger.set_copied_back(original, true)
     }
   }
 
@@ -304,6 +305,8 @@ fn Tracer.vanish(edit self, id: FileId, seen: Sighting) {
   @pass_on_identity(id, duplicate)
   @drop_clues(id)
   if @original_of.get(id) is some(original) {
+    // What was taken for a copy was the original itself, seen in two places.
+    if original == duplicate.id { @ledger.set_copied_back(original, false) }
     @link_duplicate(original, Duplicate { ..@duplicate_of[original], id: duplicate.id })
   }
 }
