@@ -224,3 +224,27 @@ test "a message that's retried by copying is one retry loop" {
   session.move("error/a.err4", "sent/a.err4")
   expect session.board().retry_loops.count == 0
 }
+
+// A lab with so many files already done, whose source has gone quiet.
+fn watch_quiet_lab(old_files: Int) -> Session {
+  io.make_folders("sent")
+  for number in 0..old_files { write_message("sent/old{number}") }
+  var session = watch_lab(lab.settings(brisk), rescan: 300ms)
+  session.watch_for(3.2s)
+  session
+}
+
+test "old files aren't new traffic after an empty folder has stood in for theirs" {
+  var session = watch_quiet_lab(old_files: 50)
+  io.rename("sent", "away")
+  io.make_folders("sent")
+  session.watch_for(1s)
+  added = each(0, 1)
+  if added == 1 { write_message("away/new") }
+  io.remove("sent")
+  io.rename("away", "sent")
+  session.watch_for(1s)
+  shown = session.board()
+  expect shown.totals == Totals { entered: added, finished: added, present: 0, unaccounted: 0 }
+  expect shown.done.flow.count == added and shown.source.is_quiet == (added == 0)
+}
