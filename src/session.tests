@@ -234,17 +234,129 @@ fn watch_quiet_lab(old_files: Int) -> Session {
   session
 }
 
-test "old files aren't new traffic after an empty folder has stood in for theirs" {
-  var session = watch_quiet_lab(old_files: 50)
+fn stand_in_for_done() {
   io.rename("sent", "away")
   io.make_folders("sent")
+}
+
+fn put_done_back() {
+  io.remove("sent")
+  io.rename("away", "sent")
+}
+
+test "old files aren't new traffic after an empty folder has stood in for theirs" {
+  var session = watch_quiet_lab(old_files: 50)
+  stand_in_for_done()
   session.watch_for(1s)
   added = each(0, 1)
   if added == 1 { write_message("away/new") }
-  io.remove("sent")
-  io.rename("away", "sent")
+  put_done_back()
   session.watch_for(1s)
   shown = session.board()
   expect shown.totals == Totals { entered: added, finished: added, present: 0, unaccounted: 0 }
   expect shown.done.flow.count == added and shown.source.is_quiet == (added == 0)
+}
+
+// What happens while the done folder is away. Its path leads nowhere until a folder stands in.
+type Interlude = stand_in | send(has_old_name: Bool) | clear_stand_in | add_name | day
+
+// Files that are restored have other identities, as they may after a remount.
+data Outage { interludes: Interludes, is_restored: Bool }
+
+type Interludes = List<Interlude> where it.size <= 6
+type Outages = List<Outage> where it.size <= 3
+
+fn Session.send(edit self, name: Str) {
+  @write("incoming/next")
+  @move("incoming/next", "sent/{name}")
+}
+
+test "the done folder's return adds only its new names, whatever happened while it was away" (
+  outages: Outages,
+) {
+  var session = watch_quiet_lab(old_files: 2)
+  sent_at = session.now()
+  session.send("traced")
+  file_details.make_hard_link("sent/traced", "sent/linked")
+
+  // An old file with its stem mustn't pass for this message.
+  session.write("working/old1.wrk")
+  io.remove("working/old1.wrk")
+  session.watch_for(100ms)
+
+  for round, outage in outages {
+    var finished = session.board().totals.finished, added = 0
+    away: Path = "elsewhere/sent{round}"
+    io.rename("sent", away)
+    for at, interlude in outage.interludes {
+      if interlude is :stand_in | :send(_) | :clear_stand_in { io.make_folders("sent") }
+      session.watch_for(400ms)
+      match interlude {
+        :stand_in => {}
+        :send(has_old_name) => {
+          session.send(if has_old_name { "old0" } else { "new{round}_{at}" })
+          finished += 1
+        }
+        :clear_stand_in => for name in io.list_names("sent") { io.remove("sent/{name}") }
+        :add_name => {
+          write_message("{away}/new{round}_{at}")
+          added += 1
+        }
+        :day => _ = tasks.sleep(finished_memory)
+      }
+    }
+
+    session.watch_for(400ms)
+    before = session.board()
+    io.remove_tree("sent")
+    if outage.is_restored {
+      io.make_folders("restored")
+      for name in io.list_names(away) { write_message("restored/{name}") }
+    }
+
+    io.rename(if outage.is_restored { "restored" } else { away }, "sent")
+    session.watch_for(1s)
+    after = session.board()
+    finished += added
+    expect after.totals == Totals { entered: finished + 1, finished, present: 0, unaccounted: 1 }
+    expect after.done.flow.count == before.done.flow.count + added
+    expect after.source.new_files == before.source.new_files + added
+  }
+
+  // A file that's still remembered has its age when it's sent back.
+  age = session.now() - sent_at
+  session.move("sent/traced", "error/traced")
+  expect age > finished_memory or session.board().failed.files[0].age.seconds >= age
+}
+
+// Swaps the done folder for an empty one just before a listing. A brief swap ends just after it.
+type SwappingDisk { lists_before: Int, is_brief: Bool }
+
+SwappingDisk is Fs {
+  forward begin, read, write, list_with_stat, stat_path, prefetch
+  forward mkdir, mkdir_above, rename, remove
+
+  fn list(edit self, at: system.At) -> Fs.list {
+    is_due = @lists_before == 0
+    @lists_before -= 1
+    if is_due {
+      stand_in_for_done() catch e { panic("couldn't swap the folders: {e}") }
+    }
+
+    names = Fs.list(at)
+    if is_due and @is_brief {
+      put_done_back() catch e { panic("couldn't swap them back: {e}") }
+    }
+
+    names
+  }
+}
+
+test "old files aren't new though their folder is swapped in the middle of a survey" {
+  var session = watch_quiet_lab(old_files: 2)
+  var disk = SwappingDisk { lists_before: each(0..4), is_brief: each(false, true) }
+  with Fs = edit disk { session.watch_for(1s) }
+  if not disk.is_brief { put_done_back() }
+  session.watch_for(1s)
+  expect session.board().totals.entered == 0
 }
