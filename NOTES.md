@@ -1,17 +1,6 @@
 # Notes
 
 ## Open questions
-- **Is a file in the error folder finished?** Taken as no. It may be retried, so it's still present.
-  The error folder isn't a stage, and is never called stopped or slow.
-- **Is a write to an existing name, or a rename from a temporary one, a copy's arrival?** Taken as no,
-  since a wrong match would hide a loss. The original is then unaccounted for when it goes.
-- **Does a wait go on while its folder is out of reach?** Taken as no. Its files count as having left,
-  so a stopped stage needs the stall time again. If an empty folder stands in for the done folder, as
-  after an unmount, the old files count as new and finished when they're back.
-- **Should an overflow make the watcher look up a day's finished files again?** Taken as no, since that
-  would slow a flood. So a message that takes a used name in the done folder unheard is unaccounted for.
-- **Is a file that can't be identified after an overflow a new one?** Taken as yes, unless its stem
-  connects it to another, since counting a file twice is safer than hiding a loss.
 - **Should ages outlast the watcher?** Taken as no, since a passive watcher writes nothing. A file
   that's there at the start has an age of "at least" the time watched.
 
@@ -28,8 +17,11 @@
 9. A new file with another identity and another stem is never taken for a lost message's return.
 10. A stage is never called flowing when a file has waited the stall time there and none has left in
     that time.
+11. The done folder's return never makes an old file count as new.
 
 ## Other rules
+- A file in the error folder may be retried, so it's still present. That folder isn't a stage, and has
+  no status. Each failed attempt that stays there is a file of its own.
 - Files that are in a stage or the error folder at the start count as entered. Those already done don't.
 - A file counts as the source's if it's put in the first stage during the watch, or if its arrival went
   unheard, wherever it's found. One that's seen being put straight into a later folder doesn't.
@@ -38,6 +30,8 @@
   of three or more names in one folder isn't.
 - A copy and its original count as two files until the original goes. They then become one, with the
   original's age, and "entered" drops by one. A copy out of the error folder takes that age at once.
+- A write to an existing name isn't a copy's arrival, and nor is a rename from a temporary name that
+  isn't ignored. The original is then unaccounted for when it goes.
 - A failed file counts as copied back if its copy first appears in a stage. A new name in the error
   folder doesn't make it a retry loop again, and nor does going missing.
 - A retry by copying is heard of when it's counted: at once for a copy out of the error folder, and
@@ -61,6 +55,13 @@
 - A retried file overtakes nobody, and nor does one that wasn't seen arriving.
 - Times are when the watcher heard of a step. If that may be over half a second late, the step is
   untimed, and so is every wait that's under way when the kernel drops notices.
+- After an overflow, a file that can't be identified is a new one, unless its stem connects it to
+  another. Finished files aren't looked up again, so a message that takes a used name in the done
+  folder unheard is unaccounted for.
 - After a holdup, the watcher reads the notices that it has missed before it draws a board.
 - Every folder has to exist at the start. One that goes away later is reported and gets no status, and
-  its files are unaccounted for until it's back.
+  its unfinished files are unaccounted for until it's back. They count as having left, so a stopped
+  stage needs the stall time again.
+- The names that the done folder held when it went away are remembered for the whole watch. They count
+  as old whenever a folder that takes its place is found to have them, even a copy or a new one. The
+  exception is a file with a missing message's identity, which a hard link to that message has too.

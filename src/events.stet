@@ -29,6 +29,8 @@ pub data Survey {
   unreadable: List<Folder> = [],
   // Whether notices were dropped or left unread, so that `changed` may be short.
   is_doubtful: Bool = false,
+  // Whether the done folder may have gone, come back or been replaced since the last look began.
+  is_done_swapped: Bool = false,
 }
 
 pub spec fn Survey.shows(self, place: Place) -> Bool {

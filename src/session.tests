@@ -360,3 +360,35 @@ test "old files aren't new though their folder is swapped in the middle of a sur
   session.watch_for(1s)
   expect session.board().totals.entered == 0
 }
+
+test "an old file that's renamed as its folder comes back isn't new" {
+  var session = watch_quiet_lab(old_files: 1)
+  stand_in_for_done()
+  session.watch_for(1s)
+  put_done_back()
+  session.watcher.renew_watches()
+  io.rename("sent/old0", "sent/old0.bak")
+  session.catch_up()
+  expect session.board().totals.entered == 0
+}
+
+test "a message that takes an old name as the done folder comes back is known by its identity" {
+  var session = watch_quiet_lab(old_files: 1)
+  session.write("working/a")
+  stand_in_for_done()
+  session.watch_for(1s)
+  io.rename("working/a", "away/old0")
+  session.watch_for(each(0s, 1s))
+  put_done_back()
+  session.watch_for(1s)
+  expect session.board().totals == Totals { entered: 1, finished: 1, present: 0, unaccounted: 0 }
+}
+
+test "once the done folder is replaced for good, a file that takes an old name unheard is new" {
+  var session = watch_quiet_lab(old_files: 1)
+  stand_in_for_done()
+  session.watch_for(1s)
+  overflow(() => write_message("sent/old0"))
+  session.watch_for(1s)
+  expect session.board().totals.finished == 1
+}

@@ -5,7 +5,7 @@
 // matches has left, this is its return. If that file is still there, this may be a copy, and the
 // two are merged when the original goes. A file that moves on before it can be looked up is
 // recognized later, when it first is.
-part tracer_identities, tracer_rules, tracer_surveys
+part tracer_identities, tracer_rules, tracer_shelf, tracer_surveys
 
 import ./clues { Clues }
 import ./events { Event, Identity, Survey }
@@ -33,6 +33,9 @@ pub type Tracer {
   doubted: Set<FileId> = Set(),
   // The names in the done folder that aren't traced, since they finished too long ago.
   archive: Set<Text> = Set(),
+  // The names that the done folder has held when it went away, and any file traced under each. They
+  // stay after a return, which can't be told from a stand-in that has some of the same names.
+  shelf: Map<Text, FileId?> = Map(),
   // The places that changed during the first survey, so that it couldn't book what they held.
   unlisted: Set<Place> = Set(),
 }

@@ -47,7 +47,7 @@ pub fn Tracer.reconcile(edit self, survey: Survey, seen: Sighting) {
 
   var gone = @vacate_missing(survey)
   newcomers = @follow_found(survey, edit gone, seen)
-  @vanish_all(gone, seen)
+  @vanish_all(gone, survey, seen)
   @admit(newcomers, survey, seen)
   if survey.is_doubtful { return @doubt_files() }
   @doubted.retain(id => {
@@ -96,19 +96,28 @@ fn Tracer.follow_found(
         and @identities.find(clue).first_where(id => gone.has(id)) is some(id) {
       gone.swap_remove(id)
       @move(id, place, identity, seen)
-    } else {
+    } else if not @is_back(place, identity, survey) {
       newcomers.push(place)
+    } else if @find_shelved(place) is some(id) {
+      gone.swap_remove(id)
+      @move(id, place, identity, seen)
+    } else {
+      @archive.add(place.name)
     }
   }
 
   newcomers
 }
 
-fn Tracer.vanish_all(edit self, gone: Set<FileId>, seen: Sighting) {
+fn Tracer.vanish_all(edit self, gone: Set<FileId>, survey: Survey, seen: Sighting) {
   proved require @has_adrift(gone)
   claim @is_in_step() and identical(@occupants, old @occupants)
 
-  for id in gone { @vanish(id, seen) }
+  for id in gone {
+    // A finished file that went with its folder hasn't handed over to a link, and may be back.
+    went_with_folder = survey.is_done_swapped and @ledger.journeys[id].fate() is :finished
+    if went_with_folder { @ledger.lose(id, seen) } else { @vanish(id, seen) }
+  }
 }
 
 // A file whose arrival was missed came from the source, however far it has got.

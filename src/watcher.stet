@@ -49,6 +49,8 @@ pub type Watcher {
   caught_up_at: Duration = 0s,
   // Whether it has overflowed since. Until it's emptied, it can drop more without saying so.
   has_gaps: Bool = false,
+  // Whether the done folder may have gone, come back or been replaced since the last survey began.
+  is_done_swapped: Bool = false,
 }
 
 pub fn Watcher.start(take paths: Layout<Path>) -> Watcher {
@@ -88,7 +90,7 @@ pub fn Watcher.poll(edit self, wait: Duration) -> List<Observation> {
 pub fn Watcher.survey(edit self, skips: fn(Place) -> Bool) -> (List<Observation>, Survey) {
   @renew_watches()
   @needs_survey = false
-  var survey = Survey {}
+  var survey = Survey { is_done_swapped: replace(edit @is_done_swapped, false) }
   for folder in @paths.folders() {
     if not @watches.values().has(folder) { continue }
     @problems.swap_remove(folder)
@@ -102,6 +104,11 @@ pub fn Watcher.survey(edit self, skips: fn(Place) -> Bool) -> (List<Observation>
   for notice in @queue.pending {
     if notice.action.changed_place() is some(place) { survey.changed.add(place) }
   }
+
+  // The folder that was listed may not be the one that was watched when the survey began.
+  @renew_watches()
+  if @problems.has(:done) { @is_done_swapped = true }
+  if @is_done_swapped { survey.is_done_swapped = true }
 
   (@queue.take_ready(@now()), survey)
 }
@@ -131,6 +138,7 @@ fn Watcher.watch(edit self, folder: Folder) {
   if @watches.has(id) { fail io.error(@paths.of(folder), :exists) }
   @unwatch(folder)
   @watches[id] = folder
+  if folder is :done { @is_done_swapped = true }
 }
 
 fn Watcher.unwatch(edit self, folder: Folder) {
@@ -217,6 +225,7 @@ fn Watcher.take_in(
     }
 
     if change.kind is :events_lost | :watch_ended { @needs_survey = true }
+    if change.kind is :watch_ended and @watches.get(change.id) == :done { @is_done_swapped = true }
     seen = heard(now, earliest: if @needs_survey or @has_gaps { none } else { @caught_up_at })
     if @interpret(change) is some(action) { batch.push(Notice { action, seen }) }
   }

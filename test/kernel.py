@@ -178,6 +178,25 @@ def a_replaced_folder_is_watched():
         watch.until_totals(1, 0, 0)
 
 
+def old_files_are_not_new_when_their_folder_is_back():
+    for number in range(50):
+        write(f"sent/old{number}")
+    with Watch("--rescan", "300ms") as watch:
+        send_through("a")
+        watch.until_totals(1, 0, 0)
+        os.rename("sent", "away")
+        os.mkdir("sent")
+        send_through("b")
+        watch.until_totals(2, 0, 0)
+        write("away/c")
+        os.rename("sent", "stand_in")
+        os.rename("away", "sent")
+        watch.until_totals(3, 0, 0)
+
+    board = watch.boards[-1]
+    assert board["totals"]["entered"] == board["done"]["flow"]["count"] == 3, board
+
+
 def busy_workers_are_counted_exactly():
     def work(worker):
         for number in range(5000):
@@ -200,6 +219,7 @@ for test in [
     overflows_reset_no_age_when_the_stem_changes,
     links_are_followed_at_full_speed,
     a_replaced_folder_is_watched,
+    old_files_are_not_new_when_their_folder_is_back,
     busy_workers_are_counted_exactly,
 ]:
     for folder in ["incoming", "working", "sent", "error"]:
