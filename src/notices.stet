@@ -52,21 +52,24 @@ pub fn NoticeQueue.add(edit self, take notices: List<Notice>, look_up: fn(Place)
 }
 
 pub fn NoticeQueue.take_ready(edit self, now: Duration) -> List<Observation> {
-  // An event is timed by a notice, however long it was held back.
-  claim every observation in result {
-    any notice in old @pending {
-      observation.seen == notice.seen or observation.seen == no_later_than(notice.seen.at)
-    }
-  }
+  // An event keeps its own notice's time, and is as sure, however long it was held back. The one
+  // exception is half a rename that an overflow follows.
+  claim every observation in result { is_as_heard(observation, old @pending) }
 
   var second_halves = Map<Int, (Place, Identity?)>(), last_overflow = 0
   for at, notice in @pending {
+    invariant last_overflow == 0
+      or (0 <= last_overflow < at and @pending[last_overflow].action is :overflowed)
+    invariant every later in last_overflow + 1..at { @pending[later].action is not :overflowed }
+
     if notice.action is :moved_here(to, number) { second_halves[number] = (to, notice.identity) }
     if notice.action is :overflowed { last_overflow = at }
   }
 
   var ready = List<Observation>(), used = 0
   for at, notice in @pending {
+    invariant every observation in ready { is_as_heard(observation, @pending) }
+
     patience: Duration? = match notice.action {
       :moved_away(_, number) if not second_halves.has(number) => pairing_time
       // This may be a link to another file, which has been renamed since.
@@ -95,6 +98,9 @@ pub fn NoticeQueue.take_ready(edit self, now: Duration) -> List<Observation> {
     // If its second half was dropped, the file may never have left its folder.
     is_doubtful = event is :moved_out(_) and at < last_overflow
     seen = if is_doubtful { no_later_than(notice.seen.at) } else { notice.seen }
+    prove (at < last_overflow) == overflows_after(at, @pending)
+    prove tells_of(notice.action, event)
+    prove is_as_heard(Observation { event, seen }, @pending)
     ready.push(Observation { event, seen })
   }
 
@@ -105,6 +111,30 @@ pub fn NoticeQueue.take_ready(edit self, now: Duration) -> List<Observation> {
   })
 
   ready
+}
+
+spec fn is_as_heard(observation: Observation, notices: [Notice]) -> Bool {
+  any at, notice in notices {
+    is_cut_off = observation.event is :moved_out(_) and overflows_after(at, notices)
+    tells_of(notice.action, observation.event)
+      and observation.seen == if is_cut_off { no_later_than(notice.seen.at) } else { notice.seen }
+  }
+}
+
+spec fn overflows_after(at: Int, notices: [Notice]) -> Bool {
+  any later, notice in notices { later > at and notice.action is :overflowed }
+}
+
+// Whether a notice is the first about an event.
+spec fn tells_of(action: Action, event: Event) -> Bool {
+  match event {
+    :appeared(place, _) => action == :created(place)
+    :changed(place, _) => action == :written(place)
+    :deleted(place) => action == :deleted(place)
+    :renamed(place, _, _) | :moved_out(place) => action is :moved_away(from, _) and from == place
+    :moved_in(place, _) => action is :moved_here(to, _) and to == place
+    :notices_lost => action is :overflowed
+  }
 }
 
 // Adds identities to the notices that lack them. Only the last notice about a name can be about the

@@ -49,6 +49,13 @@ test "a half that an overflow follows isn't surely a move out" {
   expect not queue.take_ready(0s)[0].seen.is_certain
 }
 
+test "an arrival that an overflow follows keeps its exact time" {
+  var queue = NoticeQueue()
+  actions: List<Action> = [created("error/b"), :overflowed]
+  queue.add(actions.map(action => Notice { action, seen: exactly(1s) }), _ => identity(7))
+  expect queue.take_ready(1s)[0] == Observation { event: appeared("error/b"), seen: exactly(1s) }
+}
+
 test "a new file that has moved on waits a moment to be looked up where it went" {
   var queue = NoticeQueue()
   expect queue.hear([created("working/a"), created("working/c")], 0ms).is_empty()
