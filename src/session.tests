@@ -234,6 +234,15 @@ fn watch_quiet_lab(old_files: Int) -> Session {
   session
 }
 
+test "a file that's moved straight into a later stage leaves the source quiet" {
+  var session = watch_quiet_lab(old_files: 0)
+  session.write("elsewhere/a.hl7")
+  session.move("elsewhere/a.hl7", "working/a.hl7")
+  shown = session.board()
+  expect shown.totals == Totals { entered: 1, finished: 0, present: 1, unaccounted: 0 }
+  expect shown.source.new_files == 0 and shown.source.is_quiet
+}
+
 fn stand_in_for_done() {
   io.rename("sent", "away")
   io.make_folders("sent")

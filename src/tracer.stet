@@ -72,6 +72,13 @@ pub fn Tracer.apply(edit self, event: Event, seen: Sighting) {
     }
   }
 
+  // A file that matches none on record is nobody's return, and is the source's just if it's put in
+  // the first stage.
+  claim if event is :appeared(place, identity) | :moved_in(place, identity)
+      and (old self).is_unknown(place, identity) {
+    @has_only_entered(old self, place, is_new: place.folder == entrance)
+  }
+
   // No merge hides the loss of a file that has no copy.
   claim if event is :deleted(place) | :moved_out(place)
       and (old @occupants).get(place) is some(id)
@@ -180,6 +187,8 @@ fn Tracer.appear(
       @occupants.get(place) == id
     }
   }
+
+  claim if (old self).is_unknown(place, identity) { @has_only_entered(old self, place, is_new) }
 
   if @is_ignored(place) or @is_already_at(place, identity) { return }
   could_be_any_file = was_moved and identity is none

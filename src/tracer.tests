@@ -551,3 +551,10 @@ test "a new file is a lost message's return just if its name differs only in its
   totals = tracer.ledger.totals()
   expect (totals.entered, totals.unaccounted) == if is_same_message { (1, 0) } else { (2, 1) }
 }
+
+test "a file is the source's unless it's seen being put straight into a later folder" {
+  (arrival, folder) = (each(Arrival.all), each(LabFolder.all))
+  var tracer = traced([])
+  tracer.receive(arrival, folder, "a.hl7", inode: 7)
+  expect tracer.file("{folder}/a.hl7").is_new == (folder is :incoming or arrival is :unheard)
+}

@@ -48,6 +48,23 @@ spec fn Tracer.matches(self, id: FileId, name: Text, identity: Identity?) -> Boo
   (identity is not none and @identities.of(id) == identity) or @stems.of(id) == @naming.stem(name)
 }
 
+// Whether a file takes a free name, and has an identity and a stem that no other has on record.
+spec fn Tracer.is_unknown(self, place: Place, identity: Identity?) -> Bool {
+  not @naming.ignores(place.name)
+    and not @occupants.has(place)
+    and every id: FileId { not @matches(id, place.name, identity) }
+}
+
+// Whether the file at a place has a new entry, and every other is as it was.
+spec fn Tracer.has_only_entered(self, was: Tracer, place: Place, is_new: Bool) -> Bool {
+  @occupants.get(place) is some(id)
+    and not was.ledger.journeys.has(id)
+    and @ledger.journeys.get(id)?.is_new == is_new
+    and every other: FileId {
+      other == id or @ledger.journeys.get(other) == was.ledger.journeys.get(other)
+    }
+}
+
 spec fn Tracer.is_known_by(self, identity: Identity?, id: FileId) -> Bool {
   identity is some(clue) and @identities.points_only_to(clue, id)
 }
