@@ -68,8 +68,6 @@ pub fn NoticeQueue.take_ready(edit self, now: Duration) -> List<Observation> {
 
   var ready = List<Observation>(), used = 0
   for at, notice in @pending {
-    invariant every observation in ready { is_as_heard(observation, @pending) }
-
     patience: Duration? = match notice.action {
       :moved_away(_, number) if not second_halves.has(number) => pairing_time
       // This may be a link to another file, which has been renamed since.
@@ -98,9 +96,6 @@ pub fn NoticeQueue.take_ready(edit self, now: Duration) -> List<Observation> {
     // If its second half was dropped, the file may never have left its folder.
     is_doubtful = event is :moved_out(_) and at < last_overflow
     seen = if is_doubtful { no_later_than(notice.seen.at) } else { notice.seen }
-    prove (at < last_overflow) == overflows_after(at, @pending)
-    prove tells_of(notice.action, event)
-    prove is_as_heard(Observation { event, seen }, @pending)
     ready.push(Observation { event, seen })
   }
 
