@@ -1,8 +1,9 @@
 # Notes
 
 ## Open questions
-- **Should ages outlast the watcher?** Taken as no, since a passive watcher writes nothing. A file
-  that's there at the start has an age of "at least" the time watched.
+- **What if a save falls between a copy and its original's deletion?** The two become one at the
+  restart, as they would have in a watch, so "entered" drops by one. But a file that was already in the
+  done folder is never taken for one that has vanished since, so there the original is unaccounted for.
 
 ## Rules that always hold
 1. The files seen entering equal those finished, still present or unaccounted for.
@@ -18,11 +19,13 @@
 10. A stage is never called flowing when a file has waited the stall time there and none has left in
     that time.
 11. The done folder's return never makes an old file count as new.
+12. A restart never drops a saved file from the totals, makes it younger or takes back a retry.
 
 ## Other rules
 - A file in the error folder may be retried, so it's still present. That folder isn't a stage, and has
   no status. Each failed attempt that stays there is a file of its own.
-- Files that are in a stage or the error folder at the start count as entered. Those already done don't.
+- Files that are in a stage or the error folder when the books begin count as entered, with an age of
+  "at least" the time since. Those already done don't.
 - A file counts as the source's if it's put in the first stage during the watch, or if its arrival went
   unheard, wherever it's found. One that's seen being put straight into a later folder doesn't.
 - A retry is a move back to an earlier stage, or to any stage from the error or done folder. So is
@@ -65,3 +68,19 @@
 - The names that the done folder held when it went away are remembered for the whole watch. They count
   as old whenever a folder that takes its place is found to have them, even a copy or a new one. The
   exception is a file with a missing message's identity, which a hard link to that message has too.
+
+With `--state`, "the watch" above runs from when the books began, and:
+- A resumed run prints its first board at once. The count of overflows carries on.
+- A file that's found in the folder where it was saved keeps its wait, even if only its stem connects it.
+- A step in the gap overtakes nobody. A file that was seen arriving before it can still overtake after it.
+- A stall clock that starts again does so for "blocked" too, whichever file moved. A move to the error
+  folder gets past no stage, and one out of it counts from the stage where the file failed.
+- An old file that's renamed within the done folder in the gap is known by its identity.
+- A file under a name that the done folder held at the save is old, unless it has a missing message's
+  identity, or it has another inode and another size or time while some old file is still unchanged
+  there. The folder may have been replaced in the gap, so names that are missing at the restart are
+  remembered as for one that went away.
+- A folder is the same if its full path is, either as written or with links resolved. The order of the
+  `--stem` patterns matters, and that of the `--ignore` patterns doesn't.
+- A later save fails if FILE has come to be in a watched folder, or another watcher has taken it.
+- A board that's due during a save waits for it.
