@@ -9,7 +9,13 @@ const visits_kept = 3
 pub type Fate = present | finished | unaccounted
 
 // A file's time in one folder. Turns number all arrivals in order, even those seen at one instant.
-pub data Stay { folder: Folder, arrived: Sighting, turn: Int }
+pub data Stay {
+  folder: Folder,
+  arrived: Sighting,
+  turn: Int,
+  // Whether the arrival was exact until a restart, which leaves the wait untimed.
+  was_exact: Bool = false,
+}
 
 // A stay that has ended. `retries` are those from before the file left.
 pub data Visit { stay: Stay, left: Sighting, retries: RetryHistory }
@@ -149,7 +155,22 @@ fn Journey.is_only_renamed(self, name: Str, folder: Folder) -> Bool {
 
 // Keeps the wait that's under way from being timed.
 pub fn Journey.doubt_stay(edit self) {
-  if @fate() is :present { @stay.arrived = no_later_than(@stay.arrived.at) }
+  if @fate() is not :present { return }
+  @stay.arrived = no_later_than(@stay.arrived.at)
+  @stay.was_exact = false
+}
+
+// Carries the file over a time when nobody watched. If that can't be measured, nor can its age.
+pub fn Journey.span_gap(edit self, is_measured: Bool) {
+  if @fate() is :present and @stay.arrived.is_exact {
+    @stay.arrived = @stay.arrived.untimed()
+    @stay.was_exact = true
+  }
+
+  if not is_measured {
+    @first_seen = @first_seen.untimed()
+    @left = @left?.untimed()
+  }
 }
 
 // Takes on the history of the file that this one is a copy of.

@@ -162,6 +162,13 @@ pub fn Ledger.doubt_stays(edit self) {
   for _, edit journey in @journeys { journey.doubt_stay() }
 }
 
+pub fn Ledger.span_gap(edit self, is_measured: Bool) {
+  claim @entered == old @entered
+  claim @has_moved_none(old self)
+
+  for _, edit journey in @journeys { journey.span_gap(is_measured) }
+}
+
 // Drops a finished file's journey, and goes on counting it.
 pub fn Ledger.forget(edit self, id: FileId) {
   require @journeys.get(id)?.fate() is some(:finished)

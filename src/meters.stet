@@ -45,7 +45,8 @@ pub fn Meter.record(edit self, visit: Visit, is_looping: Bool) {
   claim @last_progress == if is_looping { old @last_progress } else { visit.left.at }
   claim @recent.last() == Exit { at: visit.left.at, wait: visit.wait(), is_looping }
 
-  spec can_overtake = visit.retries.count == 0 and visit.stay.arrived.is_exact
+  spec can_overtake =
+    visit.retries.count == 0 and (visit.stay.arrived.is_exact or visit.stay.was_exact)
   claim @departed == if can_overtake { old @departed + [visit.stay.turn] } else { old @departed }
 
   @recent.push_back(Exit { at: visit.left.at, wait: visit.wait(), is_looping })
@@ -53,7 +54,8 @@ pub fn Meter.record(edit self, visit: Visit, is_looping: Bool) {
   if not is_looping { @last_progress = visit.left.at }
 
   // A retried file is older than its turn says, and one that wasn't seen arriving may be.
-  if visit.retries.count == 0 and visit.stay.arrived.is_exact { @departed.push(visit.stay.turn) }
+  was_seen_arriving = visit.stay.arrived.is_exact or visit.stay.was_exact
+  if visit.retries.count == 0 and was_seen_arriving { @departed.push(visit.stay.turn) }
 }
 
 // Drops the exits from before `cutoff`, and brings the overtakes up to date.

@@ -28,6 +28,9 @@ pub fn no_later_than(at: Duration) -> Sighting {
   Sighting { at, is_exact: false, is_certain: false }
 }
 
+// The same sighting, when the time since then is only a lower bound.
+pub fn Sighting.untimed(self) -> Sighting { Sighting { ..self, is_exact: false } }
+
 pub fn time_between(start: Sighting, end: Sighting) -> Duration? {
   // A step that wasn't seen gets no timing.
   claim (result is not none) == (start.is_exact and end.is_exact)

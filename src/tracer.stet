@@ -5,7 +5,7 @@
 // matches has left, this is its return. If that file is still there, this may be a copy, and the
 // two are merged when the original goes. A file that moves on before it can be looked up is
 // recognized later, when it first is.
-part tracer_identities, tracer_rules, tracer_shelf, tracer_surveys
+part tracer_gap, tracer_identities, tracer_rules, tracer_shelf, tracer_surveys
 
 import ./clues { Clues }
 import ./events { Event, Identity, Survey }

@@ -1,0 +1,81 @@
+// What the books make of the folders as they're found at a restart.
+import ./board { Board }
+import ./lab { Lab, appeared, deleted, moved_out, renamed, survey_of }
+
+fn Lab.restart(edit self, files: [(Str, Int)], gap: Duration? = 1m) -> Board {
+  _ = @board_after(0s)
+  @now += gap else 0s
+  @tracer.resume(survey_of(files), @now, is_gap_measured: gap is not none)
+  @board_after(0s)
+}
+
+fn totals(board: Board) -> Text {
+  all = board.totals
+  "{all.entered} = {all.finished} + {all.present} + {all.unaccounted}"
+}
+
+// A lab that has seen a file come for each path, and go there. Their inodes count from 1.
+fn lab_with(paths: [Str]) -> Lab {
+  var lab = Lab()
+  for at, path in paths {
+    lab.see(appeared("incoming/next", at + 1))
+    lab.see(renamed("incoming/next", path))
+  }
+
+  lab
+}
+
+test "a wait that spans the gap is untimed, and the age stays exact" {
+  var lab = lab_with(["working/a"])
+  _ = lab.restart([("working/a", 1)])
+  lab.pass("a", "working error")
+  file = lab.board_after(0s).failed.files[0]
+  expect file.age.seconds == 61s and file.age.is_exact
+  expect file.latest_steps.map(step => step.wait is none) == [false, true]
+}
+
+test "after a gap of unknown length, every time that's carried is a lower bound" {
+  var lab = lab_with(["error/a", "working/b"])
+  lab.see(moved_out("working/b"))
+  lab.now += 5s
+  board = lab.restart([("error/a", 1)], gap: none)
+  for file in [board.failed.files[0], board.unaccounted.files[0]] {
+    expect file.age.seconds == 5s and not file.age.is_exact and not file.wait.is_exact
+  }
+
+  // It was still heard to leave, so its return is a retry.
+  lab.see(appeared("working/b", 2))
+  lab.pass("b", "working error")
+  expect lab.board_after(0s).failed.files[0].retries == 1
+}
+
+test "a file that's still in its folder keeps its wait and overtakes, whatever its identity" {
+  var lab = lab_with(["working/a.wrk", "working/b"])
+  lab.see(deleted("working/b"))
+  board = lab.restart([(each("working/a.wrk", "working/a.tmp"), each(1, 9))])
+  expect totals(board) == "2 = 0 + 1 + 1"
+  expect board.overtaken.files is [file]
+    and (file.wait.seconds, file.overtaken_by, file.latest_steps.size) == (1m, 1, 1)
+}
+
+test "a file is found by its identity before another can take its name or its stem" {
+  var lab = lab_with(["incoming/a.hl7"])
+  if each(false, true) { lab.see(moved_out("incoming/a.hl7")) }
+  board = lab.restart([(each("incoming/a.hl7", "incoming/a.txt"), 9), ("error/z", 1)])
+  expect totals(board) == "2 = 0 + 2 + 0" and board.failed.files[0].age.seconds == 1m
+}
+
+test "a file that was seen arriving before the gap can overtake after it" {
+  var lab = lab_with(["working/a", "working/b"])
+  for _ in 0..2 { _ = lab.restart([("working/a", 1), ("working/b", 2)]) }
+  has_overflowed = each(false, true)
+  if has_overflowed { lab.see(:notices_lost) }
+  lab.pass("b", "working sent")
+  expect lab.board_after(0s).overtaken.count == if has_overflowed { 0 } else { 1 }
+}
+
+test "an original that goes in the gap lives on in its copy in a stage" {
+  var lab = lab_with(["error/a"])
+  lab.see(appeared("incoming/a", 2))
+  expect totals(lab.restart([("incoming/a", 2)])) == "1 = 0 + 1 + 0"
+}
