@@ -37,6 +37,8 @@ pub spec fn Survey.shows(self, place: Place) -> Bool {
   @files.has(place) and not @changed.has(place)
 }
 
+pub fn Survey.identity_at(self, place: Place) -> Identity? { try @files.get(place) }
+
 // Whether the file that was at a place could still be there.
 pub fn Survey.may_hold(self, place: Place, expected: Identity?) -> Bool {
   if @changed.has(place) { return true }

@@ -1,11 +1,20 @@
 // What the books make of the folders as they're found at a restart.
 import ./board { Board }
 import ./lab { Lab, appeared, deleted, moved_out, renamed, survey_of }
+import ./sightings { no_later_than }
+
+// A file with this inode has another size than the rest.
+const unlike = 99
 
 fn Lab.restart(edit self, files: [(Str, Int)], gap: Duration? = 1m) -> Board {
+  var survey = survey_of(files)
+  for _, edit found in survey.files {
+    if edit found is some(identity) and identity.inode == unlike { identity.size += 1 }
+  }
+
   _ = @board_after(0s)
   @now += gap else 0s
-  @tracer.resume(survey_of(files), @now, is_gap_measured: gap is not none)
+  @tracer.resume(survey, @now, is_gap_measured: gap is not none)
   @board_after(0s)
 }
 
@@ -78,4 +87,62 @@ test "an original that goes in the gap lives on in its copy in a stage" {
   var lab = lab_with(["error/a"])
   lab.see(appeared("incoming/a", 2))
   expect totals(lab.restart([("incoming/a", 2)])) == "1 = 0 + 1 + 0"
+}
+
+// Its done folder had a.hl7 and b.hl7 at the start, as inodes 7 and 8, and working/a.hl7 is
+// inode 1.
+fn lab_with_old_files() -> Lab {
+  var lab = lab_with(["working/a.hl7"])
+  lab.tracer.take_stock(survey_of([("sent/a.hl7", 7), ("sent/b.hl7", 8)]), no_later_than(0s))
+  lab
+}
+
+test "an old file isn't new, and isn't a message that vanished, even if it's renamed or restored" {
+  var lab = lab_with_old_files()
+  files = each(
+    [("sent/a.hl7", 7), ("sent/b.hl7", 8)],
+    [("sent/a.bak", 7), ("sent/z", 8)],
+    [("sent/a.hl7", 8), ("sent/b.hl7", 7)],
+    [("sent/a.hl7", 17), ("sent/b.hl7", 8)],
+    [("sent/a.hl7", unlike), ("sent/b.hl7", 18)],
+  )
+  for _ in 0..2 { expect totals(lab.restart(files)) == "1 = 0 + 0 + 1" }
+}
+
+test "a message that takes an old file's name in the gap is finished" {
+  var lab = lab_with_old_files()
+  files = each([("sent/a.hl7", 1), ("sent/b.hl7", 18)], [("sent/a.hl7", unlike), ("sent/b.hl7", 8)])
+  expect totals(lab.restart(files)) == "1 = 1 + 0 + 0"
+}
+
+test "a new file that takes an old one's name enters, if the folder has stayed put" {
+  var lab = lab_with_old_files()
+  board = lab.restart([("working/a.hl7", 1), ("sent/a.hl7", 7), ("sent/b.hl7", unlike)])
+  expect totals(board) == "2 = 1 + 1 + 0"
+}
+
+test "old files aren't new after a restart that found a stand-in for their folder" {
+  var lab = lab_with_old_files()
+  lab.see(renamed("working/a.hl7", "sent/c"))
+  _ = lab.restart([])
+  shift = each(0, 10)
+  files = [("sent/a.hl7", 7 + shift), ("sent/b.hl7", 8 + shift), ("sent/c", 1 + shift)]
+  expect totals(lab.restart(files)) == "1 = 1 + 0 + 0"
+}
+
+test "a copy that was done at the save continues only an original that's still there" {
+  var lab = lab_with(["working/a", "working/b"])
+  lab.see(appeared("sent/a", 3))
+  lab.see(appeared("sent/b", 4))
+  expect totals(lab.restart([("working/b", 2), ("sent/a", 3), ("sent/b", 4)])) == "4 = 2 + 1 + 1"
+  lab.see(deleted("working/b"))
+  expect totals(lab.board_after(0s)) == "3 = 2 + 0 + 1"
+}
+
+test "an old file that's sent back in the gap is a retry, and not the message that it displaced" {
+  var lab = lab_with_old_files()
+  board = lab.restart([("working/a.hl7", 7), ("sent/b.hl7", 8)])
+  expect totals(board) == "2 = 0 + 1 + 1" and board.source.since_last_file == 1m
+  lab.pass("a.hl7", "working error")
+  expect lab.board_after(0s).failed.files[0].retries == 1
 }

@@ -31,8 +31,9 @@ pub type Tracer {
   strangers: Map<FileId, Folder> = Map(),
   // The files that may have moved unheard, so that a notice about their place may be about another.
   doubted: Set<FileId> = Set(),
-  // The names in the done folder that aren't traced, since they finished too long ago.
-  archive: Set<Text> = Set(),
+  // The names in the done folder that aren't traced, since they finished too long ago, and the
+  // identities of those that were looked up. There may be millions that weren't, hence the Box.
+  archive: Map<Text, Box<Identity>?> = Map(),
   // The names that the done folder has held when it went away, and any file traced under each. They
   // stay after a return, which can't be told from a stand-in that has some of the same names.
   shelf: Map<Text, FileId?> = Map(),
@@ -151,7 +152,7 @@ fn Tracer.rename(edit self, from: Place, to: Place, identity: Identity?, seen: S
     @move(id, to, identity, seen)
   } else if from.folder is :done and to.folder is :done and not @naming.ignores(from.name) {
     @overwrite(to, seen)
-    @archive.add(to.name)
+    @put_in_archive(to.name, identity)
   } else {
     is_new = from.folder == entrance and to.folder == entrance
     @appear(to, identity, seen, is_new, was_moved: true)

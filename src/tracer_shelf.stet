@@ -8,7 +8,7 @@ pub fn Tracer.shelve_done_folder(edit self, survey: Survey) {
   proved require @is_in_step()
   claim @is_in_step()
 
-  for name in @archive { _ = @shelf.get_or_insert(name, none) }
+  for name, _ in @archive { _ = @shelf.get_or_insert(name, none) }
   for place, id in @occupants {
     if place.folder is :done { @shelf[place.name] = id }
   }
@@ -16,7 +16,7 @@ pub fn Tracer.shelve_done_folder(edit self, survey: Survey) {
   // A change may be to an old file that's just back, or a last arrival in the folder that went.
   for place in survey.changed {
     if place.folder is not :done { continue }
-    if @shelf.has(place.name) and not @occupants.has(place) { @archive.add(place.name) }
+    if @shelf.has(place.name) and not @occupants.has(place) { @put_in_archive(place.name, none) }
     _ = @shelf.get_or_insert(place.name, none)
   }
 }

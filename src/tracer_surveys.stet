@@ -15,13 +15,13 @@ pub fn Tracer.take_stock(edit self, survey: Survey, seen: Sighting) {
   }
 
   for place in survey.changed {
-    if place.folder is :done { @archive.add(place.name) } else { @unlisted.add(place) }
+    if place.folder is :done { @put_in_archive(place.name, none) } else { @unlisted.add(place) }
   }
 
   for place, identity in survey.files {
     if survey.changed.has(place) { continue }
     if place.folder is :done {
-      @archive.add(place.name)
+      @put_in_archive(place.name, identity)
     } else {
       @appear(place, identity, seen, is_new: false)
     }
@@ -102,7 +102,7 @@ fn Tracer.follow_found(
       gone.swap_remove(id)
       @move(id, place, identity, seen)
     } else {
-      @archive.add(place.name)
+      @put_in_archive(place.name, identity)
     }
   }
 
@@ -149,7 +149,7 @@ pub fn Tracer.forget_finished_before(edit self, cutoff: Duration) {
     if @ledger.journeys[id].left is none {
       place = @ledger.journeys[id].place()
       @occupants.swap_remove(place)
-      @archive.add(place.name)
+      @put_in_archive(place.name, @identities.of(id))
     }
 
     if @original_of.get(id) is some(original) { @unlink_duplicate(original) }
@@ -157,6 +157,10 @@ pub fn Tracer.forget_finished_before(edit self, cutoff: Duration) {
     @drop_clues(id)
     @ledger.forget(id)
   }
+}
+
+fn Tracer.put_in_archive(edit self, name: Str, identity: Identity?) {
+  @archive[name] = identity.map(known => Box.of(known))
 }
 
 fn Tracer.is_archived(self, place: Place) -> Bool {
@@ -174,7 +178,7 @@ fn Tracer.vacate_missing(edit self, survey: Survey) -> Set<FileId> {
 
   // If the done folder is only out of reach, its old files mustn't count as new when it's back.
   if not survey.unreadable.has(:done) {
-    @archive.retain(name => survey.may_hold(Place { folder: :done, name }, none))
+    @archive.retain((name, _) => survey.may_hold(Place { folder: :done, name }, none))
   }
 
   missing = @occupants.filter((place, id) => not survey.may_hold(place, @identities.of(id)))
