@@ -6,7 +6,10 @@ import ./ledger { Totals }
 import ./meters { Flow }
 
 pub data Board {
+  // The time since the books began, including gaps.
   watched_for: Seconds,
+  // The time from the last save to the restart, if this run was resumed.
+  gap: Seconds?,
   // The time that the flows cover. It's shorter than was asked for until that much has been seen.
   window: Seconds,
   totals: Totals,

@@ -96,6 +96,7 @@ fn summary(board: Board) -> List<Text> {
     "In the last {duration(board.window)}: {new_files} from the source.{latest else ""}",
     "In all {duration(board.watched_for)}: {totals.entered} entered = {fates} for.",
   ]
+  if board.gap is some(gap) { texts.push("Resumed after a gap of {duration(gap)}.") }
   if board.overflows > 0 {
     times = board.overflows.with_noun("time", "times")
     texts.push("The kernel dropped notices {times}, so some steps and retries were missed.")

@@ -76,6 +76,18 @@ pub fn Journey.is_waiting_in(self, folder: Folder) -> Bool {
 // Where the file is, or was last seen.
 pub fn Journey.place(self) -> Place { Place { folder: @stay.folder, name: @name } }
 
+// How many of the stages lie behind the file. One that has failed has yet to get past its last.
+pub fn Journey.stages_passed(self, stages: Size) -> Int {
+  match @stay.folder {
+    :stage(index) => if @left is none { index } else { index + 1 }
+    :error => {
+      last = @latest_visits.last_where(visit => visit.stay.folder is :stage(_))
+      if last?.stay.folder is some(:stage(index)) { index } else { 0 }
+    }
+    :done => stages
+  }
+}
+
 pub fn Journey.age(self, now: Duration) -> Duration { now - @first_seen.at }
 
 // How long the file has been there for its stage to take.

@@ -58,6 +58,15 @@ pub fn Meter.record(edit self, visit: Visit, is_looping: Bool) {
   if visit.retries.count == 0 and was_seen_arriving { @departed.push(visit.stay.turn) }
 }
 
+// Starts the flow afresh. If a file went through in the gap, the stall clock starts again too.
+pub fn Meter.resume(edit self, at: Duration, has_moved: Bool) {
+  @recent = Deque()
+  if has_moved {
+    @last_exit = at
+    @last_progress = at
+  }
+}
+
 // Drops the exits from before `cutoff`, and brings the overtakes up to date.
 pub fn Meter.review(edit self, waiting_turns: [Int], cutoff: Duration) {
   // A waiting file is overtaken once by each later arrival that has left, and by no earlier one.

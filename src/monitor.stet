@@ -8,7 +8,7 @@ import ./journeys { Journey, Visit }
 import ./ledger { Ledger }
 import ./meters { Flow, Meter }
 import ./places { Folder, Layout, entrance }
-import ./sightings { Sighting, time_between }
+import ./sightings { Restart, Sighting, time_between }
 
 pub data Settings {
   labels: Layout<Text>,
@@ -20,11 +20,17 @@ pub data Settings {
 // What the watcher knows that it can't see, or has missed.
 pub data BlindSpots { folders: Map<Folder, system.FsError> = Map(), overflows: Int = 0 }
 
-pub type Monitor { settings: Settings, meters: Map<Folder, Meter> }
+pub type Monitor { settings: Settings, meters: Map<Folder, Meter>, restart: Restart? = none }
 
 pub fn Monitor.new(take settings: Settings) -> Monitor {
   meters = Map.of(settings.labels.folders(), folder => (folder, Meter()))
   Monitor { settings, meters }
+}
+
+// Carries on after a gap, in which files left or got past the folders in `moved`.
+pub fn Monitor.resume(edit self, restart: Restart, moved: Set<Folder>) {
+  @restart = restart
+  for folder, edit meter in @meters { meter.resume(restart.at, has_moved: moved.has(folder)) }
 }
 
 pub fn Monitor.record(edit self, visits: [Visit]) {
@@ -93,7 +99,8 @@ pub fn Monitor.board(edit self, ledger: Ledger, blind_spots: BlindSpots, now: Du
 
   Board {
     watched_for: now,
-    window: min(now, @settings.window),
+    gap: @restart.map(restart => restart.gap else 0s),
+    window: min(now - (@restart?.at else 0s), @settings.window),
     totals: ledger.totals(),
     unwatched: blind_spots.folders.map((folder, reason) => {
       Unwatched { folder: labels.of(folder), reason: "{reason}" }
@@ -113,6 +120,11 @@ pub fn Monitor.board(edit self, ledger: Ledger, blind_spots: BlindSpots, now: Du
       if journey.fate() is :unaccounted { journey.left?.at.micros() } else { none }
     }),
   }
+}
+
+// What happened in a gap is booked at the very moment of the restart.
+fn Monitor.is_in_window(self, at: Duration, now: Duration) -> Bool {
+  now - at <= @settings.window and not (@restart is some(restart) and at <= restart.at)
 }
 
 fn map_waiting<T>(ledger: Ledger, folder: Folder, f: fn(Journey) -> T) -> List<T> {
@@ -178,7 +190,7 @@ fn Monitor.source(self, ledger: Ledger, now: Duration, is_watched: Bool) -> Sour
   since_last_file = arrivals.min()
   Source {
     is_quiet: is_watched and (since_last_file else now) >= @settings.thresholds.quiet_after,
-    new_files: arrivals.count(age => age <= @settings.window),
+    new_files: arrivals.count(age => @is_in_window(now - age, now)),
     since_last_file,
   }
 }
@@ -193,7 +205,7 @@ fn Monitor.finished_flow(self, ledger: Ledger, now: Duration) -> Flow {
       if taken is some(time) { was_seen_taking(time, ledger) }
     }
 
-    if journey.fate() is :finished and now - journey.stay.arrived.at <= @settings.window {
+    if journey.fate() is :finished and @is_in_window(journey.stay.arrived.at, now) {
       times.push(time_between(journey.first_seen, journey.stay.arrived))
     }
   }

@@ -1,7 +1,8 @@
 // What the books make of the folders as they're found at a restart.
 import ./board { Board }
+import ./board_text { render }
 import ./lab { Lab, appeared, deleted, moved_out, renamed, survey_of }
-import ./sightings { no_later_than }
+import ./sightings { Restart, no_later_than }
 
 // A file with this inode has another size than the rest.
 const unlike = 99
@@ -14,7 +15,8 @@ fn Lab.restart(edit self, files: [(Str, Int)], gap: Duration? = 1m) -> Board {
 
   _ = @board_after(0s)
   @now += gap else 0s
-  @tracer.resume(survey, @now, is_gap_measured: gap is not none)
+  restart = Restart { at: @now, gap }
+  @monitor.resume(restart, @tracer.resume(survey, restart, stages: 2))
   @board_after(0s)
 }
 
@@ -145,4 +147,45 @@ test "an old file that's sent back in the gap is a retry, and not the message th
   expect totals(board) == "2 = 0 + 1 + 1" and board.source.since_last_file == 1m
   lab.pass("a.hl7", "working error")
   expect lab.board_after(0s).failed.files[0].retries == 1
+}
+
+test "the window starts afresh, and has nothing from the gap or before it" {
+  var lab = lab_with(["working/a", "sent/b"])
+  gap = each(0s, 3s)
+  _ = lab.restart([("sent/a", 1), ("sent/b", 2), ("sent/c", 3)], gap)
+  board = lab.board_after(1s)
+  expect board.window == 1s and board.watched_for == gap + 1s and board.gap == gap
+  expect board.stages.all(row => row.flow.count == 0) and board.done.flow.count == 0
+  expect board.source.new_files == 0 and board.source.since_last_file == 1s
+  expect render(board).contains("unaccounted for.\nResumed after a gap of {gap.seconds()}.0s.\n")
+
+  lab.receive("d")
+  lab.pass("d", "incoming sent")
+  later = lab.board_after(0s)
+  expect later.source.new_files == 1 and later.done.flow.count == 1
+}
+
+// Whether each stage's stall clock starts again, if a file that was at `saved` leaves these behind.
+fn restarted_clocks(saved: Str, found: [(Str, Int)]) -> List<Bool> {
+  var lab = lab_with(["working/a"])
+  lab.see(if saved == "missing" { moved_out("working/a") } else { renamed("working/a", saved) })
+  lab.restart(found).stages.map(row => row.since_last_exit == 0s)
+}
+
+test "a stall clock starts again just if a file has left its stage or got past it" {
+  expect restarted_clocks("incoming/a", [("incoming/z", 1)]) == [false, false]
+  expect restarted_clocks("incoming/a", [("incoming/a", 9)]) == [false, false]
+  expect restarted_clocks("incoming/a", []) == [true, false]
+  expect restarted_clocks("incoming/a", [(each("working/a", "error/a"), 1)]) == [true, false]
+  expect restarted_clocks("incoming/a", [("sent/a", 1)]) == [true, true]
+  expect restarted_clocks("working/a.wrk", [("incoming/a", 1)]) == [false, true]
+  expect restarted_clocks("working/a.wrk", [("sent/a", 9)]) == [false, true]
+  expect restarted_clocks("working/a.wrk", [("working/a.wrk", 1), ("sent/a", 9)]) == [false, true]
+  expect restarted_clocks("error/a", [("working/a", 1)]) == [false, false]
+  expect restarted_clocks("error/a", [("sent/a", 1)]) == [false, true]
+  expect restarted_clocks("missing", [("sent/a", 1)]) == [false, false]
+  expect restarted_clocks("sent/a", [("working/a", 1)]) == [false, false]
+  expect restarted_clocks("sent/a", [("incoming/b", 2), ("error/c", 3)]) == [false, false]
+  expect restarted_clocks("sent/a", [("working/b", 2)]) == [true, false]
+  expect restarted_clocks("sent/a", [("sent/b", 2)]) == [true, true]
 }

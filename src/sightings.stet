@@ -4,7 +4,7 @@
 // the watcher was suspended, isn't used to time anything.
 pub const max_lag = 500ms
 
-// `at` counts from the start of the watch. A sighting is exact if the watcher saw the thing as it
+// `at` counts from when the books began. A sighting is exact if the watcher saw the thing as it
 // happened. Otherwise it happened at some unknown time up to `at`.
 pub type Sighting {
   pub readonly at: Duration,
@@ -30,6 +30,9 @@ pub fn no_later_than(at: Duration) -> Sighting {
 
 // The same sighting, when the time since then is only a lower bound.
 pub fn Sighting.untimed(self) -> Sighting { Sighting { ..self, is_exact: false } }
+
+// A restart at `at`, and the time since the last save. That's unknown if the clock has gone back.
+pub data Restart { at: Duration, gap: Duration? }
 
 pub fn time_between(start: Sighting, end: Sighting) -> Duration? {
   // A step that wasn't seen gets no timing.

@@ -13,7 +13,7 @@ import ./journeys { Visit }
 import ./ledger { Duplicate, FileId, Ledger }
 import ./naming { Naming }
 import ./places { Folder, Place, entrance }
-import ./sightings { Sighting, no_later_than }
+import ./sightings { Restart, Sighting, no_later_than }
 
 pub type Tracer {
   pub readonly ledger: Ledger,

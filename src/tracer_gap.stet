@@ -2,13 +2,20 @@
 part of tracer
 
 // Takes in a survey of the folders as they were at the restart, in which no lookup was skipped.
-pub fn Tracer.resume(edit self, take survey: Survey, at: Duration, is_gap_measured: Bool) {
+// Returns the folders that a file has left or got past. The gap's visits go no further than that.
+pub fn Tracer.resume(
+  edit self,
+  take survey: Survey,
+  restart: Restart,
+  stages: Size,
+) -> Set<Folder> {
   proved require @is_in_step()
   claim @is_in_step()
 
-  seen = no_later_than(at)
-  @ledger.span_gap(is_gap_measured)
+  seen = no_later_than(restart.at)
+  @ledger.span_gap(is_measured: restart.gap is not none)
   @trace_resent(survey, seen)
+  passed = Map.of_pairs(@ledger.journeys.map((id, journey) => (id, journey.stages_passed(stages))))
   @reidentify(survey)
   @recall_done_folder(survey)
   @unlink_finished_copies(survey)
@@ -17,6 +24,21 @@ pub fn Tracer.resume(edit self, take survey: Survey, at: Duration, is_gap_measur
   // Nobody saw whether the done folder stayed put.
   survey.is_done_swapped = true
   @reconcile(survey, seen)
+  left = Set.of(@take_visits().map(visit => visit.stay.folder))
+  left.union(@passed_since(passed, stages))
+}
+
+// The stages that files have got past, given how many each had passed before. A new file started at
+// the source, unless it's a copy of another.
+fn Tracer.passed_since(self, before: Map<FileId, Int>, stages: Size) -> Set<Folder> {
+  var passed = Set<Folder>()
+  for id, journey in @ledger.journeys {
+    if journey.stay.folder is :error { continue }
+    start = before.get(id) else before.get(@original_of.get(id) else id) else 0
+    for index in start..journey.stages_passed(stages) { passed.add(:stage(index)) }
+  }
+
+  passed
 }
 
 // Books each archived file that has been sent back in the folder that it left, so that it's
