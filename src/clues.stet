@@ -11,6 +11,16 @@ pub type Clues<K: Key + Copy> { of_file: Map<FileId, K>, files: Map<K, Set<FileI
     every id in ids { @of_file.get(id) == clue }
   }
 
+pub Clues<K: Key + Copy + Owned> is StandIn {
+  fn stand_in(self) -> Map<FileId, K> { copy @of_file }
+
+  fn from_stand_in(take of_file: Map<FileId, K>) -> Clues<K>? {
+    var clues = Clues<K>()
+    for id, clue in of_file { clues.put(id, clue) }
+    clues
+  }
+}
+
 pub fn Clues.new<K: Key + Copy>() -> Clues<K> { Clues { of_file: Map(), files: Map() } }
 
 pub fn Clues.of(self, id: FileId) -> K? { @of_file.get(id) }

@@ -1,4 +1,5 @@
 // One file's way through the folders, under whatever names it has had.
+import bytes { Bytes }
 import ./places { Folder, Place, goes_back }
 import ./retry_history { RetryHistory }
 import ./sightings { Sighting, no_later_than, time_between }
@@ -52,6 +53,8 @@ pub type Journey {
 
   // No file in a stage has handed its loop on, so a stage's status can go by retries alone.
   claim if @stay.folder is :stage(_) { not @is_copied_back }
+
+pub Journey is Bytes
 
 pub fn Journey.new(take name: Text, stay: Stay, is_new: Bool) -> Journey {
   claim result.first_seen.at == stay.arrived.at

@@ -1,4 +1,5 @@
 // The books: every file that has been seen, and what became of it.
+import bytes { Bytes }
 import ./journeys { Journey, Stay, Visit }
 import ./places { Folder, Place }
 import ./sightings { Sighting }
@@ -31,6 +32,8 @@ pub type Ledger {
       if @journeys.get(id) is some(journey) { journey.first_seen.at <= was.first_seen.at }
     }
   }
+
+pub Ledger is Bytes
 
 pub fn Ledger.new() -> Ledger { Ledger {} }
 

@@ -1,4 +1,5 @@
 // Measures one folder by the files that leave it.
+import bytes { Bytes }
 import json { Json }
 import time { Seconds }
 import ./journeys { Visit }
@@ -35,6 +36,8 @@ pub type Meter {
   // For the turn of each waiting file, how many later arrivals have left before it.
   overtakes: Map<Int, Int> = Map(),
 }
+
+pub Meter is Bytes { skip recent }
 
 data Exit { at: Duration, wait: Duration?, is_looping: Bool }
 

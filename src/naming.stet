@@ -1,4 +1,5 @@
 // What the watcher makes of a file's name.
+import bytes { Bytes }
 import glob
 
 // A pattern such as `wrk_%.*`, in which `%` stands for the stem, and `*` and `?` are wildcards.
@@ -15,6 +16,8 @@ pub StemPattern is Shown, FromText {
   }
 }
 
+pub StemPattern is Bytes
+
 // Returns the earliest and shortest stem with which the whole name fits the pattern.
 fn StemPattern.find(self, name: Str) -> Text? {
   cuts = List.filled_by(name.size + 1, at => at).filter(at => name.slice(0, at) is not none)
@@ -24,6 +27,11 @@ fn StemPattern.find(self, name: Str) -> Text? {
 }
 
 pub data Naming { stem_patterns: List<StemPattern> = [], ignored: List<Text> = [] }
+
+// The first stem pattern that fits a name is the one that counts, so their order matters.
+pub fn Naming.is_same_as(self, other: Naming) -> Bool {
+  @stem_patterns == other.stem_patterns and Set.of(@ignored) == Set.of(other.ignored)
+}
 
 // The part of a name that stays the same from folder to folder.
 pub fn Naming.stem(self, name: Str) -> Text {

@@ -1,4 +1,5 @@
 // How often a file has been retried, and how lately.
+import bytes { Bytes }
 
 pub type RetryHistory {
   pub readonly count: Int = 0,
@@ -6,6 +7,8 @@ pub type RetryHistory {
   pub readonly last: Duration = 0s,
   pub readonly previous: Duration = 0s,
 }
+
+pub RetryHistory is Bytes
 
 pub fn RetryHistory.new() -> RetryHistory { RetryHistory {} }
 

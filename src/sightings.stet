@@ -1,4 +1,5 @@
 // When something was seen, and what can be timed from that.
+import bytes { Bytes }
 
 // The kernel's notices carry no time. One that may have lain unread for longer than this, as when
 // the watcher was suspended, isn't used to time anything.
@@ -12,6 +13,8 @@ pub type Sighting {
   // Whether the kernel told of it, however late, with no notice missing.
   pub readonly is_certain: Bool,
 }
+
+pub Sighting is Bytes
 
 // Something that's heard of at `at`. `earliest` is the soonest that it can have happened, if known.
 pub fn heard(at: Duration, earliest: Duration?) -> Sighting {

@@ -7,6 +7,7 @@
 // recognized later, when it first is.
 part tracer_gap, tracer_identities, tracer_rules, tracer_shelf, tracer_surveys
 
+import bytes { Bytes }
 import ./clues { Clues }
 import ./events { Event, Identity, Survey }
 import ./journeys { Visit }
@@ -17,7 +18,7 @@ import ./sightings { Restart, Sighting, no_later_than }
 
 pub type Tracer {
   pub readonly ledger: Ledger,
-  naming: Naming,
+  pub readonly naming: Naming,
   identities: Clues<Identity>,
   // Finished files are left out, since their stems may be used again. So are those that have given
   // way to a copy, or a message's own earlier attempts would crowd it out.
@@ -43,10 +44,24 @@ pub type Tracer {
   // A file that's still in its place is never lost, forgotten or merged away.
   claim every place, id in @occupants { @ledger.whereabouts(id) == place }
 
+pub Tracer is Bytes {
+  is_saved = true
+  skip unlisted
+}
+
 pub fn Tracer.new(take naming: Naming) -> Tracer {
   claim result.is_in_step()
 
   Tracer { ledger: Ledger(), naming, identities: Clues(), stems: Clues() }
+}
+
+// Checks a tracer that has been read from a file.
+pub fn Tracer.has_every_file_in_place(self) -> Bool {
+  claim if result { @is_in_step() }
+
+  @ledger.journeys.all(
+    (id, journey) => journey.left is not none or @occupants.get(journey.place()) == id
+  )
 }
 
 pub fn Tracer.apply(edit self, event: Event, seen: Sighting) {
