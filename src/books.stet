@@ -28,6 +28,8 @@ Cover is Bytes { is_saved = true }
 pub type Books { pub readonly cover: Cover, pub readonly tracer: Tracer }
   claim @tracer.is_in_step()
 
+pub fn Books.into_parts(take self) -> (Cover, Tracer) { (@cover, @tracer) }
+
 pub table Refusal | message: Str {
   not_books       | "it isn't a file of saved books"
   damaged         | "it's cut short or damaged"

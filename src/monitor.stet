@@ -20,7 +20,11 @@ pub data Settings {
 // What the watcher knows that it can't see, or has missed.
 pub data BlindSpots { folders: Map<Folder, system.FsError> = Map(), overflows: Int = 0 }
 
-pub type Monitor { settings: Settings, meters: Map<Folder, Meter>, restart: Restart? = none }
+pub type Monitor {
+  settings: Settings,
+  pub readonly meters: Map<Folder, Meter>,
+  restart: Restart? = none,
+}
 
 pub fn Monitor.new(take settings: Settings) -> Monitor {
   meters = Map.of(settings.labels.folders(), folder => (folder, Meter()))
@@ -28,9 +32,14 @@ pub fn Monitor.new(take settings: Settings) -> Monitor {
 }
 
 // Carries on after a gap, in which files left or got past the folders in `moved`.
-pub fn Monitor.resume(edit self, restart: Restart, moved: Set<Folder>) {
-  @restart = restart
-  for folder, edit meter in @meters { meter.resume(restart.at, has_moved: moved.has(folder)) }
+pub fn Monitor.resume(
+  take settings: Settings,
+  take meters: Map<Folder, Meter>,
+  restart: Restart,
+  moved: Set<Folder>,
+) -> Monitor {
+  for folder, edit meter in meters { meter.resume(restart.at, has_moved: moved.has(folder)) }
+  Monitor { settings, meters, restart }
 }
 
 pub fn Monitor.record(edit self, visits: [Visit]) {

@@ -1,6 +1,6 @@
 // Turns the kernel's notices into events. The kernel reports a rename as two notices that share a
 // number, and as only one if the other folder isn't watched.
-import ./events { Event, Identity }
+import ./events { Event, Identity, Survey }
 import ./places { Place }
 import ./sightings { Sighting, no_later_than }
 
@@ -106,6 +106,25 @@ pub fn NoticeQueue.take_ready(edit self, now: Duration) -> List<Observation> {
   })
 
   ready
+}
+
+// Makes a survey show the folders as they were before the notices that are pending.
+pub fn NoticeQueue.rewind(self, edit survey: Survey) {
+  var in_move = Map<Int, Identity>()
+  for notice in reverse @pending {
+    match notice.action {
+      :created(place) => survey.files.swap_remove(place)
+      :moved_here(place, number) => {
+        survey.files.swap_remove(place)
+        if notice.identity is some(identity) { in_move[number] = identity }
+      }
+      :moved_away(place, number) => survey.files[place] = in_move.get(number)
+      :deleted(place) => survey.files[place] = none
+      :written(_) | :overflowed => {}
+    }
+  }
+
+  survey.changed = Set()
 }
 
 spec fn is_as_heard(observation: Observation, notices: [Notice]) -> Bool {

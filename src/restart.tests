@@ -1,7 +1,8 @@
 // What the books make of the folders as they're found at a restart.
 import ./board { Board }
 import ./board_text { render }
-import ./lab { Lab, appeared, deleted, moved_out, renamed, survey_of }
+import ./lab { Lab, appeared, deleted, moved_out, renamed, settings, survey_of }
+import ./monitor { Monitor }
 import ./sightings { Restart, no_later_than }
 
 // A file with this inode has another size than the rest.
@@ -16,7 +17,8 @@ fn Lab.restart(edit self, files: [(Str, Int)], gap: Duration? = 1m) -> Board {
   _ = @board_after(0s)
   @now += gap else 0s
   restart = Restart { at: @now, gap }
-  @monitor.resume(restart, @tracer.resume(survey, restart, stages: 2))
+  moved = @tracer.resume(survey, restart, stages: 2)
+  @monitor = Monitor.resume(settings(), @monitor.meters, restart, moved)
   @board_after(0s)
 }
 

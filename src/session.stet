@@ -1,12 +1,15 @@
 // One watch from start to end: feeds what the watcher sees to the tracer, and that to the monitor.
+import cores
+import tasks
 import ./board { Board }
+import ./books { Address, Books, Cover }
 import ./monitor { BlindSpots, Monitor, Settings }
 import ./naming { Naming }
 import ./notices { Observation, pairing_time }
 import ./places { Layout }
 import ./sightings { no_later_than }
 import ./tracer { Tracer }
-import ./watcher { Watcher }
+import ./watcher { WatchFailed, Watcher }
 
 // How long a finished file is remembered, for the board's flows and in case it's sent back.
 pub const finished_memory = 24h
@@ -32,9 +35,12 @@ pub fn Session.start(
   take naming: Naming,
   take settings: Settings,
   rescan: Duration,
+  will_save: Bool = false,
 ) -> Session {
   var watcher = Watcher.start(paths), tracer = Tracer(naming)
-  (observations, survey) = watcher.survey(place => place.folder is :done)
+
+  // Only its identity can show that an old file was moved during a gap.
+  (observations, survey) = watcher.survey(place => place.folder is :done and not will_save)
 
   // A file that no notice mentions has been in its place since the watch began.
   tracer.take_stock(survey, no_later_than(0s))
@@ -43,7 +49,64 @@ pub fn Session.start(
   session
 }
 
+pub fn Session.resume(
+  take paths: Layout<Path>,
+  take saved: Books,
+  take settings: Settings,
+  rescan: Duration,
+) -> Session {
+  var (cover, tracer) = saved.into_parts()
+  (restart, stages) = (cover.restart(Clock.now()), paths.stages.size)
+  var watcher = Watcher.start(paths, restart.at, cover.overflows)
+  moved = tracer.resume(watcher.survey_start(), restart, stages)
+  monitor = Monitor.resume(settings, cover.meters, restart, moved)
+  Session { watcher, tracer, monitor, rescan, surveyed_at: restart.at, renewed_at: restart.at }
+}
+
+// The time since the books began.
 pub fn Session.now(self) -> Duration { @watcher.now() }
+
+// Passes the books to `write`. However long that takes, notices are heard as they come, and are
+// booked afterward with their own times.
+pub fn Session.save<R: Owned>(
+  edit self,
+  take folders: Layout<Address>,
+  write: concurrent fn([u8]) -> R,
+) -> R {
+  @monitor.record(@tracer.take_visits())
+  cover = Cover {
+    folders,
+    at: @now(),
+    clock: Clock.now(),
+    overflows: @watcher.overflows,
+    meters: @monitor.meters,
+  }
+
+  edit watcher = @watcher
+  tracer = @tracer
+  var heard = List<Observation>()
+  (failure, outcome) = tasks.race(
+    () => listen(edit watcher, edit heard),
+    () => {
+      tasks.uncanceled(forever, () => {
+        write(cores.compute(() => books.encode(cover, tracer)) else panic("it can't be canceled"))
+      })
+    },
+  )
+
+  @apply(heard)
+  if failure is some(error) { fail error }
+  outcome
+}
+
+// Polls until the task is canceled.
+fn listen(edit watcher: Watcher, edit heard: List<Observation>) -> WatchFailed? {
+  while not tasks.is_canceled() {
+    heard.append(tasks.uncanceled(forever, () => watcher.poll(0s)) catch e { return e })
+  }
+
+  none
+}
 
 // Takes in what happens in the next moment, and returns by about `deadline` at the latest.
 pub fn Session.advance(edit self, deadline: Duration) {

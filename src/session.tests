@@ -1,6 +1,7 @@
 // These tests run a whole watch on a fake disk, whose notices can be dropped.
 import file_details
 import io
+import sim
 import system { Disks, FakeDisk }
 import tasks
 import unix { FakeWatch }
@@ -42,8 +43,11 @@ with Fs, Disk, Disks, FileInfo, FileControl = FakeDisk.new(), Watch = FakeWatch.
 
 fn watch_lab(settings: Settings = lab.settings(), rescan: Duration = 30s) -> Session {
   for name in ["incoming", "working", "error", "sent", "elsewhere"] { io.make_folders("./{name}") }
-  paths = Layout<Path> { stages: ["incoming", "working"], error: "error", done: "sent" }
-  Session.start(paths, Naming {}, settings, rescan)
+  Session.start(lab_paths(), Naming {}, settings, rescan)
+}
+
+fn lab_paths() -> Layout<Path> {
+  Layout { stages: ["incoming", "working"], error: "error", done: "sent" }
 }
 
 const brisk = Thresholds { stall_after: 2s, slow_after: 1s, quiet_after: 3s, loop_retries: 3 }
@@ -400,4 +404,73 @@ test "once the done folder is replaced for good, a file that takes an old name u
   overflow(() => write_message("sent/old0"))
   session.watch_for(1s)
   expect session.board().totals.finished == 1
+}
+
+fn lab_addresses() -> Layout<Address> {
+  lab_paths().map(path => Address { written: path.display(), resolved: path.display() })
+}
+
+fn Session.saved(edit self) -> Books {
+  books.decode(@save(lab_addresses(), saved => copy saved), lab_addresses(), Naming {})
+}
+
+test "steps are timed while a slow save is under way" {
+  sim.set_max_delay(0ms)
+  var session = watch_lab()
+  _ = tasks.all(
+    () => session.save(lab_addresses(), _ => tasks.sleep(5s)),
+    () => {
+      write_message("incoming/a")
+      _ = tasks.sleep(2s)
+      io.rename("incoming/a", "sent/a")
+    },
+  )
+
+  expect session.board().done.flow.median == 2s
+}
+
+test "the count of overflows and overtakes that no board has shown are carried on" {
+  var session = watch_lab()
+  overflow(() => write_message("incoming/a"))
+  session.watch_for(1s)
+  session.write("incoming/b")
+  session.move("incoming/b", "sent/b")
+  session = Session.resume(lab_paths(), session.saved(), lab.settings(), 30s)
+  session.watch_for(30s)
+  shown = session.board()
+  expect shown.overflows == 1 and shown.overtaken.files.map(file => file.overtaken_by) == [1]
+}
+
+// Finishes every file in working just before a listing.
+type HastyWorker { lists_before: Int }
+
+HastyWorker is Fs {
+  forward begin, read, write, list_with_stat, stat_path, prefetch
+  forward mkdir, mkdir_above, rename, remove
+
+  fn list(edit self, at: system.At) -> Fs.list {
+    if @lists_before == 0 {
+      for name in ["1", "2"] {
+        io.rename("working/{name}", "sent/out{name}") catch e { panic("couldn't move: {e}") }
+      }
+    }
+
+    @lists_before -= 1
+    Fs.list(at)
+  }
+}
+
+test "a step during the restart's own survey is told from the gap's steps" {
+  var session = watch_lab()
+  session.write("incoming/a")
+  saved = session.saved()
+  io.rename("incoming/a", "working/1")
+  write_message("working/2")
+  var worker = HastyWorker { lists_before: each(0..4) }
+  session = with Fs = edit worker { Session.resume(lab_paths(), saved, lab.settings(), 30s) }
+  session.watch_for(100ms)
+  shown = session.board()
+  expect shown.totals == Totals { entered: 2, finished: 2, present: 0, unaccounted: 0 }
+  expect shown.stages.map(row => (row.flow.count, row.flow.untimed)) == [(0, 0), (2, 2)]
+  expect shown.source.new_files == 0
 }

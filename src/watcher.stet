@@ -37,29 +37,41 @@ pub type Watcher {
   // The folders that can't be watched at present, and why.
   pub readonly problems: Map<Folder, system.FsError> = Map(),
   // How often the kernel's queue has overflowed and dropped notices.
-  pub readonly overflows: Int = 0,
+  pub readonly overflows: Int,
   // Whether changes may have been missed since the last survey began.
   pub readonly needs_survey: Bool = false,
   handle: unix.Watcher,
   paths: Layout<Path>,
+  // When this run began, by the machine's clock and in the books' time.
   started: MonotonicTime,
+  pub readonly started_at: Duration,
   queue: NoticeQueue,
   watches: Map<Int, Folder> = Map(),
   // When the kernel's queue was last known to be empty.
-  caught_up_at: Duration = 0s,
+  caught_up_at: Duration,
   // Whether it has overflowed since. Until it's emptied, it can drop more without saying so.
   has_gaps: Bool = false,
   // Whether the done folder may have gone, come back or been replaced since the last survey began.
   is_done_swapped: Bool = false,
 }
 
-pub fn Watcher.start(take paths: Layout<Path>) -> Watcher {
+// A resumed run passes the time and the count of overflows that it carries on from.
+pub fn Watcher.start(take paths: Layout<Path>, at: Duration = 0s, overflows: Int = 0) -> Watcher {
   handle = match Watch.open() {
     :ok(opened) => opened
     :failed(reason) => fail WatchFailed { reason }
   }
 
-  var watcher = Watcher { handle, paths, started: Clock.monotonic(), queue: NoticeQueue() }
+  var watcher = Watcher {
+    overflows,
+    handle,
+    paths,
+    started: Clock.monotonic(),
+    started_at: at,
+    queue: NoticeQueue(),
+    caught_up_at: at,
+  }
+
   for folder in watcher.paths.folders() {
     path = copy watcher.paths.of(folder)
     if io.stat(path) is some(stat) and stat.kind is not :folder { fail io.error(path, :not_folder) }
@@ -71,7 +83,7 @@ pub fn Watcher.start(take paths: Layout<Path>) -> Watcher {
   watcher
 }
 
-pub fn Watcher.now(self) -> Duration { Clock.monotonic() - @started }
+pub fn Watcher.now(self) -> Duration { @started_at + (Clock.monotonic() - @started) }
 
 // Whether something that happened a while ago may not have been returned yet.
 pub fn Watcher.is_behind(self) -> Bool {
@@ -88,6 +100,19 @@ pub fn Watcher.poll(edit self, wait: Duration) -> List<Observation> {
 // Lists every folder, and looks up the files that `skips` doesn't rule out. The survey holds once
 // the observations that come with it have been applied.
 pub fn Watcher.survey(edit self, skips: fn(Place) -> Bool) -> (List<Observation>, Survey) {
+  survey = @look(skips)
+  (@queue.take_ready(@now()), survey)
+}
+
+// Finds every file where it was at the start, if this comes before any poll. What has happened
+// since is left for the first.
+pub fn Watcher.survey_start(edit self) -> Survey {
+  var survey = @look(_ => false)
+  @queue.rewind(edit survey)
+  survey
+}
+
+fn Watcher.look(edit self, skips: fn(Place) -> Bool) -> Survey {
   @renew_watches()
   @needs_survey = false
   var survey = Survey { is_done_swapped: replace(edit @is_done_swapped, false) }
@@ -110,7 +135,7 @@ pub fn Watcher.survey(edit self, skips: fn(Place) -> Bool) -> (List<Observation>
   if @problems.has(:done) { @is_done_swapped = true }
   if @is_done_swapped { survey.is_done_swapped = true }
 
-  (@queue.take_ready(@now()), survey)
+  survey
 }
 
 // A watch stays with its folder, while the path may come to lead elsewhere, as after a mount or
