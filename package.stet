@@ -2,5 +2,7 @@ stet 55 sha384:26ddffcae810c9e652173bd82c143449b901fbec22662ef3d37be99e9c436ea6b
 
 // All that this program may access. If its code needs more, stet check says what to add.
 limits src/main.stet
-  may read args
-  only src/watcher may use files
+  may read args, .
+  // No narrower line covers the lock beside --state's FILE. See the claims in src/main.stet.
+  may edit anything
+  only src/watcher, src/state_file may use files

@@ -13,6 +13,8 @@ pub data Board {
   // The time that the flows cover. It's shorter than was asked for until that much has been seen.
   window: Seconds,
   totals: Totals,
+  // Why the latest save failed, if it did.
+  save_error: Text? = none,
   unwatched: List<Unwatched>,
   // How often the kernel has dropped notices, so that steps were missed.
   overflows: Int,

@@ -28,6 +28,7 @@ fn lines(texts: [Text]) -> Text {
 // What's wrong, with the likeliest cause first.
 fn findings(board: Board) -> List<Text> {
   var found: List<Text> = board.unwatched.map(spot => "CAN'T WATCH {spot.folder}: {spot.reason}.")
+  if board.save_error is some(reason) { found.insert(0, "CAN'T SAVE: {reason}.") }
   if board.delays_begin_at is some(folder) { found.push("Delays begin at {folder}.") }
   found += board.stages.reversed().filter_map(row => describe_delay(row))
   if board.retry_loops.count > 0 {

@@ -5,6 +5,7 @@ import cli
 import io
 import json
 import sockets
+import system
 import tasks
 import time
 import unicode
@@ -18,11 +19,21 @@ import ./naming { Naming, StemPattern }
 import ./places { Layout }
 import ./session { Session, finished_memory }
 import ./sightings
+import ./state_file { InWatchedFolder, StateFile }
 import ./tracer
 import ./watcher
 
 // No message is ever opened, and nothing in the folders is changed.
-claim never uses files except [io.list_names, io.stat, io.stat_no_follow, unix.Watch]
+claim never uses files except [
+  io.list_names,
+  io.stat,
+  io.stat_no_follow,
+  unix.Watch,
+  StateFile.open,
+  StateFile.load,
+  StateFile.renew,
+  StateFile.write,
+]
 
 // Only a notice from the kernel can be marked exact, and never what a survey finds.
 claim never uses sightings.heard except [watcher.Watcher.take_in]
@@ -31,7 +42,7 @@ claim never uses sightings.heard except [watcher.Watcher.take_in]
 claim never uses ledger.Ledger.merge except [tracer.Tracer.vanish]
 
 // Follows files through the STAGE folders, given in order, and shows where they're held up. It
-// never opens a file or changes a folder.
+// never opens a message or changes those folders.
 data Options {
   stages: Stages,
   done: cli.File,            // where finished files go
@@ -48,7 +59,9 @@ data Options {
   list: Size = 5,            // how many files to name under each heading
   as_json: Bool,             // print each board as one line of JSON
   time_limit: Period?,       // stop after this long
-}
+  state: cli.File?,          // where to keep the books, so that a restart resumes them
+  save_every: Period?,       // how often to save them there (default 10s)
+} where state is not none or save_every is none, "--save-every needs --state"
 
 Options is cli.Cli {
   stages as "STAGE"
@@ -58,13 +71,16 @@ Options is cli.Cli {
   ignore as "--ignore PATTERN"
   as_json as "--json"
   time_limit as "--for"
+  state as "--state FILE"
 }
 
 type Stages = List<cli.File> where it.size > 0
 type Window = Duration where 0s < it <= finished_memory
 type Retries = Int where it >= 1
 
-// How long the last board may take after a signal.
+const usual_save_interval = 10s
+
+// How long the last save and board may take after a signal.
 const grace = 10s
 
 const clear_screen = "\u{1b}[H\u{1b}[J"
@@ -134,36 +150,75 @@ fn fit(text: Str, columns: Int, rows: Int) -> Text {
   "{kept}{hint}\n"
 }
 
+fn begin(options: Options, state: StateFile?) -> Session {
+  naming = Naming { stem_patterns: options.stem, ignored: options.ignore }
+  (folders, settings) = (options.folders(), options.settings())
+  file = state else return Session.start(folders, naming, settings, options.rescan)
+  match file.load(naming) {
+    some(saved) => Session.resume(folders, saved, settings, options.rescan)
+    none => Session.start(folders, naming, settings, options.rescan, will_save: true)
+  }
+}
+
 // Watches until the time limit, or until the task is canceled. A cancel would make the folders seem
 // unreadable, so it only takes effect between steps.
-fn watch(options: Options) {
-  naming = Naming { stem_patterns: options.stem, ignored: options.ignore }
-  var session = Session.start(options.folders(), naming, options.settings(), options.rescan)
-  end = options.time_limit else forever
-  var next_board = options.every
+fn follow(edit session: Session, edit state: StateFile?, options: Options) {
+  end = session.started_at() + (options.time_limit else forever)
+  save_every = options.save_every else usual_save_interval
+  var next_board = if session.is_resumed() { 0s } else { options.every }
+  var next_save = session.now() + save_every
   while not tasks.is_canceled() and session.now() < end {
     tasks.uncanceled(forever, () => {
+      if session.now() >= next_save {
+        session.save_to(edit state)
+        next_save = session.now() + save_every
+      }
+
       if session.now() >= next_board {
         show(session.board(), options.as_json, is_last: false)
         next_board = session.now() + options.every
       }
 
-      session.advance(min(next_board, end))
+      session.advance(min(min(next_board, next_save), end))
     })
+  }
+}
+
+fn watch(options: Options) -> u8 {
+  var state: StateFile? = none
+  var session = tasks.uncanceled(forever, () => {
+    if options.state is some(file) { state = StateFile.open(file.setting(), options.folders()) }
+    begin(options, state)
+  })
+
+  session.save_to(edit state)
+  if session.save_error is some(reason) { return report_unsaved(reason) }
+
+  follow(edit session, edit state, options) catch e {
+    session.save_to(edit state)
+    if session.save_error is some(reason) { return report_unsaved(reason) }
+    fail e
   }
 
   tasks.uncanceled(forever, () => {
     session.catch_up()
+    session.save_to(edit state)
     show(session.board(), options.as_json, is_last: true)
   })
+
+  if session.save_error is some(reason) { report_unsaved(reason) } else { 0 }
+}
+
+fn report_unsaved(reason: Str) -> u8 {
+  io.report(1, "stuck: can't save: {system.unquoted_line(reason)}")
 }
 
 fn main() -> u8 {
   options = cli.read<Options>("stuck") catch e { return cli.report(e) }
-  _ = sockets.until_signal([:int, :term, :hup], grace, () => watch(options)) catch e {
+  (code, _) = sockets.until_signal([:int, :term, :hup], grace, () => watch(options)) catch e {
     if e is io.Error { reason: :closed, .. } { return unix.SignalKind.pipe.exit_code() }
-    return io.report(1, "stuck: {e}")
+    return io.report(if e is InWatchedFolder(_) { 2 } else { 1 }, "stuck: {e}")
   }
 
-  0
+  code
 }

@@ -1,4 +1,5 @@
 // These tests run the real main on a simulated machine, beside a lab interface that they play.
+import file_details
 import server/scenarios { CommandResult, HostProcess, main_host, run_command, start_command, wait }
 
 const lab_folders = "lab/incoming lab/working --done lab/sent --error lab/error"
@@ -9,6 +10,7 @@ fn with_lab(scene: fn()) {
     ("lab/working/.keep", ""),
     ("lab/error/.keep", ""),
     ("lab/sent/yesterday.hl7", "MSH"),
+    ("keep/.keep", ""),
   ]
   scenarios.run(main, autostart: false, files: files, scene)
 }
@@ -207,5 +209,155 @@ test "an unclear stage is in the table and in JSON, with no headline of its own"
     wait(2.5s)
     board = stop(process)
     expect board.contains(status) and board.contains(findings)
+  })
+}
+
+const brisk = "--slow-after 1s --stall-after 2s --quiet-after 3s"
+
+fn start_keeping(options: Str = "--every 1h") -> HostProcess {
+  process = start_command("{lab_folders} {brisk} --state keep/books {options}")
+  wait(300ms)
+  process
+}
+
+fn step(action: fn() fails io.Error) {
+  main_host().run_function(() => action() catch e { panic("the step failed: {e}") })
+  wait(100ms)
+}
+
+fn write(path: Path) { step(() => io.create_new(path, replacing: none).add("MSH")) }
+
+fn delete(path: Path) { step(() => io.remove_tree(path)) }
+
+fn saved_books() -> List<u8>? { scenarios.read_file_bytes("keep/books") }
+
+// The first board of a run that's stopped as soon as it has resumed.
+fn restart(options: Str = "") -> Text {
+  process = start_keeping(options)
+  board = process.stdout()
+  _ = stop(process)
+  board
+}
+
+test "a killed watcher resumes from its last save" with scenarios {
+  with_lab(() => {
+    process = start_keeping("--save-every 500ms")
+    write("lab/incoming/a.hl7")
+    delete("lab/incoming/a.hl7")
+    wait(1s)
+    process.signal(:kill)
+    expect restart().contains("1 entered = 0 finished + 0 present + 1 unaccounted for.\nResumed")
+  })
+}
+
+test "the books are saved at the start, every 10s, and when the reader goes away" with scenarios {
+  with_lab(() => {
+    process = start_keeping("--every 1s")
+    first = saved_books()
+    wait(9s)
+    expect first is not none and saved_books() == first
+    wait(2s)
+    expect saved_books() != first
+
+    write("lab/incoming/a.hl7")
+    delete("lab/incoming/a.hl7")
+    process.close_output()
+    expect process.wait_for_exit(2s) == 141 and restart().contains("1 unaccounted")
+  })
+}
+
+fn expect_refused(arguments: Str, code: Int, reason: Str) {
+  before = saved_books()
+  result = run_command("{arguments} --for 1s")
+  expect result.exit_code == code and result.stdout == "" and result.stderr.contains(reason)
+  expect saved_books() == before
+}
+
+test "books that don't fit, are spoiled or are in use are refused, and left alone" with scenarios {
+  with_lab(() => {
+    same = "{lab_folders} --state keep/books"
+    process = start_keeping()
+    expect_refused(same, 1, "in use by another watcher")
+    _ = stop(process)
+
+    swapped = "lab/working lab/incoming --done lab/sent --error lab/error --state keep/books"
+    expect_refused(swapped, 1, "another order of stages")
+    expect_refused("{same} {each("--ignore *.ack", "--stem %.hl7")}", 1, "other --stem or --ignore")
+    expect_refused("{lab_folders} --state nowhere/books", 1, "no such file or folder")
+    expect_refused("{lab_folders} --state keep", 1, "keep")
+
+    step(() => file_details.make_symlink("lab", "alias"))
+    respelled = "./lab/incoming/ alias/working --done lab/error/../sent --error lab//error"
+    expect run_command("{respelled} --state keep/books --stall-after 5s --for 1s").stdout
+      .contains("Resumed")
+
+    whole = saved_books() else panic("they were saved")
+    scenarios.write_file("keep/books", whole[..whole.size / 2])
+    expect_refused(same, 1, "cut short")
+    for other in ["", "Some notes that are longer than the heading"] {
+      scenarios.write_file("keep/books", other)
+      expect_refused(same, 1, "isn't a file of saved books")
+    }
+  })
+}
+
+test "a first save that fails ends the run before any board" with scenarios {
+  with_lab(() => {
+    _ = stop(start_keeping())
+    main_host().edit_disk(disk => { disk.free_bytes = 0 })
+    expect_refused("{lab_folders} --state keep/books", 1, "can't save")
+  })
+}
+
+test "nothing is written without --state, or if that's in a watched folder" with scenarios {
+  with_lab(() => {
+    step(() => file_details.make_symlink("lab/sent", "alias"))
+    step(() => file_details.make_symlink("lab/sent/books", "inward"))
+    step(() => file_details.make_symlink("../../keep/books", "lab/sent/outward"))
+    before = main_host().edit_disk(disk => disk.files.keys())
+    for path in ["lab/sent/books", "lab/error/a/b", "alias/books", "inward", "lab/sent/outward"] {
+      expect_refused("{lab_folders} --state {path}", 2, "in a watched folder")
+    }
+
+    expect_refused("{lab_folders} --save-every 10s", 2, "--save-every needs --state")
+    expect_refused("{lab_folders} --state keep/books --save-every 0s", 2, "--save-every")
+    board = run_command("{lab_folders} --json --for 1s").stdout
+    expect board.contains(`"gap":null`) and board.contains(`"save_error":null`)
+    expect main_host().edit_disk(disk => disk.files.keys()) == before
+  })
+}
+
+test "the watch goes on while saves fail, and says so first" with scenarios {
+  with_lab(() => {
+    process = start_keeping("--save-every 500ms --every 200ms")
+    delete("keep")
+    write("lab/incoming/a.hl7")
+    wait(1s)
+    board = last_board(process.stdout())
+    expect board.starts_with("CAN'T SAVE: ") and board.contains(" 1 entered")
+
+    step(() => io.make_folders("keep"))
+    wait(1s)
+    expect not last_board(process.stdout()).contains("CAN'T SAVE")
+    expect run_command("{lab_folders} --state keep/books --for 1s").stderr.contains("in use")
+    _ = stop(process)
+    expect restart().contains("1 entered = 0 finished + 1 present + 0 unaccounted for.\nResumed")
+  })
+}
+
+fn last_board(output: Str) -> Text {
+  output.split_text(" ==\n").last() else panic("it has a part")
+}
+
+test "a final save that fails ends with a board and 1, and never goes to a watched folder"
+    with scenarios {
+  with_lab(() => {
+    process = start_keeping("--json")
+    delete("keep")
+    step(() => file_details.make_symlink("lab/sent", "keep"))
+    process.signal(:int)
+    expect process.wait_for_exit(5s) == 1
+    expect json.parse(process.stdout()).at("save_error").text().contains("in a watched folder")
+    step(() => { expect io.list_names("lab/sent") == ["yesterday.hl7"] })
   })
 }

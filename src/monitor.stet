@@ -23,7 +23,7 @@ pub data BlindSpots { folders: Map<Folder, system.FsError> = Map(), overflows: I
 pub type Monitor {
   settings: Settings,
   pub readonly meters: Map<Folder, Meter>,
-  restart: Restart? = none,
+  pub readonly restart: Restart? = none,
 }
 
 pub fn Monitor.new(take settings: Settings) -> Monitor {

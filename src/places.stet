@@ -43,6 +43,6 @@ pub fn Layout.of(self, folder: Folder) -> read T {
   }
 }
 
-pub fn Layout.map<T, U>(self, f: fn(T) -> U) -> Layout<U> {
+pub fn Layout.map<T, U, E>(self, f: fn(T) -> U fails E) -> Layout<U> {
   Layout { stages: @stages.map(f), error: @error.map(f), done: f(@done) }
 }

@@ -8,6 +8,7 @@ import ./naming { Naming }
 import ./notices { Observation, pairing_time }
 import ./places { Layout }
 import ./sightings { no_later_than }
+import ./state_file { StateFile }
 import ./tracer { Tracer }
 import ./watcher { WatchFailed, Watcher }
 
@@ -21,6 +22,8 @@ const tick = 100ms
 const renewal = 1s
 
 pub type Session {
+  // Why the latest save failed, if it did.
+  pub readonly save_error: Text? = none,
   watcher: Watcher,
   tracer: Tracer,
   monitor: Monitor,
@@ -66,9 +69,28 @@ pub fn Session.resume(
 // The time since the books began.
 pub fn Session.now(self) -> Duration { @watcher.now() }
 
+pub fn Session.started_at(self) -> Duration { @watcher.started_at }
+
+pub fn Session.is_resumed(self) -> Bool { @monitor.restart is not none }
+
+// Saves the books if they have a file, even in a canceled task. `save_error` then says how it went.
+pub fn Session.save_to(edit self, edit state: StateFile?) {
+  edit file = state else return
+  tasks.uncanceled(forever, () => {
+    @save_error = failure_of(() => file.renew())
+    if @save_error is not none { return }
+    @save_error = @save(file.addresses, saved => failure_of(() => file.write(saved)))
+  })
+}
+
+fn failure_of<E: Shown>(attempt: fn() fails E) -> Text? {
+  attempt() catch e { return "{e}" }
+  none
+}
+
 // Passes the books to `write`. However long that takes, notices are heard as they come, and are
 // booked afterward with their own times.
-pub fn Session.save<R: Owned>(
+fn Session.save<R: Owned>(
   edit self,
   take folders: Layout<Address>,
   write: concurrent fn([u8]) -> R,
@@ -132,7 +154,7 @@ pub fn Session.board(edit self) -> Board {
 
   @monitor.record(@tracer.take_visits())
   blind_spots = BlindSpots { folders: @watcher.problems, overflows: @watcher.overflows }
-  @monitor.board(@tracer.ledger, blind_spots, @now())
+  Board { ..@monitor.board(@tracer.ledger, blind_spots, @now()), save_error: @save_error }
 }
 
 fn Session.survey(edit self) {

@@ -1,5 +1,5 @@
-// Watches the folders through inotify. This is the only module that touches the disk, and it only
-// lists folders and looks names up.
+// Watches the folders through inotify. This is the only module that looks into them, and it only
+// lists them and looks names up.
 //
 // It uses the `Watch` port and not `watch_tree`, because the order of events and the pairing of
 // renames hold only if all the folders share one queue.
