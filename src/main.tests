@@ -1,5 +1,6 @@
 // These tests run the real main on a simulated machine, beside a lab interface that they play.
 import file_details
+import sim
 import server/scenarios { CommandResult, HostProcess, main_host, run_command, start_command, wait }
 
 const lab_folders = "lab/incoming lab/working --done lab/sent --error lab/error"
@@ -359,5 +360,155 @@ test "a final save that fails ends with a board and 1, and never goes to a watch
     expect process.wait_for_exit(5s) == 1
     expect json.parse(process.stdout()).at("save_error").text().contains("in a watched folder")
     step(() => { expect io.list_names("lab/sent") == ["yesterday.hl7"] })
+  })
+}
+
+// Moves a file along a route such as "incoming working sent".
+fn pass(name: Str, route: Str) {
+  folders = route.words().list()
+  for at in 1..folders.size {
+    move("{folders[at - 1]}/{name}", "{folders[at]}/{name}")
+    wait(100ms)
+  }
+}
+
+// A folder's row of a board's table.
+fn cells(board: Str, folder: Str) -> List<Text> {
+  row = board.lines().first_where(line => line.starts_with(folder)) else panic("it has a row")
+  row.words().map(cell => copy cell)
+}
+
+test "a loss and a retry loop outlast restarts, and the gap counts toward the loop's end"
+    with scenarios {
+  with_lab(() => {
+    var process = start_keeping()
+    write("lab/incoming/lost.hl7")
+    delete("lab/incoming/lost.hl7")
+    written_at = Clock.now()
+    write("lab/incoming/bad.hl7")
+    for _ in 0..3 { pass("bad.hl7", "incoming error incoming") }
+    _ = stop(process)
+
+    age = (Clock.now() - written_at).float_seconds()
+    board = json.parse(restart("--json"))
+    expect board.at("totals").json() == `{"entered":2,"finished":0,"present":1,"unaccounted":1}`
+    expect board.at("unaccounted").at("files").item(0).at("name").text() == "lost.hl7"
+    bad = board.at("retry_loops").at("files").item(0)
+    expect bad.at("retries").int() == 3 and bad.at("age").at("is_exact").bool()
+    expect (bad.at("age").at("seconds").float() - age).abs() < 0.2
+
+    wait(3s)
+    process = start_keeping()
+    later = process.stdout()
+    expect later.contains("Resumed after a gap of 3.0s.") and not later.contains("RETRY LOOP")
+    expect later.contains("STOPPED: incoming") and later.contains("QUIET SOURCE")
+
+    pass("bad.hl7", "incoming error incoming")
+    last = last_board(stop(process))
+    expect last.contains("RETRY LOOP") and last.contains(", 4 retries")
+    expect last.contains("Resumed after a gap of 3.0s.")
+  })
+}
+
+test "each file is found again after a gap, whose steps aren't in the window" with scenarios {
+  with_lab(() => {
+    var process = start_keeping()
+    for name in ["a.hl7", "b.hl7", "c.hl7", "d.hl7"] {
+      write("lab/incoming/{name}")
+      pass(name, "incoming working")
+    }
+
+    _ = stop(process)
+    move("working/a.hl7", "sent/x.out")
+    step(() => io.copy_file("lab/working/b.hl7", "lab/sent/b.out"))
+    delete("lab/working/b.hl7")
+    delete("lab/working/c.hl7")
+    pass("d.hl7", "working incoming")
+    write("lab/incoming/e.hl7")
+    write("lab/sent/f.out")
+
+    process = start_keeping()
+    (board, totals) = (process.stdout(), "6 entered = 3 finished + 2 present + 1 unaccounted for.")
+    expect board.contains(totals) and board.contains("Unaccounted for: 1\n  c.hl7")
+    expect board.contains(": 0 files from the source.")
+    for folder in ["incoming", "working", "error", "sent"] {
+      expect cells(board, folder) is [.., "0", _, "-", "-", "0"]
+    }
+
+    pass("d.hl7", "incoming error")
+    expect last_board(stop(process))
+      .lines()
+      .any(line => line.starts_with("  d.hl7") and line.ends_with(", 1 retry"))
+    expect restart().contains(totals)
+  })
+}
+
+test "an old file doesn't hide a loss in a gap, and the lost file is known in the next"
+    with scenarios {
+  with_lab(() => {
+    write("lab/sent/a.hl7")
+    process = start_keeping()
+    written_at = Clock.now()
+    write("lab/incoming/a.hl7")
+    pass("a.hl7", "incoming working")
+    _ = stop(process)
+    move("working/a.hl7", "unwatched.hl7")
+    expect restart().contains("1 entered = 0 finished + 0 present + 1 unaccounted for.")
+
+    move("unwatched.hl7", "error/z.err")
+    wait(written_at + 1m - Clock.now())
+    board = restart()
+    expect board.contains("1 entered = 0 finished + 1 present + 0 unaccounted for.")
+    expect board.contains("z.err: age 1m00s")
+  })
+}
+
+test "a file that gets past a stage in the gap starts its stall clock again" with scenarios {
+  with_lab(() => {
+    var process = start_keeping()
+    written_at = Clock.now()
+    write("lab/incoming/a.hl7")
+    pass("a.hl7", "incoming working")
+    _ = stop(process)
+    write("lab/incoming/b.hl7")
+    pass("b.hl7", "incoming working sent")
+    wait(3.5s)
+
+    process = start_keeping("--every 2500ms")
+    expect cells(process.stdout(), "working") is [_, "slow", "1", waiting, ..]
+      and "≥3.5s" < waiting < "≥4.5s"
+    expect not process.stdout().contains("QUIET")
+    wait(2.5s)
+    expect cells(last_board(process.stdout()), "working")[1] == "stopped"
+
+    wait(written_at + 10.05s - Clock.now())
+    pass("a.hl7", "working sent")
+    board = last_board(stop(process))
+    expect cells(board, "working") is [.., "1", _, "-", "-", "1"]
+    expect cells(board, "sent") is [_, "1", _, "10.0s", "10.0s", "0"]
+  })
+}
+
+test "a clock that's set back makes no gap, and leaves the ages as lower bounds" with scenarios {
+  sim.set_max_delay(0ms)
+  with_lab(() => {
+    process = start_keeping()
+    write("lab/incoming/a.hl7")
+    pass("a.hl7", "incoming error")
+    wait(4.74s)  // The two steps and the last survey make that 5s.
+    expect stop(process).contains("a.hl7: age 5.0s")
+    scenarios.move_clock(-1h)
+    board = restart()
+    expect board.contains("Resumed after a gap of 0.0s.") and board.contains("a.hl7: age ≥5.0s")
+  })
+}
+
+test "the time in all includes the gaps, and --for counts one run" with scenarios {
+  with_lab(() => {
+    command = "{lab_folders} --state keep/books --for 5s --every 1h"
+    expect not run_command(command).stdout.contains("Resumed")
+    wait(1m)
+    board = last_board(run_command(command).stdout)
+    expect board.contains("In all 1m10s") and board.contains("In the last 5.")
   })
 }

@@ -3,6 +3,7 @@
 import ctypes
 import json
 import os
+import shutil
 import signal
 import subprocess
 import threading
@@ -211,6 +212,83 @@ def busy_workers_are_counted_exactly():
         watch.until_totals(20_000, 0, 0)
 
 
+def refusal(*options):
+    command = "incoming working --done sent --error error --for 100ms".split()
+    result = subprocess.run(
+        [os.environ["PROGRAM"], *command, *options], capture_output=True, text=True, timeout=30
+    )
+    assert result.stdout == "", result
+    return result.returncode, result.stderr
+
+
+def the_books_are_private_and_have_one_watcher():
+    write(os.fsdecode(b"incoming/not \xff text"))
+    os.symlink("books", "link")
+    with Watch("--state", "link", "--save-every", "1ms"):
+        for name in ["books", "link", os.path.abspath("books")] * 10:
+            code, reason = refusal("--state", name)
+            assert code == 1 and "in use" in reason, reason
+    assert os.path.islink("link") and os.stat("books").st_mode & 0o777 == 0o600
+
+    with Watch("--state", "books") as watch:
+        assert watch.until_totals(0, 1, 0)["gap"] is not None
+
+    os.mkfifo("pipe")
+    assert refusal("--state", "pipe")[0] == 1
+    os.symlink("sent/books", "inward")
+    assert refusal("--state", "inward")[0] == 2 and os.listdir("sent") == []
+
+
+def restored_folders_are_the_same_folders():
+    write("sent/old")
+    with Watch("--state", "books") as watch:
+        send_through("a")
+        write("incoming/b.hl7")
+        watch.until_totals(1, 1, 0)
+    before = watch.boards[-1]
+    for folder in ["incoming", "sent"]:
+        shutil.copytree(folder, f"{folder}.new", copy_function=shutil.copy)
+        shutil.rmtree(folder)
+        os.symlink(f"{folder}.new", folder)
+
+    with Watch("--state", "books") as watch:
+        after = watch.boards[0]
+    assert after["totals"] == before["totals"], after
+    waits = [board["stages"][0]["longest_wait"]["seconds"] for board in [before, after]]
+    assert waits[1] > max(waits[0], after["gap"]), waits
+
+
+def a_kill_at_any_moment_leaves_whole_books():
+    for lost in range(20):
+        watch = Watch("--state", "books", "--save-every", "1ms", "--every", "10ms")
+        try:
+            watch.until(lambda board: True)
+            assert watch.boards[0]["totals"]["unaccounted"] == lost, watch.boards[0]
+            write(f"incoming/{lost}.hl7")
+            os.remove(f"incoming/{lost}.hl7")
+            watch.until_totals(0, 0, lost + 1)
+            shown = len(watch.boards)
+            watch.until(lambda _: len(watch.boards) > shown + 1)
+            time.sleep(lost / 1000)
+        finally:
+            watch.process.kill()
+            watch.process.wait()
+
+
+def saving_100_000_files_leaves_steps_timed():
+    for number in range(100_000):
+        os.mknod(f"error/failed{number}.hl7")
+    with Watch("--state", "books", "--save-every", "100ms", "--every", "1s") as watch:
+        for number in range(100):
+            send_through(number)
+            time.sleep(0.03)
+        flow = watch.until_totals(100, 100_000, 0)["done"]["flow"]
+    assert (flow["count"], flow["untimed"]) == (100, 0), flow
+
+    with Watch("--state", "books") as watch:
+        assert watch.boards[0]["totals"]["entered"] == 100_100, watch.boards[0]
+
+
 for test in [
     no_message_is_opened,
     moves_during_a_suspension_are_untimed,
@@ -221,6 +299,10 @@ for test in [
     a_replaced_folder_is_watched,
     old_files_are_not_new_when_their_folder_is_back,
     busy_workers_are_counted_exactly,
+    the_books_are_private_and_have_one_watcher,
+    restored_folders_are_the_same_folders,
+    a_kill_at_any_moment_leaves_whole_books,
+    saving_100_000_files_leaves_steps_timed,
 ]:
     for folder in ["incoming", "working", "sent", "error"]:
         os.makedirs(f"{test.__name__}/{folder}")
