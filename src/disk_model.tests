@@ -11,6 +11,7 @@ import ./monitor { Settings }
 import ./naming { Naming }
 import ./places { Layout }
 import ./session { Session }
+import ./state_file { StateFile }
 
 with Fs, Disk, Disks, FileInfo, FileControl = FakeDisk.new(), Watch = FakeWatch.new()
 
@@ -108,7 +109,9 @@ data Outcome { messages: List<Whereabouts?>, settled: Board, gathered: Board }
 // The messages arrive in order, this far apart, and are looked up before the steps begin.
 const spacing = 200ms
 
-fn play(steps: [Step], drops: [Bool]) -> Outcome {
+// Each of `gaps` is a restart before the steps are watched, and how many are made while it's
+// stopped.
+fn play(steps: [Step], drops: [Bool], gaps: [Calls] = []) -> Outcome {
   for spot in Spot.all { io.make_folders("./{spot.name}") }
   paths = Layout<Path> { stages: ["incoming", "working"], error: "error", done: "sent" }
   settings = Settings { ..lab.settings(), max_listed: 99 }
@@ -119,6 +122,20 @@ fn play(steps: [Step], drops: [Bool]) -> Outcome {
     io.create_new(arrival.path(), replacing: none).add("MSH")
     interface.messages.push(arrival)
     session.watch_for(spacing)
+  }
+
+  for unwatched in gaps {
+    var state: StateFile? = StateFile.open("books", paths)
+    session.save_to(edit state)
+    for _ in 0..min(unwatched, interface.steps.size) {
+      due = interface.steps.remove(0)
+      interface.move(due.message, due.to)
+    }
+
+    saved = state?.load(Naming {}) else panic("they were saved")
+    with World = edit interface, Fs = BusyDisk {} {
+      session = Session.resume(paths, saved, settings, rescan: 300ms)
+    }
   }
 
   var is_over = false
@@ -248,4 +265,25 @@ test "a link is followed though it outruns many lookups in a row" {
   })
 
   play(steps, drops: []).expect_true_totals()
+}
+
+test "across any restarts, each message in sight is booked once, and each keeps its age" (
+  moves: List<Move>,
+  gaps: Gaps,
+) {
+  if each(false, true) {
+    play(moves.map(move => move.step()), drops: [], gaps).expect_true_ages()
+  } else {
+    outcome = play(steps_in_sight(moves), drops: [], gaps)
+    outcome.expect_true_totals()
+    outcome.expect_true_ages()
+  }
+}
+
+type Gaps = List<Calls> where 1 <= it.size <= 4
+
+test "a file that finishes in a gap, and is taken away during the restart, is still known" {
+  moves =
+    [Spot.sent, Spot.elsewhere].map(spot => Move { message: :b, spot, name: :hl7, calls_before: 0 })
+  play(moves.map(move => move.step()), drops: [], gaps: [1]).expect_true_ages()
 }

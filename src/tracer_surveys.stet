@@ -128,7 +128,7 @@ fn Tracer.admit(edit self, newcomers: [Place], survey: Survey, seen: Sighting) {
   for at, place in newcomers {
     invariant @is_in_step() and @has_filled(old self, newcomers[..at])
 
-    @appear(place, survey.files[place], seen, is_new: true)
+    @appear(place, survey.files[place], seen, is_new: true, was_moved: true)
   }
 }
 
