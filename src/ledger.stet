@@ -169,6 +169,18 @@ pub fn Ledger.span_gap(edit self, is_measured: Bool) {
   claim @entered == old @entered
   claim @has_moved_none(old self)
 
+  // Every file keeps its record. Its age is as exact as the gap allows, and its wait is untimed.
+  claim every id, was in old @journeys {
+    @journeys.get(id) is some(journey)
+      and journey.fate() == was.fate()
+      and journey.first_seen.at == was.first_seen.at
+      and journey.first_seen.is_exact == (was.first_seen.is_exact and is_measured)
+      and journey.retries == was.retries
+      and journey.latest_visits == was.latest_visits
+      and journey.stay.arrived.at == was.stay.arrived.at
+      and (journey.fate() is not :present or not journey.stay.arrived.is_exact)
+  }
+
   for _, edit journey in @journeys { journey.span_gap(is_measured) }
 }
 

@@ -12,6 +12,15 @@ pub fn Tracer.resume(
   proved require @is_in_step()
   claim @is_in_step()
 
+  // The files present are then those that were found.
+  claim every place: Place {
+    if place.folder is not :done
+        and not @naming.ignores(place.name)
+        and not (old survey).changed.has(place) {
+      @occupants.has(place) == (old survey).files.has(place)
+    }
+  }
+
   seen = no_later_than(restart.at)
   @ledger.span_gap(is_measured: restart.gap is not none)
   @trace_resent(survey, seen)
