@@ -26,6 +26,8 @@ pub type Ledger {
   claim @entered == @journeys.size + @forgotten
   claim every id, _ in @journeys { Int(id) < @next_turn }
 
+  claim every method { @continues(old self) }
+
   // No entry makes a file younger.
   claim every method {
     every id, was in old @journeys {
@@ -50,6 +52,17 @@ pub spec fn Ledger.has_moved_only(self, was: Ledger, id: FileId, place: Place?) 
 
 pub spec fn Ledger.has_moved_none(self, was: Ledger) -> Bool {
   every id: FileId { @whereabouts(id) == was.whereabouts(id) }
+}
+
+// Whether each file that was on the earlier books, and still is, is as old and has as many retries.
+pub spec fn Ledger.continues(self, earlier: Ledger) -> Bool {
+  @next_turn >= earlier.next_turn and every id, journey in @journeys {
+    match earlier.journeys.get(id) {
+      some(was) =>
+        journey.first_seen.at <= was.first_seen.at and journey.retries.count >= was.retries.count
+      none => Int(id) >= earlier.next_turn
+    }
+  }
 }
 
 pub fn Ledger.totals(self) -> Totals {

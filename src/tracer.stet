@@ -44,6 +44,9 @@ pub type Tracer {
   // A file that's still in its place is never lost, forgotten or merged away.
   claim every place, id in @occupants { @ledger.whereabouts(id) == place }
 
+  // No event, survey or restart makes a file younger or takes back a retry.
+  claim every method { @ledger.continues(old @ledger) }
+
 pub Tracer is Bytes {
   is_saved = true
   skip unlisted
