@@ -23,7 +23,8 @@ import ./state_file { InWatchedFolder, StateFile }
 import ./tracer
 import ./watcher
 
-// No message is ever opened, and nothing in the folders is changed.
+// No message is ever opened, and nothing in the folders is changed. StateFile checks as it runs
+// that its own files are outside them.
 claim never uses files except [
   io.list_names,
   io.stat,
