@@ -474,3 +474,16 @@ test "a step during the restart's own survey is told from the gap's steps" {
   expect shown.stages.map(row => (row.flow.count, row.flow.untimed)) == [(0, 0), (2, 2)]
   expect shown.source.new_files == 0
 }
+
+test "a file that reaches a replaced folder before it's watched is counted once" {
+  var session = watch_lab()
+  (folder, finished) = each(("sent", 1), ("working", 0))
+  io.rename("./{folder}", "away")
+  io.make_folders("./{folder}")
+  write_message("incoming/b.hl7")
+  io.rename("incoming/b.hl7", "./{folder}/b.out")
+  session.catch_up()
+  session.watch_for(1s)
+  expect session.board().totals
+    == Totals { entered: 1, finished, present: 1 - finished, unaccounted: 0 }
+}

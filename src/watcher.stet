@@ -8,7 +8,7 @@ import system
 import tasks
 import unix
 import ./events { Identity, Survey }
-import ./notices { Action, Notice, NoticeQueue, Observation }
+import ./notices { Action, Notice, NoticeQueue, Observation, pairing_time }
 import ./places { Folder, Layout, Place }
 import ./sightings { heard, max_lag }
 
@@ -114,7 +114,7 @@ pub fn Watcher.survey_start(edit self) -> Survey {
 
 fn Watcher.look(edit self, skips: fn(Place) -> Bool) -> Survey {
   @renew_watches()
-  @needs_survey = false
+  has_missed_changes = replace(edit @needs_survey, false)
   var survey = Survey { is_done_swapped: replace(edit @is_done_swapped, false) }
   for folder in @paths.folders() {
     if not @watches.values().has(folder) { continue }
@@ -125,6 +125,14 @@ fn Watcher.look(edit self, skips: fn(Place) -> Bool) -> Survey {
   survey.unreadable = @problems.keys()
   listed_at = @now()
   @read_notices(glance)
+
+  // A rename into a folder that wasn't yet watched has only its first half. If that were still held
+  // back, the file would be booked as new where it was found, and then as lost from where it was.
+  if has_missed_changes and not @queue.pending.is_empty() {
+    settled_at = @now() + pairing_time
+    while @now() < settled_at and not tasks.is_canceled() { @read_notices(glance) }
+  }
+
   survey.is_doubtful = @needs_survey or @caught_up_at < listed_at
   for notice in @queue.pending {
     if notice.action.changed_place() is some(place) { survey.changed.add(place) }
