@@ -1,9 +1,11 @@
 # Notes
 
 ## Open questions
-- **What if a save falls between a copy and its original's deletion?** The two become one at the
-  restart, as they would have in a watch, so "entered" drops by one. But a file that was already in the
-  done folder is never taken for one that has vanished since, so there the original is unaccounted for.
+- **What's the wait of a saved file that's in the same folder, but whose change time is in the gap?** It
+  may have been out and back, where rule 13 shortens its wait, or have stayed, where rule 10 keeps it.
+  Today it keeps its wait if its folder's last write was before the save, as after a change of
+  permissions. It also does if it has a new name or inode, and no other stage or error folder was
+  written to. Otherwise it waits from its change time. It keeps its age either way.
 
 ## Rules that always hold
 1. The files seen entering equal those finished, still present or unaccounted for.
@@ -20,12 +22,18 @@
     that time.
 11. The done folder's return never makes an old file count as new.
 12. A restart never drops a saved file from the totals, makes it younger or takes back a retry.
+13. Time that a file spent in an earlier folder is never counted as its wait in this one.
 
 ## Other rules
 - A file in the error folder may be retried, so it's still present. That folder isn't a stage, and has
   no status. Each failed attempt that stays there is a file of its own.
-- Files that are in a stage or the error folder when the books begin count as entered, with an age of
-  "at least" the time since. Those already done don't.
+- Files that are in a stage or the error folder when the books begin count as entered. Those already
+  done don't.
+- At every start, a file in a stage or the error folder counts its wait and its age from its change
+  time, or from the start if that's earlier. The source's figures go by when it was found.
+- No stage is stopped or blocked until "In all" has reached the stall time. Until then, one that would
+  be is slow, or if the slow time is longer than its wait, unclear or retrying.
+- Change times don't order the files found at a start, either for overtaking or in the failed list.
 - A file counts as the source's if it's put in the first stage during the watch, or if its arrival went
   unheard, wherever it's found. One that's seen being put straight into a later folder doesn't.
 - A retry is a move back to an earlier stage, or to any stage from the error or done folder. So is
@@ -71,7 +79,13 @@
 
 With `--state`, "the watch" above runs from when the books began, and:
 - A resumed run prints its first board at once. The count of overflows carries on.
-- A file that's found in the folder where it was saved keeps its wait, even if only its stem connects it.
+- A change time never shortens a saved age, and never lengthens a wait or an age whose start was seen.
+- A file that's found in the folder where it was saved keeps its wait, even if only its stem connects it,
+  unless it may have been out and back (see the open question). That adds no retry. A change time
+  that's later than the restart is no sign of it.
+- A file that has changed folders in the gap waits from its change time, but not from before the save.
+- If a save falls between a copy and its original's deletion, the two become one at the restart, and
+  "entered" drops by one. But if the copy was already in the done folder, the original is unaccounted for.
 - A step in the gap overtakes nobody. A file that was seen arriving before it can still overtake after it.
 - A stall clock that starts again does so for "blocked" too, whichever file moved. A move to the error
   folder gets past no stage, and one out of it counts from the stage where the file failed.
