@@ -14,11 +14,13 @@ pub data Thresholds {
   loop_retries: Int,
 }
 
-// A file in a stage. Its wait is how long it has been seen there, ready to be taken.
+// A file in a stage. Its wait is how long it's known to have been there, ready to be taken.
 pub data Waiter { wait: Duration, is_looping: Bool = false, overtaken_by: Int = 0 }
 
 pub data StageFacts {
   waiters: List<Waiter>,
+  // The time since the books began. Nobody knows what left the stage before that.
+  watched_for: Duration,
   // The time since any file left, and since one left that wasn't in a retry loop.
   since_exit: Duration? = none,
   since_progress: Duration? = none,
@@ -28,7 +30,7 @@ pub data StageFacts {
 pub table Status | is_delayed: Bool {
   idle           | false
   flowing        | false
-  unclear        | false  // It has either died, or is skipping the files that it holds.
+  unclear        | false  // It has died, or is skipping its files, or it's too soon to tell.
   retrying       | false  // It holds a file in a retry loop, which isn't holding others up.
   slow           | true
   blocked        | true  // Only files in a retry loop leave it, while others wait.
@@ -66,6 +68,9 @@ pub fn diagnose(stage: StageFacts, thresholds: Thresholds) -> Status {
     stage.waiters.any(waiter => waiter.wait >= thresholds.stall_after)
   }
 
+  // Nor one that files may have left within the stall time, before the books began.
+  claim if stage.watched_for < thresholds.stall_after { result is not :stopped | :blocked }
+
   // A stage that files still leave is never called stopped.
   claim if stage.since_exit is some(time) and time < thresholds.stall_after {
     result is not :stopped
@@ -84,10 +89,12 @@ pub fn diagnose(stage: StageFacts, thresholds: Thresholds) -> Status {
   // A stage isn't blamed if all that it holds are files in a retry loop.
   claim if stage.waiters.all(waiter => waiter.is_looping) { not result.is_delayed }
 
-  // A stall is never missed while an ordinary file waits in it.
-  claim if stage.waiters.any(waiter => {
-    waiter.wait >= thresholds.stall_after and not waiter.is_looping and waiter.overtaken_by == 0
-  }) and not (stage.since_progress is some(time) and time < thresholds.stall_after) {
+  // Once the books go back far enough, a stall is never missed while an ordinary file waits in it.
+  claim if stage.watched_for >= thresholds.stall_after
+      and stage.waiters.any(waiter => {
+        waiter.wait >= thresholds.stall_after and not waiter.is_looping and waiter.overtaken_by == 0
+      })
+      and not (stage.since_progress is some(time) and time < thresholds.stall_after) {
     result is :stopped | :blocked
   }
 
@@ -112,7 +119,8 @@ pub fn diagnose(stage: StageFacts, thresholds: Thresholds) -> Status {
 
   if stage.waiters.is_empty() { return :idle }
   is_moving = is_under(stage.since_exit, thresholds.stall_after)
-  if has_been_due_for(thresholds.stall_after, stage) {
+  if stage.watched_for >= thresholds.stall_after
+      and has_been_due_for(thresholds.stall_after, stage) {
     if not is_moving { return :stopped }
     if not is_under(stage.since_progress, thresholds.stall_after) { return :blocked }
   }

@@ -5,8 +5,9 @@ fn status_of(
   since_exit: Duration? = none,
   since_progress: Duration? = none,
   usual_wait: Duration? = none,
+  watched_for: Duration = 24h,
 ) -> Status {
-  diagnose(StageFacts { waiters, since_exit, since_progress, usual_wait }, usual)
+  diagnose(StageFacts { waiters, watched_for, since_exit, since_progress, usual_wait }, usual)
 }
 
 test "a quiet night doesn't count against the morning's first file" {
@@ -43,4 +44,15 @@ test "a stage is unclear from when both the wait and the stillness reach the sta
 
 test "a stage that dies partway through an unordered batch is stopped" {
   expect status_of(List.filled(30, Waiter { wait: 3m, overtaken_by: 4 }), 3m, 3m) == :stopped
+}
+
+test "no stage is stopped or blocked until the books go back the stall time" {
+  (since_exit, stalled) = each<(Duration?, Status)>((none, :stopped), (1s, :blocked))
+  expect status_of([Waiter { wait: 1h }], since_exit, watched_for: 2m - 1us) == :slow
+  expect status_of([Waiter { wait: 1h }], since_exit, watched_for: 2m) == stalled
+}
+
+test "until then, one that isn't slow yet is unclear, and not flowing" {
+  stage = StageFacts { waiters: [Waiter { wait: 5m }], watched_for: 1s }
+  expect diagnose(stage, Thresholds { ..usual, slow_after: 1h }) == :unclear
 }

@@ -153,6 +153,7 @@ fn Monitor.row(self, ledger: Ledger, folder: Folder, now: Duration) -> Row {
   meter = @meters[folder]
   facts = StageFacts {
     waiters: map_waiting(ledger, folder, journey => @waiter(journey, now)),
+    watched_for: now,
     since_exit: meter.last_exit.map(at => now - at),
     since_progress: meter.last_progress.map(at => now - at),
     usual_wait: meter.usual_wait(),

@@ -12,6 +12,7 @@ spec fn Monitor.is_fair(
   (status is :idle) == is_empty(ledger, stage)
     and (status is not :stopped | :blocked
       or has_waited(@settings.thresholds.stall_after, ledger, stage, now))
+    and (status is not :stopped | :blocked or now >= @settings.thresholds.stall_after)
     and (status is not :stopped or not @is_moving(stage, now))
     and (status is not :blocked or not @is_progressing(stage, now))
     and (status is not :flowing or not @is_still(ledger, stage, now))
@@ -56,6 +57,7 @@ spec fn Monitor.hides_no_delay(
         and @overtakes(journey) == 0 {
       (journey.ready_for(now) < thresholds.slow_after or status is :slow | :blocked | :stopped)
         and (journey.ready_for(now) < thresholds.stall_after
+          or now < thresholds.stall_after
           or @is_moving(stage, now)
           or status is :stopped)
     }
