@@ -1,4 +1,5 @@
-import ./lab { Lab, appeared, moved_in, moved_out, survey_of }
+import codec
+import ./lab { Lab, appeared, moved_in, moved_out, place, survey_of }
 import ./naming { StemPattern }
 import ./sightings { no_later_than }
 
@@ -14,7 +15,9 @@ fn cover() -> Cover {
 // It has something in each of its records.
 fn busy_tracer() -> Tracer {
   var lab = Lab()
-  lab.tracer.take_stock(survey_of([("sent/old", 1), ("error/a", 2)]), no_later_than(0s))
+  var stock = survey_of([("sent/old", 1), ("error/a", 2)])
+  stock.change_times[place("error/a")] = -1h
+  lab.tracer.take_stock(stock, no_later_than(0s))
   lab.tracer.shelve_done_folder(survey_of([]))
   lab.see(appeared("incoming/a", 3))
   lab.see(moved_in("working/b"))
@@ -26,6 +29,24 @@ fn busy_tracer() -> Tracer {
 test "the books read back as they were saved" {
   books = decode(encode(cover(), busy_tracer()), folders(), Naming {})
   expect books.cover == cover() and books.tracer == busy_tracer()
+}
+
+// In these, incoming/a came at 1s and grew until 2s, and working/b was there at the start.
+const first_release_books: List<Text> = [
+  "c3R1Y2sgYm9va3MKhfkarUITjqL3p/kAGkBLTAGDWwWCpsCmogL/CbBwTS9sYWIvaW5jb21pbmdOL2Rpc2svaW5jb21p",
+  "bmdML2xhYi93b3JraW5nTS9kaXNrL3dvcmtpbmeC/wmwcEkvbGFiL3NlbnRKL2Rpc2svc2VudIL/CbBwSi9sYWIvZXJy",
+  "b3JLL2Rpc2svZXJyb3Jgi7xz5HR9ksOYO5uCyJzXedii6/DyIvZgZABBYQFBYoIo1jbhYGBkgt8ws2xBYcF3EgAAgt8w",
+  "s2xBYsF3EgEBYGBgYGCG7gAvNgldS2c/nDbLYOACAmQAil8BDwnfMAxGHUhKZ4W1Pscb2Dr+AQBBYYNzEfi7ReQAAADg",
+  "YIM+KK1CVecBGkBCDwEagIQehDFDs2z+1yD9AMF3EgAAgz4orUJV5wEaQEIPAeABil8BDwnfMAxGHUhKZ4W1Pscb2Dr+",
+  "AABBYoNzEfi7ReQAAADgYIM+KK1CVecAAAAAhDFDs2z+1yD9AcF3EgEAgz4orUJV5wAAAOAAZACEBQeDpnfe/PoBAWIA",
+  "ABjIAYQFB4Omd978+gIBYgAAGGRGd/8U",
+]
+
+test "books from before change times were counted still open" {
+  saved = codec.from_base64(first_release_books.join("")) else panic("it's base64")
+  journeys = decode(saved, folders(), Naming {}).tracer.ledger.journeys.values()
+  expect journeys.map(journey => (journey.found_at(), journey.age(5s), journey.ready_for(5s)))
+    == [(1s, 4s, 3s), (0s, 5s, 5s)]
 }
 
 test "books that are cut short, changed or added to at any byte are refused" {

@@ -31,6 +31,8 @@ pub data Survey {
   is_doubtful: Bool = false,
   // Whether the done folder may have gone, come back or been replaced since the last look began.
   is_done_swapped: Bool = false,
+  // The change times of the unfinished files, in the books' time. Only a run's first look has them.
+  change_times: Map<Place, Duration> = Map(),
 }
 
 pub spec fn Survey.shows(self, place: Place) -> Bool {

@@ -42,9 +42,11 @@ pub type Journey {
   // loop is then the copy's.
   pub readonly is_copied_back: Bool = false,
   pub readonly latest_visits: List<Visit> = [],
-  // When the source was last seen adding to the file.
-  grew_at: Duration = 0s,
+  // When the source was last seen adding to the file. The default is for older saved books.
+  grew_at: Duration? = 0s,
   previous_name: Text? = none,
+  // How much of its age is from before it was found, and is known only from its change time.
+  head_start: Duration = 0s,
 }
   // Nothing that happens to a file makes it younger, or takes back a retry.
   claim every method {
@@ -61,7 +63,7 @@ pub fn Journey.new(take name: Text, stay: Stay, is_new: Bool) -> Journey {
   claim result.first_seen.is_exact == (is_new and stay.arrived.is_exact)
 
   first_seen = if is_new { stay.arrived } else { no_later_than(stay.arrived.at) }
-  Journey { name, stay, first_seen, is_new }
+  Journey { name, stay, first_seen, is_new, grew_at: none }
 }
 
 // A finished file stays finished when it's cleared out of the done folder.
@@ -91,15 +93,18 @@ pub fn Journey.stages_passed(self, stages: Size) -> Int {
   }
 }
 
+// When the watcher first knew of the file.
+pub fn Journey.found_at(self) -> Duration { @first_seen.at + @head_start }
+
 pub fn Journey.age(self, now: Duration) -> Duration { now - @first_seen.at }
 
 // How long the file has been there for its stage to take.
 pub fn Journey.ready_for(self, now: Duration) -> Duration {
   // A stage is never blamed for time that the file spent anywhere else.
   claim result <= now - @stay.arrived.at
-  claim if @grew_at <= @stay.arrived.at { result == now - @stay.arrived.at }
+  claim if not (@grew_at is some(at) and at > @stay.arrived.at) { result == now - @stay.arrived.at }
 
-  now - max(@stay.arrived.at, @grew_at)
+  now - max(@stay.arrived.at, @grew_at else @stay.arrived.at)
 }
 
 pub fn Journey.grow(edit self, at: Duration) { @grew_at = at }
@@ -188,16 +193,25 @@ pub fn Journey.span_gap(edit self, is_measured: Bool) {
   }
 }
 
+// Counts the wait and the age from the file's change time, where that makes them longer.
+pub fn Journey.date_back(edit self, changed_at: Duration) {
+  if changed_at < @stay.arrived.at { @stay.arrived = no_later_than(changed_at) }
+  if changed_at < @first_seen.at {
+    @head_start += @first_seen.at - changed_at
+    @first_seen = no_later_than(changed_at)
+  }
+}
+
 // Takes on the history of the file that this one is a copy of.
 pub fn Journey.inherit(edit self, original: Journey, is_retry: Bool, heard_at: Duration) {
   claim @first_seen.at <= original.first_seen.at
   claim @retries.count >= original.retries.count + (if is_retry { 1 } else { 0 })
   claim @fate() == (old self).fate()
 
-  if original.first_seen.at <= @first_seen.at {
-    @first_seen = original.first_seen
-    @is_new = original.is_new
-  }
+  found_at = min(@found_at(), original.found_at())
+  if original.found_at() == found_at { @is_new = original.is_new }
+  if original.first_seen.at <= @first_seen.at { @first_seen = original.first_seen }
+  @head_start = found_at - @first_seen.at
 
   // A failed file that has only changed its name, as by a link, hasn't been tried again.
   is_untried = @stay.folder is :error and @retries.count == 0 and not is_retry
@@ -208,8 +222,8 @@ pub fn Journey.inherit(edit self, original: Journey, is_retry: Bool, heard_at: D
   visits = original.latest_visits + own_visits
   @latest_visits = visits.last_items(visits_kept)
 
-  // A file that was rewritten where it lay has been waiting since its original came.
-  if not is_retry and original.left is none and @stay.folder == original.stay.folder {
-    @stay = original.stay
-  }
+  // A file that was rewritten where it lay has been waiting since its original came. But of two
+  // that were found side by side, the one that's taken for the copy may have come first.
+  is_rewritten = not is_retry and original.left is none and @stay.folder == original.stay.folder
+  if is_rewritten and original.stay.arrived.at <= @stay.arrived.at { @stay = original.stay }
 }

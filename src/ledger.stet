@@ -197,17 +197,25 @@ pub fn Ledger.span_gap(edit self, is_measured: Bool) {
   for _, edit journey in @journeys { journey.span_gap(is_measured) }
 }
 
+pub fn Ledger.date_back(edit self, id: FileId, changed_at: Duration) {
+  require @journeys.has(id)
+  claim @entered == old @entered
+  claim @has_moved_none(old self)
+
+  @journeys[id].date_back(changed_at)
+}
+
 // Drops a finished file's journey, and goes on counting it.
 pub fn Ledger.forget(edit self, id: FileId) {
   require @journeys.get(id)?.fate() is some(:finished)
   claim @has_moved_only(old self, id, none)
   claim @entered == old @entered
   claim if (old @journeys)[id].is_new {
-    @last_forgotten_arrival is some(at) and at >= (old @journeys)[id].first_seen.at
+    @last_forgotten_arrival is some(at) and at >= (old @journeys)[id].found_at()
   }
 
   if @journeys.swap_remove(id) is some(journey) and journey.is_new {
-    arrival = journey.first_seen.at
+    arrival = journey.found_at()
     @last_forgotten_arrival = max(@last_forgotten_arrival else arrival, arrival)
   }
 

@@ -170,11 +170,12 @@ fn Monitor.row(self, ledger: Ledger, folder: Folder, now: Duration) -> Row {
   prove @hides_no_delay(status, ledger, folder, now)
 
   stays = map_waiting(ledger, folder, journey => journey.stay)
+  first = stays.min_by(stay => (stay.arrived.at, stay.turn))
   Row {
     folder: @settings.labels.of(folder),
     status: if folder is :stage(_) { status } else { none },
     files: facts.waiters.size,
-    longest_wait: stays.min_by(stay => stay.turn).map(stay => elapsed(stay.arrived, now)),
+    longest_wait: first.map(stay => elapsed(stay.arrived, now)),
     since_last_exit: facts.since_exit,
     flow: meter.flow(),
   }
@@ -193,7 +194,7 @@ fn Monitor.source(self, ledger: Ledger, now: Duration, is_watched: Bool) -> Sour
     == (is_watched and is_silent_for(@settings.thresholds.quiet_after, ledger, now))
 
   var arrivals = ledger.journeys.filter_map((_, journey) => {
-    if journey.is_new { journey.age(now) } else { none }
+    if journey.is_new { now - journey.found_at() } else { none }
   })
 
   if ledger.last_forgotten_arrival is some(at) { arrivals.push(now - at) }

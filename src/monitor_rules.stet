@@ -82,7 +82,7 @@ spec fn is_silent_for(time: Duration, ledger: Ledger, now: Duration) -> Bool {
   (has_sent or now >= time)
     and not (ledger.last_forgotten_arrival is some(at) and now - at < time)
     and every _, journey in ledger.journeys {
-      not journey.is_new or now - journey.first_seen.at >= time
+      not journey.is_new or now - journey.found_at() >= time
     }
 }
 

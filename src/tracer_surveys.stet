@@ -26,6 +26,17 @@ pub fn Tracer.take_stock(edit self, survey: Survey, seen: Sighting) {
       @appear(place, identity, seen, is_new: false)
     }
   }
+
+  @date_back(survey)
+}
+
+// Counts the time that the files had waited before a run began.
+fn Tracer.date_back(edit self, survey: Survey) {
+  claim @ledger.has_moved_none(old @ledger) and identical(@occupants, old @occupants)
+
+  for place, changed_at in survey.change_times {
+    if @occupants.get(place) is some(id) { @ledger.date_back(id, changed_at) }
+  }
 }
 
 // Books each difference between a survey and where the files were thought to be.
