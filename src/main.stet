@@ -2,6 +2,7 @@
 //
 // Follows files through another system's folders, and prints a board of where they're held up.
 import cli
+import file_details
 import io
 import json
 import sockets
@@ -29,6 +30,7 @@ claim never uses files except [
   io.list_names,
   io.stat,
   io.stat_no_follow,
+  file_details.metadata,
   unix.Watch,
   StateFile.open,
   StateFile.load,

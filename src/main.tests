@@ -1,5 +1,4 @@
 // These tests run the real main on a simulated machine, beside a lab interface that they play.
-import file_details
 import sim
 import server/scenarios { CommandResult, HostProcess, main_host, run_command, start_command, wait }
 
@@ -510,5 +509,105 @@ test "the time in all includes the gaps, and --for counts one run" with scenario
     wait(1m)
     board = last_board(run_command(command).stdout)
     expect board.contains("In all 1m10s") and board.contains("In the last 5.")
+  })
+}
+
+// It returns just after the first board.
+fn start_briskly(options: Str = "") -> HostProcess {
+  process = start_command("{lab_folders} {brisk} --every 200ms {options}")
+  wait(300ms)
+  process
+}
+
+// Whether a cell is a lower bound of under 10s, from `least` to half a second more.
+fn is_about(cell: Str, least: F64) -> Bool {
+  seconds = cell.strip_prefix("≥")?.trim_suffix("s").to_float() else return false
+  least <= seconds <= least + 0.5
+}
+
+fn expect_stage(board: Str, folder: Str, status: Str, waiting: F64) {
+  row = cells(board, folder)
+  expect row[1] == status and is_about(row[3], waiting)
+}
+
+test "files that were waiting make their stages slow at once, and stopped after the stall time"
+    with scenarios {
+  with_lab(() => {
+    write("lab/incoming/a.hl7")
+    move("incoming/a.hl7", "working/a.hl7")
+    write("lab/incoming/b.hl7")
+    wait(2.9s)
+    process = start_briskly()
+    first = process.stdout()
+    expect first.contains("Delays begin at working.") and not first.contains("QUIET")
+    expect first.contains("2 entered = 0 finished + 2 present + 0 unaccounted for.")
+    expect first.contains(": 0 files from the source.\n")
+    for stage in ["incoming", "working"] { expect_stage(first, stage, "slow", 3.0) }
+
+    wait(1.6s)
+    expect not process.stdout().contains("STOPPED")
+    wait(0.6s)
+    last = last_board(stop(process))
+    for stage in ["incoming", "working"] { expect_stage(last, stage, "stopped", 5.5) }
+  })
+}
+
+test "the time that a file spent in an earlier folder isn't its wait" with scenarios {
+  with_lab(() => {
+    write("lab/incoming/a.hl7")
+    wait(3s)
+    move("incoming/a.hl7", "working/a.hl7")
+    board = start_briskly().stdout()
+    expect cells(board, "incoming")[1] == "idle"
+    expect_stage(board, "working", "flowing", 0.0)
+  })
+}
+
+test "the time of a file's last write isn't its wait" with scenarios {
+  with_lab(() => {
+    write("lab/incoming/a.hl7")
+    long_ago = system.FileTime.of(Clock.now() - 1h)
+    step(() => file_details.set_times("lab/incoming/a.hl7", long_ago, long_ago))
+    expect_stage(start_briskly().stdout(), "incoming", "flowing", 0.0)
+  })
+}
+
+test "a failed file's age counts from its change time, and a finished one doesn't enter"
+    with scenarios {
+  with_lab(() => {
+    write("lab/sent/z.hl7")
+    write("lab/error/c.err")
+    wait(2.9s)
+    board = start_briskly().stdout()
+    for stage in ["incoming", "working"] { expect cells(board, stage)[1] == "idle" }
+    expect board.contains("Failed: 1\n  c.err")
+    expect cells(board, "  c.err") is [_, "age", age] and is_about(age, 3.0)
+    expect board.contains("1 entered = 0 finished + 1 present + 0 unaccounted for.")
+  })
+}
+
+test "a file that was waiting is overtaken as soon as a later one leaves" with scenarios {
+  with_lab(() => {
+    write("lab/incoming/a.hl7")
+    wait(2.9s)
+    process = start_briskly()
+    write("lab/incoming/b.hl7")
+    pass("b.hl7", "incoming working")
+    board = last_board(stop(process))
+    expect board.contains("Overtaken: 1\n  a.hl7")
+    expect cells(board, "  a.hl7") is [_, "age", age, "overtaken", "by", "1"]
+      and is_about(age.trim_suffix(","), 3.3)
+  })
+}
+
+test "a change time that's ahead of the system's clock counts as the start" with scenarios {
+  with_lab(() => {
+    write("lab/working/a.hl7")
+    scenarios.move_clock(-1h)
+    process = start_briskly()
+    wait(200ms)
+    expect_stage(last_board(process.stdout()), "working", "flowing", 0.4)
+    wait(2s)
+    expect_stage(last_board(stop(process)), "working", "stopped", 2.5)
   })
 }

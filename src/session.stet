@@ -43,9 +43,10 @@ pub fn Session.start(
   var watcher = Watcher.start(paths), tracer = Tracer(naming)
 
   // Only its identity can show that an old file was moved during a gap.
-  (observations, survey) = watcher.survey(place => place.folder is :done and not will_save)
+  (observations, survey) =
+    watcher.survey(place => place.folder is :done and not will_save, is_first: true)
 
-  // A file that no notice mentions has been in its place since the watch began.
+  // A file that no notice mentions has been in its place since the watch began, or before.
   tracer.take_stock(survey, no_later_than(0s))
   var session = Session { watcher, tracer, monitor: Monitor(settings), rescan }
   session.apply(observations)

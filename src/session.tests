@@ -487,3 +487,14 @@ test "a file that reaches a replaced folder before it's watched is counted once"
   expect session.board().totals
     == Totals { entered: 1, finished, present: 1 - finished, unaccounted: 0 }
 }
+
+test "a file that's found later in a run waits from then, whatever its change time" {
+  var session = watch_lab()
+  io.make_folders("elsewhere/working")
+  write_message("elsewhere/working/a")
+  session.watch_for(1m)
+  io.remove("working")
+  io.rename("elsewhere/working", "working")
+  session.catch_up()
+  expect session.board().stages[1].longest_wait is some(wait) and wait.seconds < 1s
+}

@@ -3,8 +3,9 @@
 //
 // It uses the `Watch` port and not `watch_tree`, because the order of events and the pairing of
 // renames hold only if all the folders share one queue.
+import file_details
 import io
-import system
+import system { FileTime }
 import tasks
 import unix
 import ./events { Identity, Survey }
@@ -42,8 +43,9 @@ pub type Watcher {
   pub readonly needs_survey: Bool = false,
   handle: unix.Watcher,
   paths: Layout<Path>,
-  // When this run began, by the machine's clock and in the books' time.
+  // When this run began, by the machine's steady clock, by the system's and in the books' time.
   started: MonotonicTime,
+  started_on: Moment,
   pub readonly started_at: Duration,
   queue: NoticeQueue,
   watches: Map<Int, Folder> = Map(),
@@ -67,6 +69,7 @@ pub fn Watcher.start(take paths: Layout<Path>, at: Duration = 0s, overflows: Int
     handle,
     paths,
     started: Clock.monotonic(),
+    started_on: Clock.now(),
     started_at: at,
     queue: NoticeQueue(),
     caught_up_at: at,
@@ -85,6 +88,10 @@ pub fn Watcher.start(take paths: Layout<Path>, at: Duration = 0s, overflows: Int
 
 pub fn Watcher.now(self) -> Duration { @started_at + (Clock.monotonic() - @started) }
 
+fn Watcher.in_books_time(self, time: FileTime) -> Duration {
+  @started_at + (time.moment() - @started_on)
+}
+
 // Whether something that happened a while ago may not have been returned yet.
 pub fn Watcher.is_behind(self) -> Bool {
   is_holding_back = @queue.pending.first() is some(notice) and not notice.seen.is_exact
@@ -98,28 +105,32 @@ pub fn Watcher.poll(edit self, wait: Duration) -> List<Observation> {
 }
 
 // Lists every folder, and looks up the files that `skips` doesn't rule out. The survey holds once
-// the observations that come with it have been applied.
-pub fn Watcher.survey(edit self, skips: fn(Place) -> Bool) -> (List<Observation>, Survey) {
-  survey = @look(skips)
+// the observations that come with it have been applied. A run's first also has change times.
+pub fn Watcher.survey(
+  edit self,
+  skips: fn(Place) -> Bool,
+  is_first: Bool = false,
+) -> (List<Observation>, Survey) {
+  survey = @look(skips, is_first)
   (@queue.take_ready(@now()), survey)
 }
 
 // Finds every file where it was at the start, if this comes before any poll. What has happened
 // since is left for the first.
 pub fn Watcher.survey_start(edit self) -> Survey {
-  var survey = @look(_ => false)
+  var survey = @look(_ => false, is_first: true)
   @queue.rewind(edit survey)
   survey
 }
 
-fn Watcher.look(edit self, skips: fn(Place) -> Bool) -> Survey {
+fn Watcher.look(edit self, skips: fn(Place) -> Bool, is_first: Bool) -> Survey {
   @renew_watches()
   has_missed_changes = replace(edit @needs_survey, false)
   var survey = Survey { is_done_swapped: replace(edit @is_done_swapped, false) }
   for folder in @paths.folders() {
     if not @watches.values().has(folder) { continue }
     @problems.swap_remove(folder)
-    @list(folder, skips, edit survey) catch e { @problems[folder] = e.reason }
+    @list(folder, skips, is_first, edit survey) catch e { @problems[folder] = e.reason }
   }
 
   survey.unreadable = @problems.keys()
@@ -182,7 +193,14 @@ fn Watcher.unwatch(edit self, folder: Folder) {
   _ = Watch.remove(@handle, id)
 }
 
-fn Watcher.list(self, folder: Folder, skips: fn(Place) -> Bool, edit survey: Survey) {
+fn Watcher.list(
+  self,
+  folder: Folder,
+  skips: fn(Place) -> Bool,
+  is_first: Bool,
+  edit survey: Survey,
+) {
+  if is_first and folder is not :done { return @list_dated(folder, edit survey) }
   for name in io.list_names(@paths.of(folder)) {
     place = Place { folder, name }
     if skips(place) {
@@ -190,6 +208,24 @@ fn Watcher.list(self, folder: Folder, skips: fn(Place) -> Bool, edit survey: Sur
     } else if look_up(@paths, place) is some(identity) {
       survey.files[place] = identity
     }
+  }
+}
+
+// Gets each file's change time from the same lookup as its identity.
+fn Watcher.list_dated(self, folder: Folder, edit survey: Survey) {
+  path = @paths.of(folder)
+  for name in io.list_names(path) {
+    file = file_details.metadata("{path}/{name}", follow: false) else continue
+    if file.kind is :folder { continue }
+    place = Place { folder, name }
+    survey.files[place] = Identity {
+      device: file.device,
+      inode: file.inode,
+      size: file.size,
+      modified: file.modified,
+    }
+
+    survey.change_times[place] = @in_books_time(file.changed)
   }
 }
 

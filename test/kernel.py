@@ -88,6 +88,24 @@ def no_message_is_opened():
         assert opens.read(4096) is not None
 
 
+def stage_waits(board):
+    return [row["longest_wait"]["seconds"] for row in board["stages"]]
+
+
+def a_wait_counts_from_the_move_before_the_start():
+    began = time.time()
+    for name in "ab":
+        write(f"incoming/{name}")
+        os.utime(f"incoming/{name}", (0, 0))
+    time.sleep(1)
+    os.rename("incoming/b", "working/b")
+    with Watch("--slow-after", "1s") as watch:
+        board = watch.boards[0]
+    old, moved = stage_waits(board)
+    assert 1 < old < time.time() - began + 0.05 and moved < old - 0.95, board
+    assert board["stages"][0]["status"] == "slow", board
+
+
 def moves_during_a_suspension_are_untimed():
     with Watch() as watch:
         watch.suspend()
@@ -291,6 +309,7 @@ def saving_100_000_files_leaves_steps_timed():
 
 for test in [
     no_message_is_opened,
+    a_wait_counts_from_the_move_before_the_start,
     moves_during_a_suspension_are_untimed,
     an_overflow_loses_no_file,
     overflows_reset_no_age,
