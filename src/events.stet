@@ -31,8 +31,10 @@ pub data Survey {
   is_doubtful: Bool = false,
   // Whether the done folder may have gone, come back or been replaced since the last look began.
   is_done_swapped: Bool = false,
-  // The change times of the unfinished files, in the books' time. Only a run's first look has them.
+  // The change times of the unfinished files, and when each of their folders last gained or lost a
+  // name. They're in the books' time, and only a run's first look has them.
   change_times: Map<Place, Duration> = Map(),
+  folder_times: Map<Folder, Duration> = Map(),
 }
 
 pub spec fn Survey.shows(self, place: Place) -> Bool {

@@ -1,8 +1,10 @@
 // What the books make of the change times of the files that are found at a start.
 import ./board { Board, Elapsed }
-import ./events { Survey }
-import ./lab { Lab, appeared, deleted, place, renamed, survey_of }
-import ./sightings { no_later_than }
+import ./diagnosis { Status }
+import ./events { Identity, Survey }
+import ./lab { Lab, appeared, deleted, identity, place, renamed, settings, survey_of }
+import ./monitor { Monitor }
+import ./sightings { Restart, no_later_than }
 
 // A file's path, its inode and its change time.
 type Found = (Str, Int, Duration)
@@ -63,4 +65,95 @@ test "a copy in the next folder takes its original's age, but not its wait" {
   lab.see(deleted("working/a"))
   file = lab.board_after(0s).failed.files[0]
   expect file.age == at_least(1h) and file.wait == at_least(1s)
+}
+
+// Restarts after a minute, in which the folders in `written` have gained or lost a name.
+fn Lab.restart(edit self, files: [Found], written: [Str]) -> Board {
+  var survey = dated_survey(files)
+  for name in written { survey.folder_times[place("{name}/any").folder] = @now + 59s }
+  _ = @board_after(0s)
+  @now += 1m
+  restart = Restart { at: @now, gap: 1m }
+  moved = @tracer.resume(survey, restart, stages: 2)
+  @monitor = Monitor.resume(settings(), @monitor.meters, restart, moved)
+  @board_after(0s)
+}
+
+// A lab at 10s, which saw inode 1 come from the source at 0s and go to `path`.
+fn lab_that_saw(path: Str) -> Lab {
+  var lab = Lab()
+  lab.see(appeared("incoming/a.hl7", 1))
+  lab.see(renamed("incoming/a.hl7", path))
+  lab.now = 10s
+  lab
+}
+
+test "a file that moved in the gap keeps its age, and waits from the move" {
+  (changed_at, wait) = each((50s, 20s), (2h, 0s), (-1h, 1m))
+  var lab = lab_that_saw("working/a.hl7")
+  board = lab.restart([("error/a.err", 1, changed_at)], ["working", "error"])
+  expect board.failed.files is [file]
+    and file.wait == at_least(wait)
+    and file.age == Elapsed { seconds: 70s, is_exact: true }
+}
+
+test "a change time that's too early adds no time from another folder at a later restart" {
+  var lab = lab_with([("working/a", 1, -1h)])
+  for wait in [1m, 2m] {
+    file = lab.restart([("error/a", 1, -1h)], []).failed.files[0]
+    expect file.wait == at_least(wait) and file.age == at_least(1h + wait)
+  }
+}
+
+test "a saved file that has stayed in its folder keeps its wait" {
+  (found, written) = each<(Found, List<Str>)>(
+    (("working/a.hl7", 1, 0s), ["incoming", "working"]),   // untouched
+    (("working/a.hl7", 1, -1h), ["incoming", "working"]),  // on a disk whose clock is behind
+    (("working/a.hl7", 1, 1h), ["incoming", "working"]),   // or ahead
+    (("working/a.hl7", 1, 50s), ["incoming", "error"]),    // with new permissions
+    (("working/a.tmp", 1, 50s), ["working"]),              // renamed
+    (("working/a.hl7", 9, 50s), ["working"]),              // restored
+  )
+  var lab = lab_that_saw("working/a.hl7")
+  expect lab.restart([found], written).stages[1].longest_wait == at_least(70s)
+}
+
+test "one that may have been out and back waits from its change time, and keeps its age" {
+  (found, written) = each<(Found, List<Str>)>(
+    (("error/a.err", 1, 50s), ["error"]),
+    (("error/a.err", 1, 50s), ["incoming", "error"]),
+    (("error/a.err2", 1, 50s), ["incoming", "error"]),
+    (("error/a.err", 9, 50s), ["incoming", "error"]),
+  )
+  var lab = lab_that_saw("error/a.err")
+  expect lab.restart([found], written).failed.files is [file]
+    and file.wait == at_least(20s)
+    and file.age == Elapsed { seconds: 70s, is_exact: true }
+}
+
+test "a saved file whose arrival wasn't seen counts from an earlier change time" {
+  var lab = Lab()
+  lab.tracer.take_stock(survey_of([("error/a", 1)]), no_later_than(0s))
+  file = lab.restart([("error/a", 1, -1h)], []).failed.files[0]
+  expect file.wait == at_least(61m) and file.age == at_least(61m)
+}
+
+test "a file that grew in the gap has been ready since its change time" {
+  var lab = Lab()
+  lab.see(:appeared(place("incoming/a"), Identity { ..identity(1), size: 1 }))
+  (changed_at, status) = each((30s, Status.slow), (31s, Status.flowing))
+  expect lab.restart([("incoming/a", 1, changed_at)], []).stages[0].status == status
+}
+
+test "the source's new file counts from the restart, even once it's merged or forgotten" {
+  var lab = Lab()
+  board = lab.restart([("working/a", 1, 5s)], ["working"])
+  expect board.stages[1].longest_wait == at_least(55s) and board.source.since_last_file == 0s
+
+  lab.now += 1s
+  lab.see(appeared("sent/a", 2))
+  lab.see(deleted("working/a"))
+  if each(false, true) { lab.tracer.forget_finished_before(forever) }
+  source = lab.board_after(1s).source
+  expect source.since_last_file == 2s and source.new_files == 0
 }

@@ -193,13 +193,30 @@ pub fn Journey.span_gap(edit self, is_measured: Bool) {
   }
 }
 
-// Counts the wait and the age from the file's change time, where that makes them longer.
-pub fn Journey.date_back(edit self, changed_at: Duration) {
-  if changed_at < @stay.arrived.at { @stay.arrived = no_later_than(changed_at) }
-  if changed_at < @first_seen.at {
-    @head_start += @first_seen.at - changed_at
-    @first_seen = no_later_than(changed_at)
+// Counts the wait and the age from the file's change time, where that makes them longer and their
+// starts weren't seen. The books are from `saved_at`.
+pub fn Journey.date_back(edit self, changed_at: Duration, saved_at: Duration) {
+  @grew_at = @grew_at.map(at => min(at, changed_at))
+  if @stay.arrived.is_exact or @stay.was_exact { return }
+
+  // The books outrank a change time that's too early, as when a whole folder has been renamed.
+  var since = changed_at
+  if @first_seen.is_exact { since = max(since, @first_seen.at) }
+  for visit in @latest_visits {
+    if visit.stay.folder != @stay.folder { since = max(since, min(visit.left.at, saved_at)) }
   }
+
+  if since < @stay.arrived.at { @stay.arrived = no_later_than(since) }
+  if since < @first_seen.at {
+    @head_start += @first_seen.at - since
+    @first_seen = no_later_than(since)
+  }
+}
+
+// Drops the part of the wait from before `at`, when the file may have come back from elsewhere.
+pub fn Journey.restart_wait(edit self, at: Duration) {
+  @stay.arrived = no_later_than(max(@stay.arrived.at, at))
+  @stay.was_exact = false
 }
 
 // Takes on the history of the file that this one is a copy of.

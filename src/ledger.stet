@@ -197,12 +197,20 @@ pub fn Ledger.span_gap(edit self, is_measured: Bool) {
   for _, edit journey in @journeys { journey.span_gap(is_measured) }
 }
 
-pub fn Ledger.date_back(edit self, id: FileId, changed_at: Duration) {
+pub fn Ledger.date_back(edit self, id: FileId, changed_at: Duration, saved_at: Duration) {
   require @journeys.has(id)
   claim @entered == old @entered
   claim @has_moved_none(old self)
 
-  @journeys[id].date_back(changed_at)
+  @journeys[id].date_back(changed_at, saved_at)
+}
+
+pub fn Ledger.restart_wait(edit self, id: FileId, at: Duration) {
+  require @journeys.has(id)
+  claim @entered == old @entered
+  claim @has_moved_none(old self)
+
+  @journeys[id].restart_wait(at)
 }
 
 // Drops a finished file's journey, and goes on counting it.

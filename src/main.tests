@@ -611,3 +611,41 @@ test "a change time that's ahead of the system's clock counts as the start" with
     expect_stage(last_board(stop(process)), "working", "stopped", 2.5)
   })
 }
+
+test "a file that came in the gap has waited since then, and the source isn't quiet"
+    with scenarios {
+  with_lab(() => {
+    _ = stop(start_keeping())
+    write("lab/incoming/n.hl7")
+    wait(2.9s)
+    board = restart()
+    expect_stage(board, "incoming", "stopped", 3.0)
+    expect board.contains("The latest came 0.0s ago.") and not board.contains("QUIET")
+    expect board.contains("1 entered = 0 finished + 1 present + 0 unaccounted for.")
+  })
+}
+
+test "a trip in the gap shortens a wait, new permissions don't, and neither changes an age"
+    with scenarios {
+  with_lab(() => {
+    process = start_keeping()
+    written_at = Clock.now()
+    write("lab/incoming/a.hl7")
+    pass("a.hl7", "incoming error")
+    _ = stop(process)
+    is_trip = each(false, true)
+    if is_trip { pass("a.hl7", "error working") }
+    wait(written_at + 5s - Clock.now())
+    if is_trip {
+      pass("a.hl7", "working error")
+    } else {
+      step(() => file_details.chmod("lab/error/a.hl7", 0o600))
+    }
+
+    wait(written_at + 8.05s - Clock.now())
+    board = restart()
+    expect board.contains("a.hl7: age 8.0s")
+    expect cells(board, "error") is [_, "1", waiting, ..]
+      and is_about(waiting, if is_trip { 3.0 } else { 7.8 })
+  })
+}

@@ -37,6 +37,8 @@ pub fn Sighting.untimed(self) -> Sighting { Sighting { ..self, is_exact: false }
 // A restart at `at`, and the time since the last save. That's unknown if the clock has gone back.
 pub data Restart { at: Duration, gap: Duration? }
 
+pub fn Restart.saved_at(self) -> Duration { @at - (@gap else 0s) }
+
 pub fn time_between(start: Sighting, end: Sighting) -> Duration? {
   // A step that wasn't seen gets no timing.
   claim (result is not none) == (start.is_exact and end.is_exact)

@@ -25,6 +25,7 @@ pub fn Tracer.resume(
   @ledger.span_gap(is_measured: restart.gap is not none)
   @trace_resent(survey, seen)
   passed = Map.of_pairs(@ledger.journeys.map((id, journey) => (id, journey.stages_passed(stages))))
+  comebacks = @find_comebacks(survey, restart)
   @reidentify(survey)
   @recall_done_folder(survey)
   @unlink_finished_copies(survey)
@@ -33,8 +34,32 @@ pub fn Tracer.resume(
   // Nobody saw whether the done folder stayed put.
   survey.is_done_swapped = true
   @reconcile(survey, seen)
+  @restart_waits(comebacks)
+  @date_back(survey, restart.saved_at())
   left = Set.of(@take_visits().map(visit => visit.stay.folder))
   left.union(@passed_since(passed, stages))
+}
+
+// The places whose files may have come in during the gap, even if they were saved in that folder,
+// and their change times. A change of permissions updates those too, but not the folder's time. A
+// new name or inode explains both, unless another folder shows that the file had somewhere to have
+// been.
+fn Tracer.find_comebacks(self, survey: Survey, restart: Restart) -> Map<Place, Duration> {
+  written = survey.folder_times.filter((_, at) => at > restart.saved_at())
+  survey.change_times.filter((place, changed_at) => {
+    restart.saved_at() < changed_at < restart.at
+      and written.has(place.folder)
+      and (written.size > 1
+        or (@occupants.get(place) is some(id) and survey.may_hold(place, @identities.of(id))))
+  })
+}
+
+fn Tracer.restart_waits(edit self, comebacks: Map<Place, Duration>) {
+  claim @ledger.has_moved_none(old @ledger) and identical(@occupants, old @occupants)
+
+  for place, changed_at in comebacks {
+    if @occupants.get(place) is some(id) { @ledger.restart_wait(id, changed_at) }
+  }
 }
 
 // The stages that files have got past, given how many each had passed before. A new file started at

@@ -27,15 +27,15 @@ pub fn Tracer.take_stock(edit self, survey: Survey, seen: Sighting) {
     }
   }
 
-  @date_back(survey)
+  @date_back(survey, saved_at: seen.at)
 }
 
 // Counts the time that the files had waited before a run began.
-fn Tracer.date_back(edit self, survey: Survey) {
+fn Tracer.date_back(edit self, survey: Survey, saved_at: Duration) {
   claim @ledger.has_moved_none(old @ledger) and identical(@occupants, old @occupants)
 
   for place, changed_at in survey.change_times {
-    if @occupants.get(place) is some(id) { @ledger.date_back(id, changed_at) }
+    if @occupants.get(place) is some(id) { @ledger.date_back(id, changed_at, saved_at) }
   }
 }
 

@@ -227,6 +227,8 @@ fn Watcher.list_dated(self, folder: Folder, edit survey: Survey) {
 
     survey.change_times[place] = @in_books_time(file.changed)
   }
+
+  if io.stat(path) is some(stat) { survey.folder_times[folder] = @in_books_time(stat.modified) }
 }
 
 fn Watcher.read_notices(edit self, wait: Duration) {

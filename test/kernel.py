@@ -276,6 +276,22 @@ def restored_folders_are_the_same_folders():
     assert waits[1] > max(waits[0], after["gap"]), waits
 
 
+def a_trip_in_the_gap_shortens_a_wait_but_new_permissions_do_not():
+    with Watch("--state", "books") as watch:
+        write("incoming/a")
+        write("working/b")
+        watch.until_totals(0, 2, 0)
+    os.rename("working/b", "error/b")
+    time.sleep(1)
+    os.rename("error/b", "working/b")
+    os.chmod("incoming/a", 0o600)
+    time.sleep(0.1)
+    with Watch("--state", "books") as watch:
+        board = watch.boards[0]
+    kept, shortened = stage_waits(board)
+    assert kept > board["gap"] and 0.1 < shortened < kept - 0.95, board
+
+
 def a_kill_at_any_moment_leaves_whole_books():
     for lost in range(20):
         watch = Watch("--state", "books", "--save-every", "1ms", "--every", "10ms")
@@ -320,6 +336,7 @@ for test in [
     busy_workers_are_counted_exactly,
     the_books_are_private_and_have_one_watcher,
     restored_folders_are_the_same_folders,
+    a_trip_in_the_gap_shortens_a_wait_but_new_permissions_do_not,
     a_kill_at_any_moment_leaves_whole_books,
     saving_100_000_files_leaves_steps_timed,
 ]:
