@@ -45,8 +45,8 @@ pub type Journey {
   // When the source was last seen adding to the file. The default is for older saved books.
   grew_at: Duration? = 0s,
   previous_name: Text? = none,
-  // How much of its age is from before it was found, and is known only from its change time.
-  head_start: Duration = 0s,
+  // When the watcher first knew of the file, if its age counts from a change time before that.
+  found_later: Duration? = none,
 }
   // Nothing that happens to a file makes it younger, or takes back a retry.
   claim every method {
@@ -94,7 +94,7 @@ pub fn Journey.stages_passed(self, stages: Size) -> Int {
 }
 
 // When the watcher first knew of the file.
-pub fn Journey.found_at(self) -> Duration { @first_seen.at + @head_start }
+pub fn Journey.found_at(self) -> Duration { @found_later else @first_seen.at }
 
 pub fn Journey.age(self, now: Duration) -> Duration { now - @first_seen.at }
 
@@ -196,6 +196,30 @@ pub fn Journey.span_gap(edit self, is_measured: Bool) {
 // Counts the wait and the age from the file's change time, where that makes them longer and their
 // starts weren't seen. The books are from `saved_at`.
 pub fn Journey.date_back(edit self, changed_at: Duration, saved_at: Duration) {
+  // A file that nothing else is known about counts from its change time, unless it was found
+  // sooner.
+  spec was_seen_arriving = old @stay.arrived.is_exact or old @stay.was_exact
+  claim if not was_seen_arriving and not old @first_seen.is_exact and @latest_visits.is_empty() {
+    @stay.arrived.at == min(old @stay.arrived.at, changed_at)
+      and @first_seen.at == min(old @first_seen.at, changed_at)
+  }
+
+  // Its wait gains no time from before that change, or from when the books had it in another
+  // folder.
+  claim min(old @stay.arrived.at, changed_at) <= @stay.arrived.at <= old @stay.arrived.at
+  claim every visit in @latest_visits {
+    if visit.stay.folder != @stay.folder {
+      @stay.arrived.at >= min(old @stay.arrived.at, min(visit.left.at, saved_at))
+    }
+  }
+
+  // A start that was seen stays as it is, and one from the disk is never timed.
+  claim @stay == old @stay or not (was_seen_arriving or @stay.arrived.is_exact)
+  claim @first_seen == old @first_seen or not (old @first_seen.is_exact or @first_seen.is_exact)
+
+  // The source's figures go by these.
+  claim @found_at() == (old self).found_at() and @is_new == old @is_new
+
   @grew_at = @grew_at.map(at => min(at, changed_at))
   if @stay.arrived.is_exact or @stay.was_exact { return }
 
@@ -208,7 +232,7 @@ pub fn Journey.date_back(edit self, changed_at: Duration, saved_at: Duration) {
 
   if since < @stay.arrived.at { @stay.arrived = no_later_than(since) }
   if since < @first_seen.at {
-    @head_start += @first_seen.at - since
+    @found_later = @found_at()
     @first_seen = no_later_than(since)
   }
 }
@@ -224,11 +248,15 @@ pub fn Journey.inherit(edit self, original: Journey, is_retry: Bool, heard_at: D
   claim @first_seen.at <= original.first_seen.at
   claim @retries.count >= original.retries.count + (if is_retry { 1 } else { 0 })
   claim @fate() == (old self).fate()
+  claim @found_at() == min((old self).found_at(), original.found_at())
+
+  // It takes on no wait from another folder.
+  claim @stay == old @stay or original.stay.folder == old @stay.folder
 
   found_at = min(@found_at(), original.found_at())
   if original.found_at() == found_at { @is_new = original.is_new }
   if original.first_seen.at <= @first_seen.at { @first_seen = original.first_seen }
-  @head_start = found_at - @first_seen.at
+  @found_later = if found_at == @first_seen.at { none } else { found_at }
 
   // A failed file that has only changed its name, as by a link, hasn't been tried again.
   is_untried = @stay.folder is :error and @retries.count == 0 and not is_retry
