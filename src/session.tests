@@ -498,3 +498,56 @@ test "a file that's found later in a run waits from then, whatever its change ti
   session.catch_up()
   expect session.board().stages[1].longest_wait is some(wait) and wait.seconds < 1s
 }
+
+type Shelf = incoming | working | error
+
+// What's done to a message while nobody watches, a second after the last thing.
+type Handling = move(to: Shelf, is_renamed: Bool) | chmod | restart
+
+type Handlings = List<Handling> where it.size <= 12
+
+// The clock can't stand in for this, since a test may resume a little late after a call.
+fn change_time(path: Path) -> Moment {
+  file = file_details.metadata(path, follow: false) else panic("it's there")
+  file.changed.moment()
+}
+
+test "across any restarts, a wait has no time from another folder, and an age never falls" (
+  handlings: Handlings,
+) {
+  _ = watch_lab()
+  var shelf = Shelf.incoming, name = 0, saved: Books? = none, oldest: Moment? = none
+  write_message("incoming/0")
+  var changed_at = change_time("incoming/0"), moved_at = changed_at
+  for handling in handlings + [:restart] {
+    _ = tasks.sleep(1s)
+    path: Path = "./{shelf.name}/{name}"
+    match handling {
+      :move(to, is_renamed) => {
+        if to == shelf and not is_renamed { continue }
+        if is_renamed { name += 1 }
+        io.rename(path, "./{to.name}/{name}")
+        changed_at = change_time("./{to.name}/{name}")
+        if to != shelf { moved_at = changed_at }
+        shelf = to
+      }
+      :chmod => {
+        file_details.chmod(path, 0o600)
+        changed_at = change_time(path)
+      }
+      :restart => {
+        var session = match take saved {
+          some(kept) => Session.resume(lab_paths(), kept, lab.settings(), 30s)
+          none => watch_lab()
+        }
+
+        [journey] = session.tracer.ledger.journeys.values() else panic("there's one message")
+        began = Clock.now() - session.now()
+        oldest = oldest else changed_at
+        expect began + journey.first_seen.at == oldest
+        expect moved_at <= began + journey.stay.arrived.at <= changed_at
+        saved = session.saved()
+      }
+    }
+  }
+}
