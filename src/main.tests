@@ -284,7 +284,7 @@ test "books that don't fit, are spoiled or are in use are refused, and left alon
     expect_refused(swapped, 1, "another order of stages")
     expect_refused("{same} {each("--ignore *.ack", "--stem %.hl7")}", 1, "other --stem or --ignore")
     expect_refused("{lab_folders} --state nowhere/books", 1, "no such file or folder")
-    expect_refused("{lab_folders} --state keep", 1, "keep")
+    expect_refused("{lab_folders} --state keep", 1, `"keep": it's a folder`)
 
     step(() => file_details.make_symlink("lab", "alias"))
     respelled = "./lab/incoming/ alias/working --done lab/error/../sent --error lab//error"
