@@ -65,7 +65,10 @@ fn locate(name: system.Setting, folders: Layout<Path>) -> Path {
   // A link that leads out of a watched folder is still in it.
   if is_watched("{name.parent_folder()}", folders) { fail InWatchedFolder { path: copy Str(name) } }
   path = resolve_outside("{name}", folders)
-  if io.stat(path) is some(stat) and stat.kind is not :file { fail io.error(path, :not_file) }
+  if io.stat(path) is some(stat) and stat.kind is not :file {
+    fail io.error(path, if stat.kind is :folder { :is_folder } else { :not_file })
+  }
+
   path
 }
 
