@@ -551,3 +551,46 @@ test "across any restarts, a wait has no time from another folder, and an age ne
     }
   }
 }
+
+// Copies in one of a batch with its times kept, so that only its inode can differ from the rest.
+fn Session.receive_look_alike(edit self, name: Str) {
+  write_message("incoming/{name}")
+  written_at = system.FileTime.from_seconds(9 * 3600)
+  file_details.set_times("incoming/{name}", written_at, written_at)
+  @watch_for(100ms)
+}
+
+test "a lost message isn't finished by a look-alike that gets its inode, but is by its own link" {
+  var session = watch_lab(lab.settings(brisk))
+  session.receive_look_alike("m1.hl7")
+  session.move("incoming/m1.hl7", "elsewhere/m1.hl7")
+  lost = each(1, 0)
+  if lost == 1 {
+    io.remove("elsewhere/m1.hl7")
+    session.receive_look_alike("m2.hl7")
+    session.move("incoming/m2.hl7", "sent/m2.hl7")
+  } else {
+    file_details.make_hard_link("elsewhere/m1.hl7", "sent/x.out")
+    session.watch_for(100ms)
+  }
+
+  shown = session.board()
+  expect shown.totals == Totals { entered: 1 + lost, finished: 1, present: 0, unaccounted: lost }
+  expect shown.unaccounted.files.all(file => file.name == "m1.hl7")
+}
+
+test "look-alikes that are sent and cleared away in turn are each the source's" {
+  var session = watch_lab(lab.settings(brisk))
+  for number in 1..=5 {
+    name = "m{number}.hl7"
+    session.receive_look_alike(name)
+    session.move("incoming/{name}", "sent/{name}")
+    session.move("sent/{name}", "elsewhere/{name}")
+    io.remove("elsewhere/{name}")
+    session.watch_for(500ms)
+  }
+
+  shown = session.board()
+  expect shown.totals == Totals { entered: 5, finished: 5, present: 0, unaccounted: 0 }
+  expect shown.source.new_files == 5 and not shown.source.is_quiet
+}
