@@ -50,6 +50,10 @@
   and the larger of their counts.
 - A file that comes back under another stem, and moves on before it can be looked up, counts as a
   second file until it is. The two then become one in the same way.
+- A file counts as made if it's heard being created and then written, even under an ignored name. For
+  an empty one, being closed after an open for writing is enough. Only its stem can then connect it to
+  an earlier file.
+- A missing file's identity ends when another file arrives with its inode and another size or time.
 - A file that's first heard of by a rename is booked in the folder that it left, with an untimed wait.
 - A file that leaves a folder at the very moment that its loop ends leaves as an ordinary file.
 - The letters and digits of a name's ending are those of ASCII.

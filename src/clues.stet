@@ -38,6 +38,16 @@ pub fn Clues.find(self, clue: K) -> List<FileId> {
   if @files.get(clue) is some(ids) and ids.size <= max_sharing { ids.keys() } else { [] }
 }
 
+// One of the files that have a clue, however many do.
+pub fn Clues.any_with(self, clue: K) -> FileId? {
+  claim if result is none {
+    every id: FileId { @of(id) != clue }
+  }
+
+  for id in try @files.get(clue) { return id }
+  none
+}
+
 pub fn Clues.put(edit self, id: FileId, take clue: K) {
   if @of_file.get(id) == clue { return }
   @remove(id)

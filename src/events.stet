@@ -12,6 +12,8 @@ pub fn Identity.has_inode_of(self, other: Identity) -> Bool {
 
 // An identity is none if the file had moved on before it could be looked up.
 pub type Event =
+  | made(place: Place, identity: Identity)  // and written, so it's no earlier file
+  // by a link, or as a file that's still to be written
   | appeared(place: Place, identity: Identity?)
   | moved_in(place: Place, identity: Identity?)  // from somewhere that isn't watched
   | renamed(from: Place, to: Place, identity: Identity?)

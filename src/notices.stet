@@ -10,9 +10,12 @@ pub const pairing_time = 50ms
 // How long it waits if files keep moving on before they can be looked up.
 const max_chase = 500ms
 
+// A closing is reported for any file that was open for writing, even if nothing was written.
+pub type Touch = write | closing | metadata
+
 pub type Action =
   | created(Place)
-  | written(Place)
+  | touched(Place, Touch)
   | deleted(Place)
   | moved_away(Place, number: Int)
   | moved_here(Place, number: Int)
@@ -22,11 +25,19 @@ pub type Action =
 pub fn Action.changed_place(self) -> Place? {
   match self {
     :created(place) | :deleted(place) | :moved_away(place, _) | :moved_here(place, _) => place
-    :written(_) | :overflowed => none
+    :touched(_, _) | :overflowed => none
   }
 }
 
-pub data Notice { action: Action, seen: Sighting, identity: Identity? = none }
+pub data Notice {
+  action: Action,
+  seen: Sighting,
+  identity: Identity? = none,
+  // The kernel reports a link and a new file alike, as a creation. Only a write tells them apart.
+  is_made: Bool = false,
+  // Whether the kernel's queue has been read since the lookup, which may have run ahead of it.
+  is_read_past: Bool = false,
+}
 
 pub data Observation { event: Event, seen: Sighting }
 
@@ -40,6 +51,7 @@ pub type NoticeQueue {
 pub fn NoticeQueue.new() -> NoticeQueue { NoticeQueue { pending: [] } }
 
 pub fn NoticeQueue.add(edit self, take notices: List<Notice>, look_up: fn(Place) -> Identity?) {
+  for edit notice in @pending { notice.is_read_past = notice.identity is not none }
   @pending.append(notices)
   var has_missed = false
   identify(edit @pending, place => {
@@ -49,6 +61,7 @@ pub fn NoticeQueue.add(edit self, take notices: List<Notice>, look_up: fn(Place)
   })
 
   @is_chasing = has_missed
+  mark_made(edit @pending)
 }
 
 pub fn NoticeQueue.take_ready(edit self, now: Duration) -> List<Observation> {
@@ -72,6 +85,8 @@ pub fn NoticeQueue.take_ready(edit self, now: Duration) -> List<Observation> {
       :moved_away(_, number) if not second_halves.has(number) => pairing_time
       // This may be a link to another file, which has been renamed since.
       :created(_) if notice.identity is none => if @is_chasing { max_chase } else { pairing_time }
+      // The next read has any write that its lookup saw.
+      :created(_) if not notice.is_made and not notice.is_read_past => forever
       else => none
     }
 
@@ -80,8 +95,9 @@ pub fn NoticeQueue.take_ready(edit self, now: Duration) -> List<Observation> {
     used += 1
 
     event: Event = match notice.action {
+      :created(place) if notice.is_made and notice.identity is some(found) => :made(place, found)
       :created(place) => :appeared(place, notice.identity)
-      :written(place) => :changed(place, notice.identity else continue)
+      :touched(place, _) => :changed(place, notice.identity else continue)
       :deleted(place) => :deleted(place)
       :moved_away(from, number) => if second_halves.swap_remove(number) is some((to, identity)) {
         :renamed(from, to, identity)
@@ -120,7 +136,7 @@ pub fn NoticeQueue.rewind(self, edit survey: Survey) {
       }
       :moved_away(place, number) => survey.files[place] = in_move.get(number)
       :deleted(place) => survey.files[place] = none
-      :written(_) | :overflowed => {}
+      :touched(_, _) | :overflowed => {}
     }
   }
 
@@ -142,8 +158,8 @@ spec fn overflows_after(at: Int, notices: [Notice]) -> Bool {
 // Whether a notice is the first about an event.
 spec fn tells_of(action: Action, event: Event) -> Bool {
   match event {
-    :appeared(place, _) => action == :created(place)
-    :changed(place, _) => action == :written(place)
+    :made(place, _) | :appeared(place, _) => action == :created(place)
+    :changed(place, _) => action is :touched(at, _) and at == place
     :deleted(place) => action == :deleted(place)
     :renamed(place, _, _) | :moved_out(place) => action is :moved_away(from, _) and from == place
     :moved_in(place, _) => action is :moved_here(to, _) and to == place
@@ -159,7 +175,7 @@ fn identify(edit batch: [Notice], look_up: fn(Place) -> Identity?) {
   for at in reverse 0..batch.size {
     edit notice = batch[at]
     match notice.action {
-      :written(place) => if not at_place.has(place) {
+      :touched(place, _) => if not at_place.has(place) {
         notice.identity = notice.identity else look_up(place)
         at_place[place] = notice.identity
       }
@@ -176,6 +192,40 @@ fn identify(edit batch: [Notice], look_up: fn(Place) -> Identity?) {
       :moved_away(place, number) => at_place[place] = in_move.swap_remove(number)
       :deleted(place) => at_place[place] = none
       :overflowed => return
+    }
+  }
+}
+
+// What was done to a file after some notice, and how it was last found.
+data Sequel { was_written: Bool = false, was_closed: Bool = false, identity: Identity? = none }
+
+// Whether a file's identity came from writing it. An empty one is only closed. If the identity has
+// changed since, the writing came later, as it may to a message that was linked back.
+fn Sequel.explains(self, identity: Identity) -> Bool {
+  (@was_written or (@was_closed and identity.size == 0)) and (@identity else identity) == identity
+}
+
+// Marks the creations of the files that were heard being written, under whatever name.
+fn mark_made(edit batch: [Notice]) {
+  var at_place = Map<Place, Sequel>(), in_move = Map<Int, Sequel>()
+  for at in reverse 0..batch.size {
+    edit notice = batch[at]
+    match notice.action {
+      :touched(place, touch) => {
+        edit sequel = at_place.get_or_insert(place, Sequel { identity: notice.identity })
+        if touch is :write { sequel.was_written = true }
+        if touch is :closing { sequel.was_closed = true }
+      }
+      :created(place) => {
+        sequel = at_place.swap_remove(place) else continue
+        if notice.identity is some(found) and sequel.explains(found) { notice.is_made = true }
+      }
+      :moved_here(place, number) => {
+        in_move[number] = at_place.swap_remove(place) else Sequel { identity: notice.identity }
+      }
+      :moved_away(place, number) => at_place[place] = in_move.swap_remove(number) else Sequel {}
+      :deleted(place) => at_place.swap_remove(place)
+      :overflowed => at_place.clear()
     }
   }
 }

@@ -39,7 +39,8 @@ test "a half by itself is a move out of the watched folders, or into them" {
 test "an overflow keeps its place among the events, and no half holds it back" {
   var queue = NoticeQueue()
   expect queue.hear([moved_away("incoming/a", 7), :overflowed, created("error/b")], 0ms)
-    == [moved_out("incoming/a"), :notices_lost, appeared("error/b", 7)]
+    == [moved_out("incoming/a"), :notices_lost]
+  expect queue.hear([], 0ms) == [appeared("error/b", 7)]
 }
 
 test "a half that an overflow follows isn't surely a move out" {
@@ -59,8 +60,8 @@ test "an arrival that an overflow follows keeps its exact time" {
 test "a new file that has moved on waits a moment to be looked up where it went" {
   var queue = NoticeQueue()
   expect queue.hear([created("working/a"), created("working/c")], 0ms).is_empty()
-  expect queue.hear([moved_away("working/a", 1), moved_here("error/b", 1)], 100ms)
-    == [appeared("working/a", 7)]
+  expect queue.hear([moved_away("working/a", 1), moved_here("error/b", 1)], 100ms).is_empty()
+  expect queue.hear([], 100ms) == [appeared("working/a", 7)]
   expect queue.hear([], max_chase) == [appeared("working/c"), renamed("working/a", "error/b", 7)]
 }
 
@@ -68,6 +69,29 @@ test "a new file that's deleted before it's looked up isn't chased" {
   var queue = NoticeQueue()
   expect queue.hear([created("working/a"), :deleted(place("working/a"))], 0ms).is_empty()
   expect queue.hear([], pairing_time) == [appeared("working/a"), deleted("working/a")]
+}
+
+test "a file is made if it's written before its lookup, even under its next name" {
+  var queue = NoticeQueue()
+  first = each("error/b", "working/a")
+  expect queue.hear([created(first)], 0ms).is_empty()
+  onward: List<Action> = if first == "error/b" {
+    []
+  } else {
+    [moved_away(first, 1), moved_here("error/b", 1)]
+  }
+
+  expect queue.hear(onward + [:touched(place("error/b"), :write)], 0ms).first()
+    == :made(place(first), identity(7))
+}
+
+test "a link isn't made by being touched, or by a write after its lookup" {
+  var queue = NoticeQueue()
+  expect queue.hear([created("error/b")], 0ms).is_empty()
+  (touch, size) = each((Touch.metadata, 100), (Touch.closing, 100), (Touch.write, 101))
+  notice = Notice { action: :touched(place("error/b"), touch), seen: exactly(0s) }
+  queue.add([notice], _ => Identity { ..identity(7), size })
+  expect queue.take_ready(0s)[0].event == appeared("error/b", 7)
 }
 
 // A rename's second half comes after the first notices of so many later changes.

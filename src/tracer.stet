@@ -10,6 +10,7 @@ part tracer_gap, tracer_identities, tracer_rules, tracer_shelf, tracer_surveys
 import bytes { Bytes }
 import ./clues { Clues }
 import ./events { Event, Identity, Survey }
+import ./identities { Identities }
 import ./journeys { Visit }
 import ./ledger { Duplicate, FileId, Ledger }
 import ./naming { Naming }
@@ -19,7 +20,7 @@ import ./sightings { Restart, Sighting, no_later_than }
 pub type Tracer {
   pub readonly ledger: Ledger,
   pub readonly naming: Naming,
-  identities: Clues<Identity>,
+  identities: Identities,
   // Finished files are left out, since their stems may be used again. So are those that have given
   // way to a copy, or a message's own earlier attempts would crowd it out.
   stems: Clues<Text>,
@@ -55,7 +56,7 @@ pub Tracer is Bytes {
 pub fn Tracer.new(take naming: Naming) -> Tracer {
   claim result.is_in_step()
 
-  Tracer { ledger: Ledger(), naming, identities: Clues(), stems: Clues() }
+  Tracer { ledger: Ledger(), naming, identities: Identities(), stems: Clues() }
 }
 
 // Checks a tracer that has been read from a file.
@@ -98,6 +99,11 @@ pub fn Tracer.apply(edit self, event: Event, seen: Sighting) {
     @has_only_entered(old self, place, is_new: place.folder == entrance)
   }
 
+  // Nor is one that's heard being made, whatever its identity, unless its stem matches.
+  claim if event is :made(place, _) and (old self).is_unknown(place, none) {
+    @has_only_entered(old self, place, is_new: place.folder == entrance)
+  }
+
   // No merge hides the loss of a file that has no copy.
   claim if event is :deleted(place) | :moved_out(place)
       and (old @occupants).get(place) is some(id)
@@ -106,6 +112,10 @@ pub fn Tracer.apply(edit self, event: Event, seen: Sighting) {
   }
 
   match event {
+    :made(place, identity) => {
+      @identities.remove_all(identity)
+      @appear(place, identity, seen, is_new: place.folder == entrance)
+    }
     :appeared(place, identity) => @appear(place, identity, seen, is_new: place.folder == entrance)
     :moved_in(place, identity) => {
       @appear(place, identity, seen, is_new: place.folder == entrance, was_moved: true)
@@ -209,6 +219,7 @@ fn Tracer.appear(
 
   claim if (old self).is_unknown(place, identity) { @has_only_entered(old self, place, is_new) }
 
+  if identity is some(clue) { @end_outdated_identities(clue) }
   if @is_ignored(place) or @is_already_at(place, identity) { return }
   could_be_any_file = was_moved and identity is none
   known = @recognize(place, identity)

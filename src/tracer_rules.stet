@@ -88,7 +88,7 @@ spec fn Tracer.has_lost(self, was: Tracer, id: FileId) -> Bool {
 // What an event does to a place on the disk.
 spec fn is_full_after(event: Event, place: Place, was_full: Bool) -> Bool {
   match event {
-    :appeared(at, _) | :moved_in(at, _) => was_full or place == at
+    :made(at, _) | :appeared(at, _) | :moved_in(at, _) => was_full or place == at
     :renamed(from, to, _) => place == to or (was_full and place != from)
     :deleted(at) | :moved_out(at) => was_full and place != at
     :changed(_, _) | :notices_lost => was_full

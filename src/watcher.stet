@@ -51,7 +51,11 @@ pub type Watcher {
   watches: Map<Int, Folder> = Map(),
   // When the kernel's queue was last known to be empty.
   caught_up_at: Duration,
-  // Whether it has overflowed since. Until it's emptied, it can drop more without saying so.
+  // When the folders were last listed. Until the watcher has caught up with that, the books may be
+  // ahead of the notices.
+  listed_at: Duration = 0s,
+  // Whether the queue has overflowed since it was empty. Until it's emptied, it can drop more
+  // without saying so.
   has_gaps: Bool = false,
   // Whether the done folder may have gone, come back or been replaced since the last survey began.
   is_done_swapped: Bool = false,
@@ -144,6 +148,7 @@ fn Watcher.look(edit self, skips: fn(Place) -> Bool, is_first: Bool) -> Survey {
     while @now() < settled_at and not tasks.is_canceled() { @read_notices(glance) }
   }
 
+  @listed_at = listed_at
   survey.is_doubtful = @needs_survey or @caught_up_at < listed_at
   for notice in @queue.pending {
     if notice.action.changed_place() is some(place) { survey.changed.add(place) }
@@ -315,7 +320,10 @@ fn Watcher.interpret(self, change: unix.Change) -> Action? {
   place = Place { folder: try @watches.get(change.id), name: system.decode_file_name(change.name) }
   match change.kind {
     :created => :created(place)
-    :written | :closed_after_write | :metadata_changed => :written(place)
+    // A file that a survey may have booked already mustn't be taken for a second one.
+    :written if @caught_up_at >= @listed_at => :touched(place, :write)
+    :closed_after_write if @caught_up_at >= @listed_at => :touched(place, :closing)
+    :written | :closed_after_write | :metadata_changed => :touched(place, :metadata)
     :removed => :deleted(place)
     :moved_away => :moved_away(place, change.move_id)
     :moved_here => :moved_here(place, change.move_id)

@@ -84,3 +84,15 @@ test "a survey is doubtful if a flood leaves notices unread" {
   Watch.read.answer_next(:ok(List.filled(max_batch, change)))
   expect watcher.survey(_ => false).1.is_doubtful
 }
+
+test "a file that such a survey may have found isn't then heard being made" {
+  var watcher = watch_lab()
+  change = unix.Change { id: watcher.watches.keys()[0], kind: :written, name: "a" }
+  Watch.read.answer_next(:ok(List.filled(max_batch, change)))
+  write_message("incoming/b")
+  expect watcher.survey(_ => false).1.files.has(lab.place("incoming/b"))
+  expect (watcher.poll(0s) + watcher.poll(0s))[0].event is :appeared(_, some(_))
+
+  write_message("incoming/c")
+  expect watcher.poll(0s)[0].event is :made(_, _)
+}

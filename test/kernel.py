@@ -185,6 +185,21 @@ def links_are_followed_at_full_speed():
         watch.until_totals(200, 0, 0)
 
 
+def look_alikes_are_told_apart():
+    write("original")
+    with Watch() as watch:
+        for number in range(10):
+            subprocess.run(["cp", "-p", "original", f"incoming/m{number}.hl7"], check=True)
+            shown = len(watch.boards)
+            watch.until(lambda _: len(watch.boards) > shown + 1)
+            os.rename(f"incoming/m{number}.hl7", "out")
+            if number < 9:
+                os.remove("out")
+        watch.until_totals(0, 0, 10)
+        os.link("out", "sent/x.out")
+        watch.until_totals(1, 0, 9)
+
+
 def a_replaced_folder_is_watched():
     with Watch() as watch:
         os.rmdir("working")
@@ -331,6 +346,7 @@ for test in [
     overflows_reset_no_age,
     overflows_reset_no_age_when_the_stem_changes,
     links_are_followed_at_full_speed,
+    look_alikes_are_told_apart,
     a_replaced_folder_is_watched,
     old_files_are_not_new_when_their_folder_is_back,
     busy_workers_are_counted_exactly,
