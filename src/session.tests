@@ -5,6 +5,7 @@ import sim
 import system { Disks, FakeDisk }
 import tasks
 import unix { FakeWatch }
+import ./board { Elapsed }
 import ./board_text { render }
 import ./diagnosis { Thresholds }
 import ./lab
@@ -593,4 +594,34 @@ test "look-alikes that are sent and cleared away in turn are each the source's" 
   shown = session.board()
   expect shown.totals == Totals { entered: 5, finished: 5, present: 0, unaccounted: 0 }
   expect shown.source.new_files == 5 and not shown.source.is_quiet
+}
+
+fn Session.delete(edit self, path: Path) {
+  io.remove(path)
+  @watch_for(100ms)
+}
+
+// Whether an age counts from `start`, give or take a test's late wakeups.
+fn Session.is_age_since(self, age: Elapsed, start: Duration) -> Bool {
+  age.is_exact and (@now() - age.seconds - start).abs() < 50ms
+}
+
+test "a loop is reported though each attempt leaves a copy in the error folder" {
+  var session = watch_lab(lab.settings(brisk))
+  (is_numbered, rounds, written_at) = (each(true, false), each(6, 20), session.now())
+  session.write("incoming/a.hl7")
+  for round in 1..=rounds {
+    session.move("incoming/a.hl7", "working/a.wrk")
+    failed = if is_numbered { "a.err{round}" } else { "a.err" }
+    io.open_to_write("error/{failed}").write_at(0, "MSH")
+    session.watch_for(100ms)
+    session.write("incoming/a.hl7")
+    session.delete("working/a.wrk")
+  }
+
+  (shown, entered) = (session.board(), if is_numbered { rounds + 1 } else { 2 })
+  expect shown.retry_loops.count == 1 and shown.stages[0].status == :retrying
+  expect shown.retry_loops.files is [bad] and (bad.name, bad.retries) == ("a.hl7", rounds)
+  expect session.is_age_since(shown.retry_loops.files[0].age, written_at)
+  expect shown.totals == Totals { entered, finished: 0, present: entered, unaccounted: 0 }
 }
