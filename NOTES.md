@@ -40,7 +40,8 @@
   being heard to leave a folder and coming back, or going back to the previous name within one. A round
   of three or more names in one folder isn't.
 - A copy and its original count as two files until the original goes. They then become one, with the
-  original's age, and "entered" drops by one. A copy out of the error folder takes that age at once.
+  original's age, and "entered" drops by one. A copy out of the error folder takes that age at once,
+  along with the retries, even if the failed file is itself a copy whose original hasn't gone yet.
 - A write to an existing name isn't a copy's arrival, and nor is a rename from a temporary name that
   isn't ignored. The original is then unaccounted for when it goes.
 - A failed file counts as copied back if its copy first appears in a stage. A new name in the error
@@ -58,8 +59,10 @@
 - A file that leaves a folder at the very moment that its loop ends leaves as an ordinary file.
 - The letters and digits of a name's ending are those of ASCII.
 - If several files share a stem, only the same whole name connects them, and nothing does if over 16
-  share it. A file that has been copied to another folder isn't one of them. Two files side by side in
-  the first stage are never connected by their stem, and nor is a new file with a finished one.
+  share it. A file that has been copied to another folder isn't one of them. If that leaves a new file
+  in a stage unconnected, the failed files are set aside, and it continues the one that's left. Two files
+  side by side in the first stage are never connected by their stem, and nor is a new file with a
+  finished one.
 - Two files that swap names in one call count as one overwriting the other.
 - A file that's deleted, overwritten or moved out of sight is unaccounted for. It's remembered for the
   whole watch, in case it turns up. A finished file is remembered for 24 hours, and the time of the

@@ -253,10 +253,7 @@ pub fn Journey.inherit(edit self, original: Journey, is_retry: Bool, heard_at: D
   // It takes on no wait from another folder.
   claim @stay == old @stay or original.stay.folder == old @stay.folder
 
-  found_at = min(@found_at(), original.found_at())
-  if original.found_at() == found_at { @is_new = original.is_new }
-  if original.first_seen.at <= @first_seen.at { @first_seen = original.first_seen }
-  @found_later = if found_at == @first_seen.at { none } else { found_at }
+  @take_age(original)
 
   // A failed file that has only changed its name, as by a link, hasn't been tried again.
   is_untried = @stay.folder is :error and @retries.count == 0 and not is_retry
@@ -271,4 +268,25 @@ pub fn Journey.inherit(edit self, original: Journey, is_retry: Bool, heard_at: D
   // that were found side by side, the one that's taken for the copy may have come first.
   is_rewritten = not is_retry and original.left is none and @stay.folder == original.stay.folder
   if is_rewritten and original.stay.arrived.at <= @stay.arrived.at { @stay = original.stay }
+}
+
+// Makes this file the retry that follows a message's earlier attempts.
+pub fn Journey.follow(edit self, attempts: [Journey], heard_at: Duration) {
+  // A retry never resets the message's age or its count, whichever attempt has them.
+  claim every attempt in attempts {
+    @first_seen.at <= attempt.first_seen.at and @retries.count > attempt.retries.count
+  }
+
+  claim @stay == old @stay and @fate() == (old self).fate()
+
+  last = attempts.max_by(attempt => (attempt.retries.count, attempt.age(heard_at))) else return
+  @inherit(last, is_retry: true, heard_at)
+  for attempt in attempts { @take_age(attempt) }
+}
+
+fn Journey.take_age(edit self, original: Journey) {
+  found_at = min(@found_at(), original.found_at())
+  if original.found_at() == found_at { @is_new = original.is_new }
+  if original.first_seen.at <= @first_seen.at { @first_seen = original.first_seen }
+  @found_later = if found_at == @first_seen.at { none } else { found_at }
 }

@@ -125,16 +125,13 @@ pub fn Ledger.lose(edit self, id: FileId, seen: Sighting) {
   if @journeys[id].leave(seen) is some(visit) { @visits.push(visit) }
 }
 
-// Gives a copy its original's age and retries. They still count as two files.
-pub fn Ledger.pass_on_history(edit self, original: FileId, duplicate: Duplicate, seen: Sighting) {
-  require @journeys.has(original) and @journeys.has(duplicate.id)
+// Makes a file the retry that follows a message's earlier attempts. Each still counts as a file.
+pub fn Ledger.follow(edit self, id: FileId, attempts: [Journey], seen: Sighting) {
+  require @journeys.has(id)
   claim @has_moved_none(old self)
   claim @entered == old @entered
-  claim @journeys[duplicate.id].first_seen.at <= (old @journeys)[original].first_seen.at
 
-  history = @journeys[original]
-  is_retry = history.is_retried_in(duplicate.made_in)
-  @journeys[duplicate.id].inherit(history, is_retry, seen.at)
+  if not attempts.is_empty() { @journeys[id].follow(attempts, seen.at) }
 }
 
 // Records that a file has gone and left a copy. The two were one file all along, which has been
@@ -147,7 +144,8 @@ pub fn Ledger.merge(edit self, original: FileId, duplicate: Duplicate, seen: Sig
 
   has_left_folder = @journeys[original].stay.folder != duplicate.made_in
   if has_left_folder { @lose(original, seen) }
-  @pass_on_history(original, duplicate, seen)
+  history = @journeys[original]
+  @journeys[duplicate.id].inherit(history, history.is_retried_in(duplicate.made_in), seen.at)
   @journeys.swap_remove(original)
   @entered -= 1
 }

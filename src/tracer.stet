@@ -5,13 +5,13 @@
 // matches has left, this is its return. If that file is still there, this may be a copy, and the
 // two are merged when the original goes. A file that moves on before it can be looked up is
 // recognized later, when it first is.
-part tracer_gap, tracer_identities, tracer_rules, tracer_shelf, tracer_surveys
+part tracer_copies, tracer_gap, tracer_identities, tracer_rules, tracer_shelf, tracer_surveys
 
 import bytes { Bytes }
 import ./clues { Clues }
 import ./events { Event, Identity, Survey }
 import ./identities { Identities }
-import ./journeys { Visit }
+import ./journeys { Journey, Visit }
 import ./ledger { Duplicate, FileId, Ledger }
 import ./naming { Naming }
 import ./places { Folder, Place, entrance }
@@ -221,28 +221,24 @@ fn Tracer.appear(
 
   if identity is some(clue) { @end_outdated_identities(clue) }
   if @is_ignored(place) or @is_already_at(place, identity) { return }
-  could_be_any_file = was_moved and identity is none
   known = @recognize(place, identity)
+  failed = @find_failed(place, identity, known)
+  attempts = if failed is some(original) { @copy_back(original, known) } else { [] }
+  could_be_any_file = was_moved and identity is none
   if known is some(id) and @ledger.journeys[id].left is not none {
     if could_be_any_file { @doubt_guess(id, place.folder) } else { @end_identity(id) }
-    return @move(id, place, identity, seen)
+    @move(id, place, identity, seen)
+    return @ledger.follow(id, attempts, seen)
   }
 
   id = @ledger.enter(place, seen, is_new)
   if could_be_any_file { @strangers[id] = place.folder }
   if known is some(original) {
-    duplicate = Duplicate { id, made_in: place.folder }
     if identity is some(clue) { @identities.put(id, clue) }
-    @link_duplicate(original, duplicate)
-
-    // People retry a failed file by copying it back, and may never delete the original.
-    has_failed = @ledger.journeys[original].stay.folder is :error
-    if has_failed and place.folder is :stage(_) {
-      @ledger.pass_on_history(original, duplicate, seen)
-      @ledger.set_copied_back(original, true)
-    }
+    @link_duplicate(original, Duplicate { id, made_in: place.folder })
   }
 
+  @ledger.follow(id, attempts, seen)
   @occupy(place, id, identity, seen)
 }
 
@@ -272,7 +268,11 @@ fn Tracer.recognize(self, place: Place, identity: Identity?) -> FileId? {
     not (place.folder == entrance and journey.stay.folder == entrance and journey.left is none)
   })
 
-  @choose(namesakes, place)
+  if @choose(namesakes, place) is some(id) { return id }
+
+  // The failed files that a message has left behind mustn't crowd out the attempt that's under way.
+  if place.folder is not :stage(_) { return none }
+  @choose(namesakes.filter(id => not @has_failed(id)), place)
 }
 
 // Picks the one candidate that a file at `place` could continue, and doesn't guess among several.
