@@ -625,3 +625,27 @@ test "a loop is reported though each attempt leaves a copy in the error folder" 
   expect session.is_age_since(shown.retry_loops.files[0].age, written_at)
   expect shown.totals == Totals { entered, finished: 0, present: entered, unaccounted: 0 }
 }
+
+test "a failed file that's copied back a second time has two retries, and isn't the source's" {
+  var session = watch_lab(lab.settings(brisk))
+  written_at = session.now()
+  session.write("incoming/a.hl7")
+  session.move("incoming/a.hl7", "error/a.err")
+  session.watch_for(3s)
+  session.write("incoming/a.hl7")
+  (folder, is_by_copy) = each(("working", false), ("working", true), ("sent", false))
+  if is_by_copy {
+    session.write("./{folder}/a.wrk")
+    session.delete("incoming/a.hl7")
+  } else {
+    session.move("incoming/a.hl7", "./{folder}/a.wrk")
+  }
+
+  session.write("incoming/a.hl7")
+  session.move("incoming/a.hl7", "error/a.err2")
+  (shown, finished) = (session.board(), if folder == "sent" { 1 } else { 0 })
+  expect shown.failed.files is [last, _] and (last.name, last.retries) == ("a.err2", 2)
+  expect session.is_age_since(shown.failed.files[0].age, written_at)
+  expect shown.source.is_quiet and shown.source.new_files == 1
+  expect shown.totals == Totals { entered: 3, finished, present: 3 - finished, unaccounted: 0 }
+}
