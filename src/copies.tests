@@ -1,7 +1,9 @@
 // Retries one message by copying it, and compares the books with its true age and retries.
+import bytes
 import ./journeys { Journey }
 import ./lab { Lab, appeared, deleted, place, renamed }
 import ./sightings { exactly }
+import ./tracer { Tracer }
 
 // The message came from the source at 0s. Each step takes a second.
 data Story { lab: Lab = Lab(), is_by_link: Bool, inodes: Int = 0, retries: Int = 0 }
@@ -82,5 +84,63 @@ test "a message is one loop with its whole history, in whatever order its copies
     shown = story.lab.board_after(0s)
     expect shown.retry_loops.count == if story.retries >= 3 { 1 } else { 0 }
     expect shown.totals.present == number + 2 and shown.totals.entered == number + 2
+  }
+}
+
+type Way = rename | copy_and_delete | delete_and_write
+
+fn Story.move(edit self, from: Str, to: Str, way: Way) {
+  if way is :rename { return @rename(from, to) }
+  if way is :delete_and_write { @delete(from) }
+  @copy_to(to)
+  if way is :copy_and_delete { @delete(from) }
+}
+
+type Outcome = waiting | lost | failed | sent | cleared | forgotten
+
+// What becomes of a copy back. One that starts in working has no way to get there.
+data Attempt { way: Way?, is_sent_back: Bool, outcome: Outcome, is_then_saved: Bool }
+
+type Attempts = List<Attempt> where it.size <= 14
+
+test "each copy back is the next retry, and not the source's, whatever became of the one before" (
+  attempts: Attempts,
+  is_by_link: Bool,
+) {
+  var story = Story(is_by_link)
+  story.rename("incoming/a.hl7", "error/a.err")
+  for number, attempt in attempts {
+    (waiting, working, sent) = ("incoming/a.in{number}", "working/a.wrk{number}", "sent/a{number}")
+    story.retries += 1
+    if attempt.way is some(way) {
+      story.copy_to(waiting)
+      story.expect_whole_history(waiting)
+      story.move(waiting, working, way)
+    } else {
+      story.copy_to(working)
+    }
+
+    story.expect_whole_history(working)
+    if attempt.is_sent_back {
+      story.rename(working, waiting)
+      story.rename(waiting, working)
+      story.retries += 1
+    }
+
+    match attempt.outcome {
+      :waiting => {}
+      :lost => story.delete(working)
+      :failed => story.rename(working, "error/a.err{number}")
+      :sent | :cleared | :forgotten => story.rename(working, sent)
+    }
+
+    source = story.lab.board_after(0s).source
+    expect source.new_files == 1 and source.since_last_file == story.lab.now
+    if attempt.outcome is :cleared { story.delete(sent) }
+    if attempt.outcome is :forgotten { story.lab.tracer.forget_finished_before(forever) }
+    if attempt.is_then_saved {
+      saved = bytes.encode(story.lab.tracer)
+      story.lab.tracer = bytes.try_decode<Tracer>(saved) else panic("it reads back")
+    }
   }
 }
