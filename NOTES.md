@@ -42,6 +42,9 @@
 - A copy and its original count as two files until the original goes. They then become one, with the
   original's age, and "entered" drops by one. A copy out of the error folder takes that age at once,
   along with the retries, even if the failed file is itself a copy whose original hasn't gone yet.
+- While a failed file stays, a new file with its stem in a stage is a retry, even beside an earlier copy.
+  It isn't if an earlier copy is, or was last seen, in a stage before that one. No new file with that
+  stem is the source's, wherever it's found.
 - A write to an existing name isn't a copy's arrival, and nor is a rename from a temporary name that
   isn't ignored. The original is then unaccounted for when it goes.
 - A failed file counts as copied back if its copy first appears in a stage. A new name in the error

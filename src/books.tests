@@ -49,6 +49,27 @@ test "books from before change times were counted still open" {
     == [(1s, 4s, 3s), (0s, 5s, 5s)]
 }
 
+// In these, error/a was there at 0s, and its first copy back has been sent.
+const second_release_books: List<Text> = [
+  "c3R1Y2sgYm9va3MKhfkarUITjqL3p/kAGkBLTAGDWwWCpsCmogL/CbBwTS9sYWIvaW5jb21pbmdOL2Rpc2svaW5jb21p",
+  "bmdML2xhYi93b3JraW5nTS9kaXNrL3dvcmtpbmeC/wmwcEkvbGFiL3NlbnRKL2Rpc2svc2VudIL/CbBwSi9sYWIvZXJy",
+  "b3JLL2Rpc2svZXJyb3Jgi7xz5HR9ksOYO5uCyJzXedii6/DyIvZgYIIo1jbhYGBkgt8ws2xBYcDApgCC3zCzbEFhwIKm",
+  "AWBiAILYXSnZAcF3EgBgYgEAYIbuAC82CV1LZz+cNsuhAwxGG9g6/oNzEfi7ReQAAAGEMUOzbP7XIP0BwXcSAACDPiit",
+  "QlXnAQABgz4orUJV5wEAAeACA2QAi18BDwlUDt8wDEYdSEpnhbU+xxvYOv4AAeBBYYNzEfi7ReQAAADgYIM+KK1CVecA",
+  "AADghDFDs2z+1yD9AMDApgCDPiitQlXnAQAB4AGLXwEPCVQO3zAMRh1ISmeFtT7HG9g6/gAA4EFhg3MR+LtF5AAAAeCh",
+  "AwxGG9g6/oNzEfi7ReQAAAGEMUOzbP7XIP0BwXcSAACDPiitQlXnAQABgz4orUJV5wEAAYM+KK1CVecAAADghDFDs2z+",
+  "1yD9AsCCpgCDPiitQlXnAQAB4ABkAIQFB4Omd978+gEBYgAAGGQBhAUHg6Z33vz6AgFiAAAYZI6GDO4=",
+]
+
+test "a failed file in books from before copies were counted gets its second retry" {
+  saved = codec.from_base64(second_release_books.join("")) else panic("it's base64")
+  var (_, tracer) = decode(saved, folders(), Naming {}).into_parts()
+  found = survey_of([("error/a", 1), ("sent/a", 2), ("incoming/a", 3)])
+  _ = tracer.resume(found, Restart { at: 9s, gap: 4s }, stages: 2)
+  expect tracer.ledger.journeys.values() is [_, _, again]
+    and (again.retries.count, again.age(9s), again.is_new) == (2, 9s, false)
+}
+
 test "books that are cut short, changed or added to at any byte are refused" {
   saved = encode(cover(), busy_tracer())
   for at in 0..saved.size {

@@ -40,6 +40,7 @@ pub fn Clues.find(self, clue: K) -> List<FileId> {
 
 // One of the files that have a clue, however many do.
 pub fn Clues.any_with(self, clue: K) -> FileId? {
+  claim if result is some(id) { @of(id) == clue }
   claim if result is none {
     every id: FileId { @of(id) != clue }
   }

@@ -14,10 +14,16 @@ fn Story.new(is_by_link: Bool) -> Story {
   story
 }
 
-fn Story.copy_to(edit self, path: Str) {
-  if not @is_by_link { @inodes += 1 }
+fn Story.write(edit self, path: Str) {
+  @inodes += 1
   @lab.now += 1s
   @lab.see(appeared(path, @inodes))
+}
+
+fn Story.copy_to(edit self, path: Str) {
+  if not @is_by_link { return @write(path) }
+  @lab.now += 1s
+  @lab.see(appeared(path, 0))
 }
 
 fn Story.delete(edit self, path: Str) {
@@ -90,10 +96,25 @@ test "a message is one loop with its whole history, in whatever order its copies
 type Way = rename | copy_and_delete | delete_and_write
 
 fn Story.move(edit self, from: Str, to: Str, way: Way) {
-  if way is :rename { return @rename(from, to) }
-  if way is :delete_and_write { @delete(from) }
-  @copy_to(to)
-  if way is :copy_and_delete { @delete(from) }
+  match way {
+    :rename => @rename(from, to)
+    :copy_and_delete => {
+      @copy_to(to)
+      @delete(from)
+    }
+    :delete_and_write => {
+      @delete(from)
+      @write(to)
+    }
+  }
+}
+
+test "a copy that goes forward from among several is no retry, and keeps the history" {
+  var story = Story(is_by_link: false)
+  story.rename("incoming/a.hl7", "error/a.err")
+  for path in ["incoming/a.one", "incoming/a.two", "working/a.wrk"] { story.copy_to(path) }
+  story.retries = 2
+  story.expect_whole_history("working/a.wrk")
 }
 
 type Outcome = waiting | lost | failed | sent | cleared | forgotten

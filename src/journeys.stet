@@ -253,16 +253,13 @@ pub fn Journey.inherit(edit self, original: Journey, is_retry: Bool, heard_at: D
   // It takes on no wait from another folder.
   claim @stay == old @stay or original.stay.folder == old @stay.folder
 
-  @take_age(original)
-
   // A failed file that has only changed its name, as by a link, hasn't been tried again.
   is_untried = @stay.folder is :error and @retries.count == 0 and not is_retry
   if original.is_copied_back and is_untried { @is_copied_back = true }
 
-  @retries.inherit(original.retries, is_retry, heard_at)
-  own_visits = @latest_visits.filter(visit => visit.stay.turn > original.stay.turn)
-  visits = original.latest_visits + own_visits
-  @latest_visits = visits.last_items(visits_kept)
+  if original.found_at() <= @found_at() { @is_new = original.is_new }
+  @take_age(original)
+  @take_steps(original, is_retry, heard_at)
 
   // A file that was rewritten where it lay has been waiting since its original came. But of two
   // that were found side by side, the one that's taken for the copy may have come first.
@@ -270,23 +267,31 @@ pub fn Journey.inherit(edit self, original: Journey, is_retry: Bool, heard_at: D
   if is_rewritten and original.stay.arrived.at <= @stay.arrived.at { @stay = original.stay }
 }
 
-// Makes this file the retry that follows a message's earlier attempts.
-pub fn Journey.follow(edit self, attempts: [Journey], heard_at: Duration) {
+// Takes on the history of the message's earlier attempts, which stay files of their own.
+pub fn Journey.follow(edit self, attempts: [Journey], is_retry: Bool, heard_at: Duration) {
   // A retry never resets the message's age or its count, whichever attempt has them.
   claim every attempt in attempts {
-    @first_seen.at <= attempt.first_seen.at and @retries.count > attempt.retries.count
+    @first_seen.at <= attempt.first_seen.at
+      and @retries.count >= attempt.retries.count + (if is_retry { 1 } else { 0 })
   }
 
-  claim @stay == old @stay and @fate() == (old self).fate()
+  // It takes on no wait, and the source has sent the message only once.
+  claim @stay == old @stay and @left == old @left and @is_new == old @is_new
 
   last = attempts.max_by(attempt => (attempt.retries.count, attempt.age(heard_at))) else return
-  @inherit(last, is_retry: true, heard_at)
+  @take_steps(last, is_retry, heard_at)
   for attempt in attempts { @take_age(attempt) }
 }
 
 fn Journey.take_age(edit self, original: Journey) {
   found_at = min(@found_at(), original.found_at())
-  if original.found_at() == found_at { @is_new = original.is_new }
   if original.first_seen.at <= @first_seen.at { @first_seen = original.first_seen }
   @found_later = if found_at == @first_seen.at { none } else { found_at }
+}
+
+fn Journey.take_steps(edit self, original: Journey, is_retry: Bool, heard_at: Duration) {
+  @retries.inherit(original.retries, is_retry, heard_at)
+  own_visits = @latest_visits.filter(visit => visit.stay.turn > original.stay.turn)
+  visits = original.latest_visits + own_visits
+  @latest_visits = visits.last_items(visits_kept)
 }

@@ -125,13 +125,13 @@ pub fn Ledger.lose(edit self, id: FileId, seen: Sighting) {
   if @journeys[id].leave(seen) is some(visit) { @visits.push(visit) }
 }
 
-// Makes a file the retry that follows a message's earlier attempts. Each still counts as a file.
-pub fn Ledger.follow(edit self, id: FileId, attempts: [Journey], seen: Sighting) {
+// Gives a file the history of its message's earlier attempts. Each still counts as a file.
+pub fn Ledger.follow(edit self, id: FileId, attempts: [Journey], is_retry: Bool, seen: Sighting) {
   require @journeys.has(id)
   claim @has_moved_none(old self)
   claim @entered == old @entered
 
-  if not attempts.is_empty() { @journeys[id].follow(attempts, seen.at) }
+  @journeys[id].follow(attempts, is_retry, seen.at)
 }
 
 // Records that a file has gone and left a copy. The two were one file all along, which has been

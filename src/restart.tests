@@ -167,6 +167,18 @@ test "the window starts afresh, and has nothing from the gap or before it" {
   expect later.source.new_files == 1 and later.done.flow.count == 1
 }
 
+test "a copy back in the gap is a retry though its file has another copy, and passes no stage" {
+  var lab = lab_with(["working/a.wrk"])
+  for event in [renamed("working/a.wrk", "error/a.err"), appeared("sent/a.out", 2)] {
+    lab.see(event)
+  }
+
+  board = lab.restart([("working/a.wrk", 3), ("error/a.err", 1), ("sent/a.out", 2)])
+  expect board.stages[0].since_last_exit == 1m and board.source.since_last_file == 1m
+  lab.pass("a.wrk", "working error")
+  expect lab.board_after(0s).failed.files[0].retries == 1
+}
+
 // Whether each stage's stall clock starts again, if a file that was at `saved` leaves these behind.
 fn restarted_clocks(saved: Str, found: [(Str, Int)]) -> List<Bool> {
   var lab = lab_with(["working/a"])

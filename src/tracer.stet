@@ -10,6 +10,7 @@ part tracer_copies, tracer_gap, tracer_identities, tracer_rules, tracer_shelf, t
 import bytes { Bytes }
 import ./clues { Clues }
 import ./events { Event, Identity, Survey }
+import ./failures { Failures }
 import ./identities { Identities }
 import ./journeys { Journey, Visit }
 import ./ledger { Duplicate, FileId, Ledger }
@@ -24,6 +25,7 @@ pub type Tracer {
   // Finished files are left out, since their stems may be used again. So are those that have given
   // way to a copy, or a message's own earlier attempts would crowd it out.
   stems: Clues<Text>,
+  failures: Failures = Failures(),
   occupants: Map<Place, FileId> = Map(),
   // These two are each other's inverse.
   duplicate_of: Map<FileId, Duplicate> = Map(),
@@ -222,23 +224,25 @@ fn Tracer.appear(
   if identity is some(clue) { @end_outdated_identities(clue) }
   if @is_ignored(place) or @is_already_at(place, identity) { return }
   known = @recognize(place, identity)
-  failed = @find_failed(place, identity, known)
-  attempts = if failed is some(original) { @copy_back(original, known) } else { [] }
+  copy_back = @begin_copy_back(place, identity, known)
   could_be_any_file = was_moved and identity is none
   if known is some(id) and @ledger.journeys[id].left is not none {
     if could_be_any_file { @doubt_guess(id, place.folder) } else { @end_identity(id) }
     @move(id, place, identity, seen)
-    return @ledger.follow(id, attempts, seen)
+    if copy_back is some(retry) { @end_copy_back(id, retry, seen) }
+    return
   }
 
-  id = @ledger.enter(place, seen, is_new)
+  // A copy back that went unheard may be found anywhere, and is no more the source's.
+  is_from_source = is_new and copy_back is none and @find_failed_namesake(place.name) is none
+  id = @ledger.enter(place, seen, is_new: is_from_source)
   if could_be_any_file { @strangers[id] = place.folder }
   if known is some(original) {
     if identity is some(clue) { @identities.put(id, clue) }
     @link_duplicate(original, Duplicate { id, made_in: place.folder })
   }
 
-  @ledger.follow(id, attempts, seen)
+  if copy_back is some(retry) { @end_copy_back(id, retry, seen) }
   @occupy(place, id, identity, seen)
 }
 
@@ -295,8 +299,11 @@ fn Tracer.has_given_way(self, id: FileId) -> Bool {
 
 fn Tracer.update_stem(edit self, id: FileId) {
   journey = @ledger.journeys[id]
-  if journey.stay.folder is :done or @has_given_way(id) { return @stems.remove(id) }
-  @stems.put(id, @naming.stem(journey.name))
+  if not @has_failed(id) { @failures.remove(id) }
+  if journey.stay.folder is :done { return @stems.remove(id) }
+  stem = @naming.stem(journey.name)
+  if @has_failed(id) { @failures.put(id, stem) }
+  if @has_given_way(id) { @stems.remove(id) } else { @stems.put(id, stem) }
 }
 
 // Puts a file at a place, where it overwrites any other.
@@ -342,8 +349,11 @@ fn Tracer.vanish(edit self, id: FileId, seen: Sighting) {
   claim if (old self).stands_alone(id) { @has_lost(old self, id) }
 
   if @twin_of(id) is some(twin) { @link_duplicate(id, twin) }
-  duplicate = @unlink_duplicate(id) else return @ledger.lose(id, seen)
+  heir = @unlink_duplicate(id)
+  @failures.remove(id)
+  duplicate = heir else return @ledger.lose(id, seen)
   @ledger.merge(id, duplicate, seen)
+  @failures.hand_over(id, duplicate.id)
   @pass_on_identity(id, duplicate)
   @drop_clues(id)
   if @original_of.get(id) is some(original) {

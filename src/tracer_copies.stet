@@ -2,48 +2,81 @@
 // So such a copy takes on the message's history at once, and doesn't wait for a merge.
 part of tracer
 
-// The failed file that one arriving in a stage is a copy back of. `known` is the file it continues.
-fn Tracer.find_failed(self, place: Place, identity: Identity?, known: FileId?) -> FileId? {
-  :stage(target) = place.folder else return none
-  if known is some(id) {
-    if @has_failed(id) { return id }
+// A copy back's failed stem, and the message's earlier attempts. It's no retry if it may be just
+// one of those moving forward.
+data CopyBack { stem: Text, attempts: List<Journey>, is_retry: Bool }
 
-    // A move forward is no retry, and a file that's back with its identity is no copy.
-    journey = @ledger.journeys[id]
-    if journey.stay.folder is :stage(source) and source < target { return none }
-    if identity is some(clue) and @identities.of(id) == clue {
-      if journey.left is not none { return none }
-      return @identities.find(clue).first_where(link => @has_failed(link))
-    }
+// Marks the failed files that an arrival is a copy back of. `known` is the file that it continues.
+fn Tracer.begin_copy_back(
+  edit self,
+  place: Place,
+  identity: Identity?,
+  known: FileId?,
+) -> CopyBack? {
+  claim @ledger.has_moved_none(old @ledger) and identical(@occupants, old @occupants)
+
+  failed = try @find_failed(place, identity, known)
+  stem = @failures.stem_of(failed) else panic("every failed file has its stem on record")
+  latest = @failures.latest_copy(stem)
+  var attempts = List<Journey>()
+  for id in @find_attempts(failed, known, latest) {
+    attempts.push(@ledger.journeys[id])
+    if @has_failed(id) { @ledger.set_copied_back(id, true) }
   }
 
-  @stems.find(@naming.stem(place.name)).first_where(id => @has_failed(id))
+  if @failures.forgotten_copy(stem) is some(journey) { attempts.push(journey) }
+  var sources = @stems.find(stem).filter(id => @ledger.journeys[id].left is none)
+  if latest is some(id) { sources.push(id) }
+  is_forward = known is none and sources.any(id => @is_before(id, place.folder))
+  CopyBack { stem, attempts, is_retry: not is_forward }
+}
+
+fn Tracer.end_copy_back(edit self, id: FileId, copy_back: CopyBack, seen: Sighting) {
+  claim @ledger.has_moved_none(old @ledger) and identical(@occupants, old @occupants)
+
+  @ledger.follow(id, copy_back.attempts, copy_back.is_retry, seen)
+  @failures.put_copy(id, copy_back.stem)
+}
+
+fn Tracer.find_failed(self, place: Place, identity: Identity?, known: FileId?) -> FileId? {
+  if place.folder is not :stage(_) { return none }
+  id = known else return @find_failed_namesake(place.name)
+  if @has_failed(id) { return id }
+  if @is_before(id, place.folder) { return none }
+
+  // A file with another's identity is its return or its link.
+  if identity is some(clue) and @identities.of(id) == clue {
+    if @ledger.journeys[id].left is not none { return none }
+    return @identities.find(clue).first_where(link => @has_failed(link))
+  }
+
+  @find_failed_namesake(place.name)
+}
+
+// Whether a file was last in a stage from which a move to this folder goes forward.
+fn Tracer.is_before(self, id: FileId, folder: Folder) -> Bool {
+  @ledger.journeys[id].stay.folder is :stage(from) and folder is :stage(to) and from < to
 }
 
 fn Tracer.has_failed(self, id: FileId) -> Bool { @ledger.journeys[id].is_waiting_in(:error) }
 
 // The entries among which a failed message's history is spread. The failed file may itself be a
 // copy, whose original hasn't gone yet.
-fn Tracer.find_attempts(self, failed: FileId, known: FileId?) -> List<FileId> {
+fn Tracer.find_attempts(self, failed: FileId, known: FileId?, latest: FileId?) -> Set<FileId> {
   var attempts = Set.of([failed]), id = failed
   while not @ledger.journeys[id].is_copied_back
+      and id != latest
       and @original_of.get(id) is some(original)
       and attempts.add(original) {
     id = original
   }
 
-  if known is some(previous) { attempts.add(previous) }
-  attempts.keys()
-}
-
-// Marks a failed file as copied back, and returns the attempts that its copy follows.
-fn Tracer.copy_back(edit self, failed: FileId, known: FileId?) -> List<Journey> {
-  claim @ledger.has_moved_none(old @ledger) and identical(@occupants, old @occupants)
-
-  attempts = @find_attempts(failed, known)
-  for id in attempts {
-    if @has_failed(id) { @ledger.set_copied_back(id, true) }
+  // Older saved books have only the failed file's own copy to go by.
+  for other in [known, latest else @duplicate_of.get(failed)?.id] {
+    if other is some(previous) { attempts.add(previous) }
   }
 
-  attempts.map(id => @ledger.journeys[id])
+  attempts
 }
+
+fn Tracer.find_failed_namesake(self, name: Str) -> FileId? { @failures.find(@naming.stem(name)) }

@@ -23,6 +23,7 @@ pub fn Tracer.resume(
 
   seen = no_later_than(restart.at)
   @ledger.span_gap(is_measured: restart.gap is not none)
+  @index_failures()
   @trace_resent(survey, seen)
   passed = Map.of_pairs(@ledger.journeys.map((id, journey) => (id, journey.stages_passed(stages))))
   comebacks = @find_comebacks(survey, restart)
@@ -38,6 +39,17 @@ pub fn Tracer.resume(
   @date_back(survey, restart.saved_at())
   left = Set.of(@take_visits().map(visit => visit.stay.folder))
   left.union(@passed_since(passed, stages))
+}
+
+// Older saved books have no record of the failed files' stems.
+fn Tracer.index_failures(edit self) {
+  claim identical(@ledger, old @ledger) and identical(@occupants, old @occupants)
+
+  for place, id in @occupants {
+    if place.folder is :error and @failures.stem_of(id) is none {
+      @failures.put(id, @naming.stem(place.name))
+    }
+  }
 }
 
 // The places whose files may have come in during the gap, even if they were saved in that folder,
@@ -68,7 +80,10 @@ fn Tracer.passed_since(self, before: Map<FileId, Int>, stages: Size) -> Set<Fold
   var passed = Set<Folder>()
   for id, journey in @ledger.journeys {
     if journey.stay.folder is :error { continue }
-    start = before.get(id) else before.get(@original_of.get(id) else id) else 0
+    is_copy_back = journey.stay.folder is :stage(_) and journey.retries.count > 0
+    failed = if is_copy_back { @find_failed_namesake(journey.name) } else { none }
+    start =
+      [id, @original_of.get(id), failed].filter_map(file => before.get(try file)).first() else 0
     for index in start..journey.stages_passed(stages) { passed.add(:stage(index)) }
   }
 

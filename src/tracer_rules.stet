@@ -50,9 +50,9 @@ spec fn Tracer.matches(self, id: FileId, name: Text, identity: Identity?) -> Boo
 
 // Whether a file takes a free name, and has an identity and a stem that no other has on record.
 spec fn Tracer.is_unknown(self, place: Place, identity: Identity?) -> Bool {
-  not @naming.ignores(place.name)
-    and not @occupants.has(place)
-    and every id: FileId { not @matches(id, place.name, identity) }
+  not @naming.ignores(place.name) and not @occupants.has(place) and every id: FileId {
+    not @matches(id, place.name, identity) and @failures.stem_of(id) != @naming.stem(place.name)
+  }
 }
 
 // Whether the file at a place has a new entry, and every other is as it was.

@@ -166,6 +166,7 @@ pub fn Tracer.forget_finished_before(edit self, cutoff: Duration) {
     if @original_of.get(id) is some(original) { @unlink_duplicate(original) }
     @unlink_duplicate(id)
     @drop_clues(id)
+    @failures.forget(id, @ledger.journeys[id])
     @ledger.forget(id)
   }
 }
