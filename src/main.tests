@@ -649,3 +649,33 @@ test "a trip in the gap shortens a wait, new permissions don't, and neither chan
       and is_about(waiting, if is_trip { 3.0 } else { 7.8 })
   })
 }
+
+test "of two files that are found together, the later is the copy" with scenarios {
+  (has_failed, is_in_gap) = (each(true, false), each(false, true))
+  older: Path = if has_failed { "lab/error/a.err" } else { "lab/working/a.wrk" }
+  with_lab(() => {
+    if is_in_gap { _ = stop(start_keeping()) }
+    write(older)
+    wait(3s)
+    write("lab/incoming/a.hl7")
+    process = start_briskly(if is_in_gap { "--state keep/books" } else { "" })
+    first = process.stdout()
+    expect first.contains("2 entered = 0 finished + 2 present + 0 unaccounted for.")
+    expect_stage(first, "incoming", "flowing", 0.1)
+
+    if each(true, false) {
+      delete("lab/incoming/a.hl7")
+      board = last_board(stop(process))
+      expect board.contains("2 entered = 0 finished + 1 present + 1 unaccounted for.")
+      expect board.contains("Unaccounted for: 1\n  a.hl7")
+      if has_failed {
+        expect cells(board, "  a.hl7") is [_, "age", age, "1", "retry"]
+          and is_about(age.trim_suffix(","), 3.5)
+      }
+    } else {
+      delete(older)
+      pass("a.hl7", "incoming sent")
+      expect last_board(stop(process)).contains("1 entered = 1 finished + 0 present + 0 unacc")
+    }
+  })
+}
