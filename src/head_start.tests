@@ -157,3 +157,56 @@ test "the source's new file counts from the restart, even once it's merged or fo
   source = lab.board_after(1s).source
   expect source.since_last_file == 2s and source.new_files == 0
 }
+
+type LabFolder = incoming | working | error | sent
+
+data File { folder: LabFolder, is_other_message: Bool }
+
+type Files = List<File> where it.size <= 8
+
+// Each unfinished file's name, whether it's present, its retries and its age.
+fn Lab.histories(self) -> List<(Text, Bool, Int, Duration)> {
+  files = @tracer.ledger.journeys.values().filter(file => file.fate() is not :finished)
+  files.map(file => (file.name, file.left is none, file.retries.count, file.age(@now))).sorted()
+}
+
+test "files that are found together are connected just as if they'd been seen to come" (
+  files: Files,
+  deletions: List<Size>,
+  seen_before_gap: Size?,
+) {
+  var watched = Lab(), late = Lab(), found = List<Found>()
+  paths: List<Text> = List.filled_by(files.size, at => {
+    // The names are in neither the order of the times nor its reverse.
+    "{files[at].folder}/{if files[at].is_other_message { "b" } else { "a" }}.x{at * 3 % 8}"
+  })
+
+  saved = (seen_before_gap else 0) % (files.size + 1)
+  for at, path in paths {
+    // Files that were finished before a first start are no part of its books.
+    if seen_before_gap is none and files[at].folder is :sent { continue }
+    watched.now += 1s
+    watched.see(appeared(path, at))
+    if at < saved { late = copy watched }
+    found.push((path, at, watched.now))
+  }
+
+  listing = found.sorted_by(((path, at, _)) => (Int(files[at].folder), path))
+  if seen_before_gap is none {
+    late.now = 1m
+    late.tracer.take_stock(dated_survey(listing), no_later_than(late.now))
+  } else {
+    _ = late.restart(listing, written: [])
+  }
+
+  watched.now = late.now
+  for deletion in deletions {
+    if found.is_empty() { break }
+    (path, _, _) = found.remove(deletion % found.size)
+    watched.see(deleted(path))
+    late.see(deleted(path))
+  }
+
+  expect late.tracer.ledger.totals() == watched.tracer.ledger.totals()
+  expect late.histories() == watched.histories()
+}
