@@ -33,7 +33,8 @@
   time, or from the start if that's earlier. The source's figures go by when it was found.
 - No stage is stopped or blocked until "In all" has reached the stall time. Until then, one that would
   be is slow, or if the slow time is longer than its wait, unclear or retrying.
-- Change times don't order the files found at a start, either for overtaking or in the failed list.
+- Change times don't order the files found at a start, either for overtaking or in the failed list,
+  except that a copy comes after its original.
 - A file counts as the source's if it's put in the first stage during the watch, or if its arrival went
   unheard, wherever it's found. One that's seen being put straight into a later folder doesn't.
 - A retry is a move back to an earlier stage, or to any stage from the error or done folder. So is
@@ -93,6 +94,7 @@ With `--state`, "the watch" above runs from when the books began, and:
 - A file that's found in the folder where it was saved keeps its wait, even if only its stem connects it,
   unless it may have been out and back (see the open question). That adds no retry. A change time
   that's later than the restart is no sign of it.
+- If such a file has another identity, and a namesake came earlier in the gap, the two aren't connected.
 - A file that has changed folders in the gap waits from its change time, but not from before the save.
 - If a save falls between a copy and its original's deletion, the two become one at the restart, and
   "entered" drops by one. But if the copy was already in the done folder, the original is unaccounted for.

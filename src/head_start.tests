@@ -210,3 +210,23 @@ test "files that are found together are connected just as if they'd been seen to
   expect late.tracer.ledger.totals() == watched.tracer.ledger.totals()
   expect late.histories() == watched.histories()
 }
+
+test "of two files with one change time, the one that's listed later is the copy" {
+  var lab = lab_with([("incoming/a.hl7", 1, -1m), ("error/a.err", 2, -1m)])
+  lab.see(deleted("incoming/a.hl7"))
+  expect lab.board_after(0s).totals.entered == 1
+}
+
+test "change times don't order the failed files that aren't connected" {
+  var lab = lab_with([("incoming/a", 1, -1s), ("error/a", 2, -1m), ("error/b", 3, -1h)])
+  expect lab.board_after(0s).failed.files.map(file => file.name) == ["b", "a"]
+}
+
+test "a copy back under a saved file's name isn't merged into the failed file when it's lost" {
+  var lab = lab_that_saw("working/a.wrk")
+  (changed_at, unaccounted) = each((50s, 1), (30s, 0))
+  found: List<Found> = [("working/a.wrk", 9, changed_at), ("error/a.err", 2, 40s)]
+  _ = lab.restart(found, ["working", "error"])
+  lab.see(deleted("working/a.wrk"))
+  expect lab.board_after(0s).totals.unaccounted == unaccounted
+}

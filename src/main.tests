@@ -679,3 +679,14 @@ test "of two files that are found together, the later is the copy" with scenario
     }
   })
 }
+
+test "a file that came after a sent namesake in the gap doesn't live on in that" with scenarios {
+  with_lab(() => {
+    _ = stop(start_keeping())
+    write("lab/sent/a.out")
+    write("lab/incoming/a.hl7")
+    process = start_keeping()
+    delete("lab/incoming/a.hl7")
+    expect last_board(stop(process)).contains("2 entered = 1 finished + 0 present + 1 unaccounted")
+  })
+}

@@ -27,6 +27,7 @@ pub fn Tracer.resume(
   @trace_resent(survey, seen)
   passed = Map.of_pairs(@ledger.journeys.map((id, journey) => (id, journey.stages_passed(stages))))
   comebacks = @find_comebacks(survey, restart)
+  rewritten = @find_rewritten(survey)
   @reidentify(survey)
   @recall_done_folder(survey)
   @unlink_finished_copies(survey)
@@ -34,9 +35,10 @@ pub fn Tracer.resume(
 
   // Nobody saw whether the done folder stayed put.
   survey.is_done_swapped = true
-  @reconcile(survey, seen)
+  @reconcile(survey, seen, restart.saved_at())
   @restart_waits(comebacks)
-  @date_back(survey, restart.saved_at())
+  for place, _ in survey.change_times { @date_back(place, survey, restart.saved_at()) }
+  @unlink_older_copies(rewritten, survey)
   left = Set.of(@take_visits().map(visit => visit.stay.folder))
   left.union(@passed_since(passed, stages))
 }
@@ -59,7 +61,8 @@ fn Tracer.index_failures(edit self) {
 fn Tracer.find_comebacks(self, survey: Survey, restart: Restart) -> Map<Place, Duration> {
   written = survey.folder_times.filter((_, at) => at > restart.saved_at())
   survey.change_times.filter((place, changed_at) => {
-    restart.saved_at() < changed_at < restart.at
+    place.folder is not :done
+      and restart.saved_at() < changed_at < restart.at
       and written.has(place.folder)
       and (written.size > 1
         or (@occupants.get(place) is some(id) and survey.may_hold(place, @identities.of(id))))
@@ -148,6 +151,28 @@ fn Tracer.unlink_finished_copies(edit self, survey: Survey) {
   })
 
   for id, _ in originals { @unlink_duplicate(id) }
+}
+
+// The unfinished files that had no copy at the save, and aren't found with the same identity.
+fn Tracer.find_rewritten(self, survey: Survey) -> List<FileId> {
+  found = Set.of(survey.change_times.filter_map((place, _) => survey.identity_at(place)))
+  @occupants.filter_map((place, id) => {
+    if place.folder is :done or @duplicate_of.has(id) { return none }
+    if found.has(try @identities.of(id)) { none } else { id }
+  })
+}
+
+// What was found in a saved file's stead may be a copy of a copy. It can't live on in the earlier
+// one.
+fn Tracer.unlink_older_copies(edit self, rewritten: [FileId], survey: Survey) {
+  claim identical(@ledger, old @ledger) and identical(@occupants, old @occupants)
+
+  for id in rewritten {
+    duplicate = @duplicate_of.get(id) else continue
+    changed_at = survey.change_times.get(@ledger.journeys[id].place()) else continue
+    copied_at = survey.change_times.get(@ledger.journeys[duplicate.id].place()) else continue
+    if copied_at < changed_at { @unlink_duplicate(id) }
+  }
 }
 
 // A file can get another identity without leaving its folder, as when that's restored or mounted

@@ -18,29 +18,28 @@ pub fn Tracer.take_stock(edit self, survey: Survey, seen: Sighting) {
     if place.folder is :done { @put_in_archive(place.name, none) } else { @unlisted.add(place) }
   }
 
+  var waiting = List<Place>()
   for place, identity in survey.files {
     if survey.changed.has(place) { continue }
-    if place.folder is :done {
-      @put_in_archive(place.name, identity)
-    } else {
-      @appear(place, identity, seen, is_new: false)
-    }
+    if place.folder is :done { @put_in_archive(place.name, identity) } else { waiting.push(place) }
   }
 
-  @date_back(survey, saved_at: seen.at)
+  @admit(waiting, survey, seen, saved_at: seen.at, is_new: false)
 }
 
-// Counts the time that the files had waited before a run began.
-fn Tracer.date_back(edit self, survey: Survey, saved_at: Duration) {
+// Counts the time that a file had waited before a run began.
+fn Tracer.date_back(edit self, place: Place, survey: Survey, saved_at: Duration) {
   claim @ledger.has_moved_none(old @ledger) and identical(@occupants, old @occupants)
 
-  for place, changed_at in survey.change_times {
-    if @occupants.get(place) is some(id) { @ledger.date_back(id, changed_at, saved_at) }
+  changed_at = survey.change_times.get(place) else return
+  if place.folder is not :done and @occupants.get(place) is some(id) {
+    @ledger.date_back(id, changed_at, saved_at)
   }
 }
 
-// Books each difference between a survey and where the files were thought to be.
-pub fn Tracer.reconcile(edit self, survey: Survey, seen: Sighting) {
+// Books each difference between a survey and where the files were thought to be. At a restart, the
+// books are from `saved_at`.
+pub fn Tracer.reconcile(edit self, survey: Survey, seen: Sighting, saved_at: Duration? = none) {
   proved require @is_in_step()
   claim @is_in_step()
 
@@ -59,7 +58,9 @@ pub fn Tracer.reconcile(edit self, survey: Survey, seen: Sighting) {
   var gone = @vacate_missing(survey)
   newcomers = @follow_found(survey, edit gone, seen)
   @vanish_all(gone, survey, seen)
-  @admit(newcomers, survey, seen)
+
+  // A file whose arrival was missed came from the source, however far it has got.
+  @admit(newcomers, survey, seen, saved_at else seen.at, is_new: true)
   if survey.is_doubtful { return @doubt_files() }
   @doubted.retain(id => {
     journey = @ledger.journeys[id]
@@ -131,16 +132,45 @@ fn Tracer.vanish_all(edit self, gone: Set<FileId>, survey: Survey, seen: Sightin
   }
 }
 
-// A file whose arrival was missed came from the source, however far it has got.
-fn Tracer.admit(edit self, newcomers: [Place], survey: Survey, seen: Sighting) {
+// Each file is dated as it's booked, so that a copy can take its age.
+fn Tracer.admit(
+  edit self,
+  newcomers: [Place],
+  survey: Survey,
+  seen: Sighting,
+  saved_at: Duration,
+  is_new: Bool,
+) {
   proved require @is_in_step()
   claim @is_in_step() and @has_filled(old self, newcomers)
 
-  for at, place in newcomers {
-    invariant @is_in_step() and @has_filled(old self, newcomers[..at])
+  places = @originals_first(newcomers, survey)
+  for at, place in places {
+    invariant @is_in_step() and @has_filled(old self, places[..at])
 
-    @appear(place, survey.files[place], seen, is_new: true, was_moved: true)
+    @appear(place, survey.files[place], seen, is_new, was_moved: true)
+    @date_back(place, survey, saved_at)
   }
+}
+
+// Puts off each file until after its namesakes with earlier change times. The rest keep their
+// order.
+fn Tracer.originals_first(self, places: [Place], survey: Survey) -> List<Place> {
+  claim every place: Place { result.has(place) == places.has(place) }
+
+  var ordered = copy places
+  if survey.change_times.is_empty() { return ordered }
+  var turns = Map<Place, Int>(), last_turns = Map<Text, Int>()
+  for turn, place in places { turns[place] = turn }
+  ordered.sort_by_int(place => (survey.change_times.get(place) else forever).micros())
+  for place in ordered {
+    edit last = last_turns.get_or_insert(@naming.stem(place.name), 0)
+    last = max(last, turns[place])
+    turns[place] = last
+  }
+
+  ordered.sort_by_int(place => turns[place])
+  ordered
 }
 
 // Whether a survey can skip looking this file up. The done folder may hold years of them.

@@ -121,20 +121,25 @@ pub fn Watcher.survey(
 
 // Finds every file where it was at the start, if this comes before any poll. What has happened
 // since is left for the first.
-pub fn Watcher.survey_start(edit self) -> Survey {
-  var survey = @look(_ => false, is_first: true)
+pub fn Watcher.survey_start(edit self, saved_at: Duration) -> Survey {
+  var survey = @look(_ => false, is_first: true, saved_at)
   @queue.rewind(edit survey)
   survey
 }
 
-fn Watcher.look(edit self, skips: fn(Place) -> Bool, is_first: Bool) -> Survey {
+fn Watcher.look(
+  edit self,
+  skips: fn(Place) -> Bool,
+  is_first: Bool,
+  saved_at: Duration? = none,
+) -> Survey {
   @renew_watches()
   has_missed_changes = replace(edit @needs_survey, false)
   var survey = Survey { is_done_swapped: replace(edit @is_done_swapped, false) }
   for folder in @paths.folders() {
     if not @watches.values().has(folder) { continue }
     @problems.swap_remove(folder)
-    @list(folder, skips, is_first, edit survey) catch e { @problems[folder] = e.reason }
+    @list(folder, skips, is_first, saved_at, edit survey) catch e { @problems[folder] = e.reason }
   }
 
   survey.unreadable = @problems.keys()
@@ -203,9 +208,11 @@ fn Watcher.list(
   folder: Folder,
   skips: fn(Place) -> Bool,
   is_first: Bool,
+  saved_at: Duration?,
   edit survey: Survey,
 ) {
-  if is_first and folder is not :done { return @list_dated(folder, edit survey) }
+  if is_first and folder is not :done { return @list_dated(folder, since: none, edit survey) }
+  if saved_at is not none { return @list_dated(folder, since: saved_at, edit survey) }
   for name in io.list_names(@paths.of(folder)) {
     place = Place { folder, name }
     if skips(place) {
@@ -216,8 +223,9 @@ fn Watcher.list(
   }
 }
 
-// Gets each file's change time from the same lookup as its identity.
-fn Watcher.list_dated(self, folder: Folder, edit survey: Survey) {
+// Gets each file's change time from the same lookup as its identity, and keeps it if it's after
+// `since`.
+fn Watcher.list_dated(self, folder: Folder, since: Duration?, edit survey: Survey) {
   path = @paths.of(folder)
   for name in io.list_names(path) {
     file = file_details.metadata("{path}/{name}", follow: false) else continue
@@ -230,9 +238,11 @@ fn Watcher.list_dated(self, folder: Folder, edit survey: Survey) {
       modified: file.modified,
     }
 
-    survey.change_times[place] = @in_books_time(file.changed)
+    changed_at = @in_books_time(file.changed)
+    if not (since is some(time) and changed_at <= time) { survey.change_times[place] = changed_at }
   }
 
+  if folder is :done { return }
   if io.stat(path) is some(stat) { survey.folder_times[folder] = @in_books_time(stat.modified) }
 }
 
