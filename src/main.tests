@@ -690,3 +690,41 @@ test "a file that came after a sent namesake in the gap doesn't live on in that"
     expect last_board(stop(process)).contains("2 entered = 1 finished + 0 present + 1 unaccounted")
   })
 }
+
+test "a restart doesn't clear a stopped stage whose file may have been out and back"
+    with scenarios {
+  with_lab(() => {
+    var process = start_keeping()
+    write("lab/incoming/a.hl7")
+    wait(3s)
+    expect cells(last_board(stop(process)), "incoming")[1] == "stopped"
+    changed_at = Clock.now()
+    step(() => file_details.chmod("lab/incoming/a.hl7", 0o600))
+    write("lab/incoming/b.hl7")
+    expect_stage(restart(), "incoming", "unclear", 0.1)
+
+    process = start_keeping("--every 100ms")
+    expect_stage(last_board(process.stdout()), "incoming", "unclear", 0.4)
+    for (after, status) in [(1.3s, "slow"), (2.5s, "stopped")] {
+      wait(changed_at + after - Clock.now())
+      expect cells(last_board(process.stdout()), "incoming")[1] == status
+    }
+  })
+}
+
+test "a gap that's spent in the done folder isn't a wait, but one before a rename is"
+    with scenarios {
+  (spent_in, status, waiting) = each(("sent", "unclear", 0.0), ("working", "stopped", 3.0))
+  with_lab(() => {
+    process = start_keeping()
+    write("lab/incoming/a.hl7")
+    pass("a.hl7", "incoming working")
+    _ = stop(process)
+    if spent_in == "sent" { move("working/a.hl7", "sent/a.hl7") }
+    wait(3s)
+    move("{spent_in}/a.hl7", "working/a.wrk")
+    board = restart()
+    expect_stage(board, "working", status, waiting)
+    expect board.contains("1 entered = 0 finished + 1 present + 0 unaccounted for.")
+  })
+}
