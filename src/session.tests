@@ -649,3 +649,54 @@ test "a failed file that's copied back a second time has two retries, and isn't 
   expect shown.source.is_quiet and shown.source.new_files == 1
   expect shown.totals == Totals { entered: 3, finished, present: 3 - finished, unaccounted: 0 }
 }
+
+type LabFolder = incoming | working | error | sent
+
+// A lock comes and goes in a folder, which makes a write to it.
+type GapStep = move(to: LabFolder, is_renamed: Bool) | chmod | lock(LabFolder) | restart
+
+type GapSteps = List<GapStep> where it.size <= 12
+
+test "no restart makes a stage flowing that has held a file too long, or stopped that hasn't" (
+  steps: GapSteps,
+) {
+  settings = lab.settings(Thresholds { ..brisk, stall_after: 2.5s, slow_after: 1h })
+  var session = watch_lab(settings), folder = LabFolder.incoming, name = 0
+  session.write("incoming/0")
+
+  // When the file came to its folder, and since when the books have known it to be there.
+  var moved_at = change_time("incoming/0"), known_since: Moment? = moved_at
+  var saved = session.saved()
+  for step in steps + [:restart] {
+    _ = tasks.sleep(1s)
+    path: Path = "./{folder.name}/{name}"
+    match step {
+      :move(to, is_renamed) => {
+        if to == folder and not is_renamed { continue }
+        if is_renamed { name += 1 }
+        io.rename(path, "./{to.name}/{name}")
+        if to != folder {
+          (moved_at, known_since) = (change_time("./{to.name}/{name}"), none)
+        }
+
+        folder = to
+      }
+      :chmod => file_details.chmod(path, 0o600)
+      :lock(beside) => {
+        write_message("./{beside.name}/.lock")
+        io.remove("./{beside.name}/.lock")
+      }
+      :restart => {
+        session = Session.resume(lab_paths(), saved, settings, 30s)
+        since = known_since else change_time(path)
+        known_since = since
+        if session.board().stages.get(Int(folder)) is some(row) {
+          expect row.status != :flowing or Clock.now() - since < 2.6s
+          expect row.status != :stopped or Clock.now() - moved_at >= 2.5s
+        }
+
+        saved = session.saved()
+      }
+    }
+  }
+}
