@@ -1,11 +1,8 @@
 # Notes
 
 ## Open questions
-- **What's the wait of a saved file that's in the same folder, but whose change time is in the gap?** It
-  may have been out and back, where rule 13 shortens its wait, or have stayed, where rule 10 keeps it.
-  Today it keeps its wait if its folder's last write was before the save, as after a change of
-  permissions. It also does if it has a new name or inode, and no other stage or error folder was
-  written to. Otherwise it waits from its change time. It keeps its age either way.
+- **Is a new file beside a copy back, in the same stage, another retry?** It may be the next copy back, or
+  that copy being rewritten under a new name. Today it's a retry, since only a move forward is excepted.
 
 ## Rules that always hold
 1. The files seen entering equal those finished, still present or unaccounted for.
@@ -23,6 +20,8 @@
 11. The done folder's return never makes an old file count as new.
 12. A restart never drops a saved file from the totals, makes it younger or takes back a retry.
 13. Time that a file spent in an earlier folder is never counted as its wait in this one.
+14. A restart never makes a stage flowing while a saved file has waited the stall time there and none has
+    left in that time.
 
 ## Other rules
 - A file in the error folder may be retried, so it's still present. That folder isn't a stage, and has
@@ -92,8 +91,10 @@ With `--state`, "the watch" above runs from when the books began, and:
 - A resumed run prints its first board at once. The count of overflows carries on.
 - A change time never shortens a saved age, and never lengthens a wait or an age whose start was seen.
 - A file that's found in the folder where it was saved keeps its wait, even if only its stem connects it,
-  unless it may have been out and back (see the open question). That adds no retry. A change time
-  that's later than the restart is no sign of it.
+  unless it may have been out and back. That adds no retry. A change time that's later than the restart
+  is no sign of it.
+- The wait that such a file would have had, if it had stayed, lasts until it leaves the folder. It only
+  ever makes a flowing stage unclear.
 - If such a file has another identity, and a namesake came earlier in the gap, the two aren't connected.
 - A file that has changed folders in the gap waits from its change time, but not from before the save.
 - If a save falls between a copy and its original's deletion, the two become one at the restart, and

@@ -15,7 +15,13 @@ pub data Thresholds {
 }
 
 // A file in a stage. Its wait is how long it's known to have been there, ready to be taken.
-pub data Waiter { wait: Duration, is_looping: Bool = false, overtaken_by: Int = 0 }
+pub data Waiter {
+  wait: Duration,
+  // This is longer if the file may have been out and back in a gap.
+  wait_if_stayed: Duration = 0s,
+  is_looping: Bool = false,
+  overtaken_by: Int = 0,
+}
 
 pub data StageFacts {
   waiters: List<Waiter>,
@@ -81,9 +87,12 @@ pub fn diagnose(stage: StageFacts, thresholds: Thresholds) -> Status {
     result is not :blocked
   }
 
-  // One that has stood still for the stall time is never called flowing, whatever its files are.
-  spec is_still = stage.waiters.any(waiter => waiter.wait >= thresholds.stall_after)
-    and not (stage.since_exit is some(time) and time < thresholds.stall_after)
+  // One that may have stood still for the stall time is never called flowing, whatever its files
+  // are.
+  spec is_still = stage.waiters.any(waiter => {
+    waiter.wait >= thresholds.stall_after or waiter.wait_if_stayed >= thresholds.stall_after
+  }) and not (stage.since_exit is some(time) and time < thresholds.stall_after)
+
   claim if result is :flowing | :unclear { (result is :unclear) == is_still }
 
   // A stage isn't blamed if all that it holds are files in a retry loop.
@@ -132,7 +141,8 @@ pub fn diagnose(stage: StageFacts, thresholds: Thresholds) -> Status {
 
   if stage.waiters.any(waiter => waiter.is_looping) { return :retrying }
 
-  has_old_file = stage.waiters.any(waiter => waiter.wait >= thresholds.stall_after)
+  has_old_file =
+    stage.waiters.any(waiter => max(waiter.wait, waiter.wait_if_stayed) >= thresholds.stall_after)
   if has_old_file and not is_moving { :unclear } else { :flowing }
 }
 

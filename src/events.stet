@@ -33,7 +33,7 @@ pub data Survey {
   is_doubtful: Bool = false,
   // Whether the done folder may have gone, come back or been replaced since the last look began.
   is_done_swapped: Bool = false,
-  // The files' change times, and when each unfinished folder last gained or lost a name. They're in
+  // The files' change times, and when each folder last gained or lost a name. They're in
   // the books' time, and only a run's first look has them. A finished file has one only if it has
   // changed since the save.
   change_times: Map<Place, Duration> = Map(),

@@ -124,11 +124,34 @@ test "one that may have been out and back waits from its change time, and keeps 
     (("error/a.err", 1, 50s), ["incoming", "error"]),
     (("error/a.err2", 1, 50s), ["incoming", "error"]),
     (("error/a.err", 9, 50s), ["incoming", "error"]),
+    (("error/a.err", 9, 50s), ["sent", "error"]),
   )
   var lab = lab_that_saw("error/a.err")
   expect lab.restart([found], written).failed.files is [file]
     and file.wait == at_least(20s)
     and file.age == Elapsed { seconds: 70s, is_exact: true }
+}
+
+test "its stage is unclear from when it would have waited the stall time, until a file leaves" {
+  var lab = lab_that_saw("working/a.hl7")
+  lab.now = 59s
+  expect lab.restart([("working/a.hl7", 1, 110s)], ["working"]).stages[1].status == :flowing
+  if each(false, true) {
+    for event in [appeared("working/a.new", 2), deleted("working/a.hl7")] { lab.see(event) }
+  }
+
+  expect lab.board_after(1s).stages[1].status == :unclear
+  lab.receive("b")
+  lab.pass("b", "incoming working sent")
+  expect lab.board_after(0s).stages[1].status == :flowing
+}
+
+test "its next wait starts afresh" {
+  var lab = lab_that_saw("incoming/a.hl7")
+  lab.now = 1h
+  expect lab.restart([("incoming/a.hl7", 1, 1h + 59s)], ["incoming"]).stages[0].status == :unclear
+  lab.pass("a.hl7", "incoming working")
+  expect lab.board_after(0s).stages[1].status == :flowing
 }
 
 test "a saved file whose arrival wasn't seen counts from an earlier change time" {

@@ -47,6 +47,9 @@ pub type Journey {
   previous_name: Text? = none,
   // When the watcher first knew of the file, if its age counts from a change time before that.
   found_later: Duration? = none,
+  // When the wait began if the file stayed put through each gap in which it may have been out and
+  // back.
+  stayed_since: Duration? = none,
 }
   // Nothing that happens to a file makes it younger, or takes back a retry.
   claim every method {
@@ -107,6 +110,18 @@ pub fn Journey.ready_for(self, now: Duration) -> Duration {
   now - max(@stay.arrived.at, @grew_at else @stay.arrived.at)
 }
 
+// What that would be if no restart had shortened the wait.
+pub fn Journey.ready_if_stayed(self, now: Duration) -> Duration {
+  claim result >= @ready_for(now)
+
+  since = @arrival_if_stayed()
+  now - max(since, @grew_at else since)
+}
+
+fn Journey.arrival_if_stayed(self) -> Duration {
+  min(@stayed_since else @stay.arrived.at, @stay.arrived.at)
+}
+
 pub fn Journey.grow(edit self, at: Duration) { @grew_at = at }
 
 pub fn Journey.set_copied_back(edit self, is_copied_back: Bool) {
@@ -156,6 +171,7 @@ pub fn Journey.move(edit self, take name: Text, next: Stay) -> Visit? {
   @name = name
   @previous_name = none
   @stay = next
+  @stayed_since = none
   @left = none
   visit
 }
@@ -239,6 +255,10 @@ pub fn Journey.date_back(edit self, changed_at: Duration, saved_at: Duration) {
 
 // Drops the part of the wait from before `at`, when the file may have come back from elsewhere.
 pub fn Journey.restart_wait(edit self, at: Duration) {
+  // No restart takes away the time that it would have waited, had it stayed.
+  claim every now: Duration { @ready_if_stayed(now) == (old self).ready_if_stayed(now) }
+
+  if at > @stay.arrived.at { @stayed_since = @arrival_if_stayed() }
   @stay.arrived = no_later_than(max(@stay.arrived.at, at))
   @stay.was_exact = false
 }
@@ -265,6 +285,9 @@ pub fn Journey.inherit(edit self, original: Journey, is_retry: Bool, heard_at: D
   // that were found side by side, the one that's taken for the copy may have come first.
   is_rewritten = not is_retry and original.left is none and @stay.folder == original.stay.folder
   if is_rewritten and original.stay.arrived.at <= @stay.arrived.at { @stay = original.stay }
+  if is_rewritten and original.stayed_since is some(since) {
+    @stayed_since = min(since, @arrival_if_stayed())
+  }
 }
 
 // Takes on the history of the message's earlier attempts, which stay files of their own.

@@ -184,6 +184,7 @@ fn Monitor.row(self, ledger: Ledger, folder: Folder, now: Duration) -> Row {
 fn Monitor.waiter(self, journey: Journey, now: Duration) -> Waiter {
   Waiter {
     wait: journey.ready_for(now),
+    wait_if_stayed: journey.ready_if_stayed(now),
     is_looping: @settings.thresholds.is_loop(journey.retries, now),
     overtaken_by: @meters[journey.stay.folder].overtaken_by(journey.stay.turn),
   }

@@ -35,7 +35,10 @@ spec fn Monitor.is_moving(self, stage: Folder, now: Duration) -> Bool {
 }
 
 spec fn Monitor.is_still(self, ledger: Ledger, stage: Folder, now: Duration) -> Bool {
-  has_waited(@settings.thresholds.stall_after, ledger, stage, now) and not @is_moving(stage, now)
+  not @is_moving(stage, now) and any _, journey in ledger.journeys {
+    journey.is_waiting_in(stage)
+      and journey.ready_if_stayed(now) >= @settings.thresholds.stall_after
+  }
 }
 
 spec fn Monitor.is_progressing(self, stage: Folder, now: Duration) -> Bool {

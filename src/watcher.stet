@@ -242,7 +242,6 @@ fn Watcher.list_dated(self, folder: Folder, since: Duration?, edit survey: Surve
     if not (since is some(time) and changed_at <= time) { survey.change_times[place] = changed_at }
   }
 
-  if folder is :done { return }
   if io.stat(path) is some(stat) { survey.folder_times[folder] = @in_books_time(stat.modified) }
 }
 
