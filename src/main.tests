@@ -728,3 +728,18 @@ test "a gap that's spent in the done folder isn't a wait, but one before a renam
     expect board.contains("1 entered = 0 finished + 1 present + 0 unaccounted for.")
   })
 }
+
+test "a file that left early in a long gap doesn't clear its stage either" with scenarios {
+  (left_before, status) = each((3s, "unclear"), (0s, "flowing"))
+  with_lab(() => {
+    process = start_keeping()
+    for name in ["b.hl7", "a.hl7"] { write("lab/incoming/{name}") }
+    _ = stop(process)
+    wait(3s - left_before)
+    pass("b.hl7", each("incoming sent", "incoming error"))
+    wait(left_before)
+    step(() => file_details.chmod("lab/incoming/a.hl7", 0o600))
+    write("lab/incoming/c.hl7")
+    for _ in 0..2 { expect cells(restart(), "incoming")[1] == status }
+  })
+}
