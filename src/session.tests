@@ -652,8 +652,9 @@ test "a failed file that's copied back a second time has two retries, and isn't 
 
 type LabFolder = incoming | working | error | sent
 
-// A lock comes and goes in a folder, which makes a write to it.
-type GapStep = move(to: LabFolder, is_renamed: Bool) | chmod | lock(LabFolder) | restart
+// A lock comes and goes in a folder, which makes a write to it. Another message may pass through
+// both stages.
+type GapStep = move(to: LabFolder, is_renamed: Bool) | chmod | lock(LabFolder) | other | restart
 
 type GapSteps = List<GapStep> where it.size <= 12
 
@@ -666,8 +667,8 @@ test "no restart makes a stage flowing that has held a file too long, or stopped
 
   // When the file came to its folder, and since when the books have known it to be there.
   var moved_at = change_time("incoming/0"), known_since: Moment? = moved_at
-  var saved = session.saved()
-  for step in steps + [:restart] {
+  var saved = session.saved(), passed_at = moved_at
+  for number, step in steps + [:restart] {
     _ = tasks.sleep(1s)
     path: Path = "./{folder.name}/{name}"
     match step {
@@ -686,12 +687,18 @@ test "no restart makes a stage flowing that has held a file too long, or stopped
         write_message("./{beside.name}/.lock")
         io.remove("./{beside.name}/.lock")
       }
+      :other => {
+        write_message("incoming/other")
+        io.rename("incoming/other", "working/other")
+        io.rename("working/other", "sent/other{number}")
+        passed_at = Clock.now()
+      }
       :restart => {
         session = Session.resume(lab_paths(), saved, settings, 30s)
         since = known_since else change_time(path)
         known_since = since
         if session.board().stages.get(Int(folder)) is some(row) {
-          expect row.status != :flowing or Clock.now() - since < 2.6s
+          expect row.status != :flowing or Clock.now() - max(since, passed_at) < 2.6s
           expect row.status != :stopped or Clock.now() - moved_at >= 2.5s
         }
 
