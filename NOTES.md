@@ -102,6 +102,8 @@ With `--state`, "the watch" above runs from when the books began, and:
 - A step in the gap overtakes nobody. A file that was seen arriving before it can still overtake after it.
 - A stall clock that starts again does so for "blocked" too, whichever file moved. A move to the error
   folder gets past no stage, and one out of it counts from the stage where the file failed.
+- In telling flowing from unclear, an exit in the gap counts from the file's change time, or from the
+  stage's last write if that's earlier. If the file is lost, only the latter counts.
 - An old file that's renamed within the done folder in the gap is known by its identity.
 - A file under a name that the done folder held at the save is old, unless it has a missing message's
   identity, or it has another inode and another size or time while some old file is still unchanged

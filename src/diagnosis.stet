@@ -30,6 +30,9 @@ pub data StageFacts {
   // The time since any file left, and since one left that wasn't in a retry loop.
   since_exit: Duration? = none,
   since_progress: Duration? = none,
+  // If the last exit was in a gap, those count from the restart, and this from when it can have
+  // been.
+  since_gap_exit: Duration? = none,
   usual_wait: Duration? = none,
 }
 
@@ -91,7 +94,9 @@ pub fn diagnose(stage: StageFacts, thresholds: Thresholds) -> Status {
   // are.
   spec is_still = stage.waiters.any(waiter => {
     waiter.wait >= thresholds.stall_after or waiter.wait_if_stayed >= thresholds.stall_after
-  }) and not (stage.since_exit is some(time) and time < thresholds.stall_after)
+  })
+    and not ((stage.since_gap_exit else stage.since_exit) is some(time)
+      and time < thresholds.stall_after)
 
   claim if result is :flowing | :unclear { (result is :unclear) == is_still }
 
@@ -143,7 +148,8 @@ pub fn diagnose(stage: StageFacts, thresholds: Thresholds) -> Status {
 
   has_old_file =
     stage.waiters.any(waiter => max(waiter.wait, waiter.wait_if_stayed) >= thresholds.stall_after)
-  if has_old_file and not is_moving { :unclear } else { :flowing }
+  has_been_left = is_under(stage.since_gap_exit else stage.since_exit, thresholds.stall_after)
+  if has_old_file and not has_been_left { :unclear } else { :flowing }
 }
 
 fn has_been_due_for(time: Duration, stage: StageFacts) -> Bool {

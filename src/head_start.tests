@@ -74,8 +74,8 @@ fn Lab.restart(edit self, files: [Found], written: [Str]) -> Board {
   _ = @board_after(0s)
   @now += 1m
   restart = Restart { at: @now, gap: 1m }
-  moved = @tracer.resume(survey, restart, stages: 2)
-  @monitor = Monitor.resume(settings(), @monitor.meters, restart, moved)
+  exits = @tracer.resume(survey, restart, stages: 2)
+  @monitor = Monitor.resume(settings(), @monitor.meters, restart, exits)
   @board_after(0s)
 }
 

@@ -30,6 +30,9 @@ pub type Meter {
   pub readonly last_exit: Duration? = none,
   // The last exit of a file that wasn't in a retry loop.
   pub readonly last_progress: Duration? = none,
+  // An exit in a gap counts as of the restart. This is then the latest that it can really have
+  // been.
+  pub readonly left_by: Duration? = none,
   recent: Deque<Exit> = Deque(),
   // The turns of the files that have left since the last review, and may have overtaken others.
   departed: List<Int> = [],
@@ -44,7 +47,7 @@ data Exit { at: Duration, wait: Duration?, is_looping: Bool }
 pub fn Meter.new() -> Meter { Meter {} }
 
 pub fn Meter.record(edit self, visit: Visit, is_looping: Bool) {
-  claim @last_exit == visit.left.at
+  claim @last_exit == visit.left.at and @left_by is none
   claim @last_progress == if is_looping { old @last_progress } else { visit.left.at }
   claim @recent.last() == Exit { at: visit.left.at, wait: visit.wait(), is_looping }
 
@@ -54,6 +57,7 @@ pub fn Meter.record(edit self, visit: Visit, is_looping: Bool) {
 
   @recent.push_back(Exit { at: visit.left.at, wait: visit.wait(), is_looping })
   @last_exit = visit.left.at
+  @left_by = none
   if not is_looping { @last_progress = visit.left.at }
 
   // A retried file is older than its turn says, and one that wasn't seen arriving may be.
@@ -62,9 +66,10 @@ pub fn Meter.record(edit self, visit: Visit, is_looping: Bool) {
 }
 
 // Starts the flow afresh. If a file went through in the gap, the stall clock starts again too.
-pub fn Meter.resume(edit self, at: Duration, has_moved: Bool) {
+pub fn Meter.resume(edit self, at: Duration, left_by: Duration?) {
   @recent = Deque()
-  if has_moved {
+  if left_by is not none {
+    @left_by = left_by
     @last_exit = at
     @last_progress = at
   }

@@ -31,14 +31,14 @@ pub fn Monitor.new(take settings: Settings) -> Monitor {
   Monitor { settings, meters }
 }
 
-// Carries on after a gap, in which files left or got past the folders in `moved`.
+// Carries on after a gap, in which files left or got past the folders in `exits` by those times.
 pub fn Monitor.resume(
   take settings: Settings,
   take meters: Map<Folder, Meter>,
   restart: Restart,
-  moved: Set<Folder>,
+  exits: Map<Folder, Duration>,
 ) -> Monitor {
-  for folder, edit meter in meters { meter.resume(restart.at, has_moved: moved.has(folder)) }
+  for folder, edit meter in meters { meter.resume(restart.at, left_by: exits.get(folder)) }
   Monitor { settings, meters, restart }
 }
 
@@ -156,6 +156,7 @@ fn Monitor.row(self, ledger: Ledger, folder: Folder, now: Duration) -> Row {
     watched_for: now,
     since_exit: meter.last_exit.map(at => now - at),
     since_progress: meter.last_progress.map(at => now - at),
+    since_gap_exit: meter.left_by.map(at => now - at),
     usual_wait: meter.usual_wait(),
   }
 

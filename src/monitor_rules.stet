@@ -35,10 +35,12 @@ spec fn Monitor.is_moving(self, stage: Folder, now: Duration) -> Bool {
 }
 
 spec fn Monitor.is_still(self, ledger: Ledger, stage: Folder, now: Duration) -> Bool {
-  not @is_moving(stage, now) and any _, journey in ledger.journeys {
-    journey.is_waiting_in(stage)
-      and journey.ready_if_stayed(now) >= @settings.thresholds.stall_after
-  }
+  last_exit = @meters.get(stage)?.left_by else @meters.get(stage)?.last_exit
+  not (last_exit is some(at) and now - at < @settings.thresholds.stall_after)
+    and any _, journey in ledger.journeys {
+      journey.is_waiting_in(stage)
+        and journey.ready_if_stayed(now) >= @settings.thresholds.stall_after
+    }
 }
 
 spec fn Monitor.is_progressing(self, stage: Folder, now: Duration) -> Bool {

@@ -17,8 +17,8 @@ fn Lab.restart(edit self, files: [(Str, Int)], gap: Duration? = 1m) -> Board {
   _ = @board_after(0s)
   @now += gap else 0s
   restart = Restart { at: @now, gap }
-  moved = @tracer.resume(survey, restart, stages: 2)
-  @monitor = Monitor.resume(settings(), @monitor.meters, restart, moved)
+  exits = @tracer.resume(survey, restart, stages: 2)
+  @monitor = Monitor.resume(settings(), @monitor.meters, restart, exits)
   @board_after(0s)
 }
 

@@ -62,8 +62,8 @@ pub fn Session.resume(
   var (cover, tracer) = saved.into_parts()
   (restart, stages) = (cover.restart(Clock.now()), paths.stages.size)
   var watcher = Watcher.start(paths, restart.at, cover.overflows)
-  moved = tracer.resume(watcher.survey_start(restart.saved_at()), restart, stages)
-  monitor = Monitor.resume(settings, cover.meters, restart, moved)
+  exits = tracer.resume(watcher.survey_start(restart.saved_at()), restart, stages)
+  monitor = Monitor.resume(settings, cover.meters, restart, exits)
   Session { watcher, tracer, monitor, rescan, surveyed_at: restart.at, renewed_at: restart.at }
 }
 

@@ -2,13 +2,14 @@
 part of tracer
 
 // Takes in a survey of the folders as they were at the restart, in which no lookup was skipped.
-// Returns the folders that a file has left or got past. The gap's visits go no further than that.
+// Returns the folders that a file has left or got past, and the latest that it can have done so.
+// The gap's visits go no further than that.
 pub fn Tracer.resume(
   edit self,
   take survey: Survey,
   restart: Restart,
   stages: Size,
-) -> Set<Folder> {
+) -> Map<Folder, Duration> {
   proved require @is_in_step()
   claim @is_in_step()
 
@@ -39,8 +40,8 @@ pub fn Tracer.resume(
   @restart_waits(comebacks)
   for place, _ in survey.change_times { @date_back(place, survey, restart.saved_at()) }
   @unlink_older_copies(rewritten, survey)
-  left = Set.of(@take_visits().map(visit => visit.stay.folder))
-  left.union(@passed_since(passed, stages))
+  visits = @take_visits()
+  @find_exits(visits, passed, survey, restart, stages)
 }
 
 // Older saved books have no record of the failed files' stems.
@@ -77,19 +78,48 @@ fn Tracer.restart_waits(edit self, comebacks: Map<Place, Duration>) {
   }
 }
 
-// The stages that files have got past, given how many each had passed before. A new file started at
-// the source, unless it's a copy of another.
-fn Tracer.passed_since(self, before: Map<FileId, Int>, stages: Size) -> Set<Folder> {
-  var passed = Set<Folder>()
+// When each folder was last left or got past in the gap, at the latest. That was no later than the
+// file's change time, or than the folder's last write. `before` has the stages passed at the save.
+fn Tracer.find_exits(
+  self,
+  visits: [Visit],
+  before: Map<FileId, Int>,
+  survey: Survey,
+  restart: Restart,
+  stages: Size,
+) -> Map<Folder, Duration> {
+  var exits = Map.of(visits, visit => (visit.stay.folder, restart.saved_at()))
+  turns = Set.of(visits.map(visit => visit.stay.turn))
   for id, journey in @ledger.journeys {
-    if journey.stay.folder is :error { continue }
-    is_copy_back = journey.stay.folder is :stage(_) and journey.retries.count > 0
-    failed = if is_copy_back { @find_failed_namesake(journey.name) } else { none }
-    start =
-      [id, @original_of.get(id), failed].filter_map(file => before.get(try file)).first() else 0
-    for index in start..journey.stages_passed(stages) { passed.add(:stage(index)) }
+    left = journey.latest_visits.filter_map(visit => {
+      if turns.has(visit.stay.turn) { visit.stay.folder } else { none }
+    })
+
+    for folder in left + @passed_since(before, id, stages) {
+      changed_at = if journey.left is none {
+        survey.change_times.get(journey.place())
+      } else {
+        none
+      }
+
+      written_at = survey.folder_times.get(folder) else restart.at
+      edit exit = exits.get_or_insert(folder, restart.saved_at())
+      exit = max(exit, min(min(changed_at else restart.at, written_at), restart.at))
+    }
   }
 
+  exits
+}
+
+// The stages that a file has got past. A new one started at the source, unless it's a copy.
+fn Tracer.passed_since(self, before: Map<FileId, Int>, id: FileId, stages: Size) -> List<Folder> {
+  journey = @ledger.journeys[id]
+  if journey.stay.folder is :error { return [] }
+  is_copy_back = journey.stay.folder is :stage(_) and journey.retries.count > 0
+  failed = if is_copy_back { @find_failed_namesake(journey.name) } else { none }
+  start = [id, @original_of.get(id), failed].filter_map(file => before.get(try file)).first() else 0
+  var passed = List<Folder>()
+  for index in start..journey.stages_passed(stages) { passed.push(:stage(index)) }
   passed
 }
 
