@@ -223,7 +223,16 @@ fn Tracer.appear(
 
   if identity is some(clue) { @end_outdated_identities(clue) }
   if @is_ignored(place) or @is_already_at(place, identity) { return }
+  prove every id: FileId {
+    if (old self).is_known_by(identity, id) { @is_known_by(identity, id) }
+  }
+
+  prove if (old self).is_unknown(place, identity) { @is_unknown(place, identity) }
   known = @recognize(place, identity)
+  prove if (old self).is_unknown(place, identity) {
+    known is none and @find_failed_namesake(place.name) is none
+  }
+
   copy_back = @begin_copy_back(place, identity, known)
   could_be_any_file = was_moved and identity is none
   if known is some(id) and @ledger.journeys[id].left is not none {
@@ -243,6 +252,14 @@ fn Tracer.appear(
   }
 
   if copy_back is some(retry) { @end_copy_back(id, retry, seen) }
+  prove if (old self).is_unknown(place, identity) {
+    copy_back is none
+      and is_from_source == is_new
+      and not @occupants.has(place)
+      and @ledger.journeys[id].is_new == is_new
+      and every other: FileId { identity is none or @identities.of(other) != identity }
+  }
+
   @occupy(place, id, identity, seen)
 }
 
@@ -313,6 +330,12 @@ fn Tracer.occupy(edit self, place: Place, id: FileId, identity: Identity?, seen:
   claim @has_set_none_adrift(old self)
   claim every other: FileId {
     if other != id and (old self).is_unplaced(other) { @is_unplaced(other) }
+  }
+
+  // A file with a free name and an identity of its own changes nothing else on the books.
+  claim if not (old @occupants).has(place)
+      and every other: FileId { identity is none or (old @identities).of(other) != identity } {
+    identical(@ledger, old @ledger)
   }
 
   if identity is some(clue) { @identify(id, clue, seen) }

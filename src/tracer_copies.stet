@@ -14,6 +14,9 @@ fn Tracer.begin_copy_back(
   known: FileId?,
 ) -> CopyBack? {
   claim @ledger.has_moved_none(old @ledger) and identical(@occupants, old @occupants)
+  claim identical(self, Tracer { ..old self, ledger: @ledger })
+  claim if result is none { identical(self, old self) }
+  claim if known is none and (old self).find_failed_namesake(place.name) is none { result is none }
 
   failed = try @find_failed(place, identity, known)
   stem = @failures.stem_of(failed) else panic("every failed file has its stem on record")

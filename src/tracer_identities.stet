@@ -65,6 +65,11 @@ fn Tracer.end_identity(edit self, id: FileId) {
 // A file that's out of sight has been freed or rewritten if its inode turns up with another size or
 // time. Whatever has that inode may yet be given the old ones, as by `cp -p`.
 fn Tracer.end_outdated_identities(edit self, found: Identity) {
+  claim identical(self, Tracer { ..old self, identities: @identities })
+  claim every id: FileId {
+    (@identities.of(id) == found) == ((old @identities).of(id) == found)
+  }
+
   for id in @identities.find_outdated(found) {
     if @ledger.journeys[id].left is not none or @doubted.has(id) { @identities.remove(id) }
   }

@@ -20,6 +20,12 @@ pub fn Tracer.take_stock(edit self, survey: Survey, seen: Sighting) {
 
   var waiting = List<Place>()
   for place, identity in survey.files {
+    invariant every other: Place {
+      if survey.shows(other) and not _rest.has(other) {
+        other.folder is :done or waiting.has(other)
+      }
+    }
+
     if survey.changed.has(place) { continue }
     if place.folder is :done { @put_in_archive(place.name, identity) } else { waiting.push(place) }
   }
