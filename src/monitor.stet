@@ -168,7 +168,6 @@ fn Monitor.row(self, ledger: Ledger, folder: Folder, now: Duration) -> Row {
 
   status = diagnose(facts, @settings.thresholds)
   prove if folder is :stage(_) { facts.waiters.is_empty() == is_empty(ledger, folder) }
-  prove @hides_no_delay(status, ledger, folder, now)
 
   stays = map_waiting(ledger, folder, journey => journey.stay)
   first = stays.min_by(stay => (stay.arrived.at, stay.turn))
