@@ -93,9 +93,9 @@ With `--state`, "the watch" above runs from when the books began, and:
 - A file that's found in the folder where it was saved keeps its wait, even if only its stem connects it,
   unless it may have been out and back. That adds no retry. A change time that's later than the restart
   is no sign of it.
-- The wait that such a file would have had, if it had stayed, lasts until it leaves the folder. It only
-  ever makes a flowing stage unclear.
-- If such a file has another identity, and a namesake came earlier in the gap, the two aren't connected.
+- The wait that it would have had, if it had stayed, lasts until it leaves the folder. That only ever
+  makes a flowing stage unclear.
+- If a saved file is found with another identity, a namesake that came earlier in the gap isn't its copy.
 - A file that has changed folders in the gap waits from its change time, but not from before the save.
 - If a save falls between a copy and its original's deletion, the two become one at the restart, and
   "entered" drops by one. But if the copy was already in the done folder, the original is unaccounted for.
