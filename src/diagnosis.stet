@@ -30,8 +30,8 @@ pub data StageFacts {
   // The time since any file left, and since one left that wasn't in a retry loop.
   since_exit: Duration? = none,
   since_progress: Duration? = none,
-  // If the last exit was in a gap, those count from the restart, and this from when it can have
-  // been.
+  // If the last exit was in a gap, those count from the restart. This is the least time that has
+  // really passed since that exit.
   since_gap_exit: Duration? = none,
   usual_wait: Duration? = none,
 }

@@ -12,9 +12,8 @@ pub fn Identity.has_inode_of(self, other: Identity) -> Bool {
 
 // An identity is none if the file had moved on before it could be looked up.
 pub type Event =
-  | made(place: Place, identity: Identity)  // and written, so it's no earlier file
-  // by a link, or as a file that's still to be written
-  | appeared(place: Place, identity: Identity?)
+  | made(place: Place, identity: Identity)       // and written, so it's no earlier file
+  | appeared(place: Place, identity: Identity?)  // by a link, or still to be written
   | moved_in(place: Place, identity: Identity?)  // from somewhere that isn't watched
   | renamed(from: Place, to: Place, identity: Identity?)
   | changed(place: Place, identity: Identity)
@@ -33,9 +32,9 @@ pub data Survey {
   is_doubtful: Bool = false,
   // Whether the done folder may have gone, come back or been replaced since the last look began.
   is_done_swapped: Bool = false,
-  // The files' change times, and when each folder last gained or lost a name. They're in
-  // the books' time, and only a run's first look has them. A finished file has one only if it has
-  // changed since the save.
+  // The files' change times, and when each folder last gained or lost a name. They're in the books'
+  // time, and only a run's first look has them. The done folder's are only read at a restart, and a
+  // file there has one only if it has changed since the save.
   change_times: Map<Place, Duration> = Map(),
   folder_times: Map<Folder, Duration> = Map(),
 }

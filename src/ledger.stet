@@ -130,6 +130,7 @@ pub fn Ledger.follow(edit self, id: FileId, attempts: [Journey], is_retry: Bool,
   require @journeys.has(id)
   claim @has_moved_none(old self)
   claim @entered == old @entered
+  claim every attempt in attempts { @journeys[id].first_seen.at <= attempt.first_seen.at }
 
   @journeys[id].follow(attempts, is_retry, seen.at)
 }

@@ -101,7 +101,7 @@ pub fn Tracer.apply(edit self, event: Event, seen: Sighting) {
     @has_only_entered(old self, place, is_new: place.folder == entrance)
   }
 
-  // Nor is one that's heard being made, whatever its identity, unless its stem matches.
+  // So is one that's heard being made, whatever its identity, unless its stem matches.
   claim if event is :made(place, _) and (old self).is_unknown(place, none) {
     @has_only_entered(old self, place, is_new: place.folder == entrance)
   }

@@ -6,7 +6,8 @@ part of tracer
 // one of those moving forward.
 data CopyBack { stem: Text, attempts: List<Journey>, is_retry: Bool }
 
-// Marks the failed files that an arrival is a copy back of. `known` is the file that it continues.
+// If an arrival is a copy back, marks the failed files as copied, and gathers the history that it
+// will take on. `known` is the file that the arrival continues.
 fn Tracer.begin_copy_back(
   edit self,
   place: Place,
@@ -28,6 +29,8 @@ fn Tracer.begin_copy_back(
   }
 
   if @failures.forgotten_copy(stem) is some(journey) { attempts.push(journey) }
+
+  // Where the stem settles nothing, any of these may be what was copied.
   var sources = @stems.find(stem).filter(id => @ledger.journeys[id].left is none)
   if latest is some(id) { sources.push(id) }
   is_forward = known is none and sources.any(id => @is_before(id, place.folder))
