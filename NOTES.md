@@ -49,7 +49,8 @@ These add to SPEC.md and README.md. With `--state`, "the watch" runs from when t
 - A missing file's identity ends when another file arrives with its inode and another size or time.
 - A copy and its original count as two files until the original goes. They then become one, with the
   original's age, the last two retries of either and the larger of their counts, and "entered" drops by
-  one. So does a file that comes back under another stem, and moves on before it can be looked up.
+  one. A file that comes back under another stem, and moves on before it can be looked up, counts as two
+  in the same way until it is.
 - A write to an existing name isn't a copy's arrival, and nor is a rename from a temporary name that
   isn't ignored.
 - Of two connected files that are first found at a start or a restart, the one with the later change
