@@ -743,3 +743,104 @@ test "a file that left early in a long gap doesn't clear its stage either" with 
     for _ in 0..2 { expect cells(restart(), "incoming")[1] == status }
   })
 }
+
+test "stages with one last name go by their paths, and the error folder is optional"
+    with scenarios {
+  with_lab(() => {
+    folders: List<Path> = ["a/in", "b/in", "c/sent"]
+    for folder in folders { step(() => io.make_folders(folder)) }
+    write("b/in/m.hl7")
+    command = "a/in b/in --done c/sent {brisk} --for 2500ms --every 1h"
+    board = run_command(command).stdout
+    expect board.contains("Delays begin at b/in.")
+    rows = board.split_text("\n\n").get(1)?.lines() else panic("it has a table")
+    expect rows.map(row => row.words().list()[..2].join(" "))
+      == ["FOLDER STATUS", "a/in idle", "b/in stopped", "sent 0"]
+    expect run_command("{command} --json").stdout.contains(`"error":null`)
+  })
+}
+
+test "--list limits the files that are named, and not their count" with scenarios {
+  (limit, listed) = each<(Int, List<Str>)>((2, ["  c.hl7", "  b.hl7", "  and 1 more"]), (0, []))
+  with_lab(() => {
+    process = start_briskly("--list {limit}")
+    for name in ["a.hl7", "b.hl7", "c.hl7"] {
+      write("lab/incoming/{name}")
+      delete("lab/incoming/{name}")
+    }
+
+    board = last_board(stop(process)).trim_end()
+    (_, some(list)) = board.cut_text("\nUnaccounted for: 3") else panic("it has that heading")
+    headlines = list.lines().filter(line => not line.is_empty() and not line.starts_with("    "))
+    expect headlines.map(line => line.cut(':').0) == listed
+  })
+}
+
+test "a hangup saves the books and prints the last board" with scenarios {
+  with_lab(() => {
+    process = start_keeping()
+    write("lab/incoming/a.hl7")
+    delete("lab/incoming/a.hl7")
+    process.signal(:hup)
+    expect process.wait_for_exit(5s) == 0
+    for board in [process.stdout(), restart()] {
+      expect board.contains("1 entered = 0 finished + 0 present + 1 unaccounted for.")
+    }
+  })
+}
+
+test "a file in a subfolder of the done folder is unaccounted for until it comes out"
+    with scenarios {
+  with_lab(() => {
+    step(() => io.make_folders("lab/sent/old"))
+    process = start_briskly()
+    write("lab/incoming/a.hl7")
+    pass("a.hl7", "incoming sent/old")
+    wait(300ms)
+    expect last_board(process.stdout()).contains("1 entered = 0 finished + 0 present + 1 unacc")
+    move("sent/old/a.hl7", "sent/z.out")
+    expect last_board(stop(process)).contains("1 entered = 1 finished + 0 present + 0 unacc")
+  })
+}
+
+test "a new file beside a copy back is another retry, but a new name for it isn't" with scenarios {
+  (is_rewritten, retries) = each((true, 2), (false, 1))
+  with_lab(() => {
+    process = start_keeping("--every 1h --json")
+    written_at = Clock.now()
+    write("lab/incoming/a.hl7")
+    step(() => io.rename("lab/incoming/a.hl7", "lab/error/a.err"))
+    write("lab/working/a.wrk")
+    if is_rewritten {
+      write("lab/working/a.out")
+      delete("lab/working/a.wrk")
+    } else {
+      step(() => io.rename("lab/working/a.wrk", "lab/working/a.out"))
+    }
+
+    step(() => io.rename("lab/working/a.out", "lab/error/a.err2"))
+    board = json.parse(stop(process))
+    age = (Clock.now() - written_at).float_seconds()
+    last = board.at("failed").at("files").item(0)
+    expect last.at("name").text() == "a.err2" and last.at("retries").int() == retries
+    expect (last.at("age").at("seconds").float() - age).abs() < 0.1
+    expect board.at("source").at("new_files").int() == 1
+    expect board.at("totals").json() == `{"entered":2,"finished":0,"present":2,"unaccounted":0}`
+  })
+}
+
+test "--window limits the flows and the source's count, and not the totals" with scenarios {
+  with_lab(() => {
+    process = start_briskly("--window 1s")
+    for name in ["a.hl7", "b.hl7"] {
+      write("lab/incoming/{name}")
+      pass(name, "incoming sent")
+      if name == "a.hl7" { wait(1.5s) }
+    }
+
+    board = last_board(stop(process))
+    for folder in ["incoming", "sent"] { expect cells(board, folder) is [.., "1", "60.0", _, _, _] }
+    expect board.contains("In the last 1.0s: 1 file from the source.")
+    expect board.contains("2 entered = 2 finished + 0 present + 0 unaccounted for.")
+  })
+}
