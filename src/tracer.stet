@@ -5,7 +5,8 @@
 // matches has left, this is its return. If that file is still there, this may be a copy, and the
 // two are merged when the original goes. A file that moves on before it can be looked up is
 // recognized later, when it first is.
-part tracer_copies, tracer_gap, tracer_identities, tracer_rules, tracer_shelf, tracer_surveys
+part tracer_arrivals, tracer_copies, tracer_gap, tracer_identities, tracer_rules, tracer_shelf
+part tracer_surveys
 
 import bytes { Bytes }
 import ./clues { Clues }
@@ -116,12 +117,10 @@ pub fn Tracer.apply(edit self, event: Event, seen: Sighting) {
   match event {
     :made(place, identity) => {
       @identities.remove_all(identity)
-      @appear(place, identity, seen, is_new: place.folder == entrance)
+      @appear(place, identity, seen, :created)
     }
-    :appeared(place, identity) => @appear(place, identity, seen, is_new: place.folder == entrance)
-    :moved_in(place, identity) => {
-      @appear(place, identity, seen, is_new: place.folder == entrance, was_moved: true)
-    }
+    :appeared(place, identity) => @appear(place, identity, seen, :created)
+    :moved_in(place, identity) => @appear(place, identity, seen, :moved_in)
     :renamed(from, to, identity) => @rename(from, to, identity, seen)
     :changed(place, identity) => if @occupants.get(place) is some(id) {
       if not @is_mistaken(id, identity) { @refresh(id, identity, seen) }
@@ -174,8 +173,9 @@ fn Tracer.rename(edit self, from: Place, to: Place, identity: Identity?, seen: S
   // `to`, a retry would look like a new message from the source.
   is_archived = @is_archived(from)
   if not @occupants.has(from) and not (is_archived and to.folder is :done) {
-    is_new = not is_archived and not @unlisted.swap_remove(from)
-    @appear(from, identity, no_later_than(seen.at), is_new, was_moved: true)
+    was_there = is_archived or @unlisted.swap_remove(from)
+    arrival: Arrival = if was_there { :already_there } else { :unheard }
+    @appear(from, identity, no_later_than(seen.at), arrival)
   }
 
   if @vacate(from) is some(id) {
@@ -184,8 +184,7 @@ fn Tracer.rename(edit self, from: Place, to: Place, identity: Identity?, seen: S
     @overwrite(to, seen)
     @put_in_archive(to.name, identity)
   } else {
-    is_new = from.folder == entrance and to.folder == entrance
-    @appear(to, identity, seen, is_new, was_moved: true)
+    @appear(to, identity, seen, :unhidden(from.folder))
   }
 }
 
@@ -201,111 +200,6 @@ fn Tracer.move(edit self, id: FileId, to: Place, identity: Identity?, seen: Sigh
   if @ledger.journeys[id].stay.folder != to.folder { @unlink_duplicate(id) }
   @ledger.move(id, to, seen)
   @occupy(to, id, identity, seen)
-}
-
-fn Tracer.appear(
-  edit self,
-  place: Place,
-  identity: Identity?,
-  seen: Sighting,
-  is_new: Bool,
-  was_moved: Bool = false,
-) {
-  claim @has_set_none_adrift(old self) and @has_changed_only(old self, place)
-  claim @occupants.has(place) == not (old self).is_ignored(place)
-  claim every id: FileId {
-    if (old self).is_awaited(identity, id) and not @naming.ignores(place.name) {
-      @occupants.get(place) == id
-    }
-  }
-
-  claim if (old self).is_unknown(place, identity) { @has_only_entered(old self, place, is_new) }
-
-  if identity is some(clue) { @end_outdated_identities(clue) }
-  if @is_ignored(place) or @is_already_at(place, identity) { return }
-  prove every id: FileId {
-    if (old self).is_known_by(identity, id) { @is_known_by(identity, id) }
-  }
-
-  prove if (old self).is_unknown(place, identity) { @is_unknown(place, identity) }
-  known = @recognize(place, identity)
-  prove if (old self).is_unknown(place, identity) {
-    known is none and @find_failed_namesake(place.name) is none
-  }
-
-  copy_back = @begin_copy_back(place, identity, known)
-  could_be_any_file = was_moved and identity is none
-  if known is some(id) and @ledger.journeys[id].left is not none {
-    if could_be_any_file { @doubt_guess(id, place.folder) } else { @end_identity(id) }
-    @move(id, place, identity, seen)
-    if copy_back is some(retry) { @end_copy_back(id, retry, seen) }
-    return
-  }
-
-  // A copy back that went unheard may be found anywhere, and is no more the source's.
-  is_from_source = is_new and copy_back is none and @find_failed_namesake(place.name) is none
-  id = @ledger.enter(place, seen, is_new: is_from_source)
-  if could_be_any_file { @strangers[id] = place.folder }
-  if known is some(original) {
-    if identity is some(clue) { @identities.put(id, clue) }
-    @link_duplicate(original, Duplicate { id, made_in: place.folder })
-  }
-
-  if copy_back is some(retry) { @end_copy_back(id, retry, seen) }
-  prove if (old self).is_unknown(place, identity) {
-    copy_back is none
-      and is_from_source == is_new
-      and not @occupants.has(place)
-      and @ledger.journeys[id].is_new == is_new
-      and every other: FileId { identity is none or @identities.of(other) != identity }
-  }
-
-  @occupy(place, id, identity, seen)
-}
-
-fn Tracer.is_ignored(self, place: Place) -> Bool {
-  @naming.ignores(place.name) and not @occupants.has(place)
-}
-
-fn Tracer.is_already_at(self, place: Place, identity: Identity?) -> Bool {
-  identity is not none and @occupants.get(place) is some(id) and @identities.of(id) == identity
-}
-
-fn Tracer.recognize(self, place: Place, identity: Identity?) -> FileId? {
-  claim if result is some(id) { @matches(id, place.name, identity) }
-  claim every id: FileId {
-    if @is_known_by(identity, id) { result == id }
-  }
-
-  if identity is some(clue) {
-    entries = @identities.find(clue)
-    if entries is [id] { return id }
-    if @choose(entries, place) is some(id) { return id }
-  }
-
-  // Two files that the source has put side by side are two messages, whatever their stems.
-  namesakes = @stems.find(@naming.stem(place.name)).filter(id => {
-    journey = @ledger.journeys[id]
-    not (place.folder == entrance and journey.stay.folder == entrance and journey.left is none)
-  })
-
-  if @choose(namesakes, place) is some(id) { return id }
-
-  // The failed files that a message has left behind mustn't crowd out the attempt that's under way.
-  if place.folder is not :stage(_) { return none }
-  @choose(namesakes.filter(id => not @has_failed(id)), place)
-}
-
-// Picks the one candidate that a file at `place` could continue, and doesn't guess among several.
-fn Tracer.choose(self, candidates: [FileId], place: Place) -> FileId? {
-  claim if result is some(id) { candidates.has(id) }
-
-  same_name = candidates.filter(id => {
-    @ledger.journeys[id].name == place.name and not @has_given_way(id)
-  })
-
-  if same_name is [id] { return id }
-  if candidates.filter(id => not @duplicate_of.has(id)) is [id] { id } else { none }
 }
 
 // A file that has a copy gives way to it, unless that lies beside it and may be just a note or a

@@ -515,10 +515,10 @@ table Numbering | before: Str | after: Str {
 fn joined(endings: [Ending]) -> Text { endings.map(ending => ending.text).join("") }
 
 type Departure = deleted | moved_out | unheard
-type Arrival = written | moved_in | unhidden | unheard
+type Delivery = written | moved_in | unhidden | unheard
 
 // Books an arrival in folders that are otherwise empty.
-fn Tracer.receive(edit self, arrival: Arrival, folder: LabFolder, name: Str, inode: Int) {
+fn Tracer.receive(edit self, arrival: Delivery, folder: LabFolder, name: Str, inode: Int) {
   path = "{folder}/{name}"
   match arrival {
     :written => @apply(appeared(path, inode), exactly(2s))
@@ -534,7 +534,7 @@ test "a new file is a lost message's return just if its name differs only in its
   endings: (List<Ending>, List<Ending>),
   is_same_message: Bool,
   departure: Departure,
-  arrival: Arrival,
+  arrival: Delivery,
   folder: LabFolder,
 ) {
   (start, end) = ("LAB{joined(middle)}{numbering.before}", numbering.after)
@@ -553,7 +553,7 @@ test "a new file is a lost message's return just if its name differs only in its
 }
 
 test "a file is the source's unless it's seen being put straight into a later folder" {
-  (arrival, folder) = (each(Arrival.all), each(LabFolder.all))
+  (arrival, folder) = (each(Delivery.all), each(LabFolder.all))
   var tracer = traced([])
   tracer.receive(arrival, folder, "a.hl7", inode: 7)
   expect tracer.file("{folder}/a.hl7").is_new == (folder is :incoming or arrival is :unheard)

@@ -6,24 +6,37 @@ part of tracer
 // one of those moving forward.
 data CopyBack { stem: Text, attempts: List<Journey>, is_retry: Bool }
 
-// If an arrival is a copy back, marks the failed files as copied, and gathers the history that it
-// will take on. `known` is the file that the arrival continues.
-fn Tracer.begin_copy_back(
-  edit self,
-  place: Place,
-  identity: Identity?,
-  known: FileId?,
-) -> CopyBack? {
+// Books a newcomer as any other, and as the next attempt at a failed message. The history is
+// gathered first, since the booking can overwrite or merge the attempts that have it.
+fn Tracer.book_copy_back(edit self, newcomer: Newcomer, failed: FileId) {
+  copy_back = @gather_attempts(newcomer, failed)
+  if @find_returning(newcomer) is some(id) {
+    @book_return(newcomer, id)
+    return @follow_attempts(id, copy_back, newcomer.seen)
+  }
+
+  // A new entry has its history by the time that a file which it overwrites is merged into it.
+  id = @enter(newcomer)
+  @follow_attempts(id, copy_back, newcomer.seen)
+  @occupy(newcomer.place, id, newcomer.identity, newcomer.seen)
+}
+
+fn Tracer.follow_attempts(edit self, id: FileId, copy_back: CopyBack, seen: Sighting) {
+  claim @ledger.has_moved_none(old @ledger) and identical(@occupants, old @occupants)
+
+  @ledger.follow(id, copy_back.attempts, copy_back.is_retry, seen)
+  @failures.put_copy(id, copy_back.stem)
+}
+
+// Returns the history that a copy back takes on, and marks its failed files as copied.
+fn Tracer.gather_attempts(edit self, newcomer: Newcomer, failed: FileId) -> CopyBack {
   claim @ledger.has_moved_none(old @ledger) and identical(@occupants, old @occupants)
   claim identical(self, Tracer { ..old self, ledger: @ledger })
-  claim if result is none { identical(self, old self) }
-  claim if known is none and (old self).find_failed_namesake(place.name) is none { result is none }
 
-  failed = try @find_failed(place, identity, known)
   stem = @failures.stem_of(failed) else panic("every failed file has its stem on record")
   latest = @failures.latest_copy(stem)
   var attempts = List<Journey>()
-  for id in @find_attempts(failed, known, latest) {
+  for id in @find_attempts(failed, newcomer.known, latest) {
     attempts.push(@ledger.journeys[id])
     if @has_failed(id) { @ledger.set_copied_back(id, true) }
   }
@@ -33,17 +46,11 @@ fn Tracer.begin_copy_back(
   // Where the stem settles nothing, any of these may be what was copied.
   var sources = @stems.find(stem).filter(id => @ledger.journeys[id].left is none)
   if latest is some(id) { sources.push(id) }
-  is_forward = known is none and sources.any(id => @is_before(id, place.folder))
+  is_forward = newcomer.known is none and sources.any(id => @is_before(id, newcomer.place.folder))
   CopyBack { stem, attempts, is_retry: not is_forward }
 }
 
-fn Tracer.end_copy_back(edit self, id: FileId, copy_back: CopyBack, seen: Sighting) {
-  claim @ledger.has_moved_none(old @ledger) and identical(@occupants, old @occupants)
-
-  @ledger.follow(id, copy_back.attempts, copy_back.is_retry, seen)
-  @failures.put_copy(id, copy_back.stem)
-}
-
+// The failed file that an arrival is a copy back of. `known` is the file that it continues.
 fn Tracer.find_failed(self, place: Place, identity: Identity?, known: FileId?) -> FileId? {
   if place.folder is not :stage(_) { return none }
   id = known else return @find_failed_namesake(place.name)

@@ -248,7 +248,7 @@ fn Tracer.admit_returns(edit self, survey: Survey, seen: Sighting) {
         and @ledger.journeys[id].fate() is :unaccounted
         and not @occupants.has(place)
         and not @is_archived(place) {
-      @appear(place, identity, seen, is_new: false)
+      @appear(place, identity, seen, :unheard)
     }
   }
 }

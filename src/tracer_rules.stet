@@ -55,6 +55,13 @@ spec fn Tracer.is_unknown(self, place: Place, identity: Identity?) -> Bool {
   }
 }
 
+// Whether such a file is the source's.
+spec fn counts_as_new(arrival: Arrival, place: Place) -> Bool {
+  arrival is :unheard
+    or (place.folder == entrance
+      and (arrival is :created | :moved_in or arrival == :unhidden(entrance)))
+}
+
 // Whether the file at a place has a new entry, and every other is as it was.
 spec fn Tracer.has_only_entered(self, was: Tracer, place: Place, is_new: Bool) -> Bool {
   @occupants.get(place) is some(id)

@@ -30,7 +30,7 @@ pub fn Tracer.take_stock(edit self, survey: Survey, seen: Sighting) {
     if place.folder is :done { @put_in_archive(place.name, identity) } else { waiting.push(place) }
   }
 
-  @admit(waiting, survey, seen, saved_at: seen.at, is_new: false)
+  @admit(waiting, survey, seen, saved_at: seen.at, arrival: :already_there)
 }
 
 // Counts the time that a file had waited before a run began.
@@ -64,9 +64,7 @@ pub fn Tracer.reconcile(edit self, survey: Survey, seen: Sighting, saved_at: Dur
   var gone = @vacate_missing(survey)
   newcomers = @follow_found(survey, edit gone, seen)
   @vanish_all(gone, survey, seen)
-
-  // A file whose arrival was missed came from the source, however far it has got.
-  @admit(newcomers, survey, seen, saved_at else seen.at, is_new: true)
+  @admit(newcomers, survey, seen, saved_at else seen.at, :unheard)
   if survey.is_doubtful { return @doubt_files() }
   @doubted.retain(id => {
     journey = @ledger.journeys[id]
@@ -145,7 +143,7 @@ fn Tracer.admit(
   survey: Survey,
   seen: Sighting,
   saved_at: Duration,
-  is_new: Bool,
+  arrival: Arrival,
 ) {
   proved require @is_in_step()
   claim @is_in_step() and @has_filled(old self, newcomers)
@@ -154,7 +152,7 @@ fn Tracer.admit(
   for at, place in places {
     invariant @is_in_step() and @has_filled(old self, places[..at])
 
-    @appear(place, survey.files[place], seen, is_new, was_moved: true)
+    @appear(place, survey.files[place], seen, arrival)
     @date_back(place, survey, saved_at)
   }
 }
