@@ -18,7 +18,7 @@ fn busy_tracer() -> Tracer {
   var stock = survey_of([("sent/old", 1), ("error/a", 2)])
   stock.change_times[place("error/a")] = -1h
   lab.tracer.take_stock(stock, no_later_than(0s))
-  lab.tracer.shelve_done_folder(survey_of([]))
+  lab.tracer.remember_done_folder(survey_of([]))
   lab.see(appeared("incoming/a", 3))
   lab.see(moved_in("working/b"))
   lab.see(:notices_lost)

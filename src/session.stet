@@ -160,7 +160,7 @@ pub fn Session.board(edit self) -> Board {
 
 fn Session.survey(edit self) {
   (observations, survey) = @watcher.survey(place => @tracer.is_known_finished(place))
-  if survey.is_done_swapped { @tracer.shelve_done_folder(survey) }
+  if survey.is_done_swapped { @tracer.remember_done_folder(survey) }
   @apply(observations)
   @surveyed_at = @now()
   @tracer.reconcile(survey, no_later_than(@surveyed_at))

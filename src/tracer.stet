@@ -5,7 +5,7 @@
 // matches has left, this is its return. If that file is still there, this may be a copy, and the
 // two are merged when the original goes. A file that moves on before it can be looked up is
 // recognized later, when it first is.
-part tracer_arrivals, tracer_copies, tracer_gap, tracer_identities, tracer_rules, tracer_shelf
+part tracer_arrivals, tracer_copies, tracer_done, tracer_gap, tracer_identities, tracer_rules
 part tracer_surveys
 
 import bytes { Bytes }
@@ -36,12 +36,12 @@ pub type Tracer {
   strangers: Map<FileId, Folder> = Map(),
   // The files that may have moved unheard, so that a notice about their place may be about another.
   doubted: Set<FileId> = Set(),
-  // The names in the done folder that aren't traced, since they finished too long ago, and the
+  // The files in the done folder that aren't traced, since they finished too long ago, and the
   // identities of those that were looked up. There may be millions that weren't, hence the Box.
-  archive: Map<Text, Box<Identity>?> = Map(),
+  untraced: Map<Text, Box<Identity>?> = Map(),
   // The names that the done folder has held when it went away, and any file traced under each. They
   // stay after a return, which can't be told from a stand-in that has some of the same names.
-  shelf: Map<Text, FileId?> = Map(),
+  swapped_out: Map<Text, FileId?> = Map(),
   // The places that changed during the first survey, so that it couldn't book what they held.
   unlisted: Set<Place> = Set(),
 }
@@ -53,6 +53,8 @@ pub type Tracer {
 
 pub Tracer is Bytes {
   is_saved = true
+  untraced as "archive"
+  swapped_out as "shelf"
   skip unlisted
 }
 
@@ -169,11 +171,11 @@ fn Tracer.rename(edit self, from: Place, to: Place, identity: Identity?, seen: S
     @overwrite(from, no_later_than(seen.at))
   }
 
-  // If the file's arrival was missed, or it's leaving the archive, it's booked where it was. At
-  // `to`, a retry would look like a new message from the source.
-  is_archived = @is_archived(from)
-  if not @occupants.has(from) and not (is_archived and to.folder is :done) {
-    was_there = is_archived or @unlisted.swap_remove(from)
+  // If the file's arrival was missed, or it finished too long ago to be traced, it's booked where
+  // it was. At `to`, a retry would look like a new message from the source.
+  is_untraced = @is_untraced(from)
+  if not @occupants.has(from) and not (is_untraced and to.folder is :done) {
+    was_there = is_untraced or @unlisted.swap_remove(from)
     arrival: Arrival = if was_there { :already_there } else { :unheard }
     @appear(from, identity, no_later_than(seen.at), arrival)
   }
@@ -182,7 +184,7 @@ fn Tracer.rename(edit self, from: Place, to: Place, identity: Identity?, seen: S
     @move(id, to, identity, seen)
   } else if from.folder is :done and to.folder is :done and not @naming.ignores(from.name) {
     @overwrite(to, seen)
-    @put_in_archive(to.name, identity)
+    @put_untraced(to.name, identity)
   } else {
     @appear(to, identity, seen, :unhidden(from.folder))
   }
@@ -255,7 +257,7 @@ fn Tracer.overwrite(edit self, place: Place, seen: Sighting) {
 
 // Empties a place, and returns the file that was traced there.
 fn Tracer.vacate(edit self, place: Place) -> FileId? {
-  if place.folder is :done { @archive.swap_remove(place.name) }
+  if place.folder is :done { @untraced.swap_remove(place.name) }
   @occupants.swap_remove(place)
 }
 

@@ -17,9 +17,9 @@ data Newcomer {
   seen: Sighting,
   arrival: Arrival,
   // The file that it continues.
-  known: FileId?,
+  known: FileId? = none,
   // The failed file, if it's a copy back.
-  failed: FileId?,
+  failed: FileId? = none,
 }
 
 fn Tracer.appear(edit self, place: Place, identity: Identity?, seen: Sighting, arrival: Arrival) {

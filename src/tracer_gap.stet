@@ -123,56 +123,6 @@ fn Tracer.passed_since(self, before: Map<FileId, Int>, id: FileId, stages: Size)
   passed
 }
 
-// Books each archived file that has been sent back in the folder that it left, so that it's
-// followed from there as a retry, and not as a new message.
-fn Tracer.trace_resent(edit self, survey: Survey, seen: Sighting) {
-  proved require @is_in_step()
-  claim @is_in_step()
-
-  waiting = Set.of(survey.files.filter_map((place, identity) => {
-    if place.folder is :done or @naming.ignores(place.name) { none } else { identity }
-  }))
-
-  resent = @archive.filter((_, identity) => identity is some(known) and waiting.has(known.value))
-  for name, identity in resent {
-    (place, clue) = (Place { folder: :done, name }, identity?.value else continue)
-    if survey.may_hold(place, clue) or not @identities.find(clue).is_empty() { continue }
-    @occupy(place, @ledger.enter(place, seen, is_new: false), clue, seen)
-  }
-}
-
-// Keeps what the done folder held at the save from counting as new. A name whose file isn't found
-// as it was is shelved, as if it had gone with its folder.
-fn Tracer.recall_done_folder(edit self, survey: Survey) {
-  var held = @archive.map((name, identity) => (Place { folder: :done, name }, identity?.value))
-  archived = Set.of(held.filter_map(((_, identity)) => identity))
-  for place, id in @occupants {
-    if place.folder is :done { held.push((place, @identities.of(id))) }
-  }
-
-  // A folder's own inode can't show this, since a new folder may get the same one.
-  has_stayed = held.any(((place, was)) => was is not none and survey.identity_at(place) == was)
-  for (place, was) in held {
-    if was is not none and survey.may_hold(place, was) { continue }
-    @archive.swap_remove(place.name)
-    if not (has_stayed and is_another(was, survey.identity_at(place))) {
-      @shelf[place.name] = @occupants.get(place)
-    }
-  }
-
-  // These are the old files that have been renamed.
-  for place, identity in survey.files {
-    if place.folder is not :done or @is_known_finished(place) { continue }
-    if identity is some(clue) and archived.has(clue) { @put_in_archive(place.name, clue) }
-  }
-}
-
-// Whether a file that has taken another's name is more than a faithful copy of it.
-fn is_another(before: Identity?, after: Identity?) -> Bool {
-  (some(was), some(now)) = (before, after) else return false
-  (was.size, was.modified) != (now.size, now.modified)
-}
-
 // A file that was done at the save is never taken for one that has vanished since.
 fn Tracer.unlink_finished_copies(edit self, survey: Survey) {
   originals = @duplicate_of.filter((id, duplicate) => {
@@ -247,7 +197,7 @@ fn Tracer.admit_returns(edit self, survey: Survey, seen: Sighting) {
         and @identities.find(clue) is [id]
         and @ledger.journeys[id].fate() is :unaccounted
         and not @occupants.has(place)
-        and not @is_archived(place) {
+        and not @is_untraced(place) {
       @appear(place, identity, seen, :unheard)
     }
   }

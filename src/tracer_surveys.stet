@@ -15,7 +15,7 @@ pub fn Tracer.take_stock(edit self, survey: Survey, seen: Sighting) {
   }
 
   for place in survey.changed {
-    if place.folder is :done { @put_in_archive(place.name, none) } else { @unlisted.add(place) }
+    if place.folder is :done { @put_untraced(place.name, none) } else { @unlisted.add(place) }
   }
 
   var waiting = List<Place>()
@@ -27,7 +27,7 @@ pub fn Tracer.take_stock(edit self, survey: Survey, seen: Sighting) {
     }
 
     if survey.changed.has(place) { continue }
-    if place.folder is :done { @put_in_archive(place.name, identity) } else { waiting.push(place) }
+    if place.folder is :done { @put_untraced(place.name, identity) } else { waiting.push(place) }
   }
 
   @admit(waiting, survey, seen, saved_at: seen.at, arrival: :already_there)
@@ -105,20 +105,20 @@ fn Tracer.follow_found(
       }
     }
 
-    if survey.changed.has(place) or @is_archived(place) { continue }
+    if survey.changed.has(place) or @is_untraced(place) { continue }
     if @occupants.get(place) is some(id) {
       if identity is some(clue) { @refresh(id, clue, seen) }
     } else if identity is some(clue)
         and @identities.find(clue).first_where(id => gone.has(id)) is some(id) {
       gone.swap_remove(id)
       @move(id, place, identity, seen)
-    } else if not @is_back(place, identity, survey) {
+    } else if not @came_with_folder(place, identity, survey) {
       newcomers.push(place)
-    } else if @find_shelved(place) is some(id) {
+    } else if @find_swapped_out(place) is some(id) {
       gone.swap_remove(id)
       @move(id, place, identity, seen)
     } else {
-      @put_in_archive(place.name, identity)
+      @put_untraced(place.name, identity)
     }
   }
 
@@ -177,42 +177,6 @@ fn Tracer.originals_first(self, places: [Place], survey: Survey) -> List<Place> 
   ordered
 }
 
-// Whether a survey can skip looking this file up. The done folder may hold years of them.
-pub fn Tracer.is_known_finished(self, place: Place) -> Bool {
-  @is_archived(place) or (place.folder is :done and @occupants.has(place))
-}
-
-pub fn Tracer.forget_finished_before(edit self, cutoff: Duration) {
-  proved require @is_in_step()
-  claim @is_in_step()
-
-  expired = @ledger.journeys.filter_map((id, journey) => {
-    if journey.fate() is :finished and journey.stay.arrived.at < cutoff { id } else { none }
-  })
-
-  for id in expired {
-    if @ledger.journeys[id].left is none {
-      place = @ledger.journeys[id].place()
-      @occupants.swap_remove(place)
-      @put_in_archive(place.name, @identities.of(id))
-    }
-
-    if @original_of.get(id) is some(original) { @unlink_duplicate(original) }
-    @unlink_duplicate(id)
-    @drop_clues(id)
-    @failures.forget(id, @ledger.journeys[id])
-    @ledger.forget(id)
-  }
-}
-
-fn Tracer.put_in_archive(edit self, name: Str, identity: Identity?) {
-  @archive[name] = identity.map(known => Box.of(known))
-}
-
-fn Tracer.is_archived(self, place: Place) -> Bool {
-  place.folder is :done and @archive.has(place.name)
-}
-
 // Empties the places whose files the survey didn't find, and returns those files.
 fn Tracer.vacate_missing(edit self, survey: Survey) -> Set<FileId> {
   proved require @is_in_step()
@@ -222,11 +186,7 @@ fn Tracer.vacate_missing(edit self, survey: Survey) -> Set<FileId> {
       == ((old @occupants).get(place) is some(id) and survey.may_hold(place, @identities.of(id)))
   }
 
-  // If the done folder is only out of reach, its old files mustn't count as new when it's back.
-  if not survey.unreadable.has(:done) {
-    @archive.retain((name, _) => survey.may_hold(Place { folder: :done, name }, none))
-  }
-
+  @drop_cleared_names(survey)
   missing = @occupants.filter((place, id) => not survey.may_hold(place, @identities.of(id)))
   for place, _ in missing {
     invariant every other: Place {
