@@ -55,9 +55,10 @@ pub fn decode(saved: [u8], folders: Layout<Address>, naming: Naming) -> Books {
   cover = bytes.try_decode_at<Cover>(saved[..end], edit at) else fail Refusal.damaged
   if not are_same_folders(cover.folders, folders) { fail Refusal.other_folders }
 
-  tracer = bytes.try_decode<Tracer>(saved[at..end]) else fail Refusal.damaged
+  var tracer = bytes.try_decode<Tracer>(saved[at..end]) else fail Refusal.damaged
   if not tracer.has_every_file_in_place() { fail Refusal.damaged }
   if not tracer.naming.is_same_as(naming) { fail Refusal.other_patterns }
+  tracer.upgrade()
   Books { cover, tracer }
 }
 

@@ -73,6 +73,18 @@ pub fn Tracer.has_every_file_in_place(self) -> Bool {
   )
 }
 
+// Brings a tracer that has been read from a file up to date. Older books have no record of the
+// failed files' stems.
+pub fn Tracer.upgrade(edit self) {
+  claim identical(@ledger, old @ledger) and identical(@occupants, old @occupants)
+
+  for place, id in @occupants {
+    if place.folder is :error and @failures.stem_of(id) is none {
+      @failures.put(id, @naming.stem(place.name))
+    }
+  }
+}
+
 pub fn Tracer.apply(edit self, event: Event, seen: Sighting) {
   proved require @is_in_step()
   claim @is_in_step()

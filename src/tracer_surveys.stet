@@ -44,8 +44,13 @@ fn Tracer.date_back(edit self, place: Place, survey: Survey, saved_at: Duration)
 }
 
 // Books each difference between a survey and where the files were thought to be. At a restart, the
-// books are from `saved_at`.
-pub fn Tracer.reconcile(edit self, survey: Survey, seen: Sighting, saved_at: Duration? = none) {
+// books are from `saved_at`. Returns the places that it has admitted newcomers to.
+pub fn Tracer.reconcile(
+  edit self,
+  survey: Survey,
+  seen: Sighting,
+  saved_at: Duration? = none,
+) -> ignorable List<Place> {
   proved require @is_in_step()
   claim @is_in_step()
 
@@ -65,6 +70,11 @@ pub fn Tracer.reconcile(edit self, survey: Survey, seen: Sighting, saved_at: Dur
   newcomers = @follow_found(survey, edit gone, seen)
   @vanish_all(gone, survey, seen)
   @admit(newcomers, survey, seen, saved_at else seen.at, :unheard)
+  @review_doubts(survey)
+  newcomers
+}
+
+fn Tracer.review_doubts(edit self, survey: Survey) {
   if survey.is_doubtful { return @doubt_files() }
   @doubted.retain(id => {
     journey = @ledger.journeys[id]
