@@ -210,8 +210,8 @@ pub fn Journey.span_gap(edit self, is_measured: Bool) {
 }
 
 // Counts the wait and the age from the file's change time, where that makes them longer and their
-// starts weren't seen. The books are from `saved_at`.
-pub fn Journey.date_back(edit self, changed_at: Duration, saved_at: Duration) {
+// starts weren't seen. At a restart, the books are from `saved_at`.
+pub fn Journey.date_back(edit self, changed_at: Duration, saved_at: Duration?) {
   // A file that nothing else is known about counts from its change time, unless it was found
   // sooner.
   spec was_seen_arriving = old @stay.arrived.is_exact or old @stay.was_exact
@@ -225,7 +225,7 @@ pub fn Journey.date_back(edit self, changed_at: Duration, saved_at: Duration) {
   claim min(old @stay.arrived.at, changed_at) <= @stay.arrived.at <= old @stay.arrived.at
   claim every visit in @latest_visits {
     if visit.stay.folder != @stay.folder {
-      @stay.arrived.at >= min(old @stay.arrived.at, min(visit.left.at, saved_at))
+      @stay.arrived.at >= min(old @stay.arrived.at, min(visit.left.at, saved_at else visit.left.at))
     }
   }
 
@@ -243,7 +243,9 @@ pub fn Journey.date_back(edit self, changed_at: Duration, saved_at: Duration) {
   var since = changed_at
   if @first_seen.is_exact { since = max(since, @first_seen.at) }
   for visit in @latest_visits {
-    if visit.stay.folder != @stay.folder { since = max(since, min(visit.left.at, saved_at)) }
+    if visit.stay.folder != @stay.folder {
+      since = max(since, min(visit.left.at, saved_at else visit.left.at))
+    }
   }
 
   if since < @stay.arrived.at { @stay.arrived = no_later_than(since) }

@@ -196,7 +196,7 @@ pub fn Ledger.span_gap(edit self, is_measured: Bool) {
   for _, edit journey in @journeys { journey.span_gap(is_measured) }
 }
 
-pub fn Ledger.date_back(edit self, id: FileId, changed_at: Duration, saved_at: Duration) {
+pub fn Ledger.date_back(edit self, id: FileId, changed_at: Duration, saved_at: Duration?) {
   require @journeys.has(id)
   claim @entered == old @entered
   claim @has_moved_none(old self)

@@ -41,10 +41,7 @@ pub fn Session.start(
   will_save: Bool = false,
 ) -> Session {
   var watcher = Watcher.start(paths), tracer = Tracer(naming)
-
-  // Only its identity can show that an old file was moved during a gap.
-  (observations, survey) =
-    watcher.survey(place => place.folder is :done and not will_save, is_first: true)
+  (observations, survey) = watcher.survey_first_start(will_save)
 
   // A file that no notice mentions has been in its place since the watch began, or before.
   tracer.take_stock(survey, no_later_than(0s))
@@ -62,7 +59,7 @@ pub fn Session.resume(
   var (cover, tracer) = saved.into_parts()
   (restart, stages) = (cover.restart(Clock.now()), paths.stages.size)
   var watcher = Watcher.start(paths, restart.at, cover.overflows)
-  exits = tracer.resume(watcher.survey_start(restart.saved_at()), restart, stages)
+  exits = tracer.resume(watcher.survey_restart(restart.saved_at()), restart, stages)
   monitor = Monitor.resume(settings, cover.meters, restart, exits)
   Session { watcher, tracer, monitor, rescan, surveyed_at: restart.at, renewed_at: restart.at }
 }
@@ -159,7 +156,7 @@ pub fn Session.board(edit self) -> Board {
 }
 
 fn Session.survey(edit self) {
-  (observations, survey) = @watcher.survey(place => @tracer.is_known_finished(place))
+  (observations, survey) = @watcher.rescan(place => @tracer.is_known_finished(place))
   if survey.is_done_swapped { @tracer.remember_done_folder(survey) }
   @apply(observations)
   @surveyed_at = @now()

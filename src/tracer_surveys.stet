@@ -30,11 +30,11 @@ pub fn Tracer.take_stock(edit self, survey: Survey, seen: Sighting) {
     if place.folder is :done { @put_untraced(place.name, identity) } else { waiting.push(place) }
   }
 
-  @admit(waiting, survey, seen, saved_at: seen.at, arrival: :already_there)
+  @admit(waiting, survey, seen, :already_there, saved_at: none)
 }
 
 // Counts the time that a file had waited before a run began.
-fn Tracer.date_back(edit self, place: Place, survey: Survey, saved_at: Duration) {
+fn Tracer.date_back(edit self, place: Place, survey: Survey, saved_at: Duration?) {
   claim @ledger.has_moved_none(old @ledger) and identical(@occupants, old @occupants)
 
   changed_at = survey.change_times.get(place) else return
@@ -69,7 +69,7 @@ pub fn Tracer.reconcile(
   var gone = @vacate_missing(survey)
   newcomers = @follow_found(survey, edit gone, seen)
   @vanish_all(gone, survey, seen)
-  @admit(newcomers, survey, seen, saved_at else seen.at, :unheard)
+  @admit(newcomers, survey, seen, :unheard, saved_at)
   @review_doubts(survey)
   newcomers
 }
@@ -146,14 +146,15 @@ fn Tracer.vanish_all(edit self, gone: Set<FileId>, survey: Survey, seen: Sightin
   }
 }
 
-// Each file is dated as it's booked, so that a copy can take its age.
+// Each file is dated as it's booked, so that a copy can take its age. Only a restart has a
+// `saved_at`.
 fn Tracer.admit(
   edit self,
   newcomers: [Place],
   survey: Survey,
   seen: Sighting,
-  saved_at: Duration,
   arrival: Arrival,
+  saved_at: Duration?,
 ) {
   proved require @is_in_step()
   claim @is_in_step() and @has_filled(old self, newcomers)

@@ -34,6 +34,22 @@ pub WatchFailed is Shown {
   fn text(self) -> LogLine { "can't use inotify: {@reason}" }
 }
 
+// What the folders are being listed for.
+type Occasion = first_start(will_save: Bool) | restart(saved_at: Duration) | rescan
+
+// How much a listing finds out about a file. Each includes those before it.
+type Detail = name | identity | change_time
+
+// The done folder may hold years of files, so a first start looks them up only for a restart's
+// sake. Nothing but its identity can show that an old file was moved during a gap.
+table detail_for(occasion: Occasion, folder: Folder) -> Detail {
+  :first_start(false) | :done => :name
+  :first_start(true)  | :done => :identity
+  :first_start(_)     | _     => :change_time
+  :restart(_)         | _     => :change_time
+  :rescan             | _     => :identity
+}
+
 pub type Watcher {
   // The folders that can't be watched at present, and why.
   pub readonly problems: Map<Folder, system.FsError> = Map(),
@@ -108,38 +124,38 @@ pub fn Watcher.poll(edit self, wait: Duration) -> List<Observation> {
   @queue.take_ready(@now())
 }
 
-// Lists every folder, and looks up the files that `skips` doesn't rule out. The survey holds once
-// the observations that come with it have been applied. A run's first also has change times.
-pub fn Watcher.survey(
-  edit self,
-  skips: fn(Place) -> Bool,
-  is_first: Bool = false,
-) -> (List<Observation>, Survey) {
-  survey = @look(skips, is_first)
+// The survey holds once the observations that come with it have been applied.
+pub fn Watcher.survey_first_start(edit self, will_save: Bool) -> (List<Observation>, Survey) {
+  survey = @look(:first_start(will_save), _ => false)
   (@queue.take_ready(@now()), survey)
 }
 
-// Finds every file where it was at the start, if this comes before any poll. What has happened
+// Finds every file where it was at the restart, if this comes before any poll. What has happened
 // since is left for the first.
-pub fn Watcher.survey_start(edit self, saved_at: Duration) -> Survey {
-  var survey = @look(_ => false, is_first: true, saved_at)
+pub fn Watcher.survey_restart(edit self, saved_at: Duration) -> Survey {
+  var survey = @look(:restart(saved_at), _ => false)
   @queue.rewind(edit survey)
   survey
 }
 
-fn Watcher.look(
+// This survey too holds once its observations have been applied.
+pub fn Watcher.rescan(
   edit self,
-  skips: fn(Place) -> Bool,
-  is_first: Bool,
-  saved_at: Duration? = none,
-) -> Survey {
+  is_known_finished: fn(Place) -> Bool,
+) -> (List<Observation>, Survey) {
+  survey = @look(:rescan, is_known_finished)
+  (@queue.take_ready(@now()), survey)
+}
+
+// Lists every folder. A file that's known to be finished isn't looked up again.
+fn Watcher.look(edit self, occasion: Occasion, is_known_finished: fn(Place) -> Bool) -> Survey {
   @renew_watches()
   has_missed_changes = replace(edit @needs_survey, false)
   var survey = Survey { is_done_swapped: replace(edit @is_done_swapped, false) }
   for folder in @paths.folders() {
     if not @watches.values().has(folder) { continue }
     @problems.swap_remove(folder)
-    @list(folder, skips, is_first, saved_at, edit survey) catch e { @problems[folder] = e.reason }
+    @list(folder, occasion, is_known_finished, edit survey) catch e { @problems[folder] = e.reason }
   }
 
   survey.unreadable = @problems.keys()
@@ -206,43 +222,43 @@ fn Watcher.unwatch(edit self, folder: Folder) {
 fn Watcher.list(
   self,
   folder: Folder,
-  skips: fn(Place) -> Bool,
-  is_first: Bool,
-  saved_at: Duration?,
+  occasion: Occasion,
+  is_known_finished: fn(Place) -> Bool,
   edit survey: Survey,
 ) {
-  if is_first and folder is not :done { return @list_dated(folder, since: none, edit survey) }
-  if saved_at is not none { return @list_dated(folder, since: saved_at, edit survey) }
+  detail = detail_for(occasion, folder)
   for name in io.list_names(@paths.of(folder)) {
     place = Place { folder, name }
-    if skips(place) {
+    if detail is :name or is_known_finished(place) {
       survey.files[place] = none
-    } else if look_up(@paths, place) is some(identity) {
+    } else if detail is :identity {
+      if look_up(@paths, place) is some(identity) { survey.files[place] = identity }
+    } else {
+      (identity, changed_at) = @look_up_dated(place) else continue
       survey.files[place] = identity
+      was_done_at_save =
+        folder is :done and occasion is :restart(saved_at) and changed_at <= saved_at
+      if not was_done_at_save { survey.change_times[place] = changed_at }
     }
+  }
+
+  if detail is :change_time and io.stat(@paths.of(folder)) is some(stat) {
+    survey.folder_times[folder] = @in_books_time(stat.modified)
   }
 }
 
-// Gets each file's change time from the same lookup as its identity, and keeps it if it's after
-// `since`.
-fn Watcher.list_dated(self, folder: Folder, since: Duration?, edit survey: Survey) {
-  path = @paths.of(folder)
-  for name in io.list_names(path) {
-    file = file_details.metadata("{path}/{name}", follow: false) else continue
-    if file.kind is :folder { continue }
-    place = Place { folder, name }
-    survey.files[place] = Identity {
-      device: file.device,
-      inode: file.inode,
-      size: file.size,
-      modified: file.modified,
-    }
-
-    changed_at = @in_books_time(file.changed)
-    if not (since is some(time) and changed_at <= time) { survey.change_times[place] = changed_at }
+// Gets a file's change time from the same lookup as its identity.
+fn Watcher.look_up_dated(self, place: Place) -> (Identity, Duration)? {
+  file = try file_details.metadata("{@paths.of(place.folder)}/{place.name}", follow: false)
+  if file.kind is :folder { return none }
+  identity = Identity {
+    device: file.device,
+    inode: file.inode,
+    size: file.size,
+    modified: file.modified,
   }
 
-  if io.stat(path) is some(stat) { survey.folder_times[folder] = @in_books_time(stat.modified) }
+  (identity, @in_books_time(file.changed))
 }
 
 fn Watcher.read_notices(edit self, wait: Duration) {

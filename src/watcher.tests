@@ -36,7 +36,7 @@ test "a survey leaves out subfolders, and says which names changed meanwhile" {
   _ = watcher.poll(100ms)
   io.make_folders("incoming/old")
   write_message("working/b")
-  (_, survey) = watcher.survey(_ => false)
+  (_, survey) = watcher.rescan(_ => false)
   expect survey.files.keys() == [lab.place("incoming/a"), lab.place("working/b")]
   expect survey.changed.keys() == [lab.place("working/b")]
 }
@@ -46,15 +46,15 @@ test "lost notices call for a survey" {
   Watch.emit(-1, :events_lost, false, 0, [])
   _ = watcher.poll(100ms)
   expect watcher.needs_survey and watcher.overflows == 1
-  _ = watcher.survey(_ => false)
+  _ = watcher.rescan(_ => false)
   expect not watcher.needs_survey
 }
 
 test "a survey is doubtful if notices are lost while it's taken" {
   var watcher = watch_lab()
   Watch.emit(-1, :events_lost, false, 0, [])
-  expect watcher.survey(_ => false).1.is_doubtful and watcher.needs_survey
-  expect not watcher.survey(_ => false).1.is_doubtful
+  expect watcher.rescan(_ => false).1.is_doubtful and watcher.needs_survey
+  expect not watcher.rescan(_ => false).1.is_doubtful
 }
 
 type SlowWatch {}
@@ -82,7 +82,7 @@ test "a survey is doubtful if a flood leaves notices unread" {
   var watcher = watch_lab()
   change = unix.Change { id: watcher.watches.keys()[0], kind: :written, name: "a" }
   Watch.read.answer_next(:ok(List.filled(max_batch, change)))
-  expect watcher.survey(_ => false).1.is_doubtful
+  expect watcher.rescan(_ => false).1.is_doubtful
 }
 
 test "a file that such a survey may have found isn't then heard being made" {
@@ -90,7 +90,7 @@ test "a file that such a survey may have found isn't then heard being made" {
   change = unix.Change { id: watcher.watches.keys()[0], kind: :written, name: "a" }
   Watch.read.answer_next(:ok(List.filled(max_batch, change)))
   write_message("incoming/b")
-  expect watcher.survey(_ => false).1.files.has(lab.place("incoming/b"))
+  expect watcher.rescan(_ => false).1.files.has(lab.place("incoming/b"))
   expect (watcher.poll(0s) + watcher.poll(0s))[0].event is :appeared(_, some(_))
 
   write_message("incoming/c")
