@@ -1,5 +1,16 @@
 // Tells a stopped stage from a slow one, from one that's only retrying a bad file, and from one
 // that has nothing to do.
+//
+// Each status that takes time goes by two clocks, one in Waiter and one in StageFacts:
+//
+//   stopped   wait             since_exit
+//   blocked   wait             since_progress
+//   slow      wait             usual_wait
+//   unclear   wait_if_stayed   since_real_exit
+//
+// A gap leaves some times in doubt. The clocks for stopped and blocked then give the stage the
+// benefit of the doubt, so that it isn't blamed wrongly. Those for unclear don't, so that it isn't
+// called flowing wrongly.
 import ./retry_history { RetryHistory }
 
 // A slow loop is over after this many times the gap between its last two retries.
@@ -17,23 +28,23 @@ pub data Thresholds {
 // A file in a stage. Its wait is how long it's known to have been there, ready to be taken.
 pub data Waiter {
   wait: Duration,
-  // This is longer if the file may have been out and back in a gap.
-  wait_if_stayed: Duration = 0s,
+  // This is the same, or longer if the file may have been out and back in a gap.
+  wait_if_stayed: Duration,
   is_looping: Bool = false,
   overtaken_by: Int = 0,
-}
+} where wait_if_stayed >= wait
 
 pub data StageFacts {
   waiters: List<Waiter>,
   // The time since the books began. Nobody knows what left the stage before that.
   watched_for: Duration,
-  // The time since any file left, and since one left that wasn't in a retry loop.
-  since_exit: Duration? = none,
-  since_progress: Duration? = none,
-  // If the last exit was in a gap, those count from the restart. This is the least time that has
-  // really passed since that exit.
-  since_gap_exit: Duration? = none,
-  usual_wait: Duration? = none,
+  // The time since any file left, and since one left that wasn't in a retry loop. For an exit in a
+  // gap, these count from the restart.
+  since_exit: Duration?,
+  since_progress: Duration?,
+  // The least time that has really passed since any file left.
+  since_real_exit: Duration?,
+  usual_wait: Duration?,
 }
 
 pub table Status | is_delayed: Bool {
@@ -94,9 +105,7 @@ pub fn diagnose(stage: StageFacts, thresholds: Thresholds) -> Status {
   // are.
   spec is_still = stage.waiters.any(waiter => {
     waiter.wait >= thresholds.stall_after or waiter.wait_if_stayed >= thresholds.stall_after
-  })
-    and not ((stage.since_gap_exit else stage.since_exit) is some(time)
-      and time < thresholds.stall_after)
+  }) and not (stage.since_real_exit is some(time) and time < thresholds.stall_after)
 
   claim if result is :flowing | :unclear { (result is :unclear) == is_still }
 
@@ -132,10 +141,9 @@ pub fn diagnose(stage: StageFacts, thresholds: Thresholds) -> Status {
   }
 
   if stage.waiters.is_empty() { return :idle }
-  is_moving = is_under(stage.since_exit, thresholds.stall_after)
   if stage.watched_for >= thresholds.stall_after
       and has_been_due_for(thresholds.stall_after, stage) {
-    if not is_moving { return :stopped }
+    if not is_under(stage.since_exit, thresholds.stall_after) { return :stopped }
     if not is_under(stage.since_progress, thresholds.stall_after) { return :blocked }
   }
 
@@ -145,11 +153,12 @@ pub fn diagnose(stage: StageFacts, thresholds: Thresholds) -> Status {
   if has_been_due_for(patience, stage) { return :slow }
 
   if stage.waiters.any(waiter => waiter.is_looping) { return :retrying }
+  if may_have_stood_for(thresholds.stall_after, stage) { :unclear } else { :flowing }
+}
 
-  has_old_file =
-    stage.waiters.any(waiter => max(waiter.wait, waiter.wait_if_stayed) >= thresholds.stall_after)
-  has_been_left = is_under(stage.since_gap_exit else stage.since_exit, thresholds.stall_after)
-  if has_old_file and not has_been_left { :unclear } else { :flowing }
+fn may_have_stood_for(time: Duration, stage: StageFacts) -> Bool {
+  stage.waiters.any(waiter => waiter.wait_if_stayed >= time)
+    and not is_under(stage.since_real_exit, time)
 }
 
 fn has_been_due_for(time: Duration, stage: StageFacts) -> Bool {

@@ -18,6 +18,8 @@ pub data Stay {
   was_exact: Bool = false,
 }
 
+pub fn Stay.was_seen_arriving(self) -> Bool { @arrived.is_exact or @was_exact }
+
 // A stay that has ended. `retries` are those from before the file left.
 pub data Visit { stay: Stay, left: Sighting, retries: RetryHistory }
 
@@ -237,7 +239,7 @@ pub fn Journey.date_back(edit self, changed_at: Duration, saved_at: Duration?) {
   claim @found_at() == (old self).found_at() and @is_new == old @is_new
 
   @grew_at = @grew_at.map(at => min(at, changed_at))
-  if @stay.arrived.is_exact or @stay.was_exact { return }
+  if @stay.was_seen_arriving() { return }
 
   // The books outrank a change time that's too early, as when a whole folder has been renamed.
   var since = changed_at

@@ -27,12 +27,12 @@ pub fn Flow.of(waits: [Duration?]) -> Flow {
 }
 
 pub type Meter {
+  // An exit in a gap counts as of the restart, both here and in `last_progress`.
   pub readonly last_exit: Duration? = none,
   // The last exit of a file that wasn't in a retry loop.
   pub readonly last_progress: Duration? = none,
-  // An exit in a gap counts as of the restart. This is then the latest that it can really have
-  // been.
-  pub readonly left_by: Duration? = none,
+  // If the last exit was in a gap, the latest that it can really have been.
+  pub readonly gap_exit: Duration? = none,
   recent: Deque<Exit> = Deque(),
   // The turns of the files that have left since the last review, and may have overtaken others.
   departed: List<Int> = [],
@@ -40,14 +40,17 @@ pub type Meter {
   overtakes: Map<Int, Int> = Map(),
 }
 
-pub Meter is Bytes { skip recent }
+pub Meter is Bytes {
+  gap_exit as "left_by"
+  skip recent
+}
 
 data Exit { at: Duration, wait: Duration?, is_looping: Bool }
 
 pub fn Meter.new() -> Meter { Meter {} }
 
 pub fn Meter.record(edit self, visit: Visit, is_looping: Bool) {
-  claim @last_exit == visit.left.at and @left_by is none
+  claim @last_exit == visit.left.at and @gap_exit is none
   claim @last_progress == if is_looping { old @last_progress } else { visit.left.at }
   claim @recent.last() == Exit { at: visit.left.at, wait: visit.wait(), is_looping }
 
@@ -57,23 +60,25 @@ pub fn Meter.record(edit self, visit: Visit, is_looping: Bool) {
 
   @recent.push_back(Exit { at: visit.left.at, wait: visit.wait(), is_looping })
   @last_exit = visit.left.at
-  @left_by = none
+  @gap_exit = none
   if not is_looping { @last_progress = visit.left.at }
 
   // A retried file is older than its turn says, and one that wasn't seen arriving may be.
-  was_seen_arriving = visit.stay.arrived.is_exact or visit.stay.was_exact
-  if visit.retries.count == 0 and was_seen_arriving { @departed.push(visit.stay.turn) }
+  if visit.retries.count == 0 and visit.stay.was_seen_arriving() { @departed.push(visit.stay.turn) }
 }
 
 // Starts the flow afresh. If a file went through in the gap, the stall clock starts again too.
-pub fn Meter.resume(edit self, at: Duration, left_by: Duration?) {
+pub fn Meter.resume(edit self, at: Duration, gap_exit: Duration?) {
   @recent = Deque()
-  if left_by is not none {
-    @left_by = left_by
+  if gap_exit is not none {
+    @gap_exit = gap_exit
     @last_exit = at
     @last_progress = at
   }
 }
+
+// The latest that a file can really have left.
+pub fn Meter.last_real_exit(self) -> Duration? { @gap_exit else @last_exit }
 
 // Drops the exits from before `cutoff`, and brings the overtakes up to date.
 pub fn Meter.review(edit self, waiting_turns: [Int], cutoff: Duration) {

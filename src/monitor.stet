@@ -38,7 +38,7 @@ pub fn Monitor.resume(
   restart: Restart,
   exits: Map<Folder, Duration>,
 ) -> Monitor {
-  for folder, edit meter in meters { meter.resume(restart.at, left_by: exits.get(folder)) }
+  for folder, edit meter in meters { meter.resume(restart.at, gap_exit: exits.get(folder)) }
   Monitor { settings, meters, restart }
 }
 
@@ -156,7 +156,7 @@ fn Monitor.row(self, ledger: Ledger, folder: Folder, now: Duration) -> Row {
     watched_for: now,
     since_exit: meter.last_exit.map(at => now - at),
     since_progress: meter.last_progress.map(at => now - at),
-    since_gap_exit: meter.left_by.map(at => now - at),
+    since_real_exit: meter.last_real_exit().map(at => now - at),
     usual_wait: meter.usual_wait(),
   }
 

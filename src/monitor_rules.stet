@@ -35,7 +35,7 @@ spec fn Monitor.is_moving(self, stage: Folder, now: Duration) -> Bool {
 }
 
 spec fn Monitor.is_still(self, ledger: Ledger, stage: Folder, now: Duration) -> Bool {
-  last_exit = @meters.get(stage)?.left_by else @meters.get(stage)?.last_exit
+  last_exit = @meters.get(stage)?.gap_exit else @meters.get(stage)?.last_exit
   not (last_exit is some(at) and now - at < @settings.thresholds.stall_after)
     and any _, journey in ledger.journeys {
       journey.is_waiting_in(stage)
