@@ -32,7 +32,7 @@ test "the books read back as they were saved" {
 }
 
 // In these, incoming/a came at 1s and grew until 2s, and working/b was there at the start.
-const first_release_books: List<Text> = [
+const books_before_change_times: List<Text> = [
   "c3R1Y2sgYm9va3MKhfkarUITjqL3p/kAGkBLTAGDWwWCpsCmogL/CbBwTS9sYWIvaW5jb21pbmdOL2Rpc2svaW5jb21p",
   "bmdML2xhYi93b3JraW5nTS9kaXNrL3dvcmtpbmeC/wmwcEkvbGFiL3NlbnRKL2Rpc2svc2VudIL/CbBwSi9sYWIvZXJy",
   "b3JLL2Rpc2svZXJyb3Jgi7xz5HR9ksOYO5uCyJzXedii6/DyIvZgZABBYQFBYoIo1jbhYGBkgt8ws2xBYcF3EgAAgt8w",
@@ -43,14 +43,14 @@ const first_release_books: List<Text> = [
 ]
 
 test "books from before change times were counted still open" {
-  saved = codec.from_base64(first_release_books.join("")) else panic("it's base64")
+  saved = codec.from_base64(books_before_change_times.join("")) else panic("it's base64")
   journeys = decode(saved, folders(), Naming {}).tracer.ledger.journeys.values()
   expect journeys.map(journey => (journey.found_at(), journey.age(5s), journey.ready_for(5s)))
     == [(1s, 4s, 3s), (0s, 5s, 5s)]
 }
 
 // In these, error/a was there at 0s, and its first copy back has been sent.
-const second_release_books: List<Text> = [
+const books_before_copy_counts: List<Text> = [
   "c3R1Y2sgYm9va3MKhfkarUITjqL3p/kAGkBLTAGDWwWCpsCmogL/CbBwTS9sYWIvaW5jb21pbmdOL2Rpc2svaW5jb21p",
   "bmdML2xhYi93b3JraW5nTS9kaXNrL3dvcmtpbmeC/wmwcEkvbGFiL3NlbnRKL2Rpc2svc2VudIL/CbBwSi9sYWIvZXJy",
   "b3JLL2Rpc2svZXJyb3Jgi7xz5HR9ksOYO5uCyJzXedii6/DyIvZgYIIo1jbhYGBkgt8ws2xBYcDApgCC3zCzbEFhwIKm",
@@ -62,7 +62,7 @@ const second_release_books: List<Text> = [
 ]
 
 test "a failed file in books from before copies were counted gets its second retry" {
-  saved = codec.from_base64(second_release_books.join("")) else panic("it's base64")
+  saved = codec.from_base64(books_before_copy_counts.join("")) else panic("it's base64")
   var (_, tracer) = decode(saved, folders(), Naming {}).into_parts()
   found = survey_of([("error/a", 1), ("sent/a", 2), ("incoming/a", 3)])
   _ = tracer.resume(found, Restart { at: 9s, gap: 4s }, stages: 2)

@@ -35,7 +35,8 @@ pub type Journey {
   // Exact only if the file was seen coming from the source.
   pub readonly first_seen: Sighting,
   // Whether it came from the source during the watch. One that was there at the start didn't, and
-  // nor did one that was seen being put straight into a later folder.
+  // nor did a copy back of a failed file, or one that was seen being put straight into a later
+  // folder. See `Tracer.is_from_source`.
   pub readonly is_new: Bool,
   // Set from when the file leaves its folder until it turns up again.
   pub readonly left: Sighting? = none,
@@ -44,7 +45,9 @@ pub type Journey {
   // loop is then the copy's.
   pub readonly is_copied_back: Bool = false,
   pub readonly latest_visits: List<Visit> = [],
-  // When the source was last seen adding to the file. The default is for older saved books.
+  // When the source was last seen adding to the file. Older books had 0s for "never", and their
+  // saved layout reads a missing field as that, so the default can't change. A new journey has
+  // none, since 0s would cut off a wait from before the books began.
   grew_at: Duration? = 0s,
   previous_name: Text? = none,
   // When the watcher first knew of the file, if its age counts from a change time before that.

@@ -26,14 +26,8 @@ pub type Ledger {
   claim @entered == @journeys.size + @forgotten
   claim every id, _ in @journeys { Int(id) < @next_turn }
 
+  // No entry makes a file younger, or takes back a retry.
   claim every method { @continues(old self) }
-
-  // No entry makes a file younger.
-  claim every method {
-    every id, was in old @journeys {
-      if @journeys.get(id) is some(journey) { journey.first_seen.at <= was.first_seen.at }
-    }
-  }
 
 pub Ledger is Bytes
 
