@@ -32,7 +32,7 @@ pub data Waiter {
   wait_if_stayed: Duration,
   is_looping: Bool = false,
   overtaken_by: Int = 0,
-} where wait_if_stayed >= wait
+}
 
 pub data StageFacts {
   waiters: List<Waiter>,
@@ -80,6 +80,8 @@ pub fn Thresholds.is_overtaken(self, waiter: Waiter) -> Bool {
 fn Waiter.is_due(self, waiting: Int) -> Bool { not @is_looping and @overtaken_by < waiting }
 
 pub fn diagnose(stage: StageFacts, thresholds: Thresholds) -> Status {
+  proved require stage.waiters.all(waiter => waiter.wait_if_stayed >= waiter.wait)
+
   // A stage with nothing to do is never called stalled.
   claim (result is :idle) == stage.waiters.is_empty()
 

@@ -37,9 +37,17 @@ fn Tracer.appear(edit self, place: Place, identity: Identity?, seen: Sighting, a
 
   if identity is some(clue) { @end_outdated_identities(clue) }
   if @is_ignored(place) or @is_already_at(place, identity) { return }
+  prove every id: FileId {
+    if (old self).is_known_by(identity, id) { @is_known_by(identity, id) }
+  }
 
+  prove if (old self).is_unknown(place, identity) { @is_unknown(place, identity) }
   known = @recognize(place, identity)
   failed = @find_failed(place, identity, known)
+  prove if (old self).is_unknown(place, identity) {
+    known is none and failed is none and @find_failed_namesake(place.name) is none
+  }
+
   newcomer = Newcomer { place, identity, seen, arrival, known, failed }
   if failed is some(id) {
     @book_copy_back(newcomer, failed: id)
@@ -71,6 +79,10 @@ fn Tracer.find_returning(self, newcomer: Newcomer) -> FileId? {
 }
 
 fn Tracer.book_return(edit self, newcomer: Newcomer, id: FileId) {
+  proved require @ledger.whereabouts(id) is none
+  claim @occupants.get(newcomer.place) == id
+  claim @has_set_none_adrift(old self) and @has_changed_only(old self, newcomer.place)
+
   if newcomer.could_be_any_file() {
     @doubt_guess(id, newcomer.place.folder)
   } else {
@@ -83,6 +95,11 @@ fn Tracer.book_return(edit self, newcomer: Newcomer, id: FileId) {
 // Gives a newcomer an entry of its own, as a copy of any file that it continues. The caller has yet
 // to put it in its place.
 fn Tracer.enter(edit self, newcomer: Newcomer) -> FileId {
+  proved require @is_matched(newcomer)
+  claim @ledger.has_moved_only(old @ledger, result, newcomer.place)
+    and identical(@occupants, old @occupants)
+  claim not (old @ledger).journeys.has(result)
+
   folder = newcomer.place.folder
   id = @ledger.enter(newcomer.place, newcomer.seen, is_new: @is_from_source(newcomer))
   if newcomer.could_be_any_file() { @strangers[id] = folder }

@@ -9,6 +9,13 @@ data CopyBack { stem: Text, attempts: List<Journey>, is_retry: Bool }
 // Books a newcomer as any other, and as the next attempt at a failed message. The history is
 // gathered first, since the booking can overwrite or merge the attempts that have it.
 fn Tracer.book_copy_back(edit self, newcomer: Newcomer, failed: FileId) {
+  proved require @is_matched(newcomer)
+  claim @has_set_none_adrift(old self) and @has_changed_only(old self, newcomer.place)
+  claim @occupants.has(newcomer.place)
+  claim if newcomer.known is some(id) and (old @ledger).whereabouts(id) is none {
+    @occupants.get(newcomer.place) == id
+  }
+
   copy_back = @gather_attempts(newcomer, failed)
   if @find_returning(newcomer) is some(id) {
     @book_return(newcomer, id)

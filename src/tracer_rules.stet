@@ -48,6 +48,11 @@ spec fn Tracer.matches(self, id: FileId, name: Text, identity: Identity?) -> Boo
   (identity is not none and @identities.of(id) == identity) or @stems.of(id) == @naming.stem(name)
 }
 
+// Whether any file that a newcomer is taken to continue has its identity or its stem.
+spec fn Tracer.is_matched(self, newcomer: Newcomer) -> Bool {
+  if newcomer.known is some(id) { @matches(id, newcomer.place.name, newcomer.identity) }
+}
+
 // Whether a file takes a free name, and has an identity and a stem that no other has on record.
 spec fn Tracer.is_unknown(self, place: Place, identity: Identity?) -> Bool {
   not @naming.ignores(place.name) and not @occupants.has(place) and every id: FileId {
