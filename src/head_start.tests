@@ -1,30 +1,17 @@
 // What the books make of the change times of the files that are found at a start.
-import ./board { Board, Elapsed }
+import ./board { Elapsed }
 import ./diagnosis { Status }
-import ./events { Identity, Survey }
-import ./lab { Lab, appeared, deleted, identity, place, renamed, settings, survey_of }
-import ./monitor { Monitor }
-import ./sightings { Restart, no_later_than }
-
-// A file's path, its inode and its change time.
-type Found = (Str, Int, Duration)
-
-fn dated_survey(files: [Found]) -> Survey {
-  var survey = survey_of(files.map(((path, inode, _)) => (path, inode)))
-  for (path, _, changed_at) in files { survey.change_times[place(path)] = changed_at }
-  survey
+import ./events { Identity }
+import ./lab {
+  Found, Lab, LabFolder, appeared, dated_survey, deleted, identity, lab_that_found, lab_that_saw,
+  place, survey_of,
 }
-
-fn lab_with(files: [Found]) -> Lab {
-  var lab = Lab()
-  lab.tracer.take_stock(dated_survey(files), no_later_than(0s))
-  lab
-}
+import ./sightings { no_later_than }
 
 fn at_least(seconds: Duration) -> Elapsed { Elapsed { seconds, is_exact: false } }
 
 test "the longest wait is that of the oldest change time, and the source has sent nothing" {
-  var lab = lab_with([("working/a", 1, -1m), ("working/b", 2, -1h), ("working/c", 3, -1s)])
+  var lab = lab_that_found([("working/a", 1, -1m), ("working/b", 2, -1h), ("working/c", 3, -1s)])
   board = lab.board_after(1s)
   expect board.stages[1].longest_wait == at_least(1h + 1s) and board.stages[1].status == :slow
   expect not board.source.is_quiet and board.source.since_last_file is none
@@ -32,13 +19,13 @@ test "the longest wait is that of the oldest change time, and the source has sen
 }
 
 test "a change time that's later than the start counts as the start" {
-  var lab = lab_with([("error/a", 1, 1h)])
+  var lab = lab_that_found([("error/a", 1, 1h)])
   file = lab.board_after(1s).failed.files[0]
   expect file.age == at_least(1s) and file.wait == at_least(1s)
 }
 
 test "a file takes its age to the next folder, but not its wait, which is never timed" {
-  var lab = lab_with([("incoming/a", 1, -1h), ("incoming/b", 2, -1m)])
+  var lab = lab_that_found([("incoming/a", 1, -1h), ("incoming/b", 2, -1m)])
   lab.pass("b", "incoming sent")
   lab.pass("a", "incoming error")
   board = lab.board_after(1s)
@@ -47,7 +34,7 @@ test "a file takes its age to the next folder, but not its wait, which is never 
 }
 
 test "a file that's rewritten where it lies keeps the wait that it was found with" {
-  var lab = lab_with([("working/a.wrk", 1, -1h)])
+  var lab = lab_that_found([("working/a.wrk", 1, -1h)])
   lab.see(appeared("working/a.new", 2))
   lab.see(deleted("working/a.wrk"))
   row = lab.board_after(1s).stages[1]
@@ -55,52 +42,31 @@ test "a file that's rewritten where it lies keeps the wait that it was found wit
 }
 
 test "a message that's found beside a newer lock keeps its wait when that goes" {
-  var lab = lab_with([("working/a.lock", 1, -1s), ("working/a.wrk", 2, -1h)])
+  var lab = lab_that_found([("working/a.lock", 1, -1s), ("working/a.wrk", 2, -1h)])
   lab.see(deleted("working/a.lock"))
   expect lab.board_after(1s).stages[1].longest_wait == at_least(1h + 1s)
 }
 
 test "a copy in the next folder takes its original's age, but not its wait" {
-  var lab = lab_with([("working/a", 1, -1h), ("error/a", 2, -1s)])
+  var lab = lab_that_found([("working/a", 1, -1h), ("error/a", 2, -1s)])
   lab.see(deleted("working/a"))
   file = lab.board_after(0s).failed.files[0]
   expect file.age == at_least(1h) and file.wait == at_least(1s)
 }
 
-// Restarts after a minute, in which the folders in `written` have gained or lost a name.
-fn Lab.restart(edit self, files: [Found], written: [Str]) -> Board {
-  var survey = dated_survey(files)
-  for name in written { survey.folder_times[place("{name}/any").folder] = @now + 59s }
-  _ = @board_after(0s)
-  @now += 1m
-  restart = Restart { at: @now, gap: 1m }
-  exits = @tracer.resume(survey, restart, stages: 2)
-  @monitor = Monitor.resume(settings(), @monitor.meters, restart, exits)
-  @board_after(0s)
-}
-
-// A lab at 10s, which saw inode 1 come from the source at 0s and go to `path`.
-fn lab_that_saw(path: Str) -> Lab {
-  var lab = Lab()
-  lab.see(appeared("incoming/a.hl7", 1))
-  lab.see(renamed("incoming/a.hl7", path))
-  lab.now = 10s
-  lab
-}
-
 test "a file that moved in the gap keeps its age, and waits from the move" {
   (changed_at, wait) = each((50s, 20s), (2h, 0s), (-1h, 1m))
-  var lab = lab_that_saw("working/a.hl7")
-  board = lab.restart([("error/a.err", 1, changed_at)], ["working", "error"])
+  var lab = lab_that_saw(["working/a.hl7"], now: 10s)
+  board = lab.restart(dated_survey([("error/a.err", 1, changed_at)]), ["working", "error"])
   expect board.failed.files is [file]
     and file.wait == at_least(wait)
     and file.age == Elapsed { seconds: 70s, is_exact: true }
 }
 
 test "a change time that's too early adds no time from another folder at a later restart" {
-  var lab = lab_with([("working/a", 1, -1h)])
+  var lab = lab_that_found([("working/a", 1, -1h)])
   for wait in [1m, 2m] {
-    file = lab.restart([("error/a", 1, -1h)], []).failed.files[0]
+    file = lab.restart(dated_survey([("error/a", 1, -1h)])).failed.files[0]
     expect file.wait == at_least(wait) and file.age == at_least(1h + wait)
   }
 }
@@ -114,8 +80,8 @@ test "a saved file that has stayed in its folder keeps its wait" {
     (("working/a.tmp", 1, 50s), ["working"]),              // renamed
     (("working/a.hl7", 9, 50s), ["working"]),              // restored
   )
-  var lab = lab_that_saw("working/a.hl7")
-  expect lab.restart([found], written).stages[1].longest_wait == at_least(70s)
+  var lab = lab_that_saw(["working/a.hl7"], now: 10s)
+  expect lab.restart(dated_survey([found]), written).stages[1].longest_wait == at_least(70s)
 }
 
 test "one that may have been out and back waits from its change time, and keeps its age" {
@@ -126,16 +92,16 @@ test "one that may have been out and back waits from its change time, and keeps 
     (("error/a.err", 9, 50s), ["incoming", "error"]),
     (("error/a.err", 9, 50s), ["sent", "error"]),
   )
-  var lab = lab_that_saw("error/a.err")
-  expect lab.restart([found], written).failed.files is [file]
+  var lab = lab_that_saw(["error/a.err"], now: 10s)
+  expect lab.restart(dated_survey([found]), written).failed.files is [file]
     and file.wait == at_least(20s)
     and file.age == Elapsed { seconds: 70s, is_exact: true }
 }
 
 test "its stage is unclear from when it would have waited the stall time, until a file leaves" {
-  var lab = lab_that_saw("working/a.hl7")
-  lab.now = 59s
-  expect lab.restart([("working/a.hl7", 1, 110s)], ["working"]).stages[1].status == :flowing
+  var lab = lab_that_saw(["working/a.hl7"], now: 59s)
+  expect lab.restart(dated_survey([("working/a.hl7", 1, 110s)]), ["working"]).stages[1].status
+    == :flowing
   if each(false, true) {
     for event in [appeared("working/a.new", 2), deleted("working/a.hl7")] { lab.see(event) }
   }
@@ -147,9 +113,9 @@ test "its stage is unclear from when it would have waited the stall time, until 
 }
 
 test "its next wait starts afresh" {
-  var lab = lab_that_saw("incoming/a.hl7")
-  lab.now = 1h
-  expect lab.restart([("incoming/a.hl7", 1, 1h + 59s)], ["incoming"]).stages[0].status == :unclear
+  var lab = lab_that_saw(["incoming/a.hl7"], now: 1h)
+  expect lab.restart(dated_survey([("incoming/a.hl7", 1, 1h + 59s)]), ["incoming"]).stages[0].status
+    == :unclear
   lab.pass("a.hl7", "incoming working")
   expect lab.board_after(0s).stages[1].status == :flowing
 }
@@ -157,7 +123,7 @@ test "its next wait starts afresh" {
 test "a saved file whose arrival wasn't seen counts from an earlier change time" {
   var lab = Lab()
   lab.tracer.take_stock(survey_of([("error/a", 1)]), no_later_than(0s))
-  file = lab.restart([("error/a", 1, -1h)], []).failed.files[0]
+  file = lab.restart(dated_survey([("error/a", 1, -1h)])).failed.files[0]
   expect file.wait == at_least(61m) and file.age == at_least(61m)
 }
 
@@ -165,12 +131,12 @@ test "a file that grew in the gap has been ready since its change time" {
   var lab = Lab()
   lab.see(:appeared(place("incoming/a"), Identity { ..identity(1), size: 1 }))
   (changed_at, status) = each((30s, Status.slow), (31s, Status.flowing))
-  expect lab.restart([("incoming/a", 1, changed_at)], []).stages[0].status == status
+  expect lab.restart(dated_survey([("incoming/a", 1, changed_at)])).stages[0].status == status
 }
 
 test "the source's new file counts from the restart, even once it's merged or forgotten" {
   var lab = Lab()
-  board = lab.restart([("working/a", 1, 5s)], ["working"])
+  board = lab.restart(dated_survey([("working/a", 1, 5s)]), ["working"])
   expect board.stages[1].longest_wait == at_least(55s) and board.source.since_last_file == 0s
 
   lab.now += 1s
@@ -180,8 +146,6 @@ test "the source's new file counts from the restart, even once it's merged or fo
   source = lab.board_after(1s).source
   expect source.since_last_file == 2s and source.new_files == 0
 }
-
-type LabFolder = incoming | working | error | sent
 
 data File { folder: LabFolder, is_other_message: Bool }
 
@@ -219,7 +183,7 @@ test "files that are found together are connected just as if they'd been seen to
     late.now = 1m
     late.tracer.take_stock(dated_survey(listing), no_later_than(late.now))
   } else {
-    _ = late.restart(listing, written: [])
+    _ = late.restart(dated_survey(listing))
   }
 
   watched.now = late.now
@@ -235,21 +199,21 @@ test "files that are found together are connected just as if they'd been seen to
 }
 
 test "of two files with one change time, the one that's listed later is the copy" {
-  var lab = lab_with([("incoming/a.hl7", 1, -1m), ("error/a.err", 2, -1m)])
+  var lab = lab_that_found([("incoming/a.hl7", 1, -1m), ("error/a.err", 2, -1m)])
   lab.see(deleted("incoming/a.hl7"))
   expect lab.board_after(0s).totals.entered == 1
 }
 
 test "change times don't order the failed files that aren't connected" {
-  var lab = lab_with([("incoming/a", 1, -1s), ("error/a", 2, -1m), ("error/b", 3, -1h)])
+  var lab = lab_that_found([("incoming/a", 1, -1s), ("error/a", 2, -1m), ("error/b", 3, -1h)])
   expect lab.board_after(0s).failed.files.map(file => file.name) == ["b", "a"]
 }
 
 test "a copy back under a saved file's name isn't merged into the failed file when it's lost" {
-  var lab = lab_that_saw("working/a.wrk")
+  var lab = lab_that_saw(["working/a.wrk"], now: 10s)
   (changed_at, unaccounted) = each((50s, 1), (30s, 0))
   found: List<Found> = [("working/a.wrk", 9, changed_at), ("error/a.err", 2, 40s)]
-  _ = lab.restart(found, ["working", "error"])
+  _ = lab.restart(dated_survey(found), ["working", "error"])
   lab.see(deleted("working/a.wrk"))
   expect lab.board_after(0s).totals.unaccounted == unaccounted
 }

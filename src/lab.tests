@@ -3,11 +3,14 @@ import system { FileTime }
 import ./board { Board }
 import ./diagnosis { Thresholds }
 import ./events { Event, Identity, Survey }
+import ./ledger { Totals }
 import ./monitor { BlindSpots, Monitor, Settings }
 import ./naming { Naming }
 import ./places { Folder, Layout, Place }
-import ./sightings { exactly }
+import ./sightings { Restart, exactly, no_later_than }
 import ./tracer { Tracer }
+
+pub type LabFolder = incoming | working | error | sent
 
 table folder_named(name: Str) -> Folder {
   "incoming" => :stage(0)
@@ -52,6 +55,20 @@ pub fn survey_of(files: [(Str, Int)]) -> Survey {
   survey
 }
 
+// A file's path, its inode and its change time.
+pub type Found = (Str, Int, Duration)
+
+pub fn dated_survey(files: [Found]) -> Survey {
+  var survey = survey_of(files.map(((path, inode, _)) => (path, inode)))
+  for (path, _, changed_at) in files { survey.change_times[place(path)] = changed_at }
+  survey
+}
+
+// The totals as "entered = finished + present + unaccounted".
+pub fn tally(totals: Totals) -> Text {
+  "{totals.entered} = {totals.finished} + {totals.present} + {totals.unaccounted}"
+}
+
 // A lab that's being watched, with a clock that the test moves.
 pub data Lab { tracer: Tracer, monitor: Monitor, now: Duration = 0s }
 
@@ -68,6 +85,24 @@ pub fn settings(thresholds: Thresholds = usual) -> Settings {
 
 pub fn Lab.new(thresholds: Thresholds = usual) -> Lab {
   Lab { tracer: Tracer(Naming {}), monitor: Monitor(settings(thresholds)) }
+}
+
+// A lab that has seen a file come for each path, and go there. Their inodes count from 1.
+pub fn lab_that_saw(paths: [Str], now: Duration = 0s) -> Lab {
+  var lab = Lab()
+  for at, path in paths {
+    lab.see(appeared("incoming/next", at + 1))
+    lab.see(renamed("incoming/next", path))
+  }
+
+  Lab { ..lab, now }
+}
+
+// A lab whose first start found these files.
+pub fn lab_that_found(files: [Found]) -> Lab {
+  var lab = Lab()
+  lab.tracer.take_stock(dated_survey(files), no_later_than(0s))
+  lab
 }
 
 pub fn Lab.see(edit self, event: Event) { @tracer.apply(event, exactly(@now)) }
@@ -87,4 +122,20 @@ pub fn Lab.board_after(edit self, wait: Duration) -> Board {
   @now += wait
   @monitor.record(@tracer.take_visits())
   @monitor.board(@tracer.ledger, BlindSpots {}, @now)
+}
+
+// Restarts after a gap, in whose last second the folders in `written` gained or lost a name.
+pub fn Lab.restart(
+  edit self,
+  take survey: Survey,
+  written: [Str] = [],
+  gap: Duration? = 1m,
+) -> Board {
+  _ = @board_after(0s)
+  @now += gap else 0s
+  for name in written { survey.folder_times[folder_named(name)] = @now - 1s }
+  restart = Restart { at: @now, gap }
+  exits = @tracer.resume(survey, restart, stages: 2)
+  @monitor = Monitor.resume(settings(), @monitor.meters, restart, exits)
+  @board_after(0s)
 }

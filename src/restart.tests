@@ -1,46 +1,24 @@
 // What the books make of the folders as they're found at a restart.
-import ./board { Board }
 import ./board_text { render }
-import ./lab { Lab, appeared, deleted, moved_out, renamed, settings, survey_of }
-import ./monitor { Monitor }
-import ./sightings { Restart, no_later_than }
+import ./events { Survey }
+import ./lab { Lab, appeared, deleted, lab_that_saw, moved_out, renamed, survey_of, tally }
+import ./sightings { no_later_than }
 
 // A file with this inode has another size than the rest.
 const unlike = 99
 
-fn Lab.restart(edit self, files: [(Str, Int)], gap: Duration? = 1m) -> Board {
+fn survey_with_unlike(files: [(Str, Int)]) -> Survey {
   var survey = survey_of(files)
   for _, edit found in survey.files {
     if edit found is some(identity) and identity.inode == unlike { identity.size += 1 }
   }
 
-  _ = @board_after(0s)
-  @now += gap else 0s
-  restart = Restart { at: @now, gap }
-  exits = @tracer.resume(survey, restart, stages: 2)
-  @monitor = Monitor.resume(settings(), @monitor.meters, restart, exits)
-  @board_after(0s)
-}
-
-fn totals(board: Board) -> Text {
-  all = board.totals
-  "{all.entered} = {all.finished} + {all.present} + {all.unaccounted}"
-}
-
-// A lab that has seen a file come for each path, and go there. Their inodes count from 1.
-fn lab_with(paths: [Str]) -> Lab {
-  var lab = Lab()
-  for at, path in paths {
-    lab.see(appeared("incoming/next", at + 1))
-    lab.see(renamed("incoming/next", path))
-  }
-
-  lab
+  survey
 }
 
 test "a wait that spans the gap is untimed, and the age stays exact" {
-  var lab = lab_with(["working/a"])
-  _ = lab.restart([("working/a", 1)])
+  var lab = lab_that_saw(["working/a"])
+  _ = lab.restart(survey_of([("working/a", 1)]))
   lab.pass("a", "working error")
   file = lab.board_after(0s).failed.files[0]
   expect file.age.seconds == 61s and file.age.is_exact
@@ -48,10 +26,10 @@ test "a wait that spans the gap is untimed, and the age stays exact" {
 }
 
 test "after a gap of unknown length, every time that's carried is a lower bound" {
-  var lab = lab_with(["error/a", "working/b"])
+  var lab = lab_that_saw(["error/a", "working/b"])
   lab.see(moved_out("working/b"))
   lab.now += 5s
-  board = lab.restart([("error/a", 1)], gap: none)
+  board = lab.restart(survey_of([("error/a", 1)]), gap: none)
   for file in [board.failed.files[0], board.unaccounted.files[0]] {
     expect file.age.seconds == 5s and not file.age.is_exact and not file.wait.is_exact
   }
@@ -63,24 +41,27 @@ test "after a gap of unknown length, every time that's carried is a lower bound"
 }
 
 test "a file that's still in its folder keeps its wait and overtakes, whatever its identity" {
-  var lab = lab_with(["working/a.wrk", "working/b"])
+  var lab = lab_that_saw(["working/a.wrk", "working/b"])
   lab.see(deleted("working/b"))
-  board = lab.restart([(each("working/a.wrk", "working/a.tmp"), each(1, 9))])
-  expect totals(board) == "2 = 0 + 1 + 1"
+  board = lab.restart(survey_of([(each("working/a.wrk", "working/a.tmp"), each(1, 9))]))
+  expect tally(board.totals) == "2 = 0 + 1 + 1"
   expect board.overtaken.files is [file]
     and (file.wait.seconds, file.overtaken_by, file.latest_steps.size) == (1m, 1, 1)
 }
 
 test "a file is found by its identity before another can take its name or its stem" {
-  var lab = lab_with(["incoming/a.hl7"])
+  var lab = lab_that_saw(["incoming/a.hl7"])
   if each(false, true) { lab.see(moved_out("incoming/a.hl7")) }
-  board = lab.restart([(each("incoming/a.hl7", "incoming/a.txt"), 9), ("error/z", 1)])
-  expect totals(board) == "2 = 0 + 2 + 0" and board.failed.files[0].age.seconds == 1m
+  board = lab.restart(survey_of([(each("incoming/a.hl7", "incoming/a.txt"), 9), ("error/z", 1)]))
+  expect tally(board.totals) == "2 = 0 + 2 + 0" and board.failed.files[0].age.seconds == 1m
 }
 
 test "a file that was seen arriving before the gap can overtake after it" {
-  var lab = lab_with(["working/a", "working/b"])
-  for _ in 0..2 { _ = lab.restart([("working/a", 1), ("working/b", 2)]) }
+  var lab = lab_that_saw(["working/a", "working/b"])
+  for _ in 0..2 {
+    _ = lab.restart(survey_of([("working/a", 1), ("working/b", 2)]))
+  }
+
   has_overflowed = each(false, true)
   if has_overflowed { lab.see(:notices_lost) }
   lab.pass("b", "working sent")
@@ -88,15 +69,15 @@ test "a file that was seen arriving before the gap can overtake after it" {
 }
 
 test "an original that goes in the gap lives on in its copy in a stage" {
-  var lab = lab_with(["error/a"])
+  var lab = lab_that_saw(["error/a"])
   lab.see(appeared("incoming/a", 2))
-  expect totals(lab.restart([("incoming/a", 2)])) == "1 = 0 + 1 + 0"
+  expect tally(lab.restart(survey_of([("incoming/a", 2)])).totals) == "1 = 0 + 1 + 0"
 }
 
 // Its done folder had a.hl7 and b.hl7 at the start, as inodes 7 and 8, and working/a.hl7 is
 // inode 1.
 fn lab_with_old_files() -> Lab {
-  var lab = lab_with(["working/a.hl7"])
+  var lab = lab_that_saw(["working/a.hl7"])
   lab.tracer.take_stock(survey_of([("sent/a.hl7", 7), ("sent/b.hl7", 8)]), no_later_than(0s))
   lab
 }
@@ -110,51 +91,58 @@ test "an old file isn't new, and isn't a message that vanished, even if it's ren
     [("sent/a.hl7", 17), ("sent/b.hl7", 8)],
     [("sent/a.hl7", unlike), ("sent/b.hl7", 18)],
   )
-  for _ in 0..2 { expect totals(lab.restart(files)) == "1 = 0 + 0 + 1" }
+  for _ in 0..2 {
+    expect tally(lab.restart(survey_with_unlike(files)).totals) == "1 = 0 + 0 + 1"
+  }
 }
 
 test "a message that takes an old file's name in the gap is finished" {
   var lab = lab_with_old_files()
   files = each([("sent/a.hl7", 1), ("sent/b.hl7", 18)], [("sent/a.hl7", unlike), ("sent/b.hl7", 8)])
-  expect totals(lab.restart(files)) == "1 = 1 + 0 + 0"
+  expect tally(lab.restart(survey_with_unlike(files)).totals) == "1 = 1 + 0 + 0"
 }
 
 test "a new file that takes an old one's name enters, if the folder has stayed put" {
   var lab = lab_with_old_files()
-  board = lab.restart([("working/a.hl7", 1), ("sent/a.hl7", 7), ("sent/b.hl7", unlike)])
-  expect totals(board) == "2 = 1 + 1 + 0"
+  board = lab.restart(survey_with_unlike([
+    ("working/a.hl7", 1),
+    ("sent/a.hl7", 7),
+    ("sent/b.hl7", unlike),
+  ]))
+  expect tally(board.totals) == "2 = 1 + 1 + 0"
 }
 
 test "old files aren't new after a restart that found a stand-in for their folder" {
   var lab = lab_with_old_files()
   lab.see(renamed("working/a.hl7", "sent/c"))
-  _ = lab.restart([])
+  _ = lab.restart(survey_of([]))
   shift = each(0, 10)
   files = [("sent/a.hl7", 7 + shift), ("sent/b.hl7", 8 + shift), ("sent/c", 1 + shift)]
-  expect totals(lab.restart(files)) == "1 = 1 + 0 + 0"
+  expect tally(lab.restart(survey_with_unlike(files)).totals) == "1 = 1 + 0 + 0"
 }
 
 test "a copy that was done at the save continues only an original that's still there" {
-  var lab = lab_with(["working/a", "working/b"])
+  var lab = lab_that_saw(["working/a", "working/b"])
   lab.see(appeared("sent/a", 3))
   lab.see(appeared("sent/b", 4))
-  expect totals(lab.restart([("working/b", 2), ("sent/a", 3), ("sent/b", 4)])) == "4 = 2 + 1 + 1"
+  expect tally(lab.restart(survey_of([("working/b", 2), ("sent/a", 3), ("sent/b", 4)])).totals)
+    == "4 = 2 + 1 + 1"
   lab.see(deleted("working/b"))
-  expect totals(lab.board_after(0s)) == "3 = 2 + 0 + 1"
+  expect tally(lab.board_after(0s).totals) == "3 = 2 + 0 + 1"
 }
 
 test "an old file that's sent back in the gap is a retry, and not the message that it displaced" {
   var lab = lab_with_old_files()
-  board = lab.restart([("working/a.hl7", 7), ("sent/b.hl7", 8)])
-  expect totals(board) == "2 = 0 + 1 + 1" and board.source.since_last_file == 1m
+  board = lab.restart(survey_of([("working/a.hl7", 7), ("sent/b.hl7", 8)]))
+  expect tally(board.totals) == "2 = 0 + 1 + 1" and board.source.since_last_file == 1m
   lab.pass("a.hl7", "working error")
   expect lab.board_after(0s).failed.files[0].retries == 1
 }
 
 test "the window starts afresh, and has nothing from the gap or before it" {
-  var lab = lab_with(["working/a", "sent/b"])
+  var lab = lab_that_saw(["working/a", "sent/b"])
   gap = each(0s, 3s)
-  _ = lab.restart([("sent/a", 1), ("sent/b", 2), ("sent/c", 3)], gap)
+  _ = lab.restart(survey_of([("sent/a", 1), ("sent/b", 2), ("sent/c", 3)]), gap: gap)
   board = lab.board_after(1s)
   expect board.window == 1s and board.watched_for == gap + 1s and board.gap == gap
   expect board.stages.all(row => row.flow.count == 0) and board.done.flow.count == 0
@@ -168,12 +156,12 @@ test "the window starts afresh, and has nothing from the gap or before it" {
 }
 
 test "a copy back in the gap is a retry though its file has another copy, and passes no stage" {
-  var lab = lab_with(["working/a.wrk"])
+  var lab = lab_that_saw(["working/a.wrk"])
   for event in [renamed("working/a.wrk", "error/a.err"), appeared("sent/a.out", 2)] {
     lab.see(event)
   }
 
-  board = lab.restart([("working/a.wrk", 3), ("error/a.err", 1), ("sent/a.out", 2)])
+  board = lab.restart(survey_of([("working/a.wrk", 3), ("error/a.err", 1), ("sent/a.out", 2)]))
   expect board.stages[0].since_last_exit == 1m and board.source.since_last_file == 1m
   lab.pass("a.wrk", "working error")
   expect lab.board_after(0s).failed.files[0].retries == 1
@@ -181,9 +169,9 @@ test "a copy back in the gap is a retry though its file has another copy, and pa
 
 // Whether each stage's stall clock starts again, if a file that was at `saved` leaves these behind.
 fn restarted_clocks(saved: Str, found: [(Str, Int)]) -> List<Bool> {
-  var lab = lab_with(["working/a"])
+  var lab = lab_that_saw(["working/a"])
   lab.see(if saved == "missing" { moved_out("working/a") } else { renamed("working/a", saved) })
-  lab.restart(found).stages.map(row => row.since_last_exit == 0s)
+  lab.restart(survey_of(found)).stages.map(row => row.since_last_exit == 0s)
 }
 
 test "a stall clock starts again just if a file has left its stage or got past it" {

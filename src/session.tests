@@ -8,7 +8,7 @@ import unix { FakeWatch }
 import ./board { Elapsed }
 import ./board_text { render }
 import ./diagnosis { Thresholds }
-import ./lab
+import ./lab { LabFolder }
 import ./ledger { Totals }
 
 // A kernel's queue that drops every notice from between `overflow`'s two marks.
@@ -649,8 +649,6 @@ test "a failed file that's copied back a second time has two retries, and isn't 
   expect shown.source.is_quiet and shown.source.new_files == 1
   expect shown.totals == Totals { entered: 3, finished, present: 3 - finished, unaccounted: 0 }
 }
-
-type LabFolder = incoming | working | error | sent
 
 // A lock comes and goes in a folder, which makes a write to it. Another message may pass through
 // both stages.

@@ -1,5 +1,7 @@
 import ./journeys { Journey }
-import ./lab { appeared, changed, deleted, moved_in, moved_out, renamed, survey_of }
+import ./lab {
+  LabFolder, appeared, changed, deleted, moved_in, moved_out, renamed, survey_of, tally,
+}
 import ./sightings { exactly, heard }
 
 // Applies one event a second, from 0s.
@@ -11,11 +13,7 @@ fn traced(story: [Event]) -> Tracer {
 
 fn Tracer.file(self, path: Str) -> Journey { @ledger.journeys[@occupants[lab.place(path)]] }
 
-// The totals as "entered = finished + present + unaccounted".
-fn Tracer.books(self) -> Text {
-  totals = @ledger.totals()
-  "{totals.entered} = {totals.finished} + {totals.present} + {totals.unaccounted}"
-}
+fn Tracer.books(self) -> Text { tally(@ledger.totals()) }
 
 test "a rename is followed, whatever the new name" {
   var tracer = traced([
@@ -455,8 +453,6 @@ test "whatever happens, the files present are those in the folders" (steps: List
     expect Set.of(present.map(journey => journey.place())) == Set.of(waiting)
   }
 }
-
-type LabFolder = incoming | working | error | sent
 
 type Way = rename | out_of_sight | delete_and_write
 
