@@ -2,18 +2,17 @@
 // disk, on which an interface moves files between the watcher's calls, and notices are dropped.
 import file_details
 import io
-import system { Disks, FakeDisk }
-import unix { FakeWatch }
+import system
+import unix
 import ./board { Board }
 import ./lab
+import ./lab_disk { lab_paths, resume_lab, watch_lab, write_message }
 import ./ledger { Totals }
 import ./monitor { Settings }
 import ./naming { Naming }
-import ./places { Layout }
-import ./session { Session }
 import ./state_file { StateFile }
 
-with Fs, Disk, Disks, FileInfo, FileControl = FakeDisk.new(), Watch = FakeWatch.new()
+with lab_disk
 
 type Message = a | b | c
 type Spot = incoming | working | error | sent | elsewhere
@@ -112,21 +111,19 @@ const spacing = 200ms
 // Each of `gaps` is a restart before the steps are watched, and how many are made while it's
 // stopped.
 fn play(steps: [Step], drops: [Bool], gaps: [Calls] = []) -> Outcome {
-  for spot in Spot.all { io.make_folders("./{spot.name}") }
-  paths = Layout<Path> { stages: ["incoming", "working"], error: "error", done: "sent" }
   settings = Settings { ..lab.settings(), max_listed: 99 }
-  var session = Session.start(paths, Naming {}, settings, rescan: 300ms)
+  var watch = watch_lab(settings, rescan: 300ms)
   var interface = Interface { messages: [], steps, drops: drops.reversed() }
   for message in Message.all {
     arrival = Whereabouts { spot: :incoming, name: "{message}.hl7" }
-    io.create_new(arrival.path(), replacing: none).add("MSH")
+    write_message(arrival.path())
     interface.messages.push(arrival)
-    session.watch_for(spacing)
+    watch.run_for(spacing)
   }
 
   for unwatched in gaps {
-    var state: StateFile? = StateFile.open("books", paths)
-    session.save_to(edit state)
+    var state: StateFile? = StateFile.open("books", lab_paths())
+    watch.session.save_to(edit state)
     for _ in 0..min(unwatched, interface.steps.size) {
       due = interface.steps.remove(0)
       interface.move(due.message, due.to)
@@ -134,30 +131,23 @@ fn play(steps: [Step], drops: [Bool], gaps: [Calls] = []) -> Outcome {
 
     saved = state?.load(Naming {}) else panic("they were saved")
     with World = edit interface, Fs = BusyDisk {} {
-      session = Session.resume(paths, saved, settings, rescan: 300ms)
+      watch = resume_lab(saved, settings, rescan: 300ms)
     }
   }
 
   var is_over = false
   while not is_over {
     is_over = interface.steps.is_empty()
-    with World = edit interface, Watch = LossyWatch {}, Fs = BusyDisk {} {
-      session.watch_for(400ms)
-    }
+    with World = edit interface, Watch = LossyWatch {}, Fs = BusyDisk {} { watch.run_for(400ms) }
   }
 
-  (messages, settled) = (interface.messages, session.board())
+  (messages, settled) = (interface.messages, watch.board())
   for message in Message.all {
     interface.move(message, Whereabouts { spot: :error, name: "last_{message}" })
   }
 
-  session.watch_for(100ms)
-  Outcome { messages, settled, gathered: session.board() }
-}
-
-fn Session.watch_for(edit self, time: Duration) {
-  end = @now() + time
-  while @now() < end { @advance(end) }
+  watch.run_for(100ms)
+  Outcome { messages, settled, gathered: watch.board() }
 }
 
 fn Outcome.expect_true_ages(self) {

@@ -2,9 +2,10 @@
 // steps fall anywhere among the watcher's reads and lookups.
 import file_details
 import io
-import system { Disks, FakeDisk, FileTime }
-import unix { FakeWatch }
+import system { FileTime }
+import unix
 import ./lab
+import ./lab_disk
 import ./ledger { Totals }
 import ./monitor { Settings }
 import ./naming { Naming }
@@ -12,7 +13,7 @@ import ./places { Layout }
 import ./session { Session }
 import ./state_file { StateFile }
 
-with Fs, Disk, Disks, FileInfo, FileControl = FakeDisk.new(), Watch = FakeWatch.new()
+with lab_disk
 
 type Action =
   | create(Text)

@@ -2,248 +2,190 @@
 import file_details
 import io
 import sim
-import system { Disks, FakeDisk }
+import system
 import tasks
-import unix { FakeWatch }
 import ./board { Elapsed }
 import ./board_text { render }
 import ./diagnosis { Thresholds }
 import ./lab { LabFolder }
+import ./lab_disk {
+  DiskLab, brisk, lab_paths, overflow, resume_lab, watch_lab, watch_quiet_lab, write_message,
+}
 import ./ledger { Totals }
 
-// A kernel's queue that drops every notice from between `overflow`'s two marks.
-type LossyWatch {}
+with lab_disk
 
-LossyWatch is Watch {
-  forward open, add, add_tree, remove, close
-
-  fn read(self, watcher: unix.Watcher) -> Watch.read {
-    answer = Watch.read(watcher)
-    :ok(changes) = answer else return answer
-    var kept = List<unix.Change>(), is_full = false
-    for change in changes {
-      if change.is_folder and change.name == "full" {
-        is_full = change.kind is :created
-        if is_full { kept.push(unix.Change { id: -1, kind: :events_lost }) }
-      } else if not is_full {
-        kept.push(change)
-      }
-    }
-
-    :ok(kept)
-  }
+fn lab_addresses() -> Layout<Address> {
+  lab_paths().map(path => Address { written: path.display(), resolved: path.display() })
 }
 
-fn overflow(unheard: fn() fails io.Error) {
-  io.make_folders("sent/full")
-  unheard()
-  io.remove("sent/full")
-}
-
-with Fs, Disk, Disks, FileInfo, FileControl = FakeDisk.new(), Watch = FakeWatch.new()
-
-fn watch_lab(settings: Settings = lab.settings(), rescan: Duration = 30s) -> Session {
-  for name in ["incoming", "working", "error", "sent", "elsewhere"] { io.make_folders("./{name}") }
-  Session.start(lab_paths(), Naming {}, settings, rescan)
-}
-
-fn lab_paths() -> Layout<Path> {
-  Layout { stages: ["incoming", "working"], error: "error", done: "sent" }
-}
-
-const brisk = Thresholds { stall_after: 2s, slow_after: 1s, quiet_after: 3s, loop_retries: 3 }
-
-fn write_message(path: Path) { io.create_new(path, replacing: none).add("MSH") }
-
-fn Session.watch_for(edit self, time: Duration) {
-  end = @now() + time
-  with Watch = LossyWatch {} {
-    while @now() < end { @advance(end) }
-  }
-}
-
-fn Session.write(edit self, path: Path) {
-  write_message(path)
-  @watch_for(100ms)
-}
-
-fn Session.move(edit self, from: Path, to: Path) {
-  io.rename(from, to)
-  @watch_for(100ms)
+pub fn save_and_read_back(edit session: Session) -> Books {
+  books.decode(session.save(lab_addresses(), saved => copy saved), lab_addresses(), Naming {})
 }
 
 test "a wait that began just before notices were dropped isn't timed" {
-  var session = watch_lab()
+  var watch = watch_lab()
   write_message("incoming/a")
   overflow(() => {
     io.rename("incoming/a", "working/a")
     io.rename("working/a", "incoming/a")
   })
 
-  session.watch_for(1s)
+  watch.run_for(1s)
   io.rename("incoming/a", "working/a")
-  session.watch_for(1s)
-  flow = session.board().stages[0].flow
+  watch.run_for(1s)
+  flow = watch.board().stages[0].flow
   expect flow.count == 1 and flow.median is none
 }
 
 test "a stage that was emptied while the watcher was held up isn't called stopped" {
-  var session = watch_lab()
+  var watch = watch_lab()
   write_message("incoming/a")
   write_message("sent/b")
-  session.watch_for(1s)
+  watch.run_for(1s)
 
   // A move out of sight holds back the notices behind it for a moment.
   io.rename("sent/b", "elsewhere/b")
   io.rename("incoming/a", "sent/a")
   _ = tasks.sleep(5m)
-  if each(false, true) { session.advance(forever) }
-  shown = session.board()
+  if each(false, true) { watch.session.advance(forever) }
+  shown = watch.board()
   expect shown.stages[0].status == :idle and shown.totals.finished == 2
 }
 
 test "a stage that can't be watched has no status, and the others keep theirs" {
-  var session = watch_lab()
+  var watch = watch_lab()
   write_message("incoming/a")
   write_message("working/b")
-  session.watch_for(1s)
+  watch.run_for(1s)
   io.rename("working", "elsewhere/working")
-  session.watch_for(2m)
-  shown = session.board()
+  watch.run_for(2m)
+  shown = watch.board()
   expect shown.stages.map(row => row.status) == [:stopped, none]
   expect shown.delays_begin_at == "incoming" and shown.totals.unaccounted == 1
 }
 
 test "a worker's one name for its messages mixes up none of them in an overflow" {
-  var session = watch_lab()
+  var watch = watch_lab()
   write_message("working/busy")
   write_message("incoming/b")
-  session.watch_for(1s)
+  watch.run_for(1s)
   overflow(() => {
     io.remove("working/busy")
     io.rename("incoming/b", "working/busy")
   })
 
   io.rename("working/busy", "sent/b")
-  session.watch_for(1s)
-  shown = session.board()
+  watch.run_for(1s)
+  shown = watch.board()
   expect shown.unaccounted.files.map(file => file.name) == ["busy"] and shown.totals.entered == 2
   expect render(shown).contains("The kernel dropped notices 1 time,")
 }
 
 test "a file that's moved by a link, and moves on at once, keeps its entry" {
-  var session = watch_lab()
+  var watch = watch_lab()
   write_message("incoming/a.hl7")
-  session.watch_for(1s)
+  watch.run_for(1s)
   file_details.make_hard_link("incoming/a.hl7", "working/job1")
   io.remove("incoming/a.hl7")
   io.rename("working/job1", "error/job1")
-  session.watch_for(1s)
-  shown = session.board()
+  watch.run_for(1s)
+  shown = watch.board()
   expect shown.unaccounted.count == 0 and shown.totals.entered == 1
   expect shown.failed.files.map(file => file.age.seconds >= 2s) == [true]
 }
 
 test "the source isn't quiet while its files arrive unheard" {
-  var session = watch_lab()
-  session.watch_for(5m)
+  var watch = watch_lab()
+  watch.run_for(5m)
   overflow(() => {
     write_message("incoming/a")
     io.rename("incoming/a", "working/a")
   })
 
   if each(false, true) { io.rename("working/a", "sent/a") }
-  session.watch_for(1s)
-  source = session.board().source
+  watch.run_for(1s)
+  source = watch.board().source
   expect not source.is_quiet and source.new_files == 1
 }
 
 test "a file that goes out and comes back while the watcher is held up is retried" {
-  var session = watch_lab()
+  var watch = watch_lab()
   write_message("working/a")
-  session.watch_for(1s)
+  watch.run_for(1s)
   for _ in 0..3 {
     io.rename("working/a", "elsewhere/a")
     io.rename("elsewhere/a", "working/a")
   }
 
   _ = tasks.sleep(1s)
-  session.watch_for(1s)
-  expect session.board().retry_loops.files.map(file => file.retries) == [3]
+  watch.run_for(1s)
+  expect watch.board().retry_loops.files.map(file => file.retries) == [3]
 }
 
 test "a lost message isn't finished by the next, whose name differs only in its number" {
-  var session = watch_lab(lab.settings(brisk))
-  session.write("incoming/LAB.ORU.1.hl7")
-  session.move("incoming/LAB.ORU.1.hl7", "working/LAB.ORU.1.wrk")
+  var watch = watch_lab(lab.settings(brisk))
+  watch.write("incoming/LAB.ORU.1.hl7")
+  watch.move("incoming/LAB.ORU.1.hl7", "working/LAB.ORU.1.wrk")
   io.remove("working/LAB.ORU.1.wrk")
-  session.watch_for(100ms)
-  session.write("incoming/LAB.ORU.2.hl7")
-  session.move("incoming/LAB.ORU.2.hl7", "working/LAB.ORU.2.wrk")
-  session.move("working/LAB.ORU.2.wrk", "sent/LAB.ORU.2.hl7")
-  shown = session.board()
+  watch.run_for(100ms)
+  watch.write("incoming/LAB.ORU.2.hl7")
+  watch.move("incoming/LAB.ORU.2.hl7", "working/LAB.ORU.2.wrk")
+  watch.move("working/LAB.ORU.2.wrk", "sent/LAB.ORU.2.hl7")
+  shown = watch.board()
   expect shown.totals == Totals { entered: 2, finished: 1, present: 0, unaccounted: 1 }
   expect shown.unaccounted.files is [lost] and lost.name == "LAB.ORU.1.wrk" and lost.retries == 0
 }
 
 test "a stage that dies near the end of an unordered batch is unclear until another file comes" {
-  var session = watch_lab(lab.settings(brisk))
+  var watch = watch_lab(lab.settings(brisk))
   for name in ["a", "b", "c", "d", "e"] {
-    session.write("incoming/{name}")
-    session.move("incoming/{name}", "working/{name}")
+    watch.write("incoming/{name}")
+    watch.move("incoming/{name}", "working/{name}")
   }
 
-  for name in ["c", "d", "e"] { session.move("working/{name}", "sent/{name}") }
-  session.watch_for(1.4s)
-  expect session.board().stages[1].status == :flowing
+  for name in ["c", "d", "e"] { watch.move("working/{name}", "sent/{name}") }
+  watch.run_for(1.4s)
+  expect watch.board().stages[1].status == :flowing
 
-  session.watch_for(1s)
-  shown = session.board()
+  watch.run_for(1s)
+  shown = watch.board()
   expect shown.stages[1].status == :unclear and shown.delays_begin_at is none
   expect shown.overtaken.files.map(file => file.name) == ["a", "b"]
 
   is_alive = each(true, false)
-  session.write("incoming/f")
-  session.move("incoming/f", "working/f")
-  if is_alive { session.move("working/f", "sent/f") } else { session.watch_for(2.4s) }
-  expect session.board().stages[1].status == if is_alive { :flowing } else { :stopped }
+  watch.write("incoming/f")
+  watch.move("incoming/f", "working/f")
+  if is_alive { watch.move("working/f", "sent/f") } else { watch.run_for(2.4s) }
+  expect watch.board().stages[1].status == if is_alive { :flowing } else { :stopped }
 }
 
 test "a message that's retried by copying is one retry loop" {
-  var session = watch_lab(Settings { ..lab.settings(brisk), max_listed: 5 })
-  session.write("incoming/a.hl7")
+  var watch = watch_lab(Settings { ..lab.settings(brisk), max_listed: 5 })
+  watch.write("incoming/a.hl7")
   for attempt in 0..4 {
     failed = "a.err{attempt}"
-    session.move("incoming/a.hl7", "error/{failed}")
-    session.write("incoming/a.hl7")
+    watch.move("incoming/a.hl7", "error/{failed}")
+    watch.write("incoming/a.hl7")
   }
 
-  session.move("incoming/a.hl7", "error/a.err4")
-  shown = session.board()
+  watch.move("incoming/a.hl7", "error/a.err4")
+  shown = watch.board()
   expect shown.retry_loops.count == 1
   expect shown.retry_loops.files is [bad] and bad.name == "a.err4" and bad.retries == 4
   expect shown.failed.files.map(file => file.retries) == [4, 3, 2, 1, 0]
   expect shown.failed.files.all(file => file.age == shown.retry_loops.files[0].age)
   expect shown.totals == Totals { entered: 5, finished: 0, present: 5, unaccounted: 0 }
 
-  session.move("error/a.err4", "sent/a.err4")
-  expect session.board().retry_loops.count == 0
-}
-
-// A lab with so many files already done, whose source has gone quiet.
-fn watch_quiet_lab(old_files: Int) -> Session {
-  io.make_folders("sent")
-  for number in 0..old_files { write_message("sent/old{number}") }
-  var session = watch_lab(lab.settings(brisk), rescan: 300ms)
-  session.watch_for(3.2s)
-  session
+  watch.move("error/a.err4", "sent/a.err4")
+  expect watch.board().retry_loops.count == 0
 }
 
 test "a file that's moved straight into a later stage leaves the source quiet" {
-  var session = watch_quiet_lab(old_files: 0)
-  session.write("elsewhere/a.hl7")
-  session.move("elsewhere/a.hl7", "working/a.hl7")
-  shown = session.board()
+  var watch = watch_quiet_lab(old_files: 0)
+  watch.write("elsewhere/a.hl7")
+  watch.move("elsewhere/a.hl7", "working/a.hl7")
+  shown = watch.board()
   expect shown.totals == Totals { entered: 1, finished: 0, present: 1, unaccounted: 0 }
   expect shown.source.new_files == 0 and shown.source.is_quiet
 }
@@ -259,14 +201,14 @@ fn put_done_back() {
 }
 
 test "old files aren't new traffic after an empty folder has stood in for theirs" {
-  var session = watch_quiet_lab(old_files: 50)
+  var watch = watch_quiet_lab(old_files: 50)
   stand_in_for_done()
-  session.watch_for(1s)
+  watch.run_for(1s)
   added = each(0, 1)
   if added == 1 { write_message("away/new") }
   put_done_back()
-  session.watch_for(1s)
-  shown = session.board()
+  watch.run_for(1s)
+  shown = watch.board()
   expect shown.totals == Totals { entered: added, finished: added, present: 0, unaccounted: 0 }
   expect shown.done.flow.count == added and shown.source.is_quiet == (added == 0)
 }
@@ -280,7 +222,7 @@ data Outage { interludes: Interludes, is_restored: Bool }
 type Interludes = List<Interlude> where it.size <= 6
 type Outages = List<Outage> where it.size <= 3
 
-fn Session.send(edit self, name: Str) {
+fn DiskLab.send(edit self, name: Str) {
   @write("incoming/next")
   @move("incoming/next", "sent/{name}")
 }
@@ -288,27 +230,27 @@ fn Session.send(edit self, name: Str) {
 test "the done folder's return adds only its new names, whatever happened while it was away" (
   outages: Outages,
 ) {
-  var session = watch_quiet_lab(old_files: 2)
-  sent_at = session.now()
-  session.send("traced")
+  var watch = watch_quiet_lab(old_files: 2)
+  sent_at = watch.now()
+  watch.send("traced")
   file_details.make_hard_link("sent/traced", "sent/linked")
 
   // An old file with its stem mustn't pass for this message.
-  session.write("working/old1.wrk")
+  watch.write("working/old1.wrk")
   io.remove("working/old1.wrk")
-  session.watch_for(100ms)
+  watch.run_for(100ms)
 
   for round, outage in outages {
-    var finished = session.board().totals.finished, added = 0
+    var finished = watch.board().totals.finished, added = 0
     away: Path = "elsewhere/sent{round}"
     io.rename("sent", away)
     for at, interlude in outage.interludes {
       if interlude is :stand_in | :send(_) | :clear_stand_in { io.make_folders("sent") }
-      session.watch_for(400ms)
+      watch.run_for(400ms)
       match interlude {
         :stand_in => {}
         :send(has_old_name) => {
-          session.send(if has_old_name { "old0" } else { "new{round}_{at}" })
+          watch.send(if has_old_name { "old0" } else { "new{round}_{at}" })
           finished += 1
         }
         :clear_stand_in => for name in io.list_names("sent") { io.remove("sent/{name}") }
@@ -320,8 +262,8 @@ test "the done folder's return adds only its new names, whatever happened while 
       }
     }
 
-    session.watch_for(400ms)
-    before = session.board()
+    watch.run_for(400ms)
+    before = watch.board()
     io.remove_tree("sent")
     if outage.is_restored {
       io.make_folders("restored")
@@ -329,8 +271,8 @@ test "the done folder's return adds only its new names, whatever happened while 
     }
 
     io.rename(if outage.is_restored { "restored" } else { away }, "sent")
-    session.watch_for(1s)
-    after = session.board()
+    watch.run_for(1s)
+    after = watch.board()
     finished += added
     expect after.totals == Totals { entered: finished + 1, finished, present: 0, unaccounted: 1 }
     expect after.done.flow.count == before.done.flow.count + added
@@ -338,9 +280,9 @@ test "the done folder's return adds only its new names, whatever happened while 
   }
 
   // A file that's still remembered has its age when it's sent back.
-  age = session.now() - sent_at
-  session.move("sent/traced", "error/traced")
-  expect age > finished_memory or session.board().failed.files[0].age.seconds >= age
+  age = watch.now() - sent_at
+  watch.move("sent/traced", "error/traced")
+  expect age > finished_memory or watch.board().failed.files[0].age.seconds >= age
 }
 
 // Swaps the done folder for an empty one just before a listing. A brief swap ends just after it.
@@ -367,59 +309,51 @@ SwappingDisk is Fs {
 }
 
 test "old files aren't new though their folder is swapped in the middle of a survey" {
-  var session = watch_quiet_lab(old_files: 2)
+  var watch = watch_quiet_lab(old_files: 2)
   var disk = SwappingDisk { lists_before: each(0..4), is_brief: each(false, true) }
-  with Fs = edit disk { session.watch_for(1s) }
+  with Fs = edit disk { watch.run_for(1s) }
   if not disk.is_brief { put_done_back() }
-  session.watch_for(1s)
-  expect session.board().totals.entered == 0
+  watch.run_for(1s)
+  expect watch.board().totals.entered == 0
 }
 
 test "an old file that's renamed as its folder comes back isn't new" {
-  var session = watch_quiet_lab(old_files: 1)
+  var watch = watch_quiet_lab(old_files: 1)
   stand_in_for_done()
-  session.watch_for(1s)
+  watch.run_for(1s)
   put_done_back()
-  session.watcher.renew_watches()
+  watch.session.watcher.renew_watches()
   io.rename("sent/old0", "sent/old0.bak")
-  session.catch_up()
-  expect session.board().totals.entered == 0
+  watch.session.catch_up()
+  expect watch.board().totals.entered == 0
 }
 
 test "a message that takes an old name as the done folder comes back is known by its identity" {
-  var session = watch_quiet_lab(old_files: 1)
-  session.write("working/a")
+  var watch = watch_quiet_lab(old_files: 1)
+  watch.write("working/a")
   stand_in_for_done()
-  session.watch_for(1s)
+  watch.run_for(1s)
   io.rename("working/a", "away/old0")
-  session.watch_for(each(0s, 1s))
+  watch.run_for(each(0s, 1s))
   put_done_back()
-  session.watch_for(1s)
-  expect session.board().totals == Totals { entered: 1, finished: 1, present: 0, unaccounted: 0 }
+  watch.run_for(1s)
+  expect watch.board().totals == Totals { entered: 1, finished: 1, present: 0, unaccounted: 0 }
 }
 
 test "once the done folder is replaced for good, a file that takes an old name unheard is new" {
-  var session = watch_quiet_lab(old_files: 1)
+  var watch = watch_quiet_lab(old_files: 1)
   stand_in_for_done()
-  session.watch_for(1s)
+  watch.run_for(1s)
   overflow(() => write_message("sent/old0"))
-  session.watch_for(1s)
-  expect session.board().totals.finished == 1
-}
-
-fn lab_addresses() -> Layout<Address> {
-  lab_paths().map(path => Address { written: path.display(), resolved: path.display() })
-}
-
-fn Session.saved(edit self) -> Books {
-  books.decode(@save(lab_addresses(), saved => copy saved), lab_addresses(), Naming {})
+  watch.run_for(1s)
+  expect watch.board().totals.finished == 1
 }
 
 test "steps are timed while a slow save is under way" {
   sim.set_max_delay(0ms)
-  var session = watch_lab()
+  var watch = watch_lab()
   _ = tasks.all(
-    () => session.save(lab_addresses(), _ => tasks.sleep(5s)),
+    () => watch.session.save(lab_addresses(), _ => tasks.sleep(5s)),
     () => {
       write_message("incoming/a")
       _ = tasks.sleep(2s)
@@ -427,18 +361,18 @@ test "steps are timed while a slow save is under way" {
     },
   )
 
-  expect session.board().done.flow.median == 2s
+  expect watch.board().done.flow.median == 2s
 }
 
 test "the count of overflows and overtakes that no board has shown are carried on" {
-  var session = watch_lab()
+  var watch = watch_lab()
   overflow(() => write_message("incoming/a"))
-  session.watch_for(1s)
-  session.write("incoming/b")
-  session.move("incoming/b", "sent/b")
-  session = Session.resume(lab_paths(), session.saved(), lab.settings(), 30s)
-  session.watch_for(30s)
-  shown = session.board()
+  watch.run_for(1s)
+  watch.write("incoming/b")
+  watch.move("incoming/b", "sent/b")
+  watch = resume_lab(watch.saved())
+  watch.run_for(30s)
+  shown = watch.board()
   expect shown.overflows == 1 and shown.overtaken.files.map(file => file.overtaken_by) == [1]
 }
 
@@ -462,42 +396,42 @@ HastyWorker is Fs {
 }
 
 test "a step during the restart's own survey is told from the gap's steps" {
-  var session = watch_lab()
-  session.write("incoming/a")
-  saved = session.saved()
+  var watch = watch_lab()
+  watch.write("incoming/a")
+  saved = watch.saved()
   io.rename("incoming/a", "working/1")
   write_message("working/2")
   var worker = HastyWorker { lists_before: each(0..4) }
-  session = with Fs = edit worker { Session.resume(lab_paths(), saved, lab.settings(), 30s) }
-  session.watch_for(100ms)
-  shown = session.board()
+  watch = with Fs = edit worker { resume_lab(saved) }
+  watch.run_for(100ms)
+  shown = watch.board()
   expect shown.totals == Totals { entered: 2, finished: 2, present: 0, unaccounted: 0 }
   expect shown.stages.map(row => (row.flow.count, row.flow.untimed)) == [(0, 0), (2, 2)]
   expect shown.source.new_files == 0
 }
 
 test "a file that reaches a replaced folder before it's watched is counted once" {
-  var session = watch_lab()
+  var watch = watch_lab()
   (folder, finished) = each(("sent", 1), ("working", 0))
   io.rename("./{folder}", "away")
   io.make_folders("./{folder}")
   write_message("incoming/b.hl7")
   io.rename("incoming/b.hl7", "./{folder}/b.out")
-  session.catch_up()
-  session.watch_for(1s)
-  expect session.board().totals
+  watch.session.catch_up()
+  watch.run_for(1s)
+  expect watch.board().totals
     == Totals { entered: 1, finished, present: 1 - finished, unaccounted: 0 }
 }
 
 test "a file that's found later in a run waits from then, whatever its change time" {
-  var session = watch_lab()
+  var watch = watch_lab()
   io.make_folders("elsewhere/working")
   write_message("elsewhere/working/a")
-  session.watch_for(1m)
+  watch.run_for(1m)
   io.remove("working")
   io.rename("elsewhere/working", "working")
-  session.catch_up()
-  expect session.board().stages[1].longest_wait is some(wait) and wait.seconds < 1s
+  watch.session.catch_up()
+  expect watch.board().stages[1].longest_wait is some(wait) and wait.seconds < 1s
 }
 
 type Shelf = incoming | working | error
@@ -537,115 +471,110 @@ test "across any restarts, a wait has no time from another folder, and an age ne
         changed_at = change_time(path)
       }
       :restart => {
-        var session = match take saved {
-          some(kept) => Session.resume(lab_paths(), kept, lab.settings(), 30s)
+        var watch = match take saved {
+          some(kept) => resume_lab(kept)
           none => watch_lab()
         }
 
-        [journey] = session.tracer.ledger.journeys.values() else panic("there's one message")
-        began = Clock.now() - session.now()
+        [journey] = watch.session.tracer.ledger.journeys.values() else panic("there's one message")
+        began = Clock.now() - watch.now()
         oldest = oldest else changed_at
         expect began + journey.first_seen.at == oldest
         expect moved_at <= began + journey.stay.arrived.at <= changed_at
-        saved = session.saved()
+        saved = watch.saved()
       }
     }
   }
 }
 
 // Copies in one of a batch with its times kept, so that only its inode can differ from the rest.
-fn Session.receive_look_alike(edit self, name: Str) {
+fn DiskLab.receive_look_alike(edit self, name: Str) {
   write_message("incoming/{name}")
   written_at = system.FileTime.from_seconds(9 * 3600)
   file_details.set_times("incoming/{name}", written_at, written_at)
-  @watch_for(100ms)
+  @run_for(100ms)
 }
 
 test "a lost message isn't finished by a look-alike that gets its inode, but is by its own link" {
-  var session = watch_lab(lab.settings(brisk))
-  session.receive_look_alike("m1.hl7")
-  session.move("incoming/m1.hl7", "elsewhere/m1.hl7")
+  var watch = watch_lab(lab.settings(brisk))
+  watch.receive_look_alike("m1.hl7")
+  watch.move("incoming/m1.hl7", "elsewhere/m1.hl7")
   lost = each(1, 0)
   if lost == 1 {
     io.remove("elsewhere/m1.hl7")
-    session.receive_look_alike("m2.hl7")
-    session.move("incoming/m2.hl7", "sent/m2.hl7")
+    watch.receive_look_alike("m2.hl7")
+    watch.move("incoming/m2.hl7", "sent/m2.hl7")
   } else {
     file_details.make_hard_link("elsewhere/m1.hl7", "sent/x.out")
-    session.watch_for(100ms)
+    watch.run_for(100ms)
   }
 
-  shown = session.board()
+  shown = watch.board()
   expect shown.totals == Totals { entered: 1 + lost, finished: 1, present: 0, unaccounted: lost }
   expect shown.unaccounted.files.all(file => file.name == "m1.hl7")
 }
 
 test "look-alikes that are sent and cleared away in turn are each the source's" {
-  var session = watch_lab(lab.settings(brisk))
+  var watch = watch_lab(lab.settings(brisk))
   for number in 1..=5 {
     name = "m{number}.hl7"
-    session.receive_look_alike(name)
-    session.move("incoming/{name}", "sent/{name}")
-    session.move("sent/{name}", "elsewhere/{name}")
+    watch.receive_look_alike(name)
+    watch.move("incoming/{name}", "sent/{name}")
+    watch.move("sent/{name}", "elsewhere/{name}")
     io.remove("elsewhere/{name}")
-    session.watch_for(500ms)
+    watch.run_for(500ms)
   }
 
-  shown = session.board()
+  shown = watch.board()
   expect shown.totals == Totals { entered: 5, finished: 5, present: 0, unaccounted: 0 }
   expect shown.source.new_files == 5 and not shown.source.is_quiet
 }
 
-fn Session.delete(edit self, path: Path) {
-  io.remove(path)
-  @watch_for(100ms)
-}
-
 // Whether an age counts from `start`, give or take a test's late wakeups.
-fn Session.is_age_since(self, age: Elapsed, start: Duration) -> Bool {
+fn DiskLab.is_age_since(self, age: Elapsed, start: Duration) -> Bool {
   age.is_exact and (@now() - age.seconds - start).abs() < 50ms
 }
 
 test "a loop is reported though each attempt leaves a copy in the error folder" {
-  var session = watch_lab(lab.settings(brisk))
-  (is_numbered, rounds, written_at) = (each(true, false), each(6, 20), session.now())
-  session.write("incoming/a.hl7")
+  var watch = watch_lab(lab.settings(brisk))
+  (is_numbered, rounds, written_at) = (each(true, false), each(6, 20), watch.now())
+  watch.write("incoming/a.hl7")
   for round in 1..=rounds {
-    session.move("incoming/a.hl7", "working/a.wrk")
+    watch.move("incoming/a.hl7", "working/a.wrk")
     failed = if is_numbered { "a.err{round}" } else { "a.err" }
     io.open_to_write("error/{failed}").write_at(0, "MSH")
-    session.watch_for(100ms)
-    session.write("incoming/a.hl7")
-    session.delete("working/a.wrk")
+    watch.run_for(100ms)
+    watch.write("incoming/a.hl7")
+    watch.delete("working/a.wrk")
   }
 
-  (shown, entered) = (session.board(), if is_numbered { rounds + 1 } else { 2 })
+  (shown, entered) = (watch.board(), if is_numbered { rounds + 1 } else { 2 })
   expect shown.retry_loops.count == 1 and shown.stages[0].status == :retrying
   expect shown.retry_loops.files is [bad] and (bad.name, bad.retries) == ("a.hl7", rounds)
-  expect session.is_age_since(shown.retry_loops.files[0].age, written_at)
+  expect watch.is_age_since(shown.retry_loops.files[0].age, written_at)
   expect shown.totals == Totals { entered, finished: 0, present: entered, unaccounted: 0 }
 }
 
 test "a failed file that's copied back a second time has two retries, and isn't the source's" {
-  var session = watch_lab(lab.settings(brisk))
-  written_at = session.now()
-  session.write("incoming/a.hl7")
-  session.move("incoming/a.hl7", "error/a.err")
-  session.watch_for(3s)
-  session.write("incoming/a.hl7")
+  var watch = watch_lab(lab.settings(brisk))
+  written_at = watch.now()
+  watch.write("incoming/a.hl7")
+  watch.move("incoming/a.hl7", "error/a.err")
+  watch.run_for(3s)
+  watch.write("incoming/a.hl7")
   (folder, is_by_copy) = each(("working", false), ("working", true), ("sent", false))
   if is_by_copy {
-    session.write("./{folder}/a.wrk")
-    session.delete("incoming/a.hl7")
+    watch.write("./{folder}/a.wrk")
+    watch.delete("incoming/a.hl7")
   } else {
-    session.move("incoming/a.hl7", "./{folder}/a.wrk")
+    watch.move("incoming/a.hl7", "./{folder}/a.wrk")
   }
 
-  session.write("incoming/a.hl7")
-  session.move("incoming/a.hl7", "error/a.err2")
-  (shown, finished) = (session.board(), if folder == "sent" { 1 } else { 0 })
+  watch.write("incoming/a.hl7")
+  watch.move("incoming/a.hl7", "error/a.err2")
+  (shown, finished) = (watch.board(), if folder == "sent" { 1 } else { 0 })
   expect shown.failed.files is [last, _] and (last.name, last.retries) == ("a.err2", 2)
-  expect session.is_age_since(shown.failed.files[0].age, written_at)
+  expect watch.is_age_since(shown.failed.files[0].age, written_at)
   expect shown.source.is_quiet and shown.source.new_files == 1
   expect shown.totals == Totals { entered: 3, finished, present: 3 - finished, unaccounted: 0 }
 }
@@ -660,12 +589,12 @@ test "no restart makes a stage flowing that has held a file too long, or stopped
   steps: GapSteps,
 ) {
   settings = lab.settings(Thresholds { ..brisk, stall_after: 2.5s, slow_after: 1h })
-  var session = watch_lab(settings), folder = LabFolder.incoming, name = 0
-  session.write("incoming/0")
+  var watch = watch_lab(settings), folder = LabFolder.incoming, name = 0
+  watch.write("incoming/0")
 
   // When the file came to its folder, and since when the books have known it to be there.
   var moved_at = change_time("incoming/0"), known_since: Moment? = moved_at
-  var saved = session.saved(), passed_at = moved_at
+  var saved = watch.saved(), passed_at = moved_at
   for number, step in steps + [:restart] {
     _ = tasks.sleep(1s)
     path: Path = "./{folder.name}/{name}"
@@ -692,15 +621,15 @@ test "no restart makes a stage flowing that has held a file too long, or stopped
         passed_at = Clock.now()
       }
       :restart => {
-        session = Session.resume(lab_paths(), saved, settings, 30s)
+        watch = resume_lab(saved, settings)
         since = known_since else change_time(path)
         known_since = since
-        if session.board().stages.get(Int(folder)) is some(row) {
+        if watch.board().stages.get(Int(folder)) is some(row) {
           expect row.status != :flowing or Clock.now() - max(since, passed_at) < 2.6s
           expect row.status != :stopped or Clock.now() - moved_at >= 2.5s
         }
 
-        saved = session.saved()
+        saved = watch.saved()
       }
     }
   }

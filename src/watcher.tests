@@ -1,15 +1,12 @@
-import system { Disks, FakeDisk }
-import unix { FakeWatch }
 import ./lab
+import ./lab_disk { write_message }
 
-with Fs, Disk, Disks, FileInfo, FileControl = FakeDisk.new(), Watch = FakeWatch.new()
+with lab_disk
 
 fn watch_lab() -> Watcher {
   for name in ["incoming", "working", "sent"] { io.make_folders("./{name}") }
   Watcher.start(Layout { stages: ["incoming", "working"], error: none, done: "sent" })
 }
-
-fn write_message(path: Path) { io.create_new(path, replacing: none).add("MSH") }
 
 test "a move between folders is one event, with the time and the file's identity" {
   var watcher = watch_lab()
