@@ -216,7 +216,7 @@ fn report_unsaved(reason: Str) -> u8 {
   io.report(1, "stuck: can't save: {system.unquoted_line(reason)}")
 }
 
-fn main() -> u8 {
+pub fn main() -> u8 {
   options = cli.read<Options>("stuck") catch e { return cli.report(e) }
   (code, _) = sockets.until_signal([:int, :term, :hup], grace, () => watch(options)) catch e {
     if e is io.Error { reason: :closed, .. } { return unix.SignalKind.pipe.exit_code() }

@@ -1,43 +1,9 @@
-// These tests run the real main on a simulated machine, beside a lab interface that they play.
+// The command line, and what the program prints.
 import sim
 import server/scenarios { CommandResult, HostProcess, main_host, run_command, start_command, wait }
-
-const lab_folders = "lab/incoming lab/working --done lab/sent --error lab/error"
-
-fn with_lab(scene: fn()) {
-  files: List<(Str, [u8])> = [
-    ("lab/incoming/.keep", ""),
-    ("lab/working/.keep", ""),
-    ("lab/error/.keep", ""),
-    ("lab/sent/yesterday.hl7", "MSH"),
-    ("keep/.keep", ""),
-  ]
-  scenarios.run(main, autostart: false, files: files, scene)
-}
-
-fn start_watching(options: Str = "--every 1h") -> HostProcess {
-  process = start_command("{lab_folders} {options}")
-  wait(1s)
-  process
-}
-
-fn receive(name: Str) {
-  main_host().run_function(() => {
-    io.save("lab/incoming/{name}", "MSH") catch e { panic("the lab couldn't save: {e}") }
-  })
-}
-
-fn move(from: Str, to: Str) {
-  main_host().run_function(() => {
-    io.Folder.open_to_edit("lab").rename(from, to) catch e { panic("the lab couldn't move: {e}") }
-  })
-}
-
-// Stops the watcher, and returns all that it printed.
-fn stop(process: HostProcess) -> Text {
-  process.signal(:term)
-  expect process.wait_for_exit(5s) == 0
-  process.stdout()
+import ./lab_command {
+  briskly, cells, delete, expect_stage, is_about, keeping_books, lab_folders, last_board, move,
+  pass, receive, restart, start_watching, step, stop, with_lab, write,
 }
 
 test "a stopped stage is found, and a signal prints the last board" with scenarios {
@@ -58,7 +24,7 @@ test "a stopped stage is found, and a signal prints the last board" with scenari
 
 test "several workers at once lose no file, even during surveys" with scenarios {
   with_lab(() => {
-    process = start_watching("--every 1h --rescan 20ms")
+    process = start_watching("--rescan 20ms")
     _ = tasks.map(["a", "b", "c"], worker => {
       for number in 0..5 {
         name = "{worker}{number}"
@@ -137,7 +103,7 @@ test "a reader that goes away ends the watch with 141" with scenarios {
 
 test "a folder that goes away is reported, and watched again when it's back" with scenarios {
   with_lab(() => {
-    process = start_watching("--every 10s --quiet-after 5s")
+    process = start_watching("--quiet-after 5s", every: 10s)
     receive("a.hl7")
     wait(1s)
     move("incoming", "away")
@@ -156,7 +122,7 @@ test "a folder that goes away is reported, and watched again when it's back" wit
 test "in JSON, a time that wasn't measured is null" with scenarios {
   with_lab(() => {
     receive("early.hl7")
-    process = start_watching("--every 1h --json")
+    process = start_watching("--json")
     move("incoming/early.hl7", "working/early.wrk")
     wait(10s)
     move("working/early.wrk", "error/early.err")
@@ -175,7 +141,7 @@ test "a loop that's over leaves the board, as text and as JSON" with scenarios {
     ("--json", `"retry_loops":{"count":1`, `"delays_begin_at":"working"`),
   )
   with_lab(() => {
-    process = start_watching("--slow-after 1s --stall-after 2s --every 2s {format}")
+    process = start_watching("--slow-after 1s --stall-after 2s {format}", every: 2s)
     receive("bad.hl7")
     for _ in 0..3 {
       move("incoming/bad.hl7", "working/bad.hl7")
@@ -183,7 +149,7 @@ test "a loop that's over leaves the board, as text and as JSON" with scenarios {
     }
 
     move("incoming/bad.hl7", "working/bad.hl7")
-    wait(1.5s)
+    wait(2s)
     first = process.stdout()
     expect first.contains(during) and not first.contains(after)
 
@@ -199,7 +165,7 @@ test "an unclear stage is in the table and in JSON, with no headline of its own"
     ("--json", `"folder":"working","status":"unclear"`, `"delays_begin_at":null`),
   )
   with_lab(() => {
-    process = start_watching("--slow-after 1s --stall-after 2s --every 1h {format}")
+    process = start_watching("--slow-after 1s --stall-after 2s {format}")
     for name in ["a", "b"] {
       receive(name)
       move("incoming/{name}", "working/{name}")
@@ -212,36 +178,11 @@ test "an unclear stage is in the table and in JSON, with no headline of its own"
   })
 }
 
-const brisk = "--slow-after 1s --stall-after 2s --quiet-after 3s"
-
-fn start_keeping(options: Str = "--every 1h") -> HostProcess {
-  process = start_command("{lab_folders} {brisk} --state keep/books {options}")
-  wait(300ms)
-  process
-}
-
-fn step(action: fn() fails io.Error) {
-  main_host().run_function(() => action() catch e { panic("the step failed: {e}") })
-  wait(100ms)
-}
-
-fn write(path: Path) { step(() => io.create_new(path, replacing: none).add("MSH")) }
-
-fn delete(path: Path) { step(() => io.remove_tree(path)) }
-
 fn saved_books() -> List<u8>? { scenarios.read_file_bytes("keep/books") }
-
-// The first board of a run that's stopped as soon as it has resumed.
-fn restart(options: Str = "") -> Text {
-  process = start_keeping(options)
-  board = process.stdout()
-  _ = stop(process)
-  board
-}
 
 test "a killed watcher resumes from its last save" with scenarios {
   with_lab(() => {
-    process = start_keeping("--save-every 500ms")
+    process = start_watching("{keeping_books} --save-every 500ms")
     write("lab/incoming/a.hl7")
     delete("lab/incoming/a.hl7")
     wait(1s)
@@ -252,7 +193,7 @@ test "a killed watcher resumes from its last save" with scenarios {
 
 test "the books are saved at the start, every 10s, and when the reader goes away" with scenarios {
   with_lab(() => {
-    process = start_keeping("--every 1s")
+    process = start_watching(keeping_books, every: 1s)
     first = saved_books()
     wait(9s)
     expect first is not none and saved_books() == first
@@ -276,7 +217,7 @@ fn expect_refused(arguments: Str, code: Int, reason: Str) {
 test "books that don't fit, are spoiled or are in use are refused, and left alone" with scenarios {
   with_lab(() => {
     same = "{lab_folders} --state keep/books"
-    process = start_keeping()
+    process = start_watching(keeping_books)
     expect_refused(same, 1, "in use by another watcher")
     _ = stop(process)
 
@@ -303,7 +244,7 @@ test "books that don't fit, are spoiled or are in use are refused, and left alon
 
 test "a first save that fails ends the run before any board" with scenarios {
   with_lab(() => {
-    _ = stop(start_keeping())
+    _ = stop(start_watching(keeping_books))
     main_host().edit_disk(disk => { disk.free_bytes = 0 })
     expect_refused("{lab_folders} --state keep/books", 1, "can't save")
   })
@@ -329,7 +270,7 @@ test "nothing is written without --state, or if that's in a watched folder" with
 
 test "the watch goes on while saves fail, and says so first" with scenarios {
   with_lab(() => {
-    process = start_keeping("--save-every 500ms --every 200ms")
+    process = start_watching("{keeping_books} --save-every 500ms", every: 200ms)
     delete("keep")
     write("lab/incoming/a.hl7")
     wait(1s)
@@ -345,14 +286,10 @@ test "the watch goes on while saves fail, and says so first" with scenarios {
   })
 }
 
-fn last_board(output: Str) -> Text {
-  output.split_text(" ==\n").last() else panic("it has a part")
-}
-
 test "a final save that fails ends with a board and 1, and never goes to a watched folder"
     with scenarios {
   with_lab(() => {
-    process = start_keeping("--json")
+    process = start_watching("{keeping_books} --json")
     delete("keep")
     step(() => file_details.make_symlink("lab/sent", "keep"))
     process.signal(:int)
@@ -362,25 +299,10 @@ test "a final save that fails ends with a board and 1, and never goes to a watch
   })
 }
 
-// Moves a file along a route such as "incoming working sent".
-fn pass(name: Str, route: Str) {
-  folders = route.words().list()
-  for at in 1..folders.size {
-    move("{folders[at - 1]}/{name}", "{folders[at]}/{name}")
-    wait(100ms)
-  }
-}
-
-// A folder's row of a board's table.
-fn cells(board: Str, folder: Str) -> List<Text> {
-  row = board.lines().first_where(line => line.starts_with(folder)) else panic("it has a row")
-  row.words().map(cell => copy cell)
-}
-
 test "a loss and a retry loop outlast restarts, and the gap counts toward the loop's end"
     with scenarios {
   with_lab(() => {
-    var process = start_keeping()
+    var process = start_watching(keeping_books)
     write("lab/incoming/lost.hl7")
     delete("lab/incoming/lost.hl7")
     written_at = Clock.now()
@@ -397,7 +319,7 @@ test "a loss and a retry loop outlast restarts, and the gap counts toward the lo
     expect (bad.at("age").at("seconds").float() - age).abs() < 0.2
 
     wait(3s)
-    process = start_keeping()
+    process = start_watching(keeping_books)
     later = process.stdout()
     expect later.contains("Resumed after a gap of 3.0s.") and not later.contains("RETRY LOOP")
     expect later.contains("STOPPED: incoming") and later.contains("QUIET SOURCE")
@@ -411,7 +333,7 @@ test "a loss and a retry loop outlast restarts, and the gap counts toward the lo
 
 test "each file is found again after a gap, whose steps aren't in the window" with scenarios {
   with_lab(() => {
-    var process = start_keeping()
+    var process = start_watching(keeping_books)
     for name in ["a.hl7", "b.hl7", "c.hl7", "d.hl7"] {
       write("lab/incoming/{name}")
       pass(name, "incoming working")
@@ -426,7 +348,7 @@ test "each file is found again after a gap, whose steps aren't in the window" wi
     write("lab/incoming/e.hl7")
     write("lab/sent/f.out")
 
-    process = start_keeping()
+    process = start_watching(keeping_books)
     (board, totals) = (process.stdout(), "6 entered = 3 finished + 2 present + 1 unaccounted for.")
     expect board.contains(totals) and board.contains("Unaccounted for: 1\n  c.hl7")
     expect board.contains(": 0 files from the source.")
@@ -446,7 +368,7 @@ test "an old file doesn't hide a loss in a gap, and the lost file is known in th
     with scenarios {
   with_lab(() => {
     write("lab/sent/a.hl7")
-    process = start_keeping()
+    process = start_watching(keeping_books)
     written_at = Clock.now()
     write("lab/incoming/a.hl7")
     pass("a.hl7", "incoming working")
@@ -464,7 +386,7 @@ test "an old file doesn't hide a loss in a gap, and the lost file is known in th
 
 test "a file that gets past a stage in the gap starts its stall clock again" with scenarios {
   with_lab(() => {
-    var process = start_keeping()
+    var process = start_watching(keeping_books)
     written_at = Clock.now()
     write("lab/incoming/a.hl7")
     pass("a.hl7", "incoming working")
@@ -473,7 +395,7 @@ test "a file that gets past a stage in the gap starts its stall clock again" wit
     pass("b.hl7", "incoming working sent")
     wait(3.5s)
 
-    process = start_keeping("--every 2500ms")
+    process = start_watching(keeping_books, every: 2500ms)
     expect cells(process.stdout(), "working") is [_, "slow", "1", waiting, ..]
       and "≥3.5s" < waiting < "≥4.5s"
     expect not process.stdout().contains("QUIET")
@@ -491,7 +413,7 @@ test "a file that gets past a stage in the gap starts its stall clock again" wit
 test "a clock that's set back makes no gap, and leaves the ages as lower bounds" with scenarios {
   sim.set_max_delay(0ms)
   with_lab(() => {
-    process = start_keeping()
+    process = start_watching(keeping_books)
     write("lab/incoming/a.hl7")
     pass("a.hl7", "incoming error")
     wait(4.74s)  // The two steps and the last survey make that 5s.
@@ -512,24 +434,6 @@ test "the time in all includes the gaps, and --for counts one run" with scenario
   })
 }
 
-// It returns just after the first board.
-fn start_briskly(options: Str = "") -> HostProcess {
-  process = start_command("{lab_folders} {brisk} --every 200ms {options}")
-  wait(300ms)
-  process
-}
-
-// Whether a cell is a lower bound of under 10s, from `least` to half a second more.
-fn is_about(cell: Str, least: F64) -> Bool {
-  seconds = cell.strip_prefix("≥")?.trim_suffix("s").to_float() else return false
-  least <= seconds <= least + 0.5
-}
-
-fn expect_stage(board: Str, folder: Str, status: Str, waiting: F64) {
-  row = cells(board, folder)
-  expect row[1] == status and is_about(row[3], waiting)
-}
-
 test "files that were waiting make their stages slow at once, and stopped after the stall time"
     with scenarios {
   with_lab(() => {
@@ -537,7 +441,7 @@ test "files that were waiting make their stages slow at once, and stopped after 
     move("incoming/a.hl7", "working/a.hl7")
     write("lab/incoming/b.hl7")
     wait(2.9s)
-    process = start_briskly()
+    process = start_watching(briskly, every: 200ms)
     first = process.stdout()
     expect first.contains("Delays begin at working.") and not first.contains("QUIET")
     expect first.contains("2 entered = 0 finished + 2 present + 0 unaccounted for.")
@@ -557,7 +461,7 @@ test "the time that a file spent in an earlier folder isn't its wait" with scena
     write("lab/incoming/a.hl7")
     wait(3s)
     move("incoming/a.hl7", "working/a.hl7")
-    board = start_briskly().stdout()
+    board = start_watching(briskly, every: 200ms).stdout()
     expect cells(board, "incoming")[1] == "idle"
     expect_stage(board, "working", "flowing", 0.0)
   })
@@ -568,7 +472,7 @@ test "the time of a file's last write isn't its wait" with scenarios {
     write("lab/incoming/a.hl7")
     long_ago = system.FileTime.of(Clock.now() - 1h)
     step(() => file_details.set_times("lab/incoming/a.hl7", long_ago, long_ago))
-    expect_stage(start_briskly().stdout(), "incoming", "flowing", 0.0)
+    expect_stage(start_watching(briskly, every: 200ms).stdout(), "incoming", "flowing", 0.0)
   })
 }
 
@@ -578,7 +482,7 @@ test "a failed file's age counts from its change time, and a finished one doesn'
     write("lab/sent/z.hl7")
     write("lab/error/c.err")
     wait(2.9s)
-    board = start_briskly().stdout()
+    board = start_watching(briskly, every: 200ms).stdout()
     for stage in ["incoming", "working"] { expect cells(board, stage)[1] == "idle" }
     expect board.contains("Failed: 1\n  c.err")
     expect cells(board, "  c.err") is [_, "age", age] and is_about(age, 3.0)
@@ -590,7 +494,7 @@ test "a file that was waiting is overtaken as soon as a later one leaves" with s
   with_lab(() => {
     write("lab/incoming/a.hl7")
     wait(2.9s)
-    process = start_briskly()
+    process = start_watching(briskly, every: 200ms)
     write("lab/incoming/b.hl7")
     pass("b.hl7", "incoming working")
     board = last_board(stop(process))
@@ -604,7 +508,7 @@ test "a change time that's ahead of the system's clock counts as the start" with
   with_lab(() => {
     write("lab/working/a.hl7")
     scenarios.move_clock(-1h)
-    process = start_briskly()
+    process = start_watching(briskly, every: 200ms)
     wait(200ms)
     expect_stage(last_board(process.stdout()), "working", "flowing", 0.4)
     wait(2s)
@@ -615,7 +519,7 @@ test "a change time that's ahead of the system's clock counts as the start" with
 test "a file that came in the gap has waited since then, and the source isn't quiet"
     with scenarios {
   with_lab(() => {
-    _ = stop(start_keeping())
+    _ = stop(start_watching(keeping_books))
     write("lab/incoming/n.hl7")
     wait(2.9s)
     board = restart()
@@ -628,7 +532,7 @@ test "a file that came in the gap has waited since then, and the source isn't qu
 test "a trip in the gap shortens a wait, new permissions don't, and neither changes an age"
     with scenarios {
   with_lab(() => {
-    process = start_keeping()
+    process = start_watching(keeping_books)
     written_at = Clock.now()
     write("lab/incoming/a.hl7")
     pass("a.hl7", "incoming error")
@@ -654,11 +558,11 @@ test "of two files that are found together, the later is the copy" with scenario
   (has_failed, is_in_gap) = (each(true, false), each(false, true))
   older: Path = if has_failed { "lab/error/a.err" } else { "lab/working/a.wrk" }
   with_lab(() => {
-    if is_in_gap { _ = stop(start_keeping()) }
+    if is_in_gap { _ = stop(start_watching(keeping_books)) }
     write(older)
     wait(3s)
     write("lab/incoming/a.hl7")
-    process = start_briskly(if is_in_gap { "--state keep/books" } else { "" })
+    process = start_watching(if is_in_gap { keeping_books } else { briskly }, every: 200ms)
     first = process.stdout()
     expect first.contains("2 entered = 0 finished + 2 present + 0 unaccounted for.")
     expect_stage(first, "incoming", "flowing", 0.1)
@@ -682,10 +586,10 @@ test "of two files that are found together, the later is the copy" with scenario
 
 test "a file that came after a sent namesake in the gap doesn't live on in that" with scenarios {
   with_lab(() => {
-    _ = stop(start_keeping())
+    _ = stop(start_watching(keeping_books))
     write("lab/sent/a.out")
     write("lab/incoming/a.hl7")
-    process = start_keeping()
+    process = start_watching(keeping_books)
     delete("lab/incoming/a.hl7")
     expect last_board(stop(process)).contains("2 entered = 1 finished + 0 present + 1 unaccounted")
   })
@@ -694,7 +598,7 @@ test "a file that came after a sent namesake in the gap doesn't live on in that"
 test "a restart doesn't clear a stopped stage whose file may have been out and back"
     with scenarios {
   with_lab(() => {
-    var process = start_keeping()
+    var process = start_watching(keeping_books)
     write("lab/incoming/a.hl7")
     wait(3s)
     expect cells(last_board(stop(process)), "incoming")[1] == "stopped"
@@ -703,7 +607,7 @@ test "a restart doesn't clear a stopped stage whose file may have been out and b
     write("lab/incoming/b.hl7")
     expect_stage(restart(), "incoming", "unclear", 0.1)
 
-    process = start_keeping("--every 100ms")
+    process = start_watching(keeping_books, every: 100ms)
     expect_stage(last_board(process.stdout()), "incoming", "unclear", 0.4)
     for (after, status) in [(1.3s, "slow"), (2.5s, "stopped")] {
       wait(changed_at + after - Clock.now())
@@ -716,7 +620,7 @@ test "a gap that's spent in the done folder isn't a wait, but one before a renam
     with scenarios {
   (spent_in, status, waiting) = each(("sent", "unclear", 0.0), ("working", "stopped", 3.0))
   with_lab(() => {
-    process = start_keeping()
+    process = start_watching(keeping_books)
     write("lab/incoming/a.hl7")
     pass("a.hl7", "incoming working")
     _ = stop(process)
@@ -732,7 +636,7 @@ test "a gap that's spent in the done folder isn't a wait, but one before a renam
 test "a file that left early in a long gap doesn't clear its stage either" with scenarios {
   (left_before, status) = each((3s, "unclear"), (0s, "flowing"))
   with_lab(() => {
-    process = start_keeping()
+    process = start_watching(keeping_books)
     for name in ["b.hl7", "a.hl7"] { write("lab/incoming/{name}") }
     _ = stop(process)
     wait(3s - left_before)
@@ -750,7 +654,7 @@ test "stages with one last name go by their paths, and the error folder is optio
     folders: List<Path> = ["a/in", "b/in", "c/sent"]
     for folder in folders { step(() => io.make_folders(folder)) }
     write("b/in/m.hl7")
-    command = "a/in b/in --done c/sent {brisk} --for 2500ms --every 1h"
+    command = "a/in b/in --done c/sent {briskly} --for 2500ms --every 1h"
     board = run_command(command).stdout
     expect board.contains("Delays begin at b/in.")
     rows = board.split_text("\n\n").get(1)?.lines() else panic("it has a table")
@@ -763,7 +667,7 @@ test "stages with one last name go by their paths, and the error folder is optio
 test "--list limits the files that are named, and not their count" with scenarios {
   (limit, listed) = each<(Int, List<Str>)>((2, ["  c.hl7", "  b.hl7", "  and 1 more"]), (0, []))
   with_lab(() => {
-    process = start_briskly("--list {limit}")
+    process = start_watching("{briskly} --list {limit}", every: 200ms)
     for name in ["a.hl7", "b.hl7", "c.hl7"] {
       write("lab/incoming/{name}")
       delete("lab/incoming/{name}")
@@ -778,7 +682,7 @@ test "--list limits the files that are named, and not their count" with scenario
 
 test "a hangup saves the books and prints the last board" with scenarios {
   with_lab(() => {
-    process = start_keeping()
+    process = start_watching(keeping_books)
     write("lab/incoming/a.hl7")
     delete("lab/incoming/a.hl7")
     process.signal(:hup)
@@ -793,7 +697,7 @@ test "a file in a subfolder of the done folder is unaccounted for until it comes
     with scenarios {
   with_lab(() => {
     step(() => io.make_folders("lab/sent/old"))
-    process = start_briskly()
+    process = start_watching(briskly, every: 200ms)
     write("lab/incoming/a.hl7")
     pass("a.hl7", "incoming sent/old")
     wait(300ms)
@@ -806,7 +710,7 @@ test "a file in a subfolder of the done folder is unaccounted for until it comes
 test "a new file beside a copy back is another retry, but a new name for it isn't" with scenarios {
   (is_rewritten, retries) = each((true, 2), (false, 1))
   with_lab(() => {
-    process = start_keeping("--every 1h --json")
+    process = start_watching("{keeping_books} --json")
     written_at = Clock.now()
     write("lab/incoming/a.hl7")
     step(() => io.rename("lab/incoming/a.hl7", "lab/error/a.err"))
@@ -831,7 +735,7 @@ test "a new file beside a copy back is another retry, but a new name for it isn'
 
 test "--window limits the flows and the source's count, and not the totals" with scenarios {
   with_lab(() => {
-    process = start_briskly("--window 1s")
+    process = start_watching("{briskly} --window 1s", every: 200ms)
     for name in ["a.hl7", "b.hl7"] {
       write("lab/incoming/{name}")
       pass(name, "incoming sent")
