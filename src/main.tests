@@ -243,26 +243,6 @@ test "each file is found again after a gap, whose steps aren't in the window" wi
   })
 }
 
-test "an old file doesn't hide a loss in a gap, and the lost file is known in the next"
-    with scenarios {
-  with_lab(() => {
-    write("lab/sent/a.hl7")
-    process = start_watching(keeping_books)
-    written_at = Clock.now()
-    write("lab/incoming/a.hl7")
-    pass("a.hl7", "incoming working")
-    _ = stop(process)
-    move("working/a.hl7", "unwatched.hl7")
-    expect restart().contains("1 entered = 0 finished + 0 present + 1 unaccounted for.")
-
-    move("unwatched.hl7", "error/z.err")
-    wait(written_at + 1m - Clock.now())
-    board = restart()
-    expect board.contains("1 entered = 0 finished + 1 present + 0 unaccounted for.")
-    expect board.contains("z.err: age 1m00s")
-  })
-}
-
 test "a file that gets past a stage in the gap starts its stall clock again" with scenarios {
   with_lab(() => {
     var process = start_watching(keeping_books)

@@ -1,20 +1,6 @@
 // What the books make of the folders as they're found at a restart.
 import ./board_text { render }
-import ./events { Survey }
-import ./lab { Lab, appeared, deleted, lab_that_saw, moved_out, renamed, survey_of, tally }
-import ./sightings { no_later_than }
-
-// A file with this inode has another size than the rest.
-const unlike = 99
-
-fn survey_with_unlike(files: [(Str, Int)]) -> Survey {
-  var survey = survey_of(files)
-  for _, edit found in survey.files {
-    if edit found is some(identity) and identity.inode == unlike { identity.size += 1 }
-  }
-
-  survey
-}
+import ./lab { appeared, deleted, lab_that_saw, moved_out, renamed, survey_of, tally }
 
 test "a wait that spans the gap is untimed, and the age stays exact" {
   var lab = lab_that_saw(["working/a"])
@@ -74,53 +60,6 @@ test "an original that goes in the gap lives on in its copy in a stage" {
   expect tally(lab.restart(survey_of([("incoming/a", 2)])).totals) == "1 = 0 + 1 + 0"
 }
 
-// Its done folder had a.hl7 and b.hl7 at the start, as inodes 7 and 8, and working/a.hl7 is
-// inode 1.
-fn lab_with_old_files() -> Lab {
-  var lab = lab_that_saw(["working/a.hl7"])
-  lab.tracer.take_stock(survey_of([("sent/a.hl7", 7), ("sent/b.hl7", 8)]), no_later_than(0s))
-  lab
-}
-
-test "an old file isn't new, and isn't a message that vanished, even if it's renamed or restored" {
-  var lab = lab_with_old_files()
-  files = each(
-    [("sent/a.hl7", 7), ("sent/b.hl7", 8)],
-    [("sent/a.bak", 7), ("sent/z", 8)],
-    [("sent/a.hl7", 8), ("sent/b.hl7", 7)],
-    [("sent/a.hl7", 17), ("sent/b.hl7", 8)],
-    [("sent/a.hl7", unlike), ("sent/b.hl7", 18)],
-  )
-  for _ in 0..2 {
-    expect tally(lab.restart(survey_with_unlike(files)).totals) == "1 = 0 + 0 + 1"
-  }
-}
-
-test "a message that takes an old file's name in the gap is finished" {
-  var lab = lab_with_old_files()
-  files = each([("sent/a.hl7", 1), ("sent/b.hl7", 18)], [("sent/a.hl7", unlike), ("sent/b.hl7", 8)])
-  expect tally(lab.restart(survey_with_unlike(files)).totals) == "1 = 1 + 0 + 0"
-}
-
-test "a new file that takes an old one's name enters, if the folder has stayed put" {
-  var lab = lab_with_old_files()
-  board = lab.restart(survey_with_unlike([
-    ("working/a.hl7", 1),
-    ("sent/a.hl7", 7),
-    ("sent/b.hl7", unlike),
-  ]))
-  expect tally(board.totals) == "2 = 1 + 1 + 0"
-}
-
-test "old files aren't new after a restart that found a stand-in for their folder" {
-  var lab = lab_with_old_files()
-  lab.see(renamed("working/a.hl7", "sent/c"))
-  _ = lab.restart(survey_of([]))
-  shift = each(0, 10)
-  files = [("sent/a.hl7", 7 + shift), ("sent/b.hl7", 8 + shift), ("sent/c", 1 + shift)]
-  expect tally(lab.restart(survey_with_unlike(files)).totals) == "1 = 1 + 0 + 0"
-}
-
 test "a copy that was done at the save continues only an original that's still there" {
   var lab = lab_that_saw(["working/a", "working/b"])
   lab.see(appeared("sent/a", 3))
@@ -129,14 +68,6 @@ test "a copy that was done at the save continues only an original that's still t
     == "4 = 2 + 1 + 1"
   lab.see(deleted("working/b"))
   expect tally(lab.board_after(0s).totals) == "3 = 2 + 0 + 1"
-}
-
-test "an old file that's sent back in the gap is a retry, and not the message that it displaced" {
-  var lab = lab_with_old_files()
-  board = lab.restart(survey_of([("working/a.hl7", 7), ("sent/b.hl7", 8)]))
-  expect tally(board.totals) == "2 = 0 + 1 + 1" and board.source.since_last_file == 1m
-  lab.pass("a.hl7", "working error")
-  expect lab.board_after(0s).failed.files[0].retries == 1
 }
 
 test "the window starts afresh, and has nothing from the gap or before it" {

@@ -1,12 +1,12 @@
-// These tests run a whole watch on a fake disk, whose notices can be dropped.
+// A whole watch on a fake disk, through holdups, overflows and folders that go away.
 import file_details
 import io
 import sim
 import system
-import tasks
 import ./board { Elapsed }
 import ./board_text { render }
 import ./diagnosis { Thresholds }
+import ./journeys { Journey }
 import ./lab { LabFolder }
 import ./lab_disk {
   DiskLab, brisk, lab_paths, overflow, resume_lab, watch_lab, watch_quiet_lab, write_message,
@@ -14,6 +14,11 @@ import ./lab_disk {
 import ./ledger { Totals }
 
 with lab_disk
+
+// Other modules' tests reach into a session through these.
+pub fn renew_watches(edit session: Session) { session.watcher.renew_watches() }
+
+pub fn journeys_of(session: Session) -> List<Journey> { session.tracer.ledger.journeys.values() }
 
 fn lab_addresses() -> Layout<Address> {
   lab_paths().map(path => Address { written: path.display(), resolved: path.display() })
@@ -190,165 +195,6 @@ test "a file that's moved straight into a later stage leaves the source quiet" {
   expect shown.source.new_files == 0 and shown.source.is_quiet
 }
 
-fn stand_in_for_done() {
-  io.rename("sent", "away")
-  io.make_folders("sent")
-}
-
-fn put_done_back() {
-  io.remove("sent")
-  io.rename("away", "sent")
-}
-
-test "old files aren't new traffic after an empty folder has stood in for theirs" {
-  var watch = watch_quiet_lab(old_files: 50)
-  stand_in_for_done()
-  watch.run_for(1s)
-  added = each(0, 1)
-  if added == 1 { write_message("away/new") }
-  put_done_back()
-  watch.run_for(1s)
-  shown = watch.board()
-  expect shown.totals == Totals { entered: added, finished: added, present: 0, unaccounted: 0 }
-  expect shown.done.flow.count == added and shown.source.is_quiet == (added == 0)
-}
-
-// What happens while the done folder is away. Its path leads nowhere until a folder stands in.
-type Interlude = stand_in | send(has_old_name: Bool) | clear_stand_in | add_name | day
-
-// Files that are restored have other identities, as they may after a remount.
-data Outage { interludes: Interludes, is_restored: Bool }
-
-type Interludes = List<Interlude> where it.size <= 6
-type Outages = List<Outage> where it.size <= 3
-
-fn DiskLab.send(edit self, name: Str) {
-  @write("incoming/next")
-  @move("incoming/next", "sent/{name}")
-}
-
-test "the done folder's return adds only its new names, whatever happened while it was away" (
-  outages: Outages,
-) {
-  var watch = watch_quiet_lab(old_files: 2)
-  sent_at = watch.now()
-  watch.send("traced")
-  file_details.make_hard_link("sent/traced", "sent/linked")
-
-  // An old file with its stem mustn't pass for this message.
-  watch.write("working/old1.wrk")
-  io.remove("working/old1.wrk")
-  watch.run_for(100ms)
-
-  for round, outage in outages {
-    var finished = watch.board().totals.finished, added = 0
-    away: Path = "elsewhere/sent{round}"
-    io.rename("sent", away)
-    for at, interlude in outage.interludes {
-      if interlude is :stand_in | :send(_) | :clear_stand_in { io.make_folders("sent") }
-      watch.run_for(400ms)
-      match interlude {
-        :stand_in => {}
-        :send(has_old_name) => {
-          watch.send(if has_old_name { "old0" } else { "new{round}_{at}" })
-          finished += 1
-        }
-        :clear_stand_in => for name in io.list_names("sent") { io.remove("sent/{name}") }
-        :add_name => {
-          write_message("{away}/new{round}_{at}")
-          added += 1
-        }
-        :day => _ = tasks.sleep(finished_memory)
-      }
-    }
-
-    watch.run_for(400ms)
-    before = watch.board()
-    io.remove_tree("sent")
-    if outage.is_restored {
-      io.make_folders("restored")
-      for name in io.list_names(away) { write_message("restored/{name}") }
-    }
-
-    io.rename(if outage.is_restored { "restored" } else { away }, "sent")
-    watch.run_for(1s)
-    after = watch.board()
-    finished += added
-    expect after.totals == Totals { entered: finished + 1, finished, present: 0, unaccounted: 1 }
-    expect after.done.flow.count == before.done.flow.count + added
-    expect after.source.new_files == before.source.new_files + added
-  }
-
-  // A file that's still remembered has its age when it's sent back.
-  age = watch.now() - sent_at
-  watch.move("sent/traced", "error/traced")
-  expect age > finished_memory or watch.board().failed.files[0].age.seconds >= age
-}
-
-// Swaps the done folder for an empty one just before a listing. A brief swap ends just after it.
-type SwappingDisk { lists_before: Int, is_brief: Bool }
-
-SwappingDisk is Fs {
-  forward begin, read, write, list_with_stat, stat_path, prefetch
-  forward mkdir, mkdir_above, rename, remove
-
-  fn list(edit self, at: system.At) -> Fs.list {
-    is_due = @lists_before == 0
-    @lists_before -= 1
-    if is_due {
-      stand_in_for_done() catch e { panic("couldn't swap the folders: {e}") }
-    }
-
-    names = Fs.list(at)
-    if is_due and @is_brief {
-      put_done_back() catch e { panic("couldn't swap them back: {e}") }
-    }
-
-    names
-  }
-}
-
-test "old files aren't new though their folder is swapped in the middle of a survey" {
-  var watch = watch_quiet_lab(old_files: 2)
-  var disk = SwappingDisk { lists_before: each(0..4), is_brief: each(false, true) }
-  with Fs = edit disk { watch.run_for(1s) }
-  if not disk.is_brief { put_done_back() }
-  watch.run_for(1s)
-  expect watch.board().totals.entered == 0
-}
-
-test "an old file that's renamed as its folder comes back isn't new" {
-  var watch = watch_quiet_lab(old_files: 1)
-  stand_in_for_done()
-  watch.run_for(1s)
-  put_done_back()
-  watch.session.watcher.renew_watches()
-  io.rename("sent/old0", "sent/old0.bak")
-  watch.session.catch_up()
-  expect watch.board().totals.entered == 0
-}
-
-test "a message that takes an old name as the done folder comes back is known by its identity" {
-  var watch = watch_quiet_lab(old_files: 1)
-  watch.write("working/a")
-  stand_in_for_done()
-  watch.run_for(1s)
-  io.rename("working/a", "away/old0")
-  watch.run_for(each(0s, 1s))
-  put_done_back()
-  watch.run_for(1s)
-  expect watch.board().totals == Totals { entered: 1, finished: 1, present: 0, unaccounted: 0 }
-}
-
-test "once the done folder is replaced for good, a file that takes an old name unheard is new" {
-  var watch = watch_quiet_lab(old_files: 1)
-  stand_in_for_done()
-  watch.run_for(1s)
-  overflow(() => write_message("sent/old0"))
-  watch.run_for(1s)
-  expect watch.board().totals.finished == 1
-}
-
 test "steps are timed while a slow save is under way" {
   sim.set_max_delay(0ms)
   var watch = watch_lab()
@@ -476,7 +322,7 @@ test "across any restarts, a wait has no time from another folder, and an age ne
           none => watch_lab()
         }
 
-        [journey] = watch.session.tracer.ledger.journeys.values() else panic("there's one message")
+        [journey] = journeys_of(watch.session) else panic("there's one message")
         began = Clock.now() - watch.now()
         oldest = oldest else changed_at
         expect began + journey.first_seen.at == oldest
