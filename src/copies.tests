@@ -1,7 +1,15 @@
 // Retries one message by copying it, and compares the books with its true age and retries.
 import bytes
+import io
+import json
+import server/scenarios
+import ./board { Elapsed }
 import ./journeys { Journey }
 import ./lab { Lab, appeared, deleted, place, renamed }
+import ./lab_command { delete, keeping_books, start_watching, step, stop, with_lab, write }
+import ./lab_disk { DiskLab, brisk, watch_lab }
+import ./ledger { Totals }
+import ./monitor { Settings }
 import ./sightings { exactly }
 import ./tracer { Tracer }
 
@@ -164,4 +172,101 @@ test "each copy back is the next retry, and not the source's, whatever became of
       story.lab.tracer = bytes.try_decode<Tracer>(saved) else panic("it reads back")
     }
   }
+}
+
+test "a message that's retried by copying is one retry loop" with lab_disk {
+  var watch = watch_lab(Settings { ..lab.settings(brisk), max_listed: 5 })
+  watch.write("incoming/a.hl7")
+  for attempt in 0..4 {
+    failed = "a.err{attempt}"
+    watch.move("incoming/a.hl7", "error/{failed}")
+    watch.write("incoming/a.hl7")
+  }
+
+  watch.move("incoming/a.hl7", "error/a.err4")
+  shown = watch.board()
+  expect shown.retry_loops.count == 1
+  expect shown.retry_loops.files is [bad] and bad.name == "a.err4" and bad.retries == 4
+  expect shown.failed.files.map(file => file.retries) == [4, 3, 2, 1, 0]
+  expect shown.failed.files.all(file => file.age == shown.retry_loops.files[0].age)
+  expect shown.totals == Totals { entered: 5, finished: 0, present: 5, unaccounted: 0 }
+
+  watch.move("error/a.err4", "sent/a.err4")
+  expect watch.board().retry_loops.count == 0
+}
+
+// Whether an age counts from `start`, give or take a test's late wakeups.
+fn DiskLab.is_age_since(self, age: Elapsed, start: Duration) -> Bool {
+  age.is_exact and (@now() - age.seconds - start).abs() < 50ms
+}
+
+test "a loop is reported though each attempt leaves a copy in the error folder" with lab_disk {
+  var watch = watch_lab(lab.settings(brisk))
+  (is_numbered, rounds, written_at) = (each(true, false), each(6, 20), watch.now())
+  watch.write("incoming/a.hl7")
+  for round in 1..=rounds {
+    watch.move("incoming/a.hl7", "working/a.wrk")
+    failed = if is_numbered { "a.err{round}" } else { "a.err" }
+    io.open_to_write("error/{failed}").write_at(0, "MSH")
+    watch.run_for(100ms)
+    watch.write("incoming/a.hl7")
+    watch.delete("working/a.wrk")
+  }
+
+  (shown, entered) = (watch.board(), if is_numbered { rounds + 1 } else { 2 })
+  expect shown.retry_loops.count == 1 and shown.stages[0].status == :retrying
+  expect shown.retry_loops.files is [bad] and (bad.name, bad.retries) == ("a.hl7", rounds)
+  expect watch.is_age_since(shown.retry_loops.files[0].age, written_at)
+  expect shown.totals == Totals { entered, finished: 0, present: entered, unaccounted: 0 }
+}
+
+test "a failed file that's copied back a second time has two retries, and isn't the source's"
+    with lab_disk {
+  var watch = watch_lab(lab.settings(brisk))
+  written_at = watch.now()
+  watch.write("incoming/a.hl7")
+  watch.move("incoming/a.hl7", "error/a.err")
+  watch.run_for(3s)
+  watch.write("incoming/a.hl7")
+  (folder, is_by_copy) = each(("working", false), ("working", true), ("sent", false))
+  if is_by_copy {
+    watch.write("./{folder}/a.wrk")
+    watch.delete("incoming/a.hl7")
+  } else {
+    watch.move("incoming/a.hl7", "./{folder}/a.wrk")
+  }
+
+  watch.write("incoming/a.hl7")
+  watch.move("incoming/a.hl7", "error/a.err2")
+  (shown, finished) = (watch.board(), if folder == "sent" { 1 } else { 0 })
+  expect shown.failed.files is [last, _] and (last.name, last.retries) == ("a.err2", 2)
+  expect watch.is_age_since(shown.failed.files[0].age, written_at)
+  expect shown.source.is_quiet and shown.source.new_files == 1
+  expect shown.totals == Totals { entered: 3, finished, present: 3 - finished, unaccounted: 0 }
+}
+
+test "a new file beside a copy back is another retry, but a new name for it isn't" with scenarios {
+  (is_rewritten, retries) = each((true, 2), (false, 1))
+  with_lab(() => {
+    process = start_watching("{keeping_books} --json")
+    written_at = Clock.now()
+    write("lab/incoming/a.hl7")
+    step(() => io.rename("lab/incoming/a.hl7", "lab/error/a.err"))
+    write("lab/working/a.wrk")
+    if is_rewritten {
+      write("lab/working/a.out")
+      delete("lab/working/a.wrk")
+    } else {
+      step(() => io.rename("lab/working/a.wrk", "lab/working/a.out"))
+    }
+
+    step(() => io.rename("lab/working/a.out", "lab/error/a.err2"))
+    board = json.parse(stop(process))
+    age = (Clock.now() - written_at).float_seconds()
+    last = board.at("failed").at("files").item(0)
+    expect last.at("name").text() == "a.err2" and last.at("retries").int() == retries
+    expect (last.at("age").at("seconds").float() - age).abs() < 0.1
+    expect board.at("source").at("new_files").int() == 1
+    expect board.at("totals").json() == `{"entered":2,"finished":0,"present":2,"unaccounted":0}`
+  })
 }

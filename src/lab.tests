@@ -1,6 +1,6 @@
 // A short way to write what happens in a lab's folders.
 import system { FileTime }
-import ./board { Board }
+import ./board { Board, Elapsed }
 import ./diagnosis { Thresholds }
 import ./events { Event, Identity, Survey }
 import ./ledger { Totals }
@@ -63,6 +63,8 @@ pub fn dated_survey(files: [Found]) -> Survey {
   for (path, _, changed_at) in files { survey.change_times[place(path)] = changed_at }
   survey
 }
+
+pub fn at_least(seconds: Duration) -> Elapsed { Elapsed { seconds, is_exact: false } }
 
 // The totals as "entered = finished + present + unaccounted".
 pub fn tally(totals: Totals) -> Text {

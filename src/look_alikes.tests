@@ -5,7 +5,7 @@ import io
 import system { FileTime }
 import unix
 import ./lab
-import ./lab_disk
+import ./lab_disk { DiskLab, brisk, watch_lab, write_message }
 import ./ledger { Totals }
 import ./monitor { Settings }
 import ./naming { Naming }
@@ -152,4 +152,47 @@ test "each message that's made is booked once, whichever inode it gets" (
   expect shown.totals
     == Totals { entered, finished: entered - unaccounted, present: 0, unaccounted }
   expect Set.of(shown.unaccounted.files.map(file => file.name)) == lost
+}
+
+// Copies in one of a batch with its times kept, so that only its inode can differ from the rest.
+fn DiskLab.receive_look_alike(edit self, name: Str) {
+  write_message("incoming/{name}")
+  written_at = system.FileTime.from_seconds(9 * 3600)
+  file_details.set_times("incoming/{name}", written_at, written_at)
+  @run_for(100ms)
+}
+
+test "a lost message isn't finished by a look-alike that gets its inode, but is by its own link" {
+  var watch = watch_lab(lab.settings(brisk))
+  watch.receive_look_alike("m1.hl7")
+  watch.move("incoming/m1.hl7", "elsewhere/m1.hl7")
+  lost = each(1, 0)
+  if lost == 1 {
+    io.remove("elsewhere/m1.hl7")
+    watch.receive_look_alike("m2.hl7")
+    watch.move("incoming/m2.hl7", "sent/m2.hl7")
+  } else {
+    file_details.make_hard_link("elsewhere/m1.hl7", "sent/x.out")
+    watch.run_for(100ms)
+  }
+
+  shown = watch.board()
+  expect shown.totals == Totals { entered: 1 + lost, finished: 1, present: 0, unaccounted: lost }
+  expect shown.unaccounted.files.all(file => file.name == "m1.hl7")
+}
+
+test "look-alikes that are sent and cleared away in turn are each the source's" {
+  var watch = watch_lab(lab.settings(brisk))
+  for number in 1..=5 {
+    name = "m{number}.hl7"
+    watch.receive_look_alike(name)
+    watch.move("incoming/{name}", "sent/{name}")
+    watch.move("sent/{name}", "elsewhere/{name}")
+    io.remove("elsewhere/{name}")
+    watch.run_for(500ms)
+  }
+
+  shown = watch.board()
+  expect shown.totals == Totals { entered: 5, finished: 5, present: 0, unaccounted: 0 }
+  expect shown.source.new_files == 5 and not shown.source.is_quiet
 }

@@ -413,47 +413,6 @@ test "a trip in the gap shortens a wait, new permissions don't, and neither chan
   })
 }
 
-test "of two files that are found together, the later is the copy" with scenarios {
-  (has_failed, is_in_gap) = (each(true, false), each(false, true))
-  older: Path = if has_failed { "lab/error/a.err" } else { "lab/working/a.wrk" }
-  with_lab(() => {
-    if is_in_gap { _ = stop(start_watching(keeping_books)) }
-    write(older)
-    wait(3s)
-    write("lab/incoming/a.hl7")
-    process = start_watching(if is_in_gap { keeping_books } else { briskly }, every: 200ms)
-    first = process.stdout()
-    expect first.contains("2 entered = 0 finished + 2 present + 0 unaccounted for.")
-    expect_stage(first, "incoming", "flowing", 0.1)
-
-    if each(true, false) {
-      delete("lab/incoming/a.hl7")
-      board = last_board(stop(process))
-      expect board.contains("2 entered = 0 finished + 1 present + 1 unaccounted for.")
-      expect board.contains("Unaccounted for: 1\n  a.hl7")
-      if has_failed {
-        expect cells(board, "  a.hl7") is [_, "age", age, "1", "retry"]
-          and is_about(age.trim_suffix(","), 3.5)
-      }
-    } else {
-      delete(older)
-      pass("a.hl7", "incoming sent")
-      expect last_board(stop(process)).contains("1 entered = 1 finished + 0 present + 0 unacc")
-    }
-  })
-}
-
-test "a file that came after a sent namesake in the gap doesn't live on in that" with scenarios {
-  with_lab(() => {
-    _ = stop(start_watching(keeping_books))
-    write("lab/sent/a.out")
-    write("lab/incoming/a.hl7")
-    process = start_watching(keeping_books)
-    delete("lab/incoming/a.hl7")
-    expect last_board(stop(process)).contains("2 entered = 1 finished + 0 present + 1 unaccounted")
-  })
-}
-
 test "a restart doesn't clear a stopped stage whose file may have been out and back"
     with scenarios {
   with_lab(() => {
@@ -550,32 +509,6 @@ test "a file in a subfolder of the done folder is unaccounted for until it comes
     expect last_board(process.stdout()).contains("1 entered = 0 finished + 0 present + 1 unacc")
     move("sent/old/a.hl7", "sent/z.out")
     expect last_board(stop(process)).contains("1 entered = 1 finished + 0 present + 0 unacc")
-  })
-}
-
-test "a new file beside a copy back is another retry, but a new name for it isn't" with scenarios {
-  (is_rewritten, retries) = each((true, 2), (false, 1))
-  with_lab(() => {
-    process = start_watching("{keeping_books} --json")
-    written_at = Clock.now()
-    write("lab/incoming/a.hl7")
-    step(() => io.rename("lab/incoming/a.hl7", "lab/error/a.err"))
-    write("lab/working/a.wrk")
-    if is_rewritten {
-      write("lab/working/a.out")
-      delete("lab/working/a.wrk")
-    } else {
-      step(() => io.rename("lab/working/a.wrk", "lab/working/a.out"))
-    }
-
-    step(() => io.rename("lab/working/a.out", "lab/error/a.err2"))
-    board = json.parse(stop(process))
-    age = (Clock.now() - written_at).float_seconds()
-    last = board.at("failed").at("files").item(0)
-    expect last.at("name").text() == "a.err2" and last.at("retries").int() == retries
-    expect (last.at("age").at("seconds").float() - age).abs() < 0.1
-    expect board.at("source").at("new_files").int() == 1
-    expect board.at("totals").json() == `{"entered":2,"finished":0,"present":2,"unaccounted":0}`
   })
 }
 

@@ -3,13 +3,12 @@ import file_details
 import io
 import sim
 import system
-import ./board { Elapsed }
 import ./board_text { render }
 import ./diagnosis { Thresholds }
 import ./journeys { Journey }
 import ./lab { LabFolder }
 import ./lab_disk {
-  DiskLab, brisk, lab_paths, overflow, resume_lab, watch_lab, watch_quiet_lab, write_message,
+  brisk, lab_paths, overflow, resume_lab, watch_lab, watch_quiet_lab, write_message,
 }
 import ./ledger { Totals }
 
@@ -165,27 +164,6 @@ test "a stage that dies near the end of an unordered batch is unclear until anot
   expect watch.board().stages[1].status == if is_alive { :flowing } else { :stopped }
 }
 
-test "a message that's retried by copying is one retry loop" {
-  var watch = watch_lab(Settings { ..lab.settings(brisk), max_listed: 5 })
-  watch.write("incoming/a.hl7")
-  for attempt in 0..4 {
-    failed = "a.err{attempt}"
-    watch.move("incoming/a.hl7", "error/{failed}")
-    watch.write("incoming/a.hl7")
-  }
-
-  watch.move("incoming/a.hl7", "error/a.err4")
-  shown = watch.board()
-  expect shown.retry_loops.count == 1
-  expect shown.retry_loops.files is [bad] and bad.name == "a.err4" and bad.retries == 4
-  expect shown.failed.files.map(file => file.retries) == [4, 3, 2, 1, 0]
-  expect shown.failed.files.all(file => file.age == shown.retry_loops.files[0].age)
-  expect shown.totals == Totals { entered: 5, finished: 0, present: 5, unaccounted: 0 }
-
-  watch.move("error/a.err4", "sent/a.err4")
-  expect watch.board().retry_loops.count == 0
-}
-
 test "a file that's moved straight into a later stage leaves the source quiet" {
   var watch = watch_quiet_lab(old_files: 0)
   watch.write("elsewhere/a.hl7")
@@ -331,98 +309,6 @@ test "across any restarts, a wait has no time from another folder, and an age ne
       }
     }
   }
-}
-
-// Copies in one of a batch with its times kept, so that only its inode can differ from the rest.
-fn DiskLab.receive_look_alike(edit self, name: Str) {
-  write_message("incoming/{name}")
-  written_at = system.FileTime.from_seconds(9 * 3600)
-  file_details.set_times("incoming/{name}", written_at, written_at)
-  @run_for(100ms)
-}
-
-test "a lost message isn't finished by a look-alike that gets its inode, but is by its own link" {
-  var watch = watch_lab(lab.settings(brisk))
-  watch.receive_look_alike("m1.hl7")
-  watch.move("incoming/m1.hl7", "elsewhere/m1.hl7")
-  lost = each(1, 0)
-  if lost == 1 {
-    io.remove("elsewhere/m1.hl7")
-    watch.receive_look_alike("m2.hl7")
-    watch.move("incoming/m2.hl7", "sent/m2.hl7")
-  } else {
-    file_details.make_hard_link("elsewhere/m1.hl7", "sent/x.out")
-    watch.run_for(100ms)
-  }
-
-  shown = watch.board()
-  expect shown.totals == Totals { entered: 1 + lost, finished: 1, present: 0, unaccounted: lost }
-  expect shown.unaccounted.files.all(file => file.name == "m1.hl7")
-}
-
-test "look-alikes that are sent and cleared away in turn are each the source's" {
-  var watch = watch_lab(lab.settings(brisk))
-  for number in 1..=5 {
-    name = "m{number}.hl7"
-    watch.receive_look_alike(name)
-    watch.move("incoming/{name}", "sent/{name}")
-    watch.move("sent/{name}", "elsewhere/{name}")
-    io.remove("elsewhere/{name}")
-    watch.run_for(500ms)
-  }
-
-  shown = watch.board()
-  expect shown.totals == Totals { entered: 5, finished: 5, present: 0, unaccounted: 0 }
-  expect shown.source.new_files == 5 and not shown.source.is_quiet
-}
-
-// Whether an age counts from `start`, give or take a test's late wakeups.
-fn DiskLab.is_age_since(self, age: Elapsed, start: Duration) -> Bool {
-  age.is_exact and (@now() - age.seconds - start).abs() < 50ms
-}
-
-test "a loop is reported though each attempt leaves a copy in the error folder" {
-  var watch = watch_lab(lab.settings(brisk))
-  (is_numbered, rounds, written_at) = (each(true, false), each(6, 20), watch.now())
-  watch.write("incoming/a.hl7")
-  for round in 1..=rounds {
-    watch.move("incoming/a.hl7", "working/a.wrk")
-    failed = if is_numbered { "a.err{round}" } else { "a.err" }
-    io.open_to_write("error/{failed}").write_at(0, "MSH")
-    watch.run_for(100ms)
-    watch.write("incoming/a.hl7")
-    watch.delete("working/a.wrk")
-  }
-
-  (shown, entered) = (watch.board(), if is_numbered { rounds + 1 } else { 2 })
-  expect shown.retry_loops.count == 1 and shown.stages[0].status == :retrying
-  expect shown.retry_loops.files is [bad] and (bad.name, bad.retries) == ("a.hl7", rounds)
-  expect watch.is_age_since(shown.retry_loops.files[0].age, written_at)
-  expect shown.totals == Totals { entered, finished: 0, present: entered, unaccounted: 0 }
-}
-
-test "a failed file that's copied back a second time has two retries, and isn't the source's" {
-  var watch = watch_lab(lab.settings(brisk))
-  written_at = watch.now()
-  watch.write("incoming/a.hl7")
-  watch.move("incoming/a.hl7", "error/a.err")
-  watch.run_for(3s)
-  watch.write("incoming/a.hl7")
-  (folder, is_by_copy) = each(("working", false), ("working", true), ("sent", false))
-  if is_by_copy {
-    watch.write("./{folder}/a.wrk")
-    watch.delete("incoming/a.hl7")
-  } else {
-    watch.move("incoming/a.hl7", "./{folder}/a.wrk")
-  }
-
-  watch.write("incoming/a.hl7")
-  watch.move("incoming/a.hl7", "error/a.err2")
-  (shown, finished) = (watch.board(), if folder == "sent" { 1 } else { 0 })
-  expect shown.failed.files is [last, _] and (last.name, last.retries) == ("a.err2", 2)
-  expect watch.is_age_since(shown.failed.files[0].age, written_at)
-  expect shown.source.is_quiet and shown.source.new_files == 1
-  expect shown.totals == Totals { entered: 3, finished, present: 3 - finished, unaccounted: 0 }
 }
 
 // A lock comes and goes in a folder, which makes a write to it. Another message may pass through
