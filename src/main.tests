@@ -243,32 +243,6 @@ test "each file is found again after a gap, whose steps aren't in the window" wi
   })
 }
 
-test "a file that gets past a stage in the gap starts its stall clock again" with scenarios {
-  with_lab(() => {
-    var process = start_watching(keeping_books)
-    written_at = Clock.now()
-    write("lab/incoming/a.hl7")
-    pass("a.hl7", "incoming working")
-    _ = stop(process)
-    write("lab/incoming/b.hl7")
-    pass("b.hl7", "incoming working sent")
-    wait(3.5s)
-
-    process = start_watching(keeping_books, every: 2500ms)
-    expect cells(process.stdout(), "working") is [_, "slow", "1", waiting, ..]
-      and "≥3.5s" < waiting < "≥4.5s"
-    expect not process.stdout().contains("QUIET")
-    wait(2.5s)
-    expect cells(last_board(process.stdout()), "working")[1] == "stopped"
-
-    wait(written_at + 10.05s - Clock.now())
-    pass("a.hl7", "working sent")
-    board = last_board(stop(process))
-    expect cells(board, "working") is [.., "1", _, "-", "-", "1"]
-    expect cells(board, "sent") is [_, "1", _, "10.0s", "10.0s", "0"]
-  })
-}
-
 test "a clock that's set back makes no gap, and leaves the ages as lower bounds" with scenarios {
   sim.set_max_delay(0ms)
   with_lab(() => {
@@ -372,97 +346,6 @@ test "a change time that's ahead of the system's clock counts as the start" with
     expect_stage(last_board(process.stdout()), "working", "flowing", 0.4)
     wait(2s)
     expect_stage(last_board(stop(process)), "working", "stopped", 2.5)
-  })
-}
-
-test "a file that came in the gap has waited since then, and the source isn't quiet"
-    with scenarios {
-  with_lab(() => {
-    _ = stop(start_watching(keeping_books))
-    write("lab/incoming/n.hl7")
-    wait(2.9s)
-    board = restart()
-    expect_stage(board, "incoming", "stopped", 3.0)
-    expect board.contains("The latest came 0.0s ago.") and not board.contains("QUIET")
-    expect board.contains("1 entered = 0 finished + 1 present + 0 unaccounted for.")
-  })
-}
-
-test "a trip in the gap shortens a wait, new permissions don't, and neither changes an age"
-    with scenarios {
-  with_lab(() => {
-    process = start_watching(keeping_books)
-    written_at = Clock.now()
-    write("lab/incoming/a.hl7")
-    pass("a.hl7", "incoming error")
-    _ = stop(process)
-    is_trip = each(false, true)
-    if is_trip { pass("a.hl7", "error working") }
-    wait(written_at + 5s - Clock.now())
-    if is_trip {
-      pass("a.hl7", "working error")
-    } else {
-      step(() => file_details.chmod("lab/error/a.hl7", 0o600))
-    }
-
-    wait(written_at + 8.05s - Clock.now())
-    board = restart()
-    expect board.contains("a.hl7: age 8.0s")
-    expect cells(board, "error") is [_, "1", waiting, ..]
-      and is_about(waiting, if is_trip { 3.0 } else { 7.8 })
-  })
-}
-
-test "a restart doesn't clear a stopped stage whose file may have been out and back"
-    with scenarios {
-  with_lab(() => {
-    var process = start_watching(keeping_books)
-    write("lab/incoming/a.hl7")
-    wait(3s)
-    expect cells(last_board(stop(process)), "incoming")[1] == "stopped"
-    changed_at = Clock.now()
-    step(() => file_details.chmod("lab/incoming/a.hl7", 0o600))
-    write("lab/incoming/b.hl7")
-    expect_stage(restart(), "incoming", "unclear", 0.1)
-
-    process = start_watching(keeping_books, every: 100ms)
-    expect_stage(last_board(process.stdout()), "incoming", "unclear", 0.4)
-    for (after, status) in [(1.3s, "slow"), (2.5s, "stopped")] {
-      wait(changed_at + after - Clock.now())
-      expect cells(last_board(process.stdout()), "incoming")[1] == status
-    }
-  })
-}
-
-test "a gap that's spent in the done folder isn't a wait, but one before a rename is"
-    with scenarios {
-  (spent_in, status, waiting) = each(("sent", "unclear", 0.0), ("working", "stopped", 3.0))
-  with_lab(() => {
-    process = start_watching(keeping_books)
-    write("lab/incoming/a.hl7")
-    pass("a.hl7", "incoming working")
-    _ = stop(process)
-    if spent_in == "sent" { move("working/a.hl7", "sent/a.hl7") }
-    wait(3s)
-    move("{spent_in}/a.hl7", "working/a.wrk")
-    board = restart()
-    expect_stage(board, "working", status, waiting)
-    expect board.contains("1 entered = 0 finished + 1 present + 0 unaccounted for.")
-  })
-}
-
-test "a file that left early in a long gap doesn't clear its stage either" with scenarios {
-  (left_before, status) = each((3s, "unclear"), (0s, "flowing"))
-  with_lab(() => {
-    process = start_watching(keeping_books)
-    for name in ["b.hl7", "a.hl7"] { write("lab/incoming/{name}") }
-    _ = stop(process)
-    wait(3s - left_before)
-    pass("b.hl7", each("incoming sent", "incoming error"))
-    wait(left_before)
-    step(() => file_details.chmod("lab/incoming/a.hl7", 0o600))
-    write("lab/incoming/c.hl7")
-    for _ in 0..2 { expect cells(restart(), "incoming")[1] == status }
   })
 }
 

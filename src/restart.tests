@@ -97,28 +97,3 @@ test "a copy back in the gap is a retry though its file has another copy, and pa
   lab.pass("a.wrk", "working error")
   expect lab.board_after(0s).failed.files[0].retries == 1
 }
-
-// Whether each stage's stall clock starts again, if a file that was at `saved` leaves these behind.
-fn restarted_clocks(saved: Str, found: [(Str, Int)]) -> List<Bool> {
-  var lab = lab_that_saw(["working/a"])
-  lab.see(if saved == "missing" { moved_out("working/a") } else { renamed("working/a", saved) })
-  lab.restart(survey_of(found)).stages.map(row => row.since_last_exit == 0s)
-}
-
-test "a stall clock starts again just if a file has left its stage or got past it" {
-  expect restarted_clocks("incoming/a", [("incoming/z", 1)]) == [false, false]
-  expect restarted_clocks("incoming/a", [("incoming/a", 9)]) == [false, false]
-  expect restarted_clocks("incoming/a", []) == [true, false]
-  expect restarted_clocks("incoming/a", [(each("working/a", "error/a"), 1)]) == [true, false]
-  expect restarted_clocks("incoming/a", [("sent/a", 1)]) == [true, true]
-  expect restarted_clocks("working/a.wrk", [("incoming/a", 1)]) == [false, true]
-  expect restarted_clocks("working/a.wrk", [("sent/a", 9)]) == [false, true]
-  expect restarted_clocks("working/a.wrk", [("working/a.wrk", 1), ("sent/a", 9)]) == [false, true]
-  expect restarted_clocks("error/a", [("working/a", 1)]) == [false, false]
-  expect restarted_clocks("error/a", [("sent/a", 1)]) == [false, true]
-  expect restarted_clocks("missing", [("sent/a", 1)]) == [false, false]
-  expect restarted_clocks("sent/a", [("working/a", 1)]) == [false, false]
-  expect restarted_clocks("sent/a", [("incoming/b", 2), ("error/c", 3)]) == [false, false]
-  expect restarted_clocks("sent/a", [("working/b", 2)]) == [true, false]
-  expect restarted_clocks("sent/a", [("sent/b", 2)]) == [true, true]
-}

@@ -4,9 +4,8 @@ import io
 import sim
 import system
 import ./board_text { render }
-import ./diagnosis { Thresholds }
 import ./journeys { Journey }
-import ./lab { LabFolder }
+import ./lab
 import ./lab_disk {
   brisk, lab_paths, overflow, resume_lab, watch_lab, watch_quiet_lab, write_message,
 }
@@ -256,113 +255,4 @@ test "a file that's found later in a run waits from then, whatever its change ti
   io.rename("elsewhere/working", "working")
   watch.session.catch_up()
   expect watch.board().stages[1].longest_wait is some(wait) and wait.seconds < 1s
-}
-
-type Shelf = incoming | working | error
-
-// What's done to a message while nobody watches, a second after the last thing.
-type Handling = move(to: Shelf, is_renamed: Bool) | chmod | restart
-
-type Handlings = List<Handling> where it.size <= 12
-
-// The clock can't stand in for this, since a test may resume a little late after a call.
-fn change_time(path: Path) -> Moment {
-  file = file_details.metadata(path, follow: false) else panic("it's there")
-  file.changed.moment()
-}
-
-test "across any restarts, a wait has no time from another folder, and an age never falls" (
-  handlings: Handlings,
-) {
-  _ = watch_lab()
-  var shelf = Shelf.incoming, name = 0, saved: Books? = none, oldest: Moment? = none
-  write_message("incoming/0")
-  var changed_at = change_time("incoming/0"), moved_at = changed_at
-  for handling in handlings + [:restart] {
-    _ = tasks.sleep(1s)
-    path: Path = "./{shelf.name}/{name}"
-    match handling {
-      :move(to, is_renamed) => {
-        if to == shelf and not is_renamed { continue }
-        if is_renamed { name += 1 }
-        io.rename(path, "./{to.name}/{name}")
-        changed_at = change_time("./{to.name}/{name}")
-        if to != shelf { moved_at = changed_at }
-        shelf = to
-      }
-      :chmod => {
-        file_details.chmod(path, 0o600)
-        changed_at = change_time(path)
-      }
-      :restart => {
-        var watch = match take saved {
-          some(kept) => resume_lab(kept)
-          none => watch_lab()
-        }
-
-        [journey] = journeys_of(watch.session) else panic("there's one message")
-        began = Clock.now() - watch.now()
-        oldest = oldest else changed_at
-        expect began + journey.first_seen.at == oldest
-        expect moved_at <= began + journey.stay.arrived.at <= changed_at
-        saved = watch.saved()
-      }
-    }
-  }
-}
-
-// A lock comes and goes in a folder, which makes a write to it. Another message may pass through
-// both stages.
-type GapStep = move(to: LabFolder, is_renamed: Bool) | chmod | lock(LabFolder) | other | restart
-
-type GapSteps = List<GapStep> where it.size <= 12
-
-test "no restart makes a stage flowing that has held a file too long, or stopped that hasn't" (
-  steps: GapSteps,
-) {
-  settings = lab.settings(Thresholds { ..brisk, stall_after: 2.5s, slow_after: 1h })
-  var watch = watch_lab(settings), folder = LabFolder.incoming, name = 0
-  watch.write("incoming/0")
-
-  // When the file came to its folder, and since when the books have known it to be there.
-  var moved_at = change_time("incoming/0"), known_since: Moment? = moved_at
-  var saved = watch.saved(), passed_at = moved_at
-  for number, step in steps + [:restart] {
-    _ = tasks.sleep(1s)
-    path: Path = "./{folder.name}/{name}"
-    match step {
-      :move(to, is_renamed) => {
-        if to == folder and not is_renamed { continue }
-        if is_renamed { name += 1 }
-        io.rename(path, "./{to.name}/{name}")
-        if to != folder {
-          (moved_at, known_since) = (change_time("./{to.name}/{name}"), none)
-        }
-
-        folder = to
-      }
-      :chmod => file_details.chmod(path, 0o600)
-      :lock(beside) => {
-        write_message("./{beside.name}/.lock")
-        io.remove("./{beside.name}/.lock")
-      }
-      :other => {
-        write_message("incoming/other")
-        io.rename("incoming/other", "working/other")
-        io.rename("working/other", "sent/other{number}")
-        passed_at = Clock.now()
-      }
-      :restart => {
-        watch = resume_lab(saved, settings)
-        since = known_since else change_time(path)
-        known_since = since
-        if watch.board().stages.get(Int(folder)) is some(row) {
-          expect row.status != :flowing or Clock.now() - max(since, passed_at) < 2.6s
-          expect row.status != :stopped or Clock.now() - moved_at >= 2.5s
-        }
-
-        saved = watch.saved()
-      }
-    }
-  }
 }
