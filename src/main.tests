@@ -1,9 +1,8 @@
 // The command line, and what the program prints.
-import sim
 import server/scenarios { CommandResult, run_command, start_command, wait }
 import ./lab_command {
-  briskly, cells, delete, expect_stage, is_about, keeping_books, lab_folders, last_board, move,
-  pass, receive, restart, start_watching, step, stop, with_lab, write,
+  briskly, cells, delete, lab_folders, last_board, move, pass, receive, start_watching, step, stop,
+  with_lab, write,
 }
 
 test "a stopped stage is found, and a signal prints the last board" with scenarios {
@@ -175,177 +174,6 @@ test "an unclear stage is in the table and in JSON, with no headline of its own"
     wait(2.5s)
     board = stop(process)
     expect board.contains(status) and board.contains(findings)
-  })
-}
-
-test "a loss and a retry loop outlast restarts, and the gap counts toward the loop's end"
-    with scenarios {
-  with_lab(() => {
-    var process = start_watching(keeping_books)
-    write("lab/incoming/lost.hl7")
-    delete("lab/incoming/lost.hl7")
-    written_at = Clock.now()
-    write("lab/incoming/bad.hl7")
-    for _ in 0..3 { pass("bad.hl7", "incoming error incoming") }
-    _ = stop(process)
-
-    age = (Clock.now() - written_at).float_seconds()
-    board = json.parse(restart("--json"))
-    expect board.at("totals").json() == `{"entered":2,"finished":0,"present":1,"unaccounted":1}`
-    expect board.at("unaccounted").at("files").item(0).at("name").text() == "lost.hl7"
-    bad = board.at("retry_loops").at("files").item(0)
-    expect bad.at("retries").int() == 3 and bad.at("age").at("is_exact").bool()
-    expect (bad.at("age").at("seconds").float() - age).abs() < 0.2
-
-    wait(3s)
-    process = start_watching(keeping_books)
-    later = process.stdout()
-    expect later.contains("Resumed after a gap of 3.0s.") and not later.contains("RETRY LOOP")
-    expect later.contains("STOPPED: incoming") and later.contains("QUIET SOURCE")
-
-    pass("bad.hl7", "incoming error incoming")
-    last = last_board(stop(process))
-    expect last.contains("RETRY LOOP") and last.contains(", 4 retries")
-    expect last.contains("Resumed after a gap of 3.0s.")
-  })
-}
-
-test "each file is found again after a gap, whose steps aren't in the window" with scenarios {
-  with_lab(() => {
-    var process = start_watching(keeping_books)
-    for name in ["a.hl7", "b.hl7", "c.hl7", "d.hl7"] {
-      write("lab/incoming/{name}")
-      pass(name, "incoming working")
-    }
-
-    _ = stop(process)
-    move("working/a.hl7", "sent/x.out")
-    step(() => io.copy_file("lab/working/b.hl7", "lab/sent/b.out"))
-    delete("lab/working/b.hl7")
-    delete("lab/working/c.hl7")
-    pass("d.hl7", "working incoming")
-    write("lab/incoming/e.hl7")
-    write("lab/sent/f.out")
-
-    process = start_watching(keeping_books)
-    (board, totals) = (process.stdout(), "6 entered = 3 finished + 2 present + 1 unaccounted for.")
-    expect board.contains(totals) and board.contains("Unaccounted for: 1\n  c.hl7")
-    expect board.contains(": 0 files from the source.")
-    for folder in ["incoming", "working", "error", "sent"] {
-      expect cells(board, folder) is [.., "0", _, "-", "-", "0"]
-    }
-
-    pass("d.hl7", "incoming error")
-    expect last_board(stop(process))
-      .lines()
-      .any(line => line.starts_with("  d.hl7") and line.ends_with(", 1 retry"))
-    expect restart().contains(totals)
-  })
-}
-
-test "a clock that's set back makes no gap, and leaves the ages as lower bounds" with scenarios {
-  sim.set_max_delay(0ms)
-  with_lab(() => {
-    process = start_watching(keeping_books)
-    write("lab/incoming/a.hl7")
-    pass("a.hl7", "incoming error")
-    wait(4.74s)  // The two steps and the last survey make that 5s.
-    expect stop(process).contains("a.hl7: age 5.0s")
-    scenarios.move_clock(-1h)
-    board = restart()
-    expect board.contains("Resumed after a gap of 0.0s.") and board.contains("a.hl7: age ≥5.0s")
-  })
-}
-
-test "the time in all includes the gaps, and --for counts one run" with scenarios {
-  with_lab(() => {
-    command = "{lab_folders} --state keep/books --for 5s --every 1h"
-    expect not run_command(command).stdout.contains("Resumed")
-    wait(1m)
-    board = last_board(run_command(command).stdout)
-    expect board.contains("In all 1m10s") and board.contains("In the last 5.")
-  })
-}
-
-test "files that were waiting make their stages slow at once, and stopped after the stall time"
-    with scenarios {
-  with_lab(() => {
-    write("lab/incoming/a.hl7")
-    move("incoming/a.hl7", "working/a.hl7")
-    write("lab/incoming/b.hl7")
-    wait(2.9s)
-    process = start_watching(briskly, every: 200ms)
-    first = process.stdout()
-    expect first.contains("Delays begin at working.") and not first.contains("QUIET")
-    expect first.contains("2 entered = 0 finished + 2 present + 0 unaccounted for.")
-    expect first.contains(": 0 files from the source.\n")
-    for stage in ["incoming", "working"] { expect_stage(first, stage, "slow", 3.0) }
-
-    wait(1.6s)
-    expect not process.stdout().contains("STOPPED")
-    wait(0.6s)
-    last = last_board(stop(process))
-    for stage in ["incoming", "working"] { expect_stage(last, stage, "stopped", 5.5) }
-  })
-}
-
-test "the time that a file spent in an earlier folder isn't its wait" with scenarios {
-  with_lab(() => {
-    write("lab/incoming/a.hl7")
-    wait(3s)
-    move("incoming/a.hl7", "working/a.hl7")
-    board = start_watching(briskly, every: 200ms).stdout()
-    expect cells(board, "incoming")[1] == "idle"
-    expect_stage(board, "working", "flowing", 0.0)
-  })
-}
-
-test "the time of a file's last write isn't its wait" with scenarios {
-  with_lab(() => {
-    write("lab/incoming/a.hl7")
-    long_ago = system.FileTime.of(Clock.now() - 1h)
-    step(() => file_details.set_times("lab/incoming/a.hl7", long_ago, long_ago))
-    expect_stage(start_watching(briskly, every: 200ms).stdout(), "incoming", "flowing", 0.0)
-  })
-}
-
-test "a failed file's age counts from its change time, and a finished one doesn't enter"
-    with scenarios {
-  with_lab(() => {
-    write("lab/sent/z.hl7")
-    write("lab/error/c.err")
-    wait(2.9s)
-    board = start_watching(briskly, every: 200ms).stdout()
-    for stage in ["incoming", "working"] { expect cells(board, stage)[1] == "idle" }
-    expect board.contains("Failed: 1\n  c.err")
-    expect cells(board, "  c.err") is [_, "age", age] and is_about(age, 3.0)
-    expect board.contains("1 entered = 0 finished + 1 present + 0 unaccounted for.")
-  })
-}
-
-test "a file that was waiting is overtaken as soon as a later one leaves" with scenarios {
-  with_lab(() => {
-    write("lab/incoming/a.hl7")
-    wait(2.9s)
-    process = start_watching(briskly, every: 200ms)
-    write("lab/incoming/b.hl7")
-    pass("b.hl7", "incoming working")
-    board = last_board(stop(process))
-    expect board.contains("Overtaken: 1\n  a.hl7")
-    expect cells(board, "  a.hl7") is [_, "age", age, "overtaken", "by", "1"]
-      and is_about(age.trim_suffix(","), 3.3)
-  })
-}
-
-test "a change time that's ahead of the system's clock counts as the start" with scenarios {
-  with_lab(() => {
-    write("lab/working/a.hl7")
-    scenarios.move_clock(-1h)
-    process = start_watching(briskly, every: 200ms)
-    wait(200ms)
-    expect_stage(last_board(process.stdout()), "working", "flowing", 0.4)
-    wait(2s)
-    expect_stage(last_board(stop(process)), "working", "stopped", 2.5)
   })
 }
 

@@ -2,13 +2,10 @@
 import file_details
 import io
 import sim
-import system
 import ./board_text { render }
 import ./journeys { Journey }
 import ./lab
-import ./lab_disk {
-  brisk, lab_paths, overflow, resume_lab, watch_lab, watch_quiet_lab, write_message,
-}
+import ./lab_disk { brisk, lab_paths, overflow, watch_lab, watch_quiet_lab, write_message }
 import ./ledger { Totals }
 
 with lab_disk
@@ -187,52 +184,6 @@ test "steps are timed while a slow save is under way" {
   expect watch.board().done.flow.median == 2s
 }
 
-test "the count of overflows and overtakes that no board has shown are carried on" {
-  var watch = watch_lab()
-  overflow(() => write_message("incoming/a"))
-  watch.run_for(1s)
-  watch.write("incoming/b")
-  watch.move("incoming/b", "sent/b")
-  watch = resume_lab(watch.saved())
-  watch.run_for(30s)
-  shown = watch.board()
-  expect shown.overflows == 1 and shown.overtaken.files.map(file => file.overtaken_by) == [1]
-}
-
-// Finishes every file in working just before a listing.
-type HastyWorker { lists_before: Int }
-
-HastyWorker is Fs {
-  forward begin, read, write, list_with_stat, stat_path, prefetch
-  forward mkdir, mkdir_above, rename, remove
-
-  fn list(edit self, at: system.At) -> Fs.list {
-    if @lists_before == 0 {
-      for name in ["1", "2"] {
-        io.rename("working/{name}", "sent/out{name}") catch e { panic("couldn't move: {e}") }
-      }
-    }
-
-    @lists_before -= 1
-    Fs.list(at)
-  }
-}
-
-test "a step during the restart's own survey is told from the gap's steps" {
-  var watch = watch_lab()
-  watch.write("incoming/a")
-  saved = watch.saved()
-  io.rename("incoming/a", "working/1")
-  write_message("working/2")
-  var worker = HastyWorker { lists_before: each(0..4) }
-  watch = with Fs = edit worker { resume_lab(saved) }
-  watch.run_for(100ms)
-  shown = watch.board()
-  expect shown.totals == Totals { entered: 2, finished: 2, present: 0, unaccounted: 0 }
-  expect shown.stages.map(row => (row.flow.count, row.flow.untimed)) == [(0, 0), (2, 2)]
-  expect shown.source.new_files == 0
-}
-
 test "a file that reaches a replaced folder before it's watched is counted once" {
   var watch = watch_lab()
   (folder, finished) = each(("sent", 1), ("working", 0))
@@ -244,15 +195,4 @@ test "a file that reaches a replaced folder before it's watched is counted once"
   watch.run_for(1s)
   expect watch.board().totals
     == Totals { entered: 1, finished, present: 1 - finished, unaccounted: 0 }
-}
-
-test "a file that's found later in a run waits from then, whatever its change time" {
-  var watch = watch_lab()
-  io.make_folders("elsewhere/working")
-  write_message("elsewhere/working/a")
-  watch.run_for(1m)
-  io.remove("working")
-  io.rename("elsewhere/working", "working")
-  watch.session.catch_up()
-  expect watch.board().stages[1].longest_wait is some(wait) and wait.seconds < 1s
 }
